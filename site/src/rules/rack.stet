@@ -28,6 +28,8 @@ pub fn Rack.can_load(self, stack: [Weight]) -> Bool {
 pub fn Rack.add(edit self, size: Weight, count: Size) {
   if not is_plate(size) { fail Refusal.not_a_plate }
   if count > max_plates - @plates.size { fail Refusal.full }
+
+  // allow(slow-guard): A rack is short, and changes only when someone edits it.
   self = Rack { plates: @plates + List.filled(count, size) }
 }
 
@@ -47,6 +49,7 @@ pub fn Rack.sizes(self) -> List<Weight> {
 
 // One plate for each pair that's marked in this unit, heaviest first.
 pub fn Rack.pairs(self, unit: Unit) -> List<Weight> {
+  claim result.size <= @plates.size
   claim every size: Weight {
     copies(result, size) == if size.unit == unit { @owned(size) / 2 } else { 0 }
   }

@@ -9,6 +9,13 @@ pub fn pair_mass(plate: Weight) -> Mass { 2 * plate.mass() }
 
 // What a stack adds to the bar, counting both ends.
 pub fn load_of(stack: [Weight]) -> Mass {
+  claim result == true_load(stack)
+
+  stack.sum(pair_mass)
+}
+
+// The same for claims, which also speak of stacks that are too long for an Int to add up.
+pub spec fn true_load(stack: [Weight]) -> Mass {
   claim result == 2 * stack.sum(plate => plate.mass())
 
   stack.sum(pair_mass)

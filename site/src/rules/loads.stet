@@ -1,0 +1,175 @@
+// The loads that a rack can make, and the nearest of them to a target.
+import ./rack { Rack }
+import ./stack { Stack, copies, heaviest_first, true_load }
+import ./sums { Sums, is_rising }
+import ./weight { Mass, Unit, Weight }
+
+// Pounds and kilograms hardly ever add up to the same mass, so one list of all their mixtures
+// could run to millions. Each unit has a short list instead, and a load is one entry from each.
+pub type Loads { pub readonly rack: Rack, pounds: Sums, kilos: Sums }
+  claim @pounds.pairs == @rack.pairs(:lb) and @kilos.pairs == @rack.pairs(:kg)
+
+pub fn Loads.new(rack: Rack) -> Loads {
+  claim result.rack == rack
+
+  Loads { rack, pounds: Sums(rack.pairs(:lb)), kilos: Sums(rack.pairs(:kg)) }
+}
+
+// Returns the heaviest stack whose load is at most `limit`.
+pub fn Loads.at_most(self, limit: Mass) -> Stack? {
+  claim if result is some(found) { @rack.can_load(found) and true_load(found) <= limit }
+  claim every other: Stack {
+    if @rack.can_load(other) and true_load(other) <= limit {
+      result is some(found) and true_load(other) <= true_load(found)
+    }
+  }
+
+  (lighter, _) = @around(limit)
+  @stack_for(try lighter)
+}
+
+// Returns the lightest stack whose load is at least `limit`.
+pub fn Loads.at_least(self, limit: Mass) -> Stack? {
+  claim if result is some(found) { @rack.can_load(found) and true_load(found) >= limit }
+  claim every other: Stack {
+    if @rack.can_load(other) and true_load(other) >= limit {
+      result is some(found) and true_load(other) >= true_load(found)
+    }
+  }
+
+  (_, heavier) = @around(limit - 1)
+  @stack_for(try heavier)
+}
+
+// A load, as the part that pound plates make and the part that kilogram plates make.
+data Mix { pounds: Mass, kilos: Mass }
+
+fn Mix.load(self) -> Mass { @pounds + @kilos }
+
+// Returns the heaviest mix that's within the limit, and the lightest that's over it.
+fn Loads.around(self, limit: Mass) -> (Mix?, Mix?) {
+  claim if result.0 is some(mix) { @has(mix) and mix.pounds + mix.kilos <= limit }
+  claim if result.1 is some(mix) { @has(mix) and mix.pounds + mix.kilos > limit }
+  claim every other: Stack {
+    if @rack.can_load(other) { is_outside(true_load(other), limit, result.0, result.1) }
+  }
+
+  (pound_loads, kilo_loads) = (@pounds.loads(), @kilos.loads())
+  (within, over) = mixes_around(pound_loads, kilo_loads, limit)
+  prove every other: Stack {
+    if @rack.can_load(other) { is_outside(true_load(other), limit, within, over) }
+  } by {
+    splits_by_unit(self, other)
+    prove pound_loads.has(true_load(marked_in(:lb, other)))
+    prove kilo_loads.has(true_load(marked_in(:kg, other)))
+  }
+
+  (within, over)
+}
+
+// Whether a load is no nearer to the limit than the mix that's on its side of it.
+spec fn is_outside(load: Mass, limit: Mass, within: Mix?, over: Mix?) -> Bool {
+  if load <= limit {
+    within is some(mix) and load <= mix.pounds + mix.kilos
+  } else {
+    over is some(mix) and load >= mix.pounds + mix.kilos
+  }
+}
+
+fn mixes_around(pound_loads: [Mass], kilo_loads: [Mass], limit: Mass) -> (Mix?, Mix?) {
+  proved require is_rising(kilo_loads)
+  claim is_best_within(result.0, pound_loads, kilo_loads, limit)
+  claim is_best_over(result.1, pound_loads, kilo_loads, limit)
+
+  var within: Mix? = none, over: Mix? = none
+  for at, pounds in pound_loads {
+    invariant is_best_within(within, pound_loads[..at], kilo_loads, limit)
+    invariant is_best_over(over, pound_loads[..at], kilo_loads, limit)
+
+    (below, above) = neighbors(kilo_loads, limit - pounds)
+    if below is some(kilos) and (within.map(best => pounds + kilos > best.load()) else true) {
+      within = Mix { pounds, kilos }
+    }
+
+    if above is some(kilos) and (over.map(best => pounds + kilos < best.load()) else true) {
+      over = Mix { pounds, kilos }
+    }
+  }
+
+  (within, over)
+}
+
+// Returns the last load that's within the limit, and the first that's over it.
+fn neighbors(loads: [Mass], limit: Mass) -> (Mass?, Mass?) {
+  proved require is_rising(loads)
+  claim if result.0 is some(below) { loads.has(below) and below <= limit }
+  claim if result.1 is some(above) { loads.has(above) and above > limit }
+  claim every load in loads {
+    if load <= limit {
+      result.0 is some(below) and load <= below
+    } else {
+      result.1 is some(above) and load >= above
+    }
+  }
+
+  split = loads.partition_point(load => load <= limit)
+  (loads[..split].last(), loads.get(split))
+}
+
+spec fn is_best_within(best: Mix?, pound_loads: [Mass], kilo_loads: [Mass], limit: Mass) -> Bool {
+  mix = best else return every a in pound_loads {
+    every b in kilo_loads { a + b > limit }
+  }
+
+  total = mix.pounds + mix.kilos
+  pound_loads.has(mix.pounds)
+    and kilo_loads.has(mix.kilos)
+    and total <= limit
+    and every a in pound_loads {
+      every b in kilo_loads { a + b > limit or a + b <= total }
+    }
+}
+
+spec fn is_best_over(best: Mix?, pound_loads: [Mass], kilo_loads: [Mass], limit: Mass) -> Bool {
+  mix = best else return every a in pound_loads {
+    every b in kilo_loads { a + b <= limit }
+  }
+
+  total = mix.pounds + mix.kilos
+  pound_loads.has(mix.pounds)
+    and kilo_loads.has(mix.kilos)
+    and total > limit
+    and every a in pound_loads {
+      every b in kilo_loads { a + b <= limit or a + b >= total }
+    }
+}
+
+fn Loads.has(self, mix: Mix) -> Bool { @pounds.has(mix.pounds) and @kilos.has(mix.kilos) }
+
+fn Loads.stack_for(self, mix: Mix) -> Stack {
+  proved require @has(mix)
+  claim @rack.can_load(result) and true_load(result) == mix.pounds + mix.kilos
+
+  plates = @pounds.stack_for(mix.pounds) + @kilos.stack_for(mix.kilos)
+  prove every size: Weight { 2 * copies(plates, size) <= @rack.owned(size) }
+  heaviest_first(plates)
+}
+
+spec fn marked_in(unit: Unit, stack: [Weight]) -> [Weight] {
+  stack.filter(plate => plate.unit == unit)
+}
+
+// Any stack that the rack can load is one of the pound loads plus one of the kilogram loads.
+proof fn splits_by_unit(loads: Loads, stack: [Weight]) {
+  spec pounds = marked_in(:lb, stack)
+  spec kilos = marked_in(:kg, stack)
+
+  require loads.rack.can_load(stack)
+
+  claim true_load(stack) == true_load(pounds) + true_load(kilos)
+  claim 0 <= true_load(pounds) <= Int.max_value() and 0 <= true_load(kilos) <= Int.max_value()
+  claim loads.pounds.has(true_load(pounds)) and loads.kilos.has(true_load(kilos))
+
+  sums.has_every_stack(loads.pounds, pounds)
+  sums.has_every_stack(loads.kilos, kilos)
+}

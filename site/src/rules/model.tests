@@ -1,0 +1,28 @@
+// A slow, plain account of what a rack can do, for other tests to compare with.
+import ./rack { Rack }
+import ./stack { Stack }
+import ./weight { Weight, kg, lb }
+
+// There are few sizes, so that generated racks repeat them, and some add up to others.
+pub table Plate | size: Weight {
+  lb45          | lb(45)
+  lb35          | lb(35)
+  lb25          | lb(25)
+  lb10          | lb(10)
+  kg20          | kg(20)
+  kg10          | kg(10)
+}
+
+pub type FewPairs = List<Plate> where it.size <= 5
+
+pub fn rack_of_pairs(pairs: [Weight]) -> Rack { Rack { plates: pairs + pairs } }
+
+// Every stack that these pairs can make, in every order.
+pub fn every_stack(pairs: [Weight]) -> List<Stack> {
+  var stacks = Set.of([Stack()])
+  for at, inner in pairs {
+    for rest in every_stack(pairs[..at] + pairs[at + 1..]) { stacks.add([inner] + rest) }
+  }
+
+  stacks.keys()
+}

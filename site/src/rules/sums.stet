@@ -1,0 +1,126 @@
+// Every load that some of a list of pairs can make.
+import ./rack
+import ./stack { Stack, pair_mass, true_load }
+import ./weight { Mass, Weight }
+
+const heaviest_pair = pair_mass(weight.kg(2000))
+
+// Whether `stack` uses each size no more often than `pairs` lists it.
+pub spec fn is_drawn_from(stack: [Weight], pairs: [Weight]) -> Bool {
+  every size: Weight {
+    stack.count(it => it == size) <= pairs.count(it => it == size)
+  }
+}
+
+// Whether some of the first `count` pairs add up to `load`.
+spec fn can_make(pairs: [Weight], count: Int, load: Mass) -> Bool {
+  claim if result { 0 <= load <= max(count, 0) * heaviest_pair }
+
+  if count <= 0 or count > pairs.size { return load == 0 }
+  can_make(pairs, count - 1, load) or can_make(pairs, count - 1, load - pair_mass(pairs[count - 1]))
+}
+
+// `needed` has each load, and how far along `pairs` one has to go to make it.
+pub type Sums { pub readonly pairs: List<Weight>, needed: Map<Mass, Int> }
+  claim is_table(@needed, @pairs, @pairs.size)
+
+spec fn is_table(needed: Map<Mass, Int>, pairs: [Weight], done: Int) -> Bool {
+  (every _, count in needed { 0 <= count <= done }) and every count in 0..=done {
+    every load: Mass {
+      can_make(pairs, count, load) == (needed.has(load) and needed[load] <= count)
+    }
+  }
+}
+
+pub fn Sums.new(pairs: [Weight]) -> Sums {
+  claim result.pairs == pairs
+
+  var needed = Map<Mass, Int>()
+  needed[0] = 0
+  for at, plate in pairs {
+    invariant is_table(needed, pairs, at)
+
+    spec before = needed
+    add_pair(edit needed, pair_mass(plate), at + 1)
+    prove every load: Mass { can_make(pairs, at, load) == before.has(load) }
+    prove every load: Mass {
+      needed.has(load) == (before.has(load) or before.has(load - pair_mass(plate)))
+    }
+
+    prove every load: Mass { can_make(pairs, at + 1, load) == needed.has(load) }
+  }
+
+  Sums { pairs, needed }
+}
+
+// Adds the loads that one more pair makes possible.
+fn add_pair(edit needed: Map<Mass, Int>, mass: Mass, count: Int) {
+  claim every load, before in old needed { needed.get(load) == before and needed.has(load + mass) }
+  claim every load, after in needed {
+    (old needed).has(load) or (after == count and (old needed).has(load - mass))
+  }
+
+  for load in needed.keys() {
+    if not needed.has(load + mass) { needed[load + mass] = count }
+  }
+}
+
+pub spec fn is_rising(loads: [Mass]) -> Bool {
+  every later in 0..loads.size {
+    every earlier in 0..later { loads[earlier] <= loads[later] }
+  }
+}
+
+// Returns the loads from lightest to heaviest.
+pub fn Sums.loads(self) -> List<Mass> {
+  claim every load: Mass { result.has(load) == @has(load) }
+  claim is_rising(result)
+
+  @needed.keys().sorted()
+}
+
+pub fn Sums.has(self, load: Mass) -> Bool { @needed.has(load) }
+
+// Returns a stack that makes this load, from as early in `pairs` as it can.
+pub fn Sums.stack_for(self, load: Mass) -> Stack {
+  proved require @has(load)
+  claim true_load(result) == load
+  claim is_drawn_from(result, @pairs)
+
+  var stack = Stack(), left = load
+  for at, plate in reverse @pairs {
+    invariant can_make(@pairs, at, left)
+    invariant true_load(stack) + left == load
+    invariant is_drawn_from(stack, @pairs[at..])
+
+    if @needed[left] > at {
+      stack.push(plate)
+      left -= pair_mass(plate)
+    }
+  }
+
+  stack
+}
+
+// No load is left out.
+pub proof fn has_every_stack(sums: Sums, stack: [Weight]) {
+  require is_drawn_from(stack, sums.pairs)
+  require sums.pairs.size <= rack.max_plates
+  claim 0 <= true_load(stack) <= Int.max_value()
+  claim sums.has(true_load(stack))
+
+  can_make_stack(sums.pairs, sums.pairs.size, stack)
+}
+
+proof fn can_make_stack(pairs: [Weight], count: Int, stack: [Weight]) {
+  require 0 <= count <= pairs.size and is_drawn_from(stack, pairs[..count])
+  claim can_make(pairs, count, true_load(stack))
+
+  if count == 0 {
+    if stack.size > 0 { prove stack.count(it => it == stack[0]) > 0 }
+  } else if stack.find(pairs[count - 1]) is some(at) {
+    can_make_stack(pairs, count - 1, stack.without(at))
+  } else {
+    can_make_stack(pairs, count - 1, stack)
+  }
+}

@@ -1,0 +1,91 @@
+// What one set asks of its stack.
+import ./loads { Loads }
+import ./rack { Rack }
+import ./stack { Stack, load_of, true_load }
+import ./weight { Mass, Weight }
+import ./workout { Bar, Leeway, LiftSet, Rounding }
+
+// The stacks that come nearest to a target from each side. If it can be made, they both make it.
+pub data Nearest { below: Stack?, above: Stack? }
+
+pub spec fn Nearest.is_right(self, rack: Rack, ideal: Mass) -> Bool {
+  (if @below is some(stack) { rack.can_load(stack) and true_load(stack) <= ideal })
+    and (if @above is some(stack) { rack.can_load(stack) and true_load(stack) >= ideal })
+    and every other: Stack {
+      if rack.can_load(other) {
+        (if true_load(other) <= ideal {
+          @below is some(stack) and true_load(other) <= true_load(stack)
+        })
+          and (if true_load(other) >= ideal {
+            @above is some(stack) and true_load(other) >= true_load(stack)
+          })
+      }
+    }
+}
+
+// `ideal`, `low` and `high` are loads of plates, without the bar and collars. `plain` is a stack
+// that meets the goal, chosen with no thought for the other sets. If `is_pinned`, no other does.
+pub data Goal {
+  ideal: Mass,
+  low: Mass,
+  high: Mass,
+  plain: Stack,
+  is_pinned: Bool,
+  nearest: Nearest,
+}
+
+pub fn Goal.is_met_by(self, stack: [Weight]) -> Bool {
+  claim result == if @is_pinned { stack == @plain } else { @low <= true_load(stack) <= @high }
+
+  if @is_pinned { stack == @plain } else { @low <= load_of(stack) <= @high }
+}
+
+pub fn goal_for(set: LiftSet, bar: Bar, leeway: Leeway, loads: Loads) -> Goal {
+  claim result.ideal == set.target.mass() - bar.true_total([])
+  claim result.nearest.is_right(loads.rack, result.ideal)
+  claim loads.rack.can_load(result.plain)
+  claim result.low <= true_load(result.plain) <= result.high
+  claim result.is_pinned == (set.pin is some(pin) and loads.rack.can_load(pin))
+  claim if result.is_pinned { set.pin == some(result.plain) }
+
+  ideal = set.target.mass() - bar.total_with([])
+  nearest = Nearest { below: loads.at_most(ideal), above: loads.at_least(ideal) }
+
+  // A pin gives way if its plates have left the rack, and holds again if they come back.
+  if set.pin is some(pin) and loads.rack.can_load(pin) {
+    return Goal {
+      ideal,
+      low: load_of(pin),
+      high: load_of(pin),
+      plain: pin,
+      is_pinned: true,
+      nearest,
+    }
+  }
+
+  prove loads.rack.can_load(Stack())  // The bare bar is on one side of any target.
+  plain = nearest.pick(ideal, set.rounding)
+  load = load_of(plain)
+  slack = slack_for(set, leeway)
+  is_rounded = set.rounding is not none and load != ideal
+  may_stray = (load - ideal).abs() <= slack and not is_rounded
+  (low, high) = if may_stray { (ideal - slack, ideal + slack) } else { (load, load) }
+  Goal { ideal, low, high, plain, is_pinned: false, nearest }
+}
+
+pub fn slack_for(set: LiftSet, leeway: Leeway) -> Mass {
+  if set.kind == :warm_up { leeway.around(set.target) } else { 0 }
+}
+
+// Left to itself, this takes the closer side. A tie goes to the lighter, which is the safer miss.
+fn Nearest.pick(self, ideal: Mass, rounding: Rounding?) -> Stack {
+  proved require @below is not none or @above is not none
+
+  below = @below else return @above else panic("one side always has a stack")
+  above = @above else return below
+  closer = if ideal - load_of(below) <= load_of(above) - ideal { Rounding.down } else { :up }
+  match rounding else closer {
+    :down => below
+    :up => above
+  }
+}

@@ -1,0 +1,68 @@
+// Everything that the lifters enter: their gear, their sets and the warm-ups' leeway.
+import ./rack { Rack }
+import ./stack { Stack, load_of }
+import ./weight { Amount, Mass, Weight, kg, lb }
+
+pub const max_sets = 60
+pub const max_reps = 99
+
+pub type Lifter = first | second
+pub type Reps = Int where 1 <= it <= max_reps
+pub type Rounding = down | up
+
+pub table Kind | label: Str {
+  warm_up      | "Warm-up"
+  work         | "Work set"
+}
+
+// `rounding` is the lifter's choice of load, if he has made one, for a target that can't be made.
+pub data LiftSet {
+  key id: Int,
+  lifter: Lifter = :first,
+  kind: Kind = :work,
+  target: Weight,
+  reps: Reps = 5,
+  rounding: Rounding? = none,
+  pin: Stack? = none,
+}
+
+// `collar` is the weight of one of the two.
+pub data Bar { weight: Weight = lb(45), collar: Weight = lb(0) }
+
+pub fn Bar.total_with(self, stack: [Weight]) -> Mass {
+  claim result == @true_total(stack)
+
+  @weight.mass() + 2 * @collar.mass() + load_of(stack)
+}
+
+// The bar, and a collar and the stack on each end.
+pub spec fn Bar.true_total(self, stack: [Weight]) -> Mass {
+  @weight.mass() + 2 * (@collar.mass() + stack.sum(plate => plate.mass()))
+}
+
+pub table Measure | label: Str {
+  percent         | "%"
+  lb              | "lb"
+  kg              | "kg"
+}
+
+// How far a warm-up may stray from its target, in either direction.
+pub data Leeway { amount: Amount = 5, measure: Measure = :percent }
+
+pub fn Leeway.around(self, target: Weight) -> Mass {
+  claim result >= 0
+
+  match @measure {
+    :percent => Int(i128(target.mass()) * @amount.units / 100_000)
+    :lb => lb(@amount).mass()
+    :kg => kg(@amount).mass()
+  }
+}
+
+// `sets` are in the order that they're lifted.
+pub data Workout {
+  bar: Bar = Bar {},
+  rack: Rack = Rack {},
+  leeway: Leeway = Leeway {},
+  sets: List<LiftSet> = [],
+}

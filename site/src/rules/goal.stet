@@ -40,13 +40,27 @@ pub fn Goal.is_met_by(self, stack: [Weight]) -> Bool {
   if @is_pinned { stack == @plain } else { @low <= load_of(stack) <= @high }
 }
 
+// All that a plan relies on in a set's goal.
+pub spec fn Goal.suits(self, set: LiftSet, bar: Bar, leeway: Leeway, rack: Rack) -> Bool {
+  @ideal == set.target.mass() - bar.true_total([])
+    and @nearest.is_right(rack, @ideal)
+    and rack.can_load(@plain)
+    and @low <= true_load(@plain) <= @high
+    and @is_pinned == (set.pin is some(pin) and rack.can_load(pin))
+    and (if @is_pinned { set.pin == some(@plain) })
+    and (@is_pinned or set.rounding is not none or @is_tight(slack_for(set, leeway), rack))
+}
+
+// Every load that the goal allows is within the slack, or else as close as any stack can be.
+pub spec fn Goal.is_tight(self, slack: Mass, rack: Rack) -> Bool {
+  widest_miss = max(@ideal - @low, @high - @ideal)
+  widest_miss <= slack or every other: Stack {
+    if rack.can_load(other) { widest_miss <= (true_load(other) - @ideal).abs() }
+  }
+}
+
 pub fn goal_for(set: LiftSet, bar: Bar, leeway: Leeway, loads: Loads) -> Goal {
-  claim result.ideal == set.target.mass() - bar.true_total([])
-  claim result.nearest.is_right(loads.rack, result.ideal)
-  claim loads.rack.can_load(result.plain)
-  claim result.low <= true_load(result.plain) <= result.high
-  claim result.is_pinned == (set.pin is some(pin) and loads.rack.can_load(pin))
-  claim if result.is_pinned { set.pin == some(result.plain) }
+  claim result.suits(set, bar, leeway, loads.rack)
 
   ideal = set.target.mass() - bar.total_with([])
   nearest = Nearest { below: loads.at_most(ideal), above: loads.at_least(ideal) }

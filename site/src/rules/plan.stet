@@ -1,0 +1,134 @@
+// A stack for every set. The claims here are the rules that the page keeps.
+import ./goal { Goal, goal_for, slack_for }
+import ./loads { Loads }
+import ./stack { Change, Stack, change_between, count_moves }
+import ./weight { Mass }
+import ./workout { LiftSet, Workout }
+
+// `total`, `below` and `above` include the bar and collars. The last two are the nearest loads to
+// the set's target. `change` is how to get here from the set before.
+pub data Step {
+  set: LiftSet,
+  stack: Stack,
+  total: Mass,
+  is_pinned: Bool,
+  below: Mass?,
+  above: Mass?,
+  change: Change,
+}
+
+pub fn Step.is_flagged(self) -> Bool { @below != @set.target.mass() }
+
+// Moves are counted for one end of the bar. `unplanned_moves` is what the same sets would take if
+// each had its closest load, heaviest plate first.
+pub data Plan { steps: List<Step>, moves: Int, unplanned_moves: Int }
+
+// No set uses more plates than are owned, and its total includes the bar and collars.
+spec fn is_real(step: Step, workout: Workout) -> Bool {
+  workout.rack.can_load(step.stack) and step.total == workout.bar.true_total(step.stack)
+}
+
+// A pinned stack is kept, plate for plate, for as long as the rack can load it.
+spec fn keeps_pin(step: Step, workout: Workout) -> Bool {
+  step.is_pinned == (step.set.pin is some(pin) and workout.rack.can_load(pin))
+    and if step.is_pinned { step.set.pin == some(step.stack) }
+}
+
+// Unless the lifter chose its load, a set is within its leeway, or as close as any stack can be.
+spec fn is_close(step: Step, workout: Workout) -> Bool {
+  target = step.set.target.mass()
+  miss = (step.total - target).abs()
+  step.is_pinned
+    or step.set.rounding is not none
+    or miss <= slack_for(step.set, workout.leeway)
+    or every other: Stack {
+      if workout.rack.can_load(other) { miss <= (workout.bar.true_total(other) - target).abs() }
+    }
+}
+
+// No stack comes nearer to the target, from either side, than the loads that the step names.
+spec fn names_nearest(step: Step, workout: Workout) -> Bool {
+  target = step.set.target.mass()
+  every other: Stack {
+    total = workout.bar.true_total(other)
+    if workout.rack.can_load(other) {
+      (if total <= target { step.below is some(below) and total <= below <= target })
+        and (if total >= target { step.above is some(above) and target <= above <= total })
+    }
+  }
+}
+
+// Those loads can be made. So a step is flagged just when its target can't be.
+spec fn names_real_loads(step: Step, workout: Workout) -> Bool {
+  target = step.set.target.mass()
+  (if step.below is some(below) { below <= target and can_make(below, workout) })
+    and (if step.above is some(above) { above >= target and can_make(above, workout) })
+}
+
+spec fn can_make(total: Mass, workout: Workout) -> Bool {
+  any stack: Stack {
+    workout.rack.can_load(stack) and workout.bar.true_total(stack) == total
+  }
+}
+
+spec fn keeps_rules(step: Step, workout: Workout) -> Bool {
+  opaque
+  is_real(step, workout)
+    and keeps_pin(step, workout)
+    and is_close(step, workout)
+    and names_nearest(step, workout)
+    and names_real_loads(step, workout)
+}
+
+// `loads` is passed in so that it's only worked out again when the rack changes.
+pub fn make_plan(workout: Workout, loads: Loads) -> Plan {
+  require loads.rack == workout.rack
+  claim result.steps.map(step => step.set) == workout.sets
+  claim every step in result.steps { keeps_rules(step, workout) }
+
+  // Each step's instructions start from what the step before left on the bar.
+  claim every at, step in result.steps {
+    step.change
+      == change_between(if at == 0 { Stack() } else { result.steps[at - 1].stack }, step.stack)
+  }
+
+  goals = workout.sets.map(set => goal_for(set, workout.bar, workout.leeway, loads))
+  proposed = goals.map(goal => goal.plain)
+  var steps = List<Step>()
+  for at, set in workout.sets {
+    on_bar = steps.last()?.stack else Stack()
+    steps.push(step_for(set, goals[at], proposed[at], on_bar, workout))
+  }
+
+  Plan {
+    moves: count_moves(steps.map(step => step.stack)),
+    unplanned_moves: count_moves(goals.map(goal => goal.plain)),
+    steps,
+  }
+}
+
+// A proposed stack is only used if it passes the rules, so nothing here relies on how it was found.
+fn step_for(set: LiftSet, goal: Goal, proposed: Stack, on_bar: Stack, workout: Workout) -> Step {
+  proved require goal.suits(set, workout.bar, workout.leeway, workout.rack)
+  claim result.set == set and result.change == change_between(on_bar, result.stack)
+  claim keeps_rules(result, workout)
+
+  is_allowed = workout.rack.can_load(proposed) and goal.is_met_by(proposed)
+  stack = if is_allowed { proposed } else { goal.plain }
+  step = Step {
+    set,
+    stack,
+    total: workout.bar.total_with(stack),
+    is_pinned: goal.is_pinned,
+    below: goal.nearest.below.map(nearest => workout.bar.total_with(nearest)),
+    above: goal.nearest.above.map(nearest => workout.bar.total_with(nearest)),
+    change: change_between(on_bar, stack),
+  }
+
+  prove is_real(step, workout)
+  prove keeps_pin(step, workout)
+  prove is_close(step, workout)
+  prove names_nearest(step, workout)
+  prove names_real_loads(step, workout)
+  step
+}

@@ -1,0 +1,33 @@
+import ./model { rack_of_pairs }
+import ./stack { describe }
+import ./weight { Amount, Weight, kg, lb, mass_label }
+import ./workout { Bar }
+
+fn work(pounds: Amount) -> LiftSet { LiftSet { id: 0, target: lb(pounds) } }
+
+fn plan_with(pairs: [Weight], sets: [LiftSet], bar: Bar = Bar {}) -> Plan {
+  rack = rack_of_pairs(pairs)
+  make_plan(Workout { bar, rack, sets }, Loads(rack))
+}
+
+fn stacks_of(plan: Plan) -> List<Text> { plan.steps.map(step => describe(step.stack)) }
+
+test "a total includes the bar and both collars" {
+  plan = plan_with([lb(45)], [work(145)], bar: Bar { weight: kg(20), collar: kg(2.5) })
+  expect plan.steps[0].total == kg(25).mass() + lb(90).mass()
+}
+
+test "a target that can't be made is flagged with the loads on each side" {
+  plan = plan_with([lb(45), kg(10)], [work(135), work(150), work(40), work(500)])
+  expect plan.steps.map(step => step.is_flagged()) == [false, true, true, true]
+  expect plan.steps.map(step => step.below.map(it => mass_label(it, :lb)) else "none")
+    == ["135 lb", "135 lb", "none", "179.1 lb"]
+  expect plan.steps.map(step => step.above.map(it => mass_label(it, :lb)) else "none")
+    == ["135 lb", "179.1 lb", "45 lb", "none"]
+  expect stacks_of(plan)[..3] == ["45 lb", "45 lb", "no plates"]
+}
+
+test "there's a plan with no sets, and with no plates" {
+  expect plan_with([lb(45)], []).moves == 0
+  expect stacks_of(plan_with([], [work(135)])) == ["no plates"]
+}

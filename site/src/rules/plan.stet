@@ -1,6 +1,7 @@
 // A stack for every set. The claims here are the rules that the page keeps.
 import ./goal { Goal, goal_for, slack_for }
 import ./loads { Loads }
+import ./search
 import ./stack { Change, Stack, change_between, count_moves }
 import ./weight { Mass }
 import ./workout { LiftSet, Workout }
@@ -20,8 +21,8 @@ pub data Step {
 pub fn Step.is_flagged(self) -> Bool { @below != @set.target.mass() }
 
 // Moves are counted for one end of the bar. `unplanned_moves` is what the same sets would take if
-// each had its closest load, heaviest plate first.
-pub data Plan { steps: List<Step>, moves: Int, unplanned_moves: Int }
+// each had its closest load, heaviest plate first. `is_best` says that the search was exhaustive.
+pub data Plan { steps: List<Step>, moves: Int, unplanned_moves: Int, is_best: Bool }
 
 // No set uses more plates than are owned, and its total includes the bar and collars.
 spec fn is_real(step: Step, workout: Workout) -> Bool {
@@ -93,16 +94,17 @@ pub fn make_plan(workout: Workout, loads: Loads) -> Plan {
   }
 
   goals = workout.sets.map(set => goal_for(set, workout.bar, workout.leeway, loads))
-  proposed = goals.map(goal => goal.plain)
+  proposal = search.propose(goals, workout.rack)
   var steps = List<Step>()
   for at, set in workout.sets {
     on_bar = steps.last()?.stack else Stack()
-    steps.push(step_for(set, goals[at], proposed[at], on_bar, workout))
+    steps.push(step_for(set, goals[at], proposal.stacks[at], on_bar, workout))
   }
 
   Plan {
     moves: count_moves(steps.map(step => step.stack)),
     unplanned_moves: count_moves(goals.map(goal => goal.plain)),
+    is_best: proposal.is_best,
     steps,
   }
 }

@@ -1,0 +1,158 @@
+// Finds the stacks that get through a workout with the fewest plate changes.
+//
+// Plates come off in the opposite order to how they went on, so each one stays for an unbroken run
+// of sets. That makes the question recursive. Given a pile that stays on the bar for a run, either
+// one more plate stays for all of that run too, or the run splits in two at a moment when only the
+// pile is on the bar. The order within the pile makes no difference to what's built on it.
+import ./goal { Goal }
+import ./piles { Peg, Pile, pegs_of, pile_load, shortlist, stages_of }
+import ./rack { Rack }
+import ./stack { Stack }
+import ./weight { Mass, Weight, kg }
+
+// This is roughly a count of the search's steps, and keeps it quick enough to run at every edit.
+const usual_effort = 12_000_000
+
+// A cost ranks plans by the plates put on, then by the grams that sets stray from their targets,
+// and then by the kilograms carried. Each price is more than all the later ones can add up to.
+type Cost = Int
+
+const cost_of_plate = 10_000_000_000_000
+const cost_of_stray_gram = 100_000
+const gram = kg(0.001).mass()
+const kilogram = kg(1).mass()
+
+// If `is_best`, no plan has fewer changes. Otherwise there were too many piles to try them all.
+pub data Proposal { stacks: List<Stack>, is_best: Bool }
+
+pub fn propose(goals: [Goal], rack: Rack, effort: Int = usual_effort) -> Proposal {
+  if goals.is_empty() { return Proposal { stacks: [], is_best: true } }
+
+  pegs = pegs_of(rack)
+  list = shortlist(goals, pegs, effort)
+  pins = goals.map(goal => if goal.is_pinned { some(stages_of(goal.plain, pegs)) } else { none })
+  var search = Search { goals, pegs, pins }
+
+  // A pile's costs depend only on those of larger piles.
+  for pile in reverse list.piles.keys().sorted() { search.solve(pile) }
+
+  var stacks = List<Stack>()
+  search.trace_run(search.nodes[search.positions[0]], 0, goals.size - 1, [], edit stacks)
+  Proposal { stacks, is_best: list.is_complete }
+}
+
+// For a pinned set, `pins` has the only piles that it can be built on.
+type Search {
+  goals: [Goal],
+  pegs: [Peg],
+  pins: List<List<Pile>?>,
+  nodes: List<Node> = [],
+  positions: Map<Pile, Int> = Map(),
+}
+
+// `costs[first][n]` is the least cost of the sets from `first` to `first + n`, if this pile stays
+// on for all of them. A row ends where that's no longer possible.
+type Node { pile: Pile, load: Mass, links: List<Link>, costs: List<List<Cost>> }
+
+// Adding a plate from this peg leads to the node at `position`.
+type Link { peg: Int, position: Int, cost: Cost }
+
+fn Node.cost(self, first: Int, last: Int) -> Cost? { @costs[first].get(last - first) }
+
+fn Search.solve(edit self, pile: Pile) {
+  var node = Node {
+    pile,
+    load: pile_load(pile, @pegs),
+    links: @links_from(pile),
+    costs: List.filled(@goals.size, List<Cost>()),
+  }
+
+  for first in reverse 0..@goals.size {
+    if not @may_build_on(node, first) { continue }
+    for last in first..@goals.size {
+      if not @may_build_on(node, last) { break }
+      cost = @least_cost(node, first, last) else break
+      node.costs[first].push(cost)
+    }
+  }
+
+  @positions[pile] = @nodes.size
+  @nodes.push(node)
+}
+
+fn Search.links_from(self, pile: Pile) -> List<Link> {
+  var links = List<Link>()
+  for at, peg in @pegs {
+    if peg.count_in(pile) < peg.pairs and @positions.get(pile + peg.place) is some(position) {
+      links.push(Link { peg: at, position, cost: cost_of_plate + peg.mass / kilogram })
+    }
+  }
+
+  links
+}
+
+fn Search.may_build_on(self, node: Node, set: Int) -> Bool {
+  if @pins[set] is some(stages) { stages.has(node.pile) } else { node.load <= @goals[set].high }
+}
+
+fn Search.least_cost(self, node: Node, first: Int, last: Int) -> Cost? {
+  var least = @cost_to_lift(node, first, last)
+  for link in node.links { least = cheaper(least, @cost_to_add(link, first, last)) }
+  for middle in first..last {
+    least = cheaper(least, node.cost_to_split(first, middle, last))
+  }
+
+  least
+}
+
+fn cheaper(best: Cost?, other: Cost?) -> Cost? {
+  cost = other else return best
+  min(best else cost, cost)
+}
+
+// A run of one set can be lifted with the pile as it is, if that's heavy enough.
+fn Search.cost_to_lift(self, node: Node, first: Int, last: Int) -> Cost? {
+  goal = @goals[first]
+  if first != last or node.load < goal.low { return none }
+  if goal.low == goal.high { return 0 }
+  (node.load - goal.ideal).abs().ceil_div(gram) * cost_of_stray_gram
+}
+
+fn Search.cost_to_add(self, link: Link, first: Int, last: Int) -> Cost? {
+  link.cost + try @nodes[link.position].cost(first, last)
+}
+
+fn Node.cost_to_split(self, first: Int, middle: Int, last: Int) -> Cost? {
+  (try @cost(first, middle)) + (try @cost(middle + 1, last))
+}
+
+// Follows the choices that gave a run its cost, and adds the stack of each of its sets to `stacks`.
+// The links are heaviest first, so the heavier plate goes inside wherever that costs nothing.
+fn Search.trace_run(
+  self,
+  node: Node,
+  first: Int,
+  last: Int,
+  on_bar: [Weight],
+  edit stacks: List<Stack>,
+) {
+  least = node.cost(first, last)
+  if @cost_to_lift(node, first, last) == least { return stacks.push(copy on_bar) }
+
+  if node.links.first_where(link => @cost_to_add(link, first, last) == least) is some(link) {
+    return @trace_run(
+      @nodes[link.position],
+      first,
+      last,
+      on_bar + [@pegs[link.peg].size],
+      edit stacks,
+    )
+  }
+
+  for middle in first..last {
+    if node.cost_to_split(first, middle, last) == least {
+      @trace_run(node, first, middle, on_bar, edit stacks)
+      return @trace_run(node, middle + 1, last, on_bar, edit stacks)
+    }
+  }
+}

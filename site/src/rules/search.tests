@@ -1,0 +1,100 @@
+import ./goal { goal_for }
+import ./loads { Loads }
+import ./model { FewPairs, every_stack, rack_of_pairs }
+import ./stack { count_moves, describe, load_of }
+import ./weight { Amount, lb }
+import ./workout { Bar, Kind, Leeway, LiftSet }
+
+fn work(pounds: Amount) -> LiftSet { LiftSet { id: 0, target: lb(pounds) } }
+fn warm_up(pounds: Amount) -> LiftSet { LiftSet { ..work(pounds), kind: :warm_up } }
+
+fn goals_of(sets: [LiftSet], rack: Rack) -> List<Goal> {
+  loads = Loads(rack)
+  sets.map(set => goal_for(set, Bar {}, Leeway { amount: 15 }, loads))
+}
+
+fn stacks_for(pairs: [Weight], sets: [LiftSet]) -> List<Text> {
+  rack = rack_of_pairs(pairs)
+  propose(goals_of(sets, rack), rack).stacks.map(stack => describe(stack))
+}
+
+test "the lighter partner's plate goes inside, where it can stay" {
+  expect stacks_for([lb(45), lb(25)], [work(95), work(185), work(95)])
+    == ["25 lb", "25 lb, 45 lb", "25 lb"]
+}
+
+test "a warm-up strays to save a change, and only for that" {
+  pairs = [lb(45), lb(35), lb(25)]
+  expect stacks_for(pairs, [warm_up(120), work(185)]) == ["45 lb", "45 lb, 25 lb"]
+  expect stacks_for(pairs, [warm_up(120)]) == ["35 lb"]
+  expect stacks_for(pairs, [warm_up(130)]) == ["45 lb"]
+}
+
+test "heavier plates go inside when the order makes no difference" {
+  expect stacks_for([lb(10), lb(45), lb(25)], [work(205)]) == ["45 lb, 25 lb, 10 lb"]
+}
+
+test "the other sets are built around a pin" {
+  pairs = [lb(45), lb(35), lb(25), lb(10)]
+  pinned = LiftSet { ..work(115), pin: some([lb(10), lb(25)]) }
+  expect stacks_for(pairs, [work(115), work(205)]) == ["35 lb", "35 lb, 45 lb"]
+  expect stacks_for(pairs, [pinned, work(205)]) == ["10 lb, 25 lb", "10 lb, 25 lb, 45 lb"]
+}
+
+// `stack` picks one that the rack can load. The set aims at about its weight, and may pin it.
+type Wish { stack: u16, kind: Kind, pin_roll: u8 }
+type FewWishes = List<Wish> where it.size <= 6
+
+fn set_for(wish: Wish, stacks: [Stack]) -> LiftSet {
+  stack = stacks[wish.stack % stacks.size]
+  pounds = Bar {}.total_with(stack) / lb(1).mass()
+  pin = if wish.pin_roll % 5 == 4 { some(stack) } else { none }
+  LiftSet { ..work(Amount(pounds)), kind: wish.kind, pin }
+}
+
+fn moves_between(from: [Weight], to: [Weight]) -> Int {
+  if from.is_empty() or from.first() != to.first() { return from.size + to.size }
+  moves_between(from[1..], to[1..])
+}
+
+// Goes through the sets in turn, and keeps the cheapest way to reach every ordered stack.
+fn fewest_moves(goals: [Goal], stacks: [Stack]) -> Int {
+  var reached: List<(Stack, Int)> = [([], 0)]
+  for goal in goals {
+    reached = stacks.filter(it => goal.is_met_by(it)).map(it => (it, cheapest(reached, it)))
+  }
+
+  cheapest(reached, [])
+}
+
+fn cheapest(reached: [(Stack, Int)], to: [Weight]) -> Int {
+  reached.map(((from, moves)) => moves + moves_between(from, to)).min() else panic("no stack")
+}
+
+test "no sequence of stacks takes fewer moves" (plates: FewPairs, wishes: FewWishes) {
+  set_time_limit(120s)
+  pairs = plates.map(plate => plate.size)
+  (rack, stacks) = (rack_of_pairs(pairs), every_stack(pairs))
+  goals = goals_of(wishes.map(wish => set_for(wish, stacks)), rack)
+  proposal = propose(goals, rack)
+  expect proposal.is_best and meets_all(proposal, goals, rack)
+  expect count_moves(proposal.stacks) == fewest_moves(goals, stacks)
+}
+
+fn meets_all(proposal: Proposal, goals: [Goal], rack: Rack) -> Bool {
+  for at, stack in proposal.stacks {
+    if not (goals[at].is_met_by(stack) and rack.can_load(stack)) { return false }
+  }
+
+  proposal.stacks.size == goals.size
+}
+
+test "a search that's cut short says so, and is no worse than not planning" {
+  rack = rack_of_pairs([lb(45), lb(45), lb(35), lb(25), lb(10), lb(10), lb(5), kg(20), kg(10)])
+  goals = goals_of([warm_up(135), work(95), warm_up(225), work(115), work(315)], rack)
+  best = propose(goals, rack)
+  hurried = propose(goals, rack, effort: each(0, 100, 3000, 10_000))
+  expect best.is_best and not hurried.is_best and meets_all(hurried, goals, rack)
+  expect count_moves(best.stacks) <= count_moves(hurried.stacks)
+  expect count_moves(hurried.stacks) <= count_moves(goals.map(goal => goal.plain))
+}

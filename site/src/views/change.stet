@@ -1,0 +1,23 @@
+// What to take off each end and put on it, in the order that the plates are handled.
+import ../rules/stack { Change }
+import ../rules/weight { Weight }
+import ./plate { PlateTag }
+
+pub view Instructions(change: Change) {
+  <p class="instructions">
+    if change.moves() == 0 { <span class="muted">"Leave the bar as it is"</span> }
+    <Handful verb="Off" plates={change.take_off}/>
+    <Handful verb="On" plates={change.put_on}/>
+  </p>
+}
+
+view Handful(verb: Str, plates: [Weight]) {
+  if plates.is_empty() { return }
+  <span class="handful">
+    <b>"{verb} "</b>
+    for at, plate in plates key at {
+      <PlateTag plate={plate}/>
+      " "
+    }
+  </span>
+}

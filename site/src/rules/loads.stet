@@ -54,14 +54,13 @@ fn Loads.around(self, limit: Mass) -> (Mix?, Mix?) {
     if @rack.can_load(other) { is_outside(true_load(other), limit, result.0, result.1) }
   }
 
-  (pound_loads, kilo_loads) = (@pounds.loads(), @kilos.loads())
-  (within, over) = mixes_around(pound_loads, kilo_loads, limit)
+  (within, over) = mixes_around(@pounds.loads, @kilos.loads, limit)
   prove every other: Stack {
     if @rack.can_load(other) { is_outside(true_load(other), limit, within, over) }
   } by {
     splits_by_unit(self, other)
-    prove pound_loads.has(true_load(marked_in(:lb, other)))
-    prove kilo_loads.has(true_load(marked_in(:kg, other)))
+    prove @pounds.loads.has(true_load(marked_in(:lb, other)))
+    prove @kilos.loads.has(true_load(marked_in(:kg, other)))
   }
 
   (within, over)

@@ -21,7 +21,12 @@ spec fn can_make(pairs: [Weight], count: Int, load: Mass) -> Bool {
 }
 
 // `needed` has each load, and how far along `pairs` one has to go to make it.
-pub type Sums { pub readonly pairs: List<Weight>, needed: Map<Mass, Int> }
+pub type Sums {
+  pub readonly pairs: List<Weight>,
+  pub readonly loads: List<Mass>,
+  needed: Map<Mass, Int>,
+}
+  claim is_rising(@loads) and every load: Mass { @loads.has(load) == @needed.has(load) }
   claim is_table(@needed, @pairs, @pairs.size)
 
 spec fn is_table(needed: Map<Mass, Int>, pairs: [Weight], done: Int) -> Bool {
@@ -50,7 +55,7 @@ pub fn Sums.new(pairs: [Weight]) -> Sums {
     prove every load: Mass { can_make(pairs, at + 1, load) == needed.has(load) }
   }
 
-  Sums { pairs, needed }
+  Sums { pairs, loads: needed.keys().sorted(), needed }
 }
 
 // Adds the loads that one more pair makes possible.
@@ -69,14 +74,6 @@ pub spec fn is_rising(loads: [Mass]) -> Bool {
   every later in 0..loads.size {
     every earlier in 0..later { loads[earlier] <= loads[later] }
   }
-}
-
-// Returns the loads from lightest to heaviest.
-pub fn Sums.loads(self) -> List<Mass> {
-  claim every load: Mass { result.has(load) == @has(load) }
-  claim is_rising(result)
-
-  @needed.keys().sorted()
 }
 
 pub fn Sums.has(self, load: Mass) -> Bool { @needed.has(load) }

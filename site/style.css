@@ -46,3 +46,24 @@ h2 { margin: 0; font-size: 1.25rem; }
   line-height: 1.35;
   white-space: nowrap;
 }
+
+.lifter { color: var(--lifter); font-weight: 700; }
+
+.panel {
+  display: grid;
+  grid-template-columns: minmax(0, 1fr);
+  gap: 0.6rem;
+  padding: 1rem;
+  border: 1px solid var(--border);
+  border-radius: 0.75rem;
+  outline: none;
+  background: var(--card);
+}
+
+.panel > header { display: flex; flex-wrap: wrap; align-items: baseline; justify-content: space-between; gap: 0 1rem; }
+.panel > p { margin: 0; }
+
+/* A number and its unit read as one field. */
+.with-unit { display: flex; min-width: 0; }
+.with-unit input { flex: 1; width: 0; min-width: 0; border-radius: var(--radius) 0 0 var(--radius); }
+.with-unit select { flex: none; width: 3.7rem; margin-left: -1px; padding-inline: 0.5rem 1.5rem; border-radius: 0 var(--radius) var(--radius) 0; }

@@ -1,4 +1,5 @@
 import test_tabs { css, open_tab }
+import ./garage { open_garage, stacks }
 
 with test_tabs
 
@@ -9,4 +10,34 @@ test "both ends of every bar are drawn with the same plates, as mirror images" {
   expect tab.texts(css(".end-left .plate")) == tab.texts(css(".end-right .plate"))
   expect tab.count(css(`.end-left .plate:not([transform^="translate(-"])`)) == 0
   expect tab.count(css(`.end-right .plate[transform^="translate(-"]`)) == 0
+}
+
+test "changes are saved, and can be undone and redone" {
+  tab = open_garage([135])
+  tab.click("One fewer 45 lb")
+  tab.click("Undo")
+  expect stacks(tab) == ["45 lb"] and tab.is_disabled("Undo")
+  tab.click("Redo")
+  tab.press("ctrl+z")
+  expect stacks(tab) == ["45 lb"]
+  tab.press("ctrl+shift+z")
+  tab.reload()
+  expect stacks(tab) == ["35 lb, 10 lb"]
+}
+
+test "two tabs share the workout, and one can't undo over the other's change" {
+  tab = open_garage([135])
+  other = open_tab("/")
+  tab.click("One more 10 lb")
+  other.click("One more 25 lb")
+  expect tab.texts(css(".owned")) == ["2", "2", "3", "3"] and tab.is_disabled("Undo")
+  other.click("Undo")
+  expect tab.texts(css(".owned")) == ["2", "2", "2", "3"]
+}
+
+test "a damaged save gives way to the example, with a notice" {
+  tab = open_tab("/")
+  tab.store(:local, "workout", `{"rack":{"plates":[{"amount":0,"unit":"lb"}]}}`)
+  tab.reload()
+  expect tab.is_visible("Your saved workout couldn't be read, so this is the example.")
 }

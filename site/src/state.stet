@@ -1,11 +1,39 @@
-// The workout that's open, and its plan.
+// The workout that's saved in this browser, its history and its plan.
+import storage
+import extra/undo { History }
 import ./rules/example
 import ./rules/loads { Loads }
 import ./rules/plan { make_plan }
+import ./rules/workout { Workout }
 
-pub var workout = example.squat_day()
+var history = History<Workout>.new()
 
-live rack = @workout.rack
+// Undoing past another tab's change would erase it, so the history starts over there.
+live store = storage.slot("workout", example.squat_day(), on.outside_change: @history.clear())
+
+pub live workout = @store.value
+pub live is_unreadable = @store.is_unreadable
+pub live can_undo = @history.can_undo()
+pub live can_redo = @history.can_redo()
+
+pub live rack = @workout.rack
+pub live has_collars = @workout.bar.collar.mass() > 0
 pub live loads = Loads(@rack)
 pub live plan = make_plan(@workout, @loads)
-pub live has_collars = @workout.bar.collar.mass() > 0
+
+// Makes and saves one change, which Undo can take back.
+pub fn change<E>(make_change: pure fn(edit Workout) fails E) fails E {
+  before = copy @workout
+  @store.change(make_change)
+  if @workout != before { @history.record(before) }
+}
+
+pub fn undo_change() {
+  var shown = copy @workout
+  if @history.undo(edit shown) { @store.set(shown) }
+}
+
+pub fn redo_change() {
+  var shown = copy @workout
+  if @history.redo(edit shown) { @store.set(shown) }
+}

@@ -1,4 +1,5 @@
 // Everything that the lifters enter: their gear, their sets and the warm-ups' leeway.
+import json { Json }
 import ./rack { Rack }
 import ./stack { Stack, load_of }
 import ./weight { Amount, Mass, Weight, kg, lb }
@@ -6,7 +7,11 @@ import ./weight { Amount, Mass, Weight, kg, lb }
 pub const max_sets = 60
 pub const max_reps = 99
 
-pub type Lifter = first | second
+pub table Lifter | stand_in: Str {
+  first          | "You"
+  second         | "Partner"
+}
+
 pub type Reps = Int where 1 <= it <= max_reps
 pub type Rounding = down | up
 
@@ -64,5 +69,18 @@ pub data Workout {
   bar: Bar = Bar {},
   rack: Rack = Rack {},
   leeway: Leeway = Leeway {},
+  first_name: Text = "",
+  second_name: Text = "",
   sets: List<LiftSet> = [],
+}
+
+pub Workout is Json
+
+pub fn Workout.name_of(self, lifter: Lifter) -> Text {
+  name = if lifter == :first { @first_name } else { @second_name }
+  if name.is_blank() { lifter.stand_in } else { name.trim() }
+}
+
+pub fn Workout.rename(edit self, lifter: Lifter, name: Str) {
+  if lifter == :first { @first_name = name } else { @second_name = name }
 }

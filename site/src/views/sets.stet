@@ -8,15 +8,17 @@ import ./total { Total }
 
 pub view SetList() {
   <ul class="sets">
-    for step in state.plan.steps key step.set.id { <li><SetRow step={step}/></li> }
+    for at, step in state.plan.steps key step.set.id {
+      <li><SetRow number={at + 1} step={step}/></li>
+    }
   </ul>
   if state.plan.steps.last() is some(last) and not last.stack.is_empty() {
     <div class="finish">"To finish" <Instructions change={change_between(last.stack, [])}/></div>
   }
 }
 
-view SetRow(step: Step) {
-  <article class="set">
+view SetRow(number: Int, step: Step) {
+  <article class="set" id="set-{number}">
     <div class="aim">{step.set.target.label()}</div>
     <div class="loading">
       <Instructions change={step.change}/>

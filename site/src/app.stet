@@ -3,6 +3,7 @@ import widgets/shortcuts { Command, Listener }
 import widgets/toasts { ToastList }
 import widgets/tooltips { Tooltips }
 import ./state
+import ./views/add_sets { AddSets }
 import ./views/masthead { Masthead }
 import ./views/rack { RackPanel }
 import ./views/sets { SetList }
@@ -34,6 +35,7 @@ view Page() {
         </p>
       }
       <SetList/>
+      <AddSets/>
     </main>
     <aside>
       <BarPanel/>

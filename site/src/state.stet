@@ -4,7 +4,7 @@ import extra/undo { History }
 import ./rules/example
 import ./rules/loads { Loads }
 import ./rules/plan { make_plan }
-import ./rules/workout { Workout }
+import ./rules/workout { LiftSet, Workout }
 
 var history = History<Workout>.new()
 
@@ -36,4 +36,11 @@ pub fn undo_change() {
 pub fn redo_change() {
   var shown = copy @workout
   if @history.redo(edit shown) { @store.set(shown) }
+}
+
+// Does nothing if another tab has just removed the set.
+pub fn change_set(id: Int, make_change: pure fn(edit LiftSet)) {
+  change(it => if edit it.sets.first_where(set => set.id == id) is some(set) {
+    make_change(edit set)
+  })
 }

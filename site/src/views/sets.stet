@@ -1,29 +1,27 @@
-// The sets in the order that they're lifted, each with its bar.
-import ../rules/plan { Step }
+// The sets in the order that they're lifted.
 import ../rules/stack { change_between }
 import ../state
-import ./barbell { Barbell }
 import ./change { Instructions }
-import ./total { Total }
+import ./set_row { SetRow }
 
 pub view SetList() {
-  <ul class="sets">
-    for at, step in state.plan.steps key step.set.id {
-      <li><SetRow number={at + 1} step={step}/></li>
+  <section class="panel sets" aria-label="The workout" tabindex="-1">
+    <header>
+      <h2>"Set by set"</h2>
+      <button
+        class="small ghost"
+        disabled={state.plan.steps.is_empty()}
+        on.click={state.change(it => it.sets.clear())}
+      >
+        "Clear all sets"
+      </button>
+    </header>
+    if state.plan.steps.is_empty() {
+      <p class="empty">"There are no sets yet. Add some below, and each one gets its bar here."</p>
     }
-  </ul>
-  if state.plan.steps.last() is some(last) and not last.stack.is_empty() {
-    <div class="finish">"To finish" <Instructions change={change_between(last.stack, [])}/></div>
-  }
-}
-
-view SetRow(number: Int, step: Step) {
-  <article class="set" id="set-{number}">
-    <div class="aim">{step.set.target.label()}</div>
-    <div class="loading">
-      <Instructions change={step.change}/>
-      <Barbell stack={step.stack} has_collars={state.has_collars}/>
-    </div>
-    <Total total={step.total} target={step.set.target}/>
-  </article>
+    for at, step in state.plan.steps key step.set.id { <SetRow number={at + 1} step={step}/> }
+    if state.plan.steps.last() is some(last) and not last.stack.is_empty() {
+      <div class="finish">"To finish" <Instructions change={change_between(last.stack, [])}/></div>
+    }
+  </section>
 }

@@ -1,0 +1,92 @@
+// One set: what's asked for, how to load it, and what that weighs.
+import icons { Icon }
+import widgets/toasts
+import ../rules/editing { repeat_set, retarget }
+import ../rules/plan { Step }
+import ../rules/workout { Kind, LiftSet, Lifter, Reps, max_reps, max_sets }
+import ../state
+import ./barbell { Barbell }
+import ./change { Instructions }
+import ./fields { WeightField }
+import ./total { Total }
+
+pub view SetRow(number: Int, step: Step) {
+  <article class="set lifter-{step.set.lifter.name}" id="set-{number}" aria-label="Set {number}">
+    <Aim number={number} set={step.set}/>
+    <div class="loading">
+      <Instructions change={step.change}/>
+      <Barbell stack={step.stack} has_collars={state.has_collars}/>
+    </div>
+    <div class="outcome">
+      <Total total={step.total} target={step.set.target}/>
+      <div class="tools"><SetButtons number={number} id={step.set.id}/></div>
+    </div>
+  </article>
+}
+
+view Aim(number: Int, set: LiftSet) {
+  fn enter_reps(text: Str) {
+    if Reps.of(text.trim().to_int() else 0) is some(reps) {
+      state.change_set(set.id, it => it.reps = reps)
+    } else {
+      toasts.show("Reps are a whole number from 1 to {max_reps}.", kind: :warning)
+    }
+  }
+
+  <div class="aim">
+    <div class="who">
+      <span class="position" class.work={set.kind == :work}>{number}</span>
+      <select
+        class="lifter"
+        aria-label="Lifter of set {number}"
+        value={set.lifter}
+        on.change={state.change_set(set.id, it => it.lifter = value)}
+      >
+        for lifter in Lifter.all {
+          <option value={lifter.name}>{state.workout.name_of(lifter)}</option>
+        }
+      </select>
+      <select
+        aria-label="Kind of set {number}"
+        value={set.kind}
+        on.change={state.change_set(set.id, it => it.kind = value)}
+      >
+        for kind in Kind.all { <option value={kind.name}>{kind.label}</option> }
+      </select>
+    </div>
+    <div class="what">
+      <WeightField
+        label="Target of set {number}"
+        weight={set.target}
+        on.enter={state.change_set(set.id, it => retarget(edit it, value))}
+      />
+      "×"
+      <input
+        inputmode="numeric"
+        aria-label="Reps of set {number}"
+        value="{set.reps}"
+        on.change={enter_reps(value)}
+      />
+    </div>
+  </div>
+}
+
+view SetButtons(number: Int, id: Int) {
+  <button
+    class="icon small ghost"
+    aria-label="Repeat set {number}"
+    data-tip="Repeat this set"
+    disabled={state.workout.sets.size >= max_sets}
+    on.click={state.change(it => repeat_set(edit it.sets, id))}
+  >
+    <Icon name={icons.copy_plus}/>
+  </button>
+  <button
+    class="icon small ghost"
+    aria-label="Remove set {number}"
+    data-tip="Remove this set"
+    on.click={state.change(it => it.sets.retain(set => set.id != id))}
+  >
+    <Icon name={icons.trash_2}/>
+  </button>
+}

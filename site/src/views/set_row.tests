@@ -1,0 +1,57 @@
+import test_tabs { css }
+import ../garage { open_garage, stacks, totals }
+
+with test_tabs
+
+test "each set says what to take off, outermost first, and what to put on" {
+  tab = open_garage([95, 255, 255, 65])
+  expect stacks(tab) == ["25 lb", "25 lb, 45 lb, 35 lb", "25 lb, 45 lb, 35 lb", "10 lb"]
+  expect tab.texts(css(".instructions")) == [
+    "On 25 lb",
+    "On 45 lb 35 lb",
+    "Leave the bar as it is",
+    "Off 35 lb 45 lb 25 lb On 10 lb",
+    "Off 10 lb",
+  ]
+}
+
+test "changing one target plans its neighbors again" {
+  tab = open_garage([135, 185])
+  expect stacks(tab) == ["45 lb", "45 lb, 25 lb"]
+  tab.type("Target of set 1", "95")
+  tab.press("enter")
+  expect stacks(tab) == ["25 lb", "25 lb, 45 lb"]
+}
+
+test "only a warm-up strays, and only as far as it may" {
+  tab = open_garage([115, 135])
+  tab.type("Warm-ups may stray", "20")
+  tab.type("Warm-ups may stray, unit", "lb")
+  expect totals(tab) == ["115 lb", "135 lb"] and stacks(tab) == ["35 lb", "35 lb, 10 lb"]
+  tab.type("Kind of set 1", "Warm-up")
+  expect stacks(tab) == ["45 lb", "45 lb"]
+  tab.type("Warm-ups may stray", "19.9")
+  tab.press("enter")
+  expect totals(tab) == ["115 lb", "135 lb"]
+}
+
+test "a set's lifter and reps are saved, and impossible reps are turned down" {
+  tab = open_garage([135, 95])
+  tab.type("Lifter of set 2", "Partner")
+  tab.type("Reps of set 2", "12")
+  tab.type("Reps of set 1", "0")
+  tab.press("enter")
+  expect tab.value("Reps of set 1") == "5"
+  tab.reload()
+  expect tab.value("Lifter of set 2") == "second" and tab.value("Reps of set 2") == "12"
+}
+
+test "sets are repeated, removed and cleared, and Undo brings them back" {
+  tab = open_garage([95, 135, 185])
+  tab.click("Repeat set 1")
+  tab.click("Remove set 3")
+  tab.click("Clear all sets")
+  expect totals(tab).is_empty() and tab.has_text(css(".sets"), "There are no sets yet.")
+  tab.click("Undo")
+  expect totals(tab) == ["95 lb", "95 lb", "185 lb"]
+}

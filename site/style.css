@@ -67,3 +67,18 @@ h2 { margin: 0; font-size: 1.25rem; }
 .with-unit { display: flex; min-width: 0; }
 .with-unit input { flex: 1; width: 0; min-width: 0; border-radius: var(--radius) 0 0 var(--radius); }
 .with-unit select { flex: none; width: 3.7rem; margin-left: -1px; padding-inline: 0.5rem 1.5rem; border-radius: 0 var(--radius) var(--radius) 0; }
+
+/* A line that runs under the whole of a set. */
+.notice {
+  display: flex;
+  flex-wrap: wrap;
+  grid-column: 1 / -1;
+  align-items: center;
+  justify-content: center;
+  gap: 0.2rem 0.7rem;
+  padding: 0.35rem 0.5rem;
+  border-radius: var(--radius);
+  background: light-dark(#fff1cc, #3a2c0a);
+  color: light-dark(#6b4300, #ffd98a);
+  font-size: 0.82rem;
+}

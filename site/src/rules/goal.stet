@@ -48,7 +48,21 @@ pub spec fn Goal.suits(self, set: LiftSet, bar: Bar, leeway: Leeway, rack: Rack)
     and @low <= true_load(@plain) <= @high
     and @is_pinned == (set.pin is some(pin) and rack.can_load(pin))
     and (if @is_pinned { set.pin == some(@plain) })
-    and (@is_pinned or set.rounding is not none or @is_tight(slack_for(set, leeway), rack))
+    and (@is_pinned
+      or @is_rounded(set.rounding)
+      or (not @needs_rounding(set.rounding) and @is_tight(slack_for(set, leeway), rack)))
+}
+
+pub spec fn Goal.needs_rounding(self, rounding: Rounding?) -> Bool {
+  rounding is not none and true_load(@plain) != @ideal
+}
+
+// The target can't be made, and the goal allows only the nearest load on the chosen side.
+pub spec fn Goal.is_rounded(self, rounding: Rounding?) -> Bool {
+  side = rounding else return false
+  chosen = if side == :down { @nearest.below } else { @nearest.above }
+  (if @nearest.below is some(stack) { true_load(stack) < @ideal })
+    and if chosen is some(stack) { @low == true_load(stack) and @high == @low }
 }
 
 // Every load that the goal allows is within the slack, or else as close as any stack can be.

@@ -40,11 +40,18 @@ spec fn is_close(step: Step, workout: Workout) -> Bool {
   target = step.set.target.mass()
   miss = (step.total - target).abs()
   step.is_pinned
-    or step.set.rounding is not none
+    or (step.set.rounding is not none and step.is_flagged())
     or miss <= slack_for(step.set, workout.leeway)
     or every other: Stack {
       if workout.rack.can_load(other) { miss <= (workout.bar.true_total(other) - target).abs() }
     }
+}
+
+// If he chose a side for a target that can't be made, the set gets the nearest load on that side.
+spec fn keeps_rounding(step: Step) -> Bool {
+  side = step.set.rounding else return true
+  chosen = if side == :down { step.below } else { step.above }
+  step.is_pinned or not step.is_flagged() or chosen is none or chosen == step.total
 }
 
 // No stack comes nearer to the target, from either side, than the loads that the step names.
@@ -59,7 +66,7 @@ spec fn names_nearest(step: Step, workout: Workout) -> Bool {
   }
 }
 
-// Those loads can be made. So a step is flagged just when its target can't be.
+// The loads that it names can be made.
 spec fn names_real_loads(step: Step, workout: Workout) -> Bool {
   target = step.set.target.mass()
   (if step.below is some(below) { below <= target and can_make(below, workout) })
@@ -77,8 +84,20 @@ spec fn keeps_rules(step: Step, workout: Workout) -> Bool {
   is_real(step, workout)
     and keeps_pin(step, workout)
     and is_close(step, workout)
+    and keeps_rounding(step)
     and names_nearest(step, workout)
     and names_real_loads(step, workout)
+}
+
+// A set is flagged just when no stack makes its target. A work set that has no flag and no pin
+// weighs exactly what was asked for, so nobody lifts the wrong weight without being told.
+pub proof fn no_silent_miss(step: Step, workout: Workout) {
+  spec target = step.set.target.mass()
+
+  require keeps_rules(step, workout)
+
+  claim step.is_flagged() == not can_make(target, workout)
+  claim step.is_flagged() or step.is_pinned or step.set.kind == :warm_up or step.total == target
 }
 
 // `loads` is passed in so that it's only worked out again when the rack changes.

@@ -8,6 +8,7 @@ import ../state
 import ./barbell { Barbell }
 import ./change { Instructions }
 import ./fields { WeightField }
+import ./flag { Flag }
 import ./total { Total }
 
 pub view SetRow(number: Int, step: Step) {
@@ -21,6 +22,7 @@ pub view SetRow(number: Int, step: Step) {
       <Total total={step.total} target={step.set.target}/>
       <div class="tools"><SetButtons number={number} id={step.set.id}/></div>
     </div>
+    if step.is_flagged() { <Flag number={number} step={step}/> }
   </article>
 }
 

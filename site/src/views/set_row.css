@@ -18,10 +18,9 @@
   field-sizing: content;
   width: auto;
   min-width: 0;
-  padding-inline: 0.4rem 1.4rem;
+  padding-inline: 0.3rem 1.7rem;
   border-color: transparent;
   background-color: transparent;
-  background-position: right 0.2rem center;
   box-shadow: none;
   text-overflow: ellipsis;
 }
@@ -43,9 +42,11 @@
 
 .position.work { background: var(--lifter); color: var(--card); }
 .outcome { display: flex; flex-wrap: wrap; align-items: center; justify-content: space-between; gap: 0.4rem; }
-.tools { display: flex; gap: 0.15rem; }
+.tools { display: flex; }
+.pin { padding-inline: 0.4rem; }
+.pin[aria-pressed="true"] { background: var(--foreground); color: var(--background); }
 
 @container sets (width >= 40rem) {
-  .set { grid-template-columns: 13rem minmax(0, 1fr) 10.5rem; }
+  .set { grid-template-columns: 14rem minmax(0, 1fr) 10.5rem; }
   .outcome { flex-direction: column; align-items: end; text-align: end; }
 }

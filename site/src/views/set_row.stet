@@ -3,16 +3,23 @@ import icons { Icon }
 import widgets/toasts
 import ../rules/editing { repeat_set, retarget }
 import ../rules/plan { Step }
+import ../rules/stack { describe }
 import ../rules/workout { Kind, LiftSet, Lifter, Reps, max_reps, max_sets }
 import ../state
 import ./barbell { Barbell }
 import ./change { Instructions }
 import ./fields { WeightField }
 import ./flag { Flag }
+import ./stack_editor { StackEditor }
 import ./total { Total }
 
 pub view SetRow(number: Int, step: Step) {
-  <article class="set lifter-{step.set.lifter.name}" id="set-{number}" aria-label="Set {number}">
+  <article
+    class="set lifter-{step.set.lifter.name}"
+    class.pinned={step.is_pinned}
+    id="set-{number}"
+    aria-label="Set {number}"
+  >
     <Aim number={number} set={step.set}/>
     <div class="loading">
       <Instructions change={step.change}/>
@@ -20,9 +27,17 @@ pub view SetRow(number: Int, step: Step) {
     </div>
     <div class="outcome">
       <Total total={step.total} target={step.set.target}/>
-      <div class="tools"><SetButtons number={number} id={step.set.id}/></div>
+      <div class="tools">
+        <PinButtons number={number} step={step}/>
+        <SetButtons number={number} id={step.set.id}/>
+      </div>
     </div>
     if step.is_flagged() { <Flag number={number} step={step}/> }
+    if step.set.pin is some(pin) and not step.is_pinned {
+      <div class="notice lost-pin">
+        "This set was pinned to {describe(pin)}. You no longer have the plates for that."
+      </div>
+    }
   </article>
 }
 
@@ -71,6 +86,40 @@ view Aim(number: Int, set: LiftSet) {
       />
     </div>
   </div>
+}
+
+view PinButtons(number: Int, step: Step) {
+  var is_editing = false
+  live has_pin = step.set.pin is not none
+
+  fn toggle_pin() {
+    pin = if @has_pin { none } else { some(step.stack) }
+    state.change_set(step.set.id, it => it.pin = copy pin)
+  }
+
+  <button
+    class="small ghost pin"
+    aria-label="Pin set {number}"
+    aria-pressed={@has_pin}
+    data-tip={
+      if @has_pin { "Unpin this stack" } else { "Pin this stack, and plan the rest around it" }
+    }
+    on.click={toggle_pin()}
+  >
+    <Icon name={icons.pin}/>
+    if @has_pin { "Pinned" } else { "Pin" }
+  </button>
+  <button
+    class="icon small ghost"
+    aria-label="Build the stack for set {number}"
+    data-tip="Build this stack yourself"
+    on.click={@is_editing = true}
+  >
+    <Icon name={icons.pencil}/>
+  </button>
+  if @is_editing {
+    <StackEditor number={number} step={step} on.close={@is_editing = false}/>
+  }
 }
 
 view SetButtons(number: Int, id: Int) {

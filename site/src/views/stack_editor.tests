@@ -1,0 +1,82 @@
+import test_tabs { BrowserTab, css, open_tab }
+import ../garage { open_garage, stacks, totals }
+
+with test_tabs
+
+// Replaces the first set's 35 with a 10 and a 25, and leaves the editor open.
+fn rebuild_first_set() -> BrowserTab {
+  tab = open_garage([115, 205])
+  expect stacks(tab) == ["35 lb", "35 lb, 45 lb"]
+  tab.click("Build the stack for set 1")
+  tab.click("Take off 35 lb")
+  tab.click("Put on 10 lb")
+  expect tab.texts(css("dialog .total")) == ["65 lb 29.5 kg · 50 lb under"]
+  tab.click("Put on 25 lb")
+  tab
+}
+
+test "a pinned stack is kept in its order, and the others are planned around it" {
+  tab = rebuild_first_set()
+  expect tab.is_disabled("Put on 25 lb") and not tab.is_disabled("Put on 35 lb")
+  tab.click("Pin this stack")
+  tab.reload()
+  expect stacks(tab) == ["10 lb, 25 lb", "10 lb, 25 lb, 45 lb"]
+  tab.click("Pin set 1")
+  expect stacks(tab) == ["35 lb", "35 lb, 45 lb"]
+}
+
+test "plates can be put in order, by a button or one at a time" {
+  tab = rebuild_first_set()
+  if each(true, false) {
+    tab.click("Heaviest inside")
+  } else {
+    tab.press_in("Move 25 lb", "space")
+    tab.press("left")
+    tab.press("space")
+  }
+
+  tab.click("Pin this stack")
+  expect stacks(tab)[0] == "25 lb, 10 lb"
+}
+
+test "an editor that's closed changes nothing, and starts afresh" {
+  tab = rebuild_first_set()
+  if each(true, false) { tab.click("Cancel") } else { tab.press("escape") }
+  expect stacks(tab)[0] == "35 lb" and tab.is_disabled("Undo")
+  tab.click("Build the stack for set 1")
+  expect tab.texts(css("dialog .end-left .plate")) == ["35 lb"]
+}
+
+test "a stack can't be pinned once another tab has taken its plates" {
+  tab = rebuild_first_set()
+  open_tab("/").click("One fewer 25 lb")
+  expect tab.is_disabled("Pin this stack")
+}
+
+test "a pin outlasts changes to other sets, but not to its own target" {
+  tab = open_garage([135, 185])
+  tab.click("Pin set 2")
+  tab.type("Target of set 1", "95")
+  tab.press("enter")
+  expect stacks(tab) == ["25 lb", "45 lb, 25 lb"]
+  tab.type("Target of set 2", "165")
+  tab.press("enter")
+  expect totals(tab) == ["95 lb", "165 lb"] and tab.texts(css(".pin")) == ["Pin", "Pin"]
+}
+
+test "a pin gives way while its plates are missing, and says so" {
+  tab = open_garage([135])
+  tab.click("Pin set 1")
+  tab.click("One fewer 45 lb")
+  expect stacks(tab) == ["35 lb, 10 lb"]
+  expect tab.has_text(css(".lost-pin"), "This set was pinned to 45 lb.")
+  tab.click("One more 45 lb")
+  expect tab.count(css(".set.pinned")) == 1 and tab.count(css(".lost-pin")) == 0
+}
+
+test "pinning straight after typing a target pins the stack for the new one" {
+  tab = open_garage([135])
+  tab.type("Target of set 1", "95")
+  tab.click("Pin set 1")
+  expect stacks(tab) == ["25 lb"] and tab.texts(css(".pin")) == ["Pinned"]
+}

@@ -1,27 +1,69 @@
 // The sets in the order that they're lifted.
+import icons { Icon }
+import extra/sortable { Sortable }
+import widgets/menus { Menu, MenuItem }
+import ../rules/order { Order, arrange }
+import ../rules/plan { Step, make_plan }
 import ../rules/stack { change_between }
+import ../rules/workout { Workout }
 import ../state
 import ./change { Instructions }
 import ./set_row { SetRow }
 
+data Numbered { number: Int, step: Step }
+
 pub view SetList() {
+  live steps = state.plan.steps
+  live rows = List.filled_by(@steps.size, at => Numbered { number: at + 1, step: @steps[at] })
+
   <section class="panel sets" aria-label="The workout" tabindex="-1">
     <header>
       <h2>"Set by set"</h2>
-      <button
-        class="small ghost"
-        disabled={state.plan.steps.is_empty()}
-        on.click={state.change(it => it.sets.clear())}
-      >
-        "Clear all sets"
-      </button>
+      if not @steps.is_empty() { <ListButtons/> }
     </header>
-    if state.plan.steps.is_empty() {
+    if @steps.is_empty() {
       <p class="empty">"There are no sets yet. Add some below, and each one gets its bar here."</p>
+    } else {
+      <Sortable
+        class="rows"
+        items={@rows}
+        id={it => it.step.set.id}
+        name={it => "set {it.number}"}
+        label="Sets"
+        by_handle_only
+        on.move={state.change(it => value.apply(edit it.sets, set => set.id))}
+      >
+        view row(it) { <SetRow number={it.number} step={it.step}/> }
+      </Sortable>
     }
-    for at, step in state.plan.steps key step.set.id { <SetRow number={at + 1} step={step}/> }
-    if state.plan.steps.last() is some(last) and not last.stack.is_empty() {
+    if @steps.last() is some(last) and not last.stack.is_empty() {
       <div class="finish">"To finish" <Instructions change={change_between(last.stack, [])}/></div>
     }
   </section>
+}
+
+view ListButtons() {
+  live is_shared = Set.of(state.workout.sets.map(set => set.lifter)).size > 1
+
+  <div class="buttons">
+    if @is_shared {
+      <Menu class="small">
+        view label() { <Icon name={icons.arrow_up_down}/> "Share the bar" }
+        for order in Order.all { <OrderItem order={order}/> }
+      </Menu>
+    }
+    <button class="small ghost" on.click={state.change(it => it.sets.clear())}>
+      "Clear all sets"
+    </button>
+  </div>
+}
+
+// Each order is planned while the menu is open, so that its price is known before it's picked.
+view OrderItem(order: Order) {
+  live arranged = Workout { ..state.workout, sets: arrange(state.workout.sets, order) }
+  live moves = make_plan(@arranged, state.loads).moves
+
+  <MenuItem on.click={state.change(it => it.sets = arrange(it.sets, order))}>
+    "{order.label} " <small class="price">"{@moves} changes"</small>
+  </MenuItem>
 }

@@ -1,0 +1,30 @@
+import test_tabs { css, role }
+import ../garage { open_garage, stacks, totals }
+
+with test_tabs
+
+test "a set that's moved takes its pin along" {
+  tab = open_garage([95, 135, 185])
+  tab.click("Pin set 3")
+  pinned = stacks(tab)[2]
+  tab.press_in("Move set 3", "space")
+  tab.press("up")
+  tab.press("space")
+  expect totals(tab) == ["95 lb", "185 lb", "135 lb"]
+  expect tab.texts(css(".pin")) == ["Pin", "Pinned", "Pin"] and stacks(tab)[1] == pinned
+}
+
+test "each way to share the bar shows its changes before it's picked" {
+  tab = open_garage([135, 135, 95, 95])
+  expect not tab.is_visible("Share the bar")
+  tab.type("Lifter of set 3", "Partner")
+  tab.type("Lifter of set 4", "Partner")
+  tab.click("Share the bar")
+  expect tab.texts(role(:menuitem)) == [
+    "Take turns 8 changes",
+    "Lighter set goes next 4 changes",
+    "One lifter, then the other 4 changes",
+  ]
+  tab.click("Take turns 8 changes")
+  expect totals(tab) == ["135 lb", "95 lb", "135 lb", "95 lb"]
+}

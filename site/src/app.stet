@@ -5,6 +5,7 @@ import widgets/tooltips { Tooltips }
 import ./state
 import ./views/add_sets { AddSets }
 import ./views/masthead { Masthead }
+import ./views/overview { Overview }
 import ./views/rack { RackPanel }
 import ./views/sets { SetList }
 import ./views/settings { BarPanel, LiftersPanel }
@@ -34,6 +35,7 @@ view Page() {
           "Your saved workout couldn't be read, so this is the example."
         </p>
       }
+      if not state.plan.steps.is_empty() { <Overview plan={state.plan}/> }
       <SetList/>
       <AddSets/>
     </main>

@@ -38,8 +38,8 @@ pub fn arrange(sets: [LiftSet], order: Order) -> List<LiftSet> {
 
 fn is_leaders_turn(
   order: Order,
-  next_lead: LiftSet?,
-  next_follow: LiftSet?,
+  next_lead: read LiftSet?,
+  next_follow: read LiftSet?,
   sets_ahead: Int,
 ) -> Bool {
   lead = next_lead else return false

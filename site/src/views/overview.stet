@@ -1,0 +1,63 @@
+// The whole plan at a glance: how many changes it takes, and which plates stay on.
+import icons { Icon }
+import ../rules/plan { Plan, Step }
+import ../rules/stays { stays_of }
+import ./plate { paint }
+import ./total { total_label }
+
+pub view Overview(plan: Plan) {
+  <section class="panel" aria-label="The plan at a glance">
+    <header>
+      <h2><b>{plan.moves}</b>" plate changes on each end"</h2>
+      if plan.unplanned_moves > plan.moves {
+        <span class="badge success saving">
+          "{plan.unplanned_moves - plan.moves} fewer than big plates first"
+        </span>
+      }
+    </header>
+    <Timeline steps={plan.steps}/>
+    <p class="muted caption">
+      "Each block is a plate, for as long as it stays on. The innermost are at the bottom. "
+      if plan.is_best {
+        around_pins = if plan.steps.any(step => step.is_pinned) {
+          " that keeps your pins"
+        } else {
+          ""
+        }
+        "From empty bar to empty bar, no plan{around_pins} takes fewer changes."
+      } else {
+        "There were too many stacks to try them all, so a shorter plan may exist."
+      }
+    </p>
+  </section>
+}
+
+view Timeline(steps: [Step]) {
+  live stays = stays_of(steps.map(step => step.stack))
+  live tallest = steps.map(step => step.stack.size).max() else 0
+
+  <div class="timeline">
+    for at, stay in @stays key at {
+      <span
+        class="stay plate-tag {paint(stay.plate)}"
+        style.grid-area="{@tallest - stay.depth} / {stay.first + 1} / auto / {stay.last + 2}"
+      >
+        {stay.plate.label()}
+      </span>
+    }
+    for at, step in steps key at {
+      <button
+        class="plain stop lifter-{step.set.lifter.name}"
+        style.grid-area="{@tallest + 1} / {at + 1}"
+        aria-label="Go to set {at + 1}"
+        on.click={Window.scroll_to("set-{at + 1}")}
+      >
+        <span class="lifter">
+          {at + 1}
+          if step.is_pinned { <Icon name={icons.pin}/> }
+        </span>
+        <small>{total_label(step.total, step.set.target)}</small>
+      </button>
+    }
+  </div>
+}

@@ -1,0 +1,30 @@
+import test_tabs { css }
+import ../garage { open_garage }
+
+with test_tabs
+
+test "the overview counts the changes, and what planning saved" {
+  // The 25 goes on, the 45 goes on and off, and the 25 comes off. With the 45 inside, the 25 would
+  // go on and off three times.
+  tab = open_garage([95, 185, 95])
+  expect tab.is_visible("4 plate changes on each end")
+  expect tab.texts(css(".saving")) == ["4 fewer than big plates first"]
+  expect tab.has_text(css(".caption"), "no plan takes fewer changes.")
+
+  tab.click("Build the stack for set 2")
+  tab.click("Heaviest inside")
+  tab.click("Pin this stack")
+  expect tab.is_visible("8 plate changes on each end") and tab.count(css(".saving")) == 0
+  expect tab.has_text(css(".caption"), "no plan that keeps your pins takes fewer changes.")
+}
+
+test "a plate's block covers just the sets that it stays on for" {
+  tab = open_garage([95, 185, 95])
+  expect tab.texts(css(".stay")) == ["25 lb", "45 lb"]
+  expect tab.texts(css(".stop")) == ["1 95 lb", "2 185 lb", "3 95 lb"]
+  inner = tab.bounding_box(css(".stay", text: "25 lb"))
+  outer = tab.bounding_box(css(".stay", text: "45 lb"))
+  second = tab.bounding_box("Go to set 2")
+  expect outer.x == second.x and outer.width == second.width and outer.y < inner.y
+  expect inner.x == tab.bounding_box("Go to set 1").x and inner.width > 3.0 * second.width
+}

@@ -1,6 +1,7 @@
 // The page's title, and the buttons that act on the whole workout.
 import icons { Icon }
 import ../state
+import ./lifting { LiftButton }
 
 pub view Masthead() {
   <header>
@@ -26,5 +27,6 @@ pub view Masthead() {
     >
       <Icon name={icons.redo_2}/>
     </button>
+    <LiftButton/>
   </header>
 }

@@ -1,0 +1,116 @@
+// One set at a time, large enough to read from across the garage.
+import icons { Icon }
+import widgets/dialog { Dialog }
+import ../rules/plan { Step }
+import ../rules/stack { change_between }
+import ../state
+import ./barbell { Barbell }
+import ./change { Instructions }
+import ./flag { Flag }
+import ./total { Total }
+
+// A set is known by its id, so that the lifters keep their place if they stop to edit the workout.
+type Place = start | set(id: Int) | finish
+
+pub view LiftButton() {
+  var is_open = false
+  var place = Place.start
+  live steps = state.plan.steps
+  live at: Int = match @place {
+    :start => 0
+    :set(id) => @steps.find_where(step => step.set.id == id) else 0
+    :finish => @steps.size
+  }
+
+  // A removed set's id may be given to a new one, which isn't where they stopped.
+  task forget_removed_set {
+    run while @place is :set(id) and not @steps.any(step => step.set.id == id)
+
+    @place = :start
+  }
+
+  fn go_to(position: Int) {
+    if position < 0 { return }
+    @place = if @steps.get(position) is some(step) { :set(step.set.id) } else { :finish }
+  }
+
+  fn close() {
+    @is_open = false
+    if @place == :finish { @place = :start }
+  }
+
+  <button class="primary" disabled={@steps.is_empty()} on.click={@is_open = true}>
+    <Icon name={icons.play}/>
+    if 0 < @at < @steps.size { "Resume set {@at + 1}" } else { "Start lifting" }
+  </button>
+  if @is_open and not @steps.is_empty() {
+    <Session steps={@steps} at={@at} on.go={go_to(value)} on.close={close()}/>
+  }
+}
+
+// `at` goes one past the last set, for clearing the bar.
+view Session(steps: [Step], at: Int, on.go: Int, on.close) {
+  <Dialog
+    class="session"
+    aria-label="Lifting"
+    on.close={on.close()}
+    on.keydown.left={on.go(at - 1)}
+    on.keydown.right={on.go(at + 1)}
+  >
+    <header>
+      <nav aria-label="Sets">
+        for index, step in steps key index {
+          <button
+            class="plain tick lifter-{step.set.lifter.name}"
+            class.reached={index <= at}
+            aria-label="Skip to set {index + 1}"
+            on.click={on.go(index)}
+          ></button>
+        }
+      </nav>
+      <button class="icon ghost" aria-label="Close" on.click={on.close()}>
+        <Icon name={icons.x}/>
+      </button>
+    </header>
+    <div class="stage" aria-live="polite">
+      if steps.get(at) is some(step) {
+        <CurrentSet number={at + 1} count={steps.size} step={step}/>
+      } else if steps.last() is some(last) {
+        <h2>"That's the workout"</h2>
+        <Barbell stack={[]} has_collars={false}/>
+        <div class="large"><Instructions change={change_between(last.stack, [])}/></div>
+      }
+    </div>
+    <footer>
+      <button aria-disabled={at == 0} on.click={on.go(at - 1)}>"Back"</button>
+      <button
+        class="primary"
+        autofocus
+        on.click={if at < steps.size { on.go(at + 1) } else { on.close() }}
+      >
+        if at + 1 < steps.size {
+          "Next set"
+        } else if at < steps.size {
+          "Clear the bar"
+        } else {
+          "Done"
+        }
+      </button>
+    </footer>
+  </Dialog>
+}
+
+view CurrentSet(number: Int, count: Int, step: Step) {
+  <hgroup class="lifter-{step.set.lifter.name}">
+    <h2 class="lifter">
+      "{state.workout.name_of(step.set.lifter)}: {step.set.reps.with_noun("rep", "reps")}"
+    </h2>
+    <p>"Set {number} of {count} · {step.set.kind.label}"</p>
+  </hgroup>
+  <div class="large"><Total total={step.total} target={step.set.target}/></div>
+  <Barbell stack={step.stack} has_collars={state.has_collars}/>
+  <div class="large"><Instructions change={step.change}/></div>
+  <div class="remark">
+    if step.is_flagged() { <Flag number={number} step={step}/> }
+  </div>
+}

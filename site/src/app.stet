@@ -2,6 +2,7 @@
 import widgets/shortcuts { Command, Listener }
 import widgets/toasts { ToastList }
 import widgets/tooltips { Tooltips }
+import ./rules/workout { Workout }
 import ./state
 import ./views/add_sets { AddSets }
 import ./views/masthead { Masthead }
@@ -30,16 +31,13 @@ view Page() {
   <div class="page" on.keydown={if @listener.press(event, commands) is some(id) { run(id) }}>
     <Masthead/>
     <main>
-      if state.is_unreadable {
-        <p class="alert warning" role="alert">
-          "Your saved workout couldn't be read, so this is the example."
-        </p>
-      }
+      if state.is_example { <Welcome/> }
+      <Jumps/>
       if not state.plan.steps.is_empty() { <Overview plan={state.plan}/> }
       <SetList/>
       <AddSets/>
     </main>
-    <aside>
+    <aside id="gear">
       <BarPanel/>
       <RackPanel/>
       <LiftersPanel/>
@@ -47,4 +45,28 @@ view Page() {
     <ToastList/>
     <Tooltips/>
   </div>
+}
+
+view Welcome() {
+  fn start_empty() {
+    state.change(it => it = Workout {})
+    Window.focus("new-plate")
+  }
+
+  <div class="welcome">
+    if state.is_unreadable {
+      <span role="alert">"Your saved workout couldn't be read, so this is the example."</span>
+    } else {
+      <span>"This is an example squat day. Change anything, and the plan follows."</span>
+    }
+    <button class="link" on.click={start_empty()}>"Start empty"</button>
+  </div>
+}
+
+// On a narrow screen, the forms come after a long list of sets.
+view Jumps() {
+  <nav class="jumps" aria-label="On this page">
+    <button on.click={Window.scroll_to("gear")}>"Bar and plates"</button>
+    <button on.click={Window.scroll_to("add-sets")}>"Add sets"</button>
+  </nav>
 }

@@ -41,3 +41,16 @@ test "a damaged save gives way to the example, with a notice" {
   tab.reload()
   expect tab.is_visible("Your saved workout couldn't be read, so this is the example.")
 }
+
+test "a first visit shows an example, which can be swapped for an empty garage" {
+  tab = open_tab("/")
+  tab.click("Start empty")
+  expect tab.count(css(".set, .stock, .welcome")) == 0 and tab.is_focused("New plate")
+  tab.click("Undo")
+  expect tab.count(css(".set")) == 9
+}
+
+test "no run of clicks and keys breaks the page" {
+  set_time_limit(120s)
+  open_tab("/").run_random_steps(80)
+}

@@ -12,6 +12,7 @@ var history = History<Workout>.new()
 live store = storage.slot("workout", example.squat_day(), on.outside_change: @history.clear())
 
 pub live workout = @store.value
+pub live is_example = @store.found is none
 pub live is_unreadable = @store.is_unreadable
 pub live can_undo = @history.can_undo()
 pub live can_redo = @history.can_redo()
@@ -23,8 +24,13 @@ pub live plan = make_plan(@workout, @loads)
 
 // Makes and saves one change, which Undo can take back.
 pub fn change<E>(make_change: pure fn(edit Workout) fails E) fails E {
-  before = copy @workout
-  @store.change(make_change)
+  // This is read from storage, which may have another tab's change that the page hasn't heard of.
+  before = @store.change(saved => {
+    newest = copy saved
+    make_change(edit saved)
+    newest
+  })
+
   if @workout != before { @history.record(before) }
 }
 

@@ -48,7 +48,13 @@ pub view AddSets() {
     none
   }
 
-  <form class="panel" aria-label="New sets" on.submit={@problem = add()} on.input={@problem = none}>
+  <form
+    class="panel"
+    id="add-sets"
+    aria-label="New sets"
+    on.submit={@problem = add()}
+    on.input={@problem = none}
+  >
     <h2>"Add sets"</h2>
     <div class="fields">
       <label>

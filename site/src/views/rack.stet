@@ -75,6 +75,7 @@ view NewSizeForm() {
     <span class="with-unit">
       <input
         inputmode="decimal"
+        id="new-plate"
         aria-label="New plate"
         placeholder="Size"
         value={edit @typed}

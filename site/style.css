@@ -9,10 +9,11 @@
   --plate-edge: light-dark(#0005, #000a);
   --lifter-first: light-dark(#b93a09, #ff9a66);
   --lifter-second: light-dark(#0b6f80, #5fd0e0);
+  scroll-padding-top: 5.5rem;
   print-color-adjust: exact;
 }
 
-body { background: var(--floor); }
+html, body { background: var(--floor); }
 h1, h2 { letter-spacing: 0.02em; text-transform: uppercase; }
 h2 { margin: 0; font-size: 1.25rem; }
 
@@ -81,4 +82,10 @@ h2 { margin: 0; font-size: 1.25rem; }
   background: light-dark(#fff1cc, #3a2c0a);
   color: light-dark(#6b4300, #ffd98a);
   font-size: 0.82rem;
+}
+
+/* A printout is for the garage wall, so it has just the plan. */
+@media print {
+  .page :is(aside, form, .welcome, .jumps, .tools, .buttons), .page > header button { display: none !important; }
+  .set { break-inside: avoid; }
 }

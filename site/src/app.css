@@ -2,10 +2,10 @@
   display: grid;
   grid-template-columns: minmax(0, 1fr);
   align-items: start;
-  gap: 1rem;
+  gap: 0.5rem 1rem;
   max-width: 84rem;
   margin-inline: auto;
-  padding: 1.25rem clamp(0.6rem, 2vw, 1.5rem) 3rem;
+  padding: 0.5rem clamp(0.6rem, 2vw, 1.5rem) 3rem;
 }
 
 main, aside { display: grid; grid-template-columns: minmax(0, 1fr); align-items: start; gap: 1rem; }
@@ -24,7 +24,7 @@ aside { grid-template-columns: repeat(auto-fit, minmax(min(18rem, 100%), 1fr)); 
 .jumps { display: flex; gap: 0.5rem; }
 .jumps button { flex: 1; border-color: var(--border); background: var(--card); }
 
-@media screen and (width >= 60rem) {
+@media screen and (width >= 68rem) {
   .page { grid-template-columns: minmax(0, 1fr) 19rem; }
   .jumps { display: none; }
 }

@@ -11,9 +11,9 @@ const plates: List<(Weight, Size)> = [
 const sets: List<(Lifter, Kind, Amount, Reps)> = [
   (:first, :warm_up, 135, 8),
   (:second, :warm_up, 70, 8),
-  (:first, :warm_up, 185, 5),
-  (:second, :warm_up, 95, 5),
-  (:first, :warm_up, 275, 3),
+  (:first, :warm_up, 190, 5),
+  (:second, :warm_up, 100, 5),
+  (:first, :warm_up, 270, 3),
   (:second, :work, 120, 5),
   (:first, :work, 320, 5),
   (:second, :work, 120, 5),

@@ -30,4 +30,5 @@ nav { display: flex; flex: 1; gap: 2px; min-width: 0; }
 .large { font-size: clamp(1.35rem, 4vmin, 2.2rem); }
 .remark { min-height: 2.6rem; }
 footer button { flex: 1; min-height: 3.4rem; font-size: 1.2rem; }
+footer [aria-disabled="true"] { opacity: 0.4; }
 footer .primary { flex: 3; }

@@ -26,3 +26,10 @@ h2 b { color: var(--primary-text); font-size: 2.2em; line-height: 1; }
 
 .stop:hover { background: var(--muted); }
 .stop small { font-size: 0.72rem; }
+
+@media (width < 34rem) {
+  h2 { font-size: 1.05rem; }
+  .timeline { grid-auto-columns: minmax(2.1rem, 1fr); }
+  .stay { font-size: 0.65rem; white-space: normal; }
+  .stop small { display: none; }
+}

@@ -11,7 +11,7 @@ pub view Overview(plan: Plan) {
       <h2><b>{plan.moves}</b>" plate changes on each end"</h2>
       if plan.unplanned_moves > plan.moves {
         <span class="badge success saving">
-          "{plan.unplanned_moves - plan.moves} fewer than big plates first"
+          "{plan.unplanned_moves - plan.moves} saved by planning"
         </span>
       }
     </header>
@@ -24,9 +24,12 @@ pub view Overview(plan: Plan) {
         } else {
           ""
         }
-        "From empty bar to empty bar, no plan{around_pins} takes fewer changes."
+        "From empty bar to empty bar, no plan{around_pins} does the sets in this order with fewer changes."
       } else {
         "There were too many stacks to try them all, so a shorter plan may exist."
+      }
+      if plan.unplanned_moves > plan.moves {
+        " Giving each set its closest load, heaviest plate first, would take {plan.unplanned_moves}."
       }
     </p>
   </section>

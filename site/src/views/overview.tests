@@ -8,14 +8,18 @@ test "the overview counts the changes, and what planning saved" {
   // go on and off three times.
   tab = open_garage([95, 185, 95])
   expect tab.is_visible("4 plate changes on each end")
-  expect tab.texts(css(".saving")) == ["4 fewer than big plates first"]
-  expect tab.has_text(css(".caption"), "no plan takes fewer changes.")
+  expect tab.texts(css(".saving")) == ["4 saved by planning"]
+  expect tab.has_text(css(".caption"), "would take 8.")
+  expect tab.has_text(css(".caption"), "no plan does the sets in this order with fewer changes.")
 
   tab.click("Build the stack for set 2")
   tab.click("Heaviest inside")
   tab.click("Pin this stack")
   expect tab.is_visible("8 plate changes on each end") and tab.count(css(".saving")) == 0
-  expect tab.has_text(css(".caption"), "no plan that keeps your pins takes fewer changes.")
+  expect tab.has_text(
+    css(".caption"),
+    "no plan that keeps your pins does the sets in this order with fewer changes.",
+  )
 }
 
 test "a plate's block covers just the sets that it stays on for" {

@@ -47,6 +47,6 @@
 .pin[aria-pressed="true"] { background: var(--foreground); color: var(--background); }
 
 @container sets (width >= 40rem) {
-  .set { grid-template-columns: 14rem minmax(0, 1fr) 10.5rem; }
+  .set { grid-template-columns: 14rem minmax(0, 1fr) 11rem; }
   .outcome { flex-direction: column; align-items: end; text-align: end; }
 }

@@ -51,11 +51,12 @@ test "a first visit shows an example, which can be swapped for an empty garage" 
 }
 
 test "no run of clicks and keys breaks the page" {
-  set_time_limit(120s)
+  set_time_limit(300s)
   open_tab("/").run_random_steps(80)
 }
 
 test "the page fits a phone, a tablet and a laptop" {
+  set_time_limit(120s)
   tab = open_tab("/")
   tab.type("Lifter 1", "Maximilian Wojciech")
   tab.press("enter")

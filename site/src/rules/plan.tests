@@ -1,7 +1,7 @@
 import ./model { rack_of_pairs }
 import ./stack { describe }
-import ./weight { Amount, Weight, kg, lb, mass_label }
-import ./workout { Bar }
+import ./weight { Amount, Thousandths, Weight, kg, lb, mass_label }
+import ./workout { Bar, Kind, Leeway }
 
 fn work(pounds: Amount) -> LiftSet { LiftSet { id: 0, target: lb(pounds) } }
 
@@ -30,4 +30,29 @@ test "a target that can't be made is flagged with the loads on each side" {
 test "there's a plan with no sets, and with no plates" {
   expect plan_with([lb(45)], []).moves == 0
   expect stacks_of(plan_with([], [work(135)])) == ["no plates"]
+}
+
+test "the most sets are planned on the most sizes of plate" {
+  set_time_limit(120s)
+  pairs = List.filled_by(60, at => {
+    amount = Thousandths.units((at / 2 + 1) * 1250)
+    if at % 2 == 0 { lb(amount) } else { kg(amount) }
+  })
+
+  sets =
+    List.filled_by(60, at => LiftSet { ..work(Amount(at * 677 % 2001)), kind: Kind.all[at % 2] })
+  plan = plan_with(pairs, sets)
+  expect plan.steps.size == 60 and not plan.is_best and plan.moves <= plan.unplanned_moves
+}
+
+test "the heaviest of everything is planned" {
+  rack = rack_of_pairs(List.filled(60, kg(150)))
+  sets = [
+    LiftSet { id: 1, target: kg(2000), kind: :warm_up },
+    LiftSet { id: 2, target: kg(0), pin: List.filled(60, kg(150)) },
+  ]
+  bar = Bar { weight: kg(2000), collar: kg(2000) }
+  plan = make_plan(Workout { bar, rack, leeway: Leeway { amount: 2000 }, sets }, Loads(rack))
+  expect plan.steps.map(step => mass_label(step.total, :kg)) == ["6000 kg", "24000 kg"]
+  expect plan.moves == 120
 }

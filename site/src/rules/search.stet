@@ -14,10 +14,10 @@ import ./weight { Mass, Weight, kg }
 const usual_effort = 12_000_000
 
 // A cost ranks plans by the plates put on, then by the grams that sets stray from their targets,
-// and then by the kilograms carried. Each price is more than all the later ones can add up to.
+// and then by the kilograms carried. One plate costs more than all the straying that it could save.
 type Cost = Int
 
-const cost_of_plate = 10_000_000_000_000
+const cost_of_plate = 20_000_000_000_000
 const cost_of_stray_gram = 100_000
 const gram = kg(0.001).mass()
 const kilogram = kg(1).mass()

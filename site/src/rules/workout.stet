@@ -55,7 +55,11 @@ pub table Measure | label: Str {
 pub data Leeway { amount: Amount = 5, measure: Measure = :percent }
 
 pub fn Leeway.around(self, target: Weight) -> Mass {
-  claim result >= 0
+  claim match @measure {
+    :percent => result == target.mass() * @amount.units / (100 * 1000)
+    :lb => result == @amount.units * 45_359_237
+    :kg => result == @amount.units * 100_000_000
+  }
 
   match @measure {
     :percent => Int(i128(target.mass()) * @amount.units / 100_000)

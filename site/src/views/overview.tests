@@ -1,5 +1,9 @@
+import json
 import test_tabs { css }
 import ../garage { open_garage }
+import ../rules/model { rack_of_pairs }
+import ../rules/weight { Amount, lb }
+import ../rules/workout { LiftSet, Workout }
 
 with test_tabs
 
@@ -31,4 +35,15 @@ test "a plate's block covers just the sets that it stays on for" {
   second = tab.bounding_box("Go to set 2")
   expect outer.x == second.x and outer.width == second.width and outer.y < inner.y
   expect inner.x == tab.bounding_box("Go to set 1").x and inner.width > 3.0 * second.width
+}
+
+test "a plan isn't called the best when there were too many stacks to try" {
+  rack = rack_of_pairs(List.filled_by(30, at => lb(Amount(at + 1))))
+  tab = open_garage([])
+  tab.store(:local, "workout", json.encode(Workout {
+    rack,
+    sets: [LiftSet { id: 1, target: lb(405) }],
+  }))
+
+  expect tab.has_text(css(".caption"), "so a shorter plan may exist.")
 }

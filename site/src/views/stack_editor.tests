@@ -80,3 +80,10 @@ test "pinning straight after typing a target pins the stack for the new one" {
   tab.click("Pin set 1")
   expect stacks(tab) == ["25 lb"] and tab.texts(css(".pin")) == ["Pinned"]
 }
+
+test "a plate is dragged within the editor, and the sets behind it stay put" {
+  tab = rebuild_first_set()
+  tab.drag("Move 25 lb", "Move 10 lb")
+  tab.click("Pin this stack")
+  expect stacks(tab)[0] == "25 lb, 10 lb" and totals(tab) == ["115 lb", "205 lb"]
+}

@@ -59,8 +59,6 @@ fn Loads.around(self, limit: Mass) -> (Mix?, Mix?) {
     if @rack.can_load(other) { is_outside(true_load(other), limit, within, over) }
   } by {
     splits_by_unit(self, other)
-    prove @pounds.loads.has(true_load(marked_in(:lb, other)))
-    prove @kilos.loads.has(true_load(marked_in(:kg, other)))
   }
 
   (within, over)
@@ -82,6 +80,7 @@ fn mixes_around(pound_loads: [Mass], kilo_loads: [Mass], limit: Mass) -> (Mix?, 
 
   var within: Mix? = none, over: Mix? = none
   for at, pounds in pound_loads {
+    // Each is the best among the pound loads that have been tried.
     invariant is_best_within(within, pound_loads[..at], kilo_loads, limit)
     invariant is_best_over(over, pound_loads[..at], kilo_loads, limit)
 

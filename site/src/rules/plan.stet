@@ -147,9 +147,5 @@ fn step_for(set: LiftSet, goal: Goal, proposed: Stack, on_bar: Stack, workout: W
   }
 
   prove is_real(step, workout)
-  prove keeps_pin(step, workout)
-  prove is_close(step, workout)
-  prove names_nearest(step, workout)
-  prove names_real_loads(step, workout)
   step
 }

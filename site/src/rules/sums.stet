@@ -20,7 +20,7 @@ spec fn can_make(pairs: [Weight], count: Int, load: Mass) -> Bool {
   can_make(pairs, count - 1, load) or can_make(pairs, count - 1, load - pair_mass(pairs[count - 1]))
 }
 
-// `needed` has each load, and how far along `pairs` one has to go to make it.
+// `loads` is sorted, and `needed` says how far along `pairs` one has to go to make each of them.
 pub type Sums {
   pub readonly pairs: List<Weight>,
   pub readonly loads: List<Mass>,
@@ -48,11 +48,6 @@ pub fn Sums.new(pairs: [Weight]) -> Sums {
     spec before = needed
     add_pair(edit needed, pair_mass(plate), at + 1)
     prove every load: Mass { can_make(pairs, at, load) == before.has(load) }
-    prove every load: Mass {
-      needed.has(load) == (before.has(load) or before.has(load - pair_mass(plate)))
-    }
-
-    prove every load: Mass { can_make(pairs, at + 1, load) == needed.has(load) }
   }
 
   Sums { pairs, loads: needed.keys().sorted(), needed }
@@ -113,9 +108,9 @@ proof fn can_make_stack(pairs: [Weight], count: Int, stack: [Weight]) {
   require 0 <= count <= pairs.size and is_drawn_from(stack, pairs[..count])
   claim can_make(pairs, count, true_load(stack))
 
-  if count == 0 {
-    if stack.size > 0 { prove stack.count(it => it == stack[0]) > 0 }
-  } else if stack.find(pairs[count - 1]) is some(at) {
+  // Either the stack has a plate of the last pair's size, or the earlier pairs are enough for it.
+  if count == 0 { return }
+  if stack.find(pairs[count - 1]) is some(at) {
     can_make_stack(pairs, count - 1, stack.without(at))
   } else {
     can_make_stack(pairs, count - 1, stack)

@@ -34,6 +34,11 @@ test "heavier plates go inside when the order makes no difference" {
   expect stacks_for([lb(10), lb(45), lb(25)], [work(205)]) == ["45 lb, 25 lb, 10 lb"]
 }
 
+test "if one of two plates has to be handled twice, it's the lighter" {
+  expect stacks_for([lb(45), lb(25)], [work(95), work(185), work(135)])
+    == ["25 lb", "45 lb, 25 lb", "45 lb"]
+}
+
 test "the other sets are built around a pin" {
   pairs = [lb(45), lb(35), lb(25), lb(10)]
   pinned = LiftSet { ..work(115), pin: some([lb(10), lb(25)]) }

@@ -37,3 +37,7 @@ test "a warm-up's flag is quiet only while it's within its leeway" {
   tab.click("Below: 135 lb, for set 1")
   expect tab.count(css(".flag")) == 1 and tab.count(css(".flag.quiet")) == 0
 }
+
+test "the load that's on the bar has the tick" {
+  expect open_garage([150]).texts(css(".choice:has(svg)")) == ["Above: 155 lb"]
+}

@@ -47,3 +47,7 @@ test "a plan isn't called the best when there were too many stacks to try" {
 
   expect tab.has_text(css(".caption"), "so a shorter plan may exist.")
 }
+
+test "the timeline gives each set's real weight, and not its target" {
+  expect open_garage([150]).texts(css(".stop")) == ["1 155 lb"]
+}

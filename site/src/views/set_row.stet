@@ -107,7 +107,7 @@ view PinButtons(number: Int, step: Step) {
     on.click={toggle_pin()}
   >
     <Icon name={icons.pin}/>
-    if @has_pin { "Pinned" } else { "Pin" }
+    if step.is_pinned { "Pinned" } else if @has_pin { "Unpin" } else { "Pin" }
   </button>
   <button
     class="icon small ghost"

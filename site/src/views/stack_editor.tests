@@ -70,6 +70,7 @@ test "a pin gives way while its plates are missing, and says so" {
   tab.click("One fewer 45 lb")
   expect stacks(tab) == ["35 lb, 10 lb"]
   expect tab.has_text(css(".lost-pin"), "This set was pinned to 45 lb.")
+  expect tab.texts(css(".pin")) == ["Unpin"]
   tab.click("One more 45 lb")
   expect tab.count(css(".set.pinned")) == 1 and tab.count(css(".lost-pin")) == 0
 }

@@ -57,19 +57,31 @@ pub spec fn Goal.needs_rounding(self, rounding: Rounding?) -> Bool {
   rounding is not none and true_load(@plain) != @ideal
 }
 
-// The target can't be made, and the goal allows only the nearest load on the chosen side.
+// The target can't be made, and the goal allows only the nearest load on the chosen side, or on the
+// other if that one has none.
 pub spec fn Goal.is_rounded(self, rounding: Rounding?) -> Bool {
   side = rounding else return false
-  chosen = if side == :down { @nearest.below } else { @nearest.above }
+  (chosen, other) = if side == :down {
+    (@nearest.below, @nearest.above)
+  } else {
+    (@nearest.above, @nearest.below)
+  }
+
+  allowed = (if chosen is none { other } else { chosen }) else return false
   (if @nearest.below is some(stack) { true_load(stack) < @ideal })
-    and if chosen is some(stack) { @low == true_load(stack) and @high == @low }
+    and @low == true_load(allowed)
+    and @high == @low
 }
 
-// Every load that the goal allows is within the slack, or else as close as any stack can be.
+// Every load that the goal allows is within the slack. Or else it allows only the closest load,
+// which is the lighter if there are two.
 pub spec fn Goal.is_tight(self, slack: Mass, rack: Rack) -> Bool {
   widest_miss = max(@ideal - @low, @high - @ideal)
   widest_miss <= slack or every other: Stack {
-    if rack.can_load(other) { widest_miss <= (true_load(other) - @ideal).abs() }
+    miss = (true_load(other) - @ideal).abs()
+    if rack.can_load(other) {
+      @low == @high and widest_miss <= miss and if widest_miss == miss { @high <= true_load(other) }
+    }
   }
 }
 

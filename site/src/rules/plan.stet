@@ -1,5 +1,5 @@
 // A stack for every set. The claims here are the rules that the page keeps.
-import ./goal { Goal, goal_for, slack_for }
+import ./goal { Goal, goal_for }
 import ./loads { Loads }
 import ./search
 import ./stack { Change, Stack, change_between, count_moves }
@@ -35,23 +35,36 @@ spec fn keeps_pin(step: Step, workout: Workout) -> Bool {
     and if step.is_pinned { step.set.pin == some(step.stack) }
 }
 
-// Unless the lifter chose its load, a set is within its leeway, or as close as any stack can be.
+// Unless the lifter chose its load, a set has the closest. Only a warm-up may stray, within its
+// leeway.
 spec fn is_close(step: Step, workout: Workout) -> Bool {
-  target = step.set.target.mass()
-  miss = (step.total - target).abs()
+  miss = (step.total - step.set.target.mass()).abs()
   step.is_pinned
     or (step.set.rounding is not none and step.is_flagged())
-    or miss <= slack_for(step.set, workout.leeway)
-    or every other: Stack {
-      if workout.rack.can_load(other) { miss <= (workout.bar.true_total(other) - target).abs() }
+    or (step.set.kind == :warm_up and miss <= workout.leeway.around(step.set.target))
+    or is_closest(step, workout)
+}
+
+// No stack comes closer to the target, and none that's just as close is lighter.
+spec fn is_closest(step: Step, workout: Workout) -> Bool {
+  target = step.set.target.mass()
+  miss = (step.total - target).abs()
+  every other: Stack {
+    total = workout.bar.true_total(other)
+    if workout.rack.can_load(other) {
+      miss <= (total - target).abs() and if miss == (total - target).abs() { step.total <= total }
     }
+  }
 }
 
 // If he chose a side for a target that can't be made, the set gets the nearest load on that side.
-spec fn keeps_rounding(step: Step) -> Bool {
+// If that side has no load, it gets the closest that there is.
+spec fn keeps_rounding(step: Step, workout: Workout) -> Bool {
   side = step.set.rounding else return true
   chosen = if side == :down { step.below } else { step.above }
-  step.is_pinned or not step.is_flagged() or chosen is none or chosen == step.total
+  step.is_pinned
+    or not step.is_flagged()
+    or if chosen is some(load) { step.total == load } else { is_closest(step, workout) }
 }
 
 // No stack comes nearer to the target, from either side, than the loads that the step names.
@@ -84,7 +97,7 @@ spec fn keeps_rules(step: Step, workout: Workout) -> Bool {
   is_real(step, workout)
     and keeps_pin(step, workout)
     and is_close(step, workout)
-    and keeps_rounding(step)
+    and keeps_rounding(step, workout)
     and names_nearest(step, workout)
     and names_real_loads(step, workout)
 }

@@ -41,3 +41,12 @@ test "a warm-up's flag is quiet only while it's within its leeway" {
 test "the load that's on the bar has the tick" {
   expect open_garage([150]).texts(css(".choice:has(svg)")) == ["Above: 155 lb"]
 }
+
+test "a chosen side that loses its last load gives way to the closest, until it has one again" {
+  tab = open_garage([260])
+  tab.click("Above: 275 lb, for set 1")
+  tab.click("One fewer 10 lb")
+  expect totals(tab) == ["255 lb"] and tab.is_visible("No load is heavier.")
+  tab.click("One more 10 lb")
+  expect totals(tab) == ["275 lb"]
+}

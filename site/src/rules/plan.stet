@@ -20,9 +20,10 @@ pub data Step {
 
 pub fn Step.is_flagged(self) -> Bool { @below != @set.target.mass() }
 
-// Moves are counted for one end of the bar. `unplanned_moves` is what the same sets would take if
-// each had its closest load, heaviest plate first. `is_best` says that the search was exhaustive.
-pub data Plan { steps: List<Step>, moves: Int, unplanned_moves: Int, is_best: Bool }
+// `finish` clears the bar after the last set. Moves are counted for one end of the bar.
+// `unplanned_moves` is what the same sets would take if each had its closest load, heaviest plate
+// first. `is_best` says that the search was exhaustive.
+pub data Plan { steps: List<Step>, finish: Change, moves: Int, unplanned_moves: Int, is_best: Bool }
 
 // No set uses more plates than are owned, and its total includes the bar and collars.
 spec fn is_real(step: Step, workout: Workout) -> Bool {
@@ -113,6 +114,9 @@ pub proof fn no_silent_miss(step: Step, workout: Workout) {
   claim step.is_flagged() or step.is_pinned or step.set.kind == :warm_up or step.total == target
 }
 
+spec fn plates_on(step: Step) -> Int { step.change.put_on.size }
+spec fn plates_off(step: Step) -> Int { step.change.take_off.size }
+
 // `loads` is passed in so that it's only worked out again when the rack changes.
 pub fn make_plan(workout: Workout, loads: Loads) -> Plan {
   require loads.rack == workout.rack
@@ -125,6 +129,12 @@ pub fn make_plan(workout: Workout, loads: Loads) -> Plan {
       == change_between(if at == 0 { Stack() } else { result.steps[at - 1].stack }, step.stack)
   }
 
+  // The count is of the plates in the instructions, which take off as many as they put on.
+  claim result.finish == change_between(result.steps.last()?.stack else Stack(), [])
+  claim result.moves
+    == result.steps.sum(plates_on) + result.steps.sum(plates_off) + result.finish.take_off.size
+  claim result.steps.sum(plates_on) == result.steps.sum(plates_off) + result.finish.take_off.size
+
   goals = workout.sets.map(set => goal_for(set, workout.bar, workout.leeway, loads))
   proposal = search.propose(goals, workout.rack)
   var steps = List<Step>()
@@ -133,11 +143,13 @@ pub fn make_plan(workout: Workout, loads: Loads) -> Plan {
     steps.push(step_for(set, goals[at], proposal.stacks[at], on_bar, workout))
   }
 
+  finish = change_between(steps.last()?.stack else Stack(), [])
   Plan {
-    moves: count_moves(steps.map(step => step.stack)),
+    moves: steps.sum(step => step.change.moves()) + finish.moves(),
     unplanned_moves: count_moves(goals.map(goal => goal.plain)),
     is_best: proposal.is_best,
     steps,
+    finish,
   }
 }
 

@@ -2,7 +2,6 @@
 import icons { Icon }
 import widgets/dialog { Dialog }
 import ../rules/plan { Step }
-import ../rules/stack { change_between }
 import ../state
 import ./barbell { Barbell }
 import ./change { Instructions }
@@ -75,10 +74,10 @@ view Session(steps: [Step], at: Int, on.go: Int, on.close) {
     <div class="stage" aria-live="polite">
       if steps.get(at) is some(step) {
         <CurrentSet number={at + 1} count={steps.size} step={step}/>
-      } else if steps.last() is some(last) {
+      } else {
         <h2>"That's the workout"</h2>
         <Barbell stack={[]} has_collars={false}/>
-        <div class="large"><Instructions change={change_between(last.stack, [])}/></div>
+        <div class="large"><Instructions change={state.plan.finish}/></div>
       }
     </div>
     <footer>

@@ -1,5 +1,5 @@
 import json
-import test_tabs { css }
+import test_tabs { css, open_tab }
 import ../garage { open_garage }
 import ../rules/model { rack_of_pairs }
 import ../rules/weight { Amount, lb }
@@ -24,6 +24,12 @@ test "the overview counts the changes, and what planning saved" {
     css(".caption"),
     "no plan that keeps your pins does the sets in this order with fewer changes.",
   )
+}
+
+test "the count is of the plates that the instructions list, with the final unloading" {
+  tab = if each(true, false) { open_tab("/") } else { open_garage([95, 255, 45]) }
+  listed = tab.count(css(".sets .instructions .plate-tag"))
+  expect listed > 0 and tab.is_visible("{listed} plate changes on each end")
 }
 
 test "a plate's block covers just the sets that it stays on for" {

@@ -4,7 +4,6 @@ import extra/sortable { Sortable }
 import widgets/menus { Menu, MenuItem }
 import ../rules/order { Order, arrange }
 import ../rules/plan { Step, make_plan }
-import ../rules/stack { change_between }
 import ../rules/workout { Workout }
 import ../state
 import ./change { Instructions }
@@ -36,8 +35,8 @@ pub view SetList() {
         view row(it) { <SetRow number={it.number} step={it.step}/> }
       </Sortable>
     }
-    if @steps.last() is some(last) and not last.stack.is_empty() {
-      <div class="finish">"To finish" <Instructions change={change_between(last.stack, [])}/></div>
+    if state.plan.finish.moves() > 0 {
+      <div class="finish">"To finish" <Instructions change={state.plan.finish}/></div>
     }
   </section>
 }

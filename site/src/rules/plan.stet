@@ -1,7 +1,7 @@
 // A stack for every set. The claims here are the rules that the page keeps.
 import ./goal { Goal, goal_for }
 import ./loads { Loads }
-import ./search
+import ./search { Proposal }
 import ./stack { Change, Stack, change_between, count_moves }
 import ./weight { Mass }
 import ./workout { LiftSet, Workout }
@@ -22,7 +22,7 @@ pub fn Step.is_flagged(self) -> Bool { @below != @set.target.mass() }
 
 // `finish` clears the bar after the last set. Moves are counted for one end of the bar.
 // `unplanned_moves` is what the same sets would take if each had its closest load, heaviest plate
-// first. `is_best` says that the search was exhaustive.
+// first. `is_best` says that these are the stacks that an exhaustive search chose.
 pub data Plan { steps: List<Step>, finish: Change, moves: Int, unplanned_moves: Int, is_best: Bool }
 
 // No set uses more plates than are owned, and its total includes the bar and collars.
@@ -136,7 +136,20 @@ pub fn make_plan(workout: Workout, loads: Loads) -> Plan {
   claim result.steps.sum(plates_on) == result.steps.sum(plates_off) + result.finish.take_off.size
 
   goals = workout.sets.map(set => goal_for(set, workout.bar, workout.leeway, loads))
-  proposal = search.propose(goals, workout.rack)
+  plan_from(search.propose(goals, workout.rack), goals, workout)
+}
+
+fn plan_from(proposal: Proposal, goals: [Goal], workout: Workout) -> Plan {
+  proved require goals.size == workout.sets.size
+  proved require every at, goal in goals {
+    goal.suits(workout.sets[at], workout.bar, workout.leeway, workout.rack)
+  }
+
+  // The search only vouches for its own stacks, so a plan isn't called the best if one was
+  // replaced.
+  claim result.is_best
+    == (proposal.is_best and result.steps.map(step => step.stack) == proposal.stacks)
+
   var steps = List<Step>()
   for at, set in workout.sets {
     on_bar = steps.last()?.stack else Stack()
@@ -147,7 +160,7 @@ pub fn make_plan(workout: Workout, loads: Loads) -> Plan {
   Plan {
     moves: steps.sum(step => step.change.moves()) + finish.moves(),
     unplanned_moves: count_moves(goals.map(goal => goal.plain)),
-    is_best: proposal.is_best,
+    is_best: proposal.is_best and steps.map(step => step.stack) == proposal.stacks,
     steps,
     finish,
   }

@@ -32,6 +32,20 @@ test "there's a plan with no sets, and with no plates" {
   expect stacks_of(plan_with([], [work(135)])) == ["no plates"]
 }
 
+test "a proposed stack that breaks a rule is replaced, and the plan isn't then called the best" {
+  rack = rack_of_pairs([lb(45), lb(35), lb(10)])
+  workout = Workout { rack, sets: [work(135)] }
+  goals = [goal_for(work(135), workout.bar, workout.leeway, Loads(rack))]
+  kept = plan_from(Proposal { stacks: [[lb(10), lb(35)]], is_best: true }, goals, workout)
+  expect stacks_of(kept) == ["10 lb, 35 lb"] and kept.is_best
+
+  too_light: Stack = [lb(35)]
+  not_owned: Stack = [lb(25), lb(20)]
+  mended =
+    plan_from(Proposal { stacks: [each(too_light, not_owned)], is_best: true }, goals, workout)
+  expect stacks_of(mended) == ["45 lb"] and not mended.is_best
+}
+
 test "the most sets are planned on the most sizes of plate" {
   set_time_limit(120s)
   pairs = List.filled_by(60, at => {

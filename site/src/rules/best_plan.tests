@@ -1,0 +1,149 @@
+// Compares whole plans with trying every order of every stack. The model is written from README.md,
+// and uses nothing of the goals or the search.
+import random { Rng }
+import ./loads { Loads }
+import ./model { every_stack }
+import ./plan { make_plan }
+import ./rack { Rack }
+import ./stack { Stack }
+import ./weight { Amount, Mass, Thousandths, Unit, Weight, kg, lb }
+import ./workout { Bar, Kind, Leeway, LiftSet, Measure, Rounding, Workout }
+
+fn iron_in(plates: [Weight]) -> Mass { plates.sum(plate => plate.mass()) }
+
+fn total_of(stack: [Weight], bar: Bar) -> Mass {
+  bar.weight.mass() + 2 * (bar.collar.mass() + iron_in(stack))
+}
+
+// Returns those of `stacks` that the rules allow for this set.
+fn allowed_for(set: LiftSet, workout: Workout, stacks: [Stack]) -> List<Stack> {
+  if set.pin is some(pin) and stacks.has(pin) { return [pin] }
+
+  totals = Set.of(allowed_totals(set, workout.leeway, stacks.map(it => total_of(it, workout.bar))))
+  stacks.filter(it => totals.has(total_of(it, workout.bar)))
+}
+
+fn allowed_totals(set: LiftSet, leeway: Leeway, totals: [Mass]) -> List<Mass> {
+  target = set.target.mass()
+  closest = totals.min_by(it => ((it - target).abs(), it)) else panic("the bare bar is a load")
+  if closest != target {
+    if set.rounding == :down { return [totals.filter(it => it < target).max() else closest] }
+    if set.rounding == :up { return [totals.filter(it => it > target).min() else closest] }
+  }
+
+  near = totals.filter(it => (it - target).abs() <= leeway.around(set.target))
+  if set.kind == :warm_up and not near.is_empty() { near } else { [closest] }
+}
+
+// Goes through the sets in turn. `reached` has the fewest changes that leave each stack on the bar,
+// after lifting the sets so far and then taking off any number of plates.
+fn fewest_changes(workout: Workout, stacks: [Stack]) -> Int {
+  var reached = Map.of([Stack()], it => (it, 0))
+  for set in workout.sets {
+    var next = Map<Stack, Int>()
+    for stack in allowed_for(set, workout, stacks) {
+      var ways = List<Int>()
+      for kept in 0..=stack.size {
+        if reached.get(stack[..kept]) is some(so_far) { ways.push(so_far + stack.size - kept) }
+      }
+
+      lifted = ways.min() else panic("the bar can always be stripped")
+      for kept in 0..=stack.size {
+        stripped = lifted + stack.size - kept
+        edit best = next.get_or_insert(stack[..kept], stripped)
+        if stripped < best { best = stripped }
+      }
+    }
+
+    reached = next
+  }
+
+  reached[Stack()]
+}
+
+// Some of these add up to others, and some nearly match a plate in the other unit.
+const pound_plates = [
+  lb(45), lb(44.09), lb(35), lb(25), lb(11), lb(10), lb(5), lb(2.5), lb(1.25), lb(0.5), lb(0.25),
+]
+
+const kilo_plates = [
+  kg(25), kg(20), kg(15), kg(10), kg(5), kg(2.5), kg(1.25), kg(0.5), kg(0.25), kg(0.125),
+]
+
+const pound_bars = [Bar {}, Bar { collar: lb(2.5) }, Bar { weight: lb(33), collar: lb(0.5) }]
+const kilo_bars = [Bar { weight: kg(20), collar: kg(2.5) }, Bar { weight: kg(15) }]
+const garages: List<List<Unit>> = [[:lb], [:kg], [:lb, :kg]]
+const leeways: List<Amount> = [0, 1, 2.5, 5, 10, 25, 100]
+
+fn draw<T: Copy>(edit rng: Rng, choices: [T]) -> T { choices[rng.below(choices.size)] }
+
+// Returns a workout, and every stack that its rack can load.
+fn draw_workout(edit rng: Rng, pair_count: Int) -> (Workout, List<Stack>) {
+  // Ties are common in a garage that has only one unit.
+  units = draw(edit rng, garages)
+  sizes = units.flat_map(unit => if unit == :lb { pound_plates[..] } else { kilo_plates[..] })
+  bar = draw(edit rng, units.flat_map(unit => if unit == :lb {
+    pound_bars[..]
+  } else {
+    kilo_bars[..]
+  }))
+
+  pairs = List.filled_by(pair_count, _ => draw(edit rng, sizes))
+  single = draw(edit rng, sizes)
+  stacks = every_stack(pairs)
+  sets = List.filled_by(1 + rng.below(8), id => LiftSet {
+    id,
+    kind: draw(edit rng, Kind.all),
+    target: draw_target(edit rng, stacks, bar, units),
+    rounding: Rounding.all.get(rng.below(8)),
+    pin: match rng.below(12) {
+      0 => draw(edit rng, stacks)
+      1 => [single]  // The rack may lack a pair of these.
+      else => none
+    },
+  })
+
+  leeway = Leeway { amount: draw(edit rng, leeways), measure: draw(edit rng, Measure.all) }
+  (Workout { bar, rack: Rack { plates: pairs + [single] + pairs }, leeway, sets }, stacks)
+}
+
+// A target is a load, or midway between a load and the next, or anywhere up to beyond the heaviest.
+fn draw_target(edit rng: Rng, stacks: [Stack], bar: Bar, units: [Unit]) -> Weight {
+  totals = stacks.map(it => total_of(it, bar))
+  total = draw(edit rng, totals)
+  mass = match rng.below(3) {
+    0 => total
+    1 => (total + (totals.filter(it => it > total).min() else total)) / 2
+    else => total * rng.below(130) / 100
+  }
+
+  unit = draw(edit rng, units)
+  Weight { amount: Thousandths.units(mass / unit.thousandth), unit }
+}
+
+fn expect_best_plan(workout: Workout, stacks: [Stack]) {
+  plan = make_plan(workout, Loads(workout.rack))
+  expect plan.is_best and plan.moves <= plan.unplanned_moves
+  for step in plan.steps {
+    expect allowed_for(step.set, workout, stacks).has(step.stack)
+  }
+
+  expect plan.moves == fewest_changes(workout, stacks)
+}
+
+test "no plan is better, on up to five pairs" (seed: u64) {
+  set_time_limit(120s)
+  var rng = random.new(seed)
+  for round in 0..18 {
+    (workout, stacks) = draw_workout(edit rng, round % 6)
+    expect_best_plan(workout, stacks)
+  }
+}
+
+test "no plan is better, on six or seven pairs" (seed: u64) {
+  set_time_limit(120s)
+  var rng = random.new(seed)
+  pair_count = 6 + rng.below(2)
+  (workout, stacks) = draw_workout(edit rng, pair_count)
+  expect_best_plan(workout, stacks)
+}

@@ -3,7 +3,7 @@
 import random { Rng }
 import ./loads { Loads }
 import ./model { every_stack }
-import ./plan { make_plan }
+import ./plan { Plan, make_plan }
 import ./rack { Rack }
 import ./stack { Stack }
 import ./weight { Amount, Mass, Thousandths, Unit, Weight, kg, lb }
@@ -35,21 +35,51 @@ fn allowed_totals(set: LiftSet, leeway: Leeway, totals: [Mass]) -> List<Mass> {
   if set.kind == :warm_up and not near.is_empty() { near } else { [closest] }
 }
 
-// Goes through the sets in turn. `reached` has the fewest changes that leave each stack on the bar,
+// What makes one plan better than another, most important first.
+type Score { changes: Int = 0, stray: Mass = 0, iron: Mass = 0, sets_over_target: Int = 0 }
+Score is Ordered
+
+fn Score.after_moving(self, plates: [Weight]) -> Score {
+  Score { ..self, changes: @changes + plates.size, iron: @iron + iron_in(plates) }
+}
+
+fn Score.after_lifting(self, stack: [Weight], set: LiftSet, bar: Bar) -> Score {
+  miss = total_of(stack, bar) - set.target.mass()
+  Score {
+    ..self,
+    stray: @stray + miss.abs(),
+    sets_over_target: @sets_over_target + if miss > 0 { 1 } else { 0 },
+  }
+}
+
+fn score_of(plan: Plan, bar: Bar) -> Score {
+  var score = Score {}
+  for step in plan.steps {
+    score = score.after_moving(step.change.take_off + step.change.put_on)
+    score = score.after_lifting(step.stack, step.set, bar)
+  }
+
+  score.after_moving(plan.finish.take_off)
+}
+
+// Goes through the sets in turn. `reached` has the best score that leaves each stack on the bar,
 // after lifting the sets so far and then taking off any number of plates.
-fn fewest_changes(workout: Workout, stacks: [Stack]) -> Int {
-  var reached = Map.of([Stack()], it => (it, 0))
+fn best_score(workout: Workout, stacks: [Stack]) -> Score {
+  var reached = Map.of([Stack()], it => (it, Score {}))
   for set in workout.sets {
-    var next = Map<Stack, Int>()
+    var next = Map<Stack, Score>()
     for stack in allowed_for(set, workout, stacks) {
-      var ways = List<Int>()
+      var ways = List<Score>()
       for kept in 0..=stack.size {
-        if reached.get(stack[..kept]) is some(so_far) { ways.push(so_far + stack.size - kept) }
+        if reached.get(stack[..kept]) is some(score) {
+          ways.push(score.after_moving(stack[kept..]))
+        }
       }
 
-      lifted = ways.min() else panic("the bar can always be stripped")
+      loaded = ways.min() else panic("the bar can always be stripped")
+      lifted = loaded.after_lifting(stack, set, workout.bar)
       for kept in 0..=stack.size {
-        stripped = lifted + stack.size - kept
+        stripped = lifted.after_moving(stack[kept..])
         edit best = next.get_or_insert(stack[..kept], stripped)
         if stripped < best { best = stripped }
       }
@@ -128,7 +158,9 @@ fn expect_best_plan(workout: Workout, stacks: [Stack]) {
     expect allowed_for(step.set, workout, stacks).has(step.stack)
   }
 
-  expect plan.moves == fewest_changes(workout, stacks)
+  best = best_score(workout, stacks)
+  expect plan.moves == best.changes
+  expect score_of(plan, workout.bar) == best
 }
 
 test "no plan is better, on up to five pairs" (seed: u64) {

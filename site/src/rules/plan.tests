@@ -70,3 +70,25 @@ test "the heaviest of everything is planned" {
   expect plan.steps.map(step => mass_label(step.total, :kg)) == ["6000 kg", "24000 kg"]
   expect plan.moves == 120
 }
+
+fn warm_up(pounds: Amount) -> LiftSet { LiftSet { ..work(pounds), kind: :warm_up } }
+
+test "a warm-up that's midway gets the lighter load, unless the heavier saves a change" {
+  pairs = [lb(45), lb(2.5)]
+  expect stacks_of(plan_with(pairs, [warm_up(137.5), work(140)])) == ["45 lb", "45 lb, 2.5 lb"]
+  expect stacks_of(plan_with(pairs, [work(140), warm_up(137.5), work(140)]))[1] == "45 lb, 2.5 lb"
+  expect stacks_of(plan_with([lb(45), lb(44.5)], [warm_up(134.5)])) == ["44.5 lb"]
+}
+
+test "a warm-up doesn't stray for nothing, even by under a gram" {
+  // These miss by 0.06 g and 0.45 g.
+  expect stacks_of(plan_with([kg(25), lb(55.115)], [warm_up(155.231)])) == ["25 kg"]
+}
+
+test "the least iron is carried, even if that saves under a kilogram" {
+  // One of the plates has to go on twice, and 20 kg is a little lighter than 45 lb.
+  expect stacks_of(plan_with([lb(45), kg(20)], [work(133), work(223), work(135)]))[1]
+    == "45 lb, 20 kg"
+  expect stacks_of(plan_with([lb(45), kg(20)], [work(135), work(223), work(133)]))[1]
+    == "45 lb, 20 kg"
+}

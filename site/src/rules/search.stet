@@ -8,19 +8,23 @@ import ./goal { Goal }
 import ./piles { Peg, Pile, pegs_of, pile_load, shortlist, stages_of }
 import ./rack { Rack }
 import ./stack { Stack }
-import ./weight { Mass, Weight, kg }
+import ./weight { Mass, Weight }
 
 // This is roughly a count of the search's steps, and keeps it quick enough to run at every edit.
 const usual_effort = 12_000_000
 
-// A cost ranks plans by the plates put on, then by the grams that sets stray from their targets,
-// and then by the kilograms carried. One plate costs more than all the straying that it could save.
-type Cost = Int
+// Costs are compared a field at a time: the plates put on, how far sets stray from their targets,
+// the iron that's carried, and how many sets stray to the heavy side.
+type Cost { plates: Int = 0, stray: Mass = 0, iron: Mass = 0, heavy_sets: Int = 0 }
 
-const cost_of_plate = 20_000_000_000_000
-const cost_of_stray_gram = 100_000
-const gram = kg(0.001).mass()
-const kilogram = kg(1).mass()
+fn Cost.plus(self, other: Cost) -> Cost {
+  Cost {
+    plates: @plates + other.plates,
+    stray: @stray + other.stray,
+    iron: @iron + other.iron,
+    heavy_sets: @heavy_sets + other.heavy_sets,
+  }
+}
 
 // If `is_best`, no plan has fewer changes. Otherwise there were too many piles to try them all.
 pub data Proposal { stacks: List<Stack>, is_best: Bool }
@@ -57,7 +61,7 @@ type Node { pile: Pile, load: Mass, links: List<Link>, costs: List<List<Cost>> }
 // Adding a plate from this peg leads to the node at `position`.
 type Link { peg: Int, position: Int, cost: Cost }
 
-fn Node.cost(self, first: Int, last: Int) -> Cost? { @costs[first].get(last - first) }
+fn Node.cost(self, first: Int, last: Int) -> read Cost? { @costs[first].get(last - first) }
 
 fn Search.solve(edit self, pile: Pile) {
   var node = Node {
@@ -84,7 +88,7 @@ fn Search.links_from(self, pile: Pile) -> List<Link> {
   var links = List<Link>()
   for at, peg in @pegs {
     if peg.count_in(pile) < peg.pairs and @positions.get(pile + peg.place) is some(position) {
-      links.push(Link { peg: at, position, cost: cost_of_plate + peg.mass / kilogram })
+      links.push(Link { peg: at, position, cost: Cost { plates: 1, iron: peg.mass } })
     }
   }
 
@@ -97,33 +101,47 @@ fn Search.may_build_on(self, node: Node, set: Int) -> Bool {
 
 fn Search.least_cost(self, node: Node, first: Int, last: Int) -> Cost? {
   var least = @cost_to_lift(node, first, last)
-  for link in node.links { least = cheaper(least, @cost_to_add(link, first, last)) }
+  for link in node.links {
+    if @nodes[link.position].cost(first, last) is some(rest)
+        and is_cheaper(link.cost, rest, least) {
+      least = link.cost.plus(rest)
+    }
+  }
+
   for middle in first..last {
-    least = cheaper(least, node.cost_to_split(first, middle, last))
+    start = node.costs[first][middle - first]
+    if node.cost(middle + 1, last) is some(rest) and is_cheaper(start, rest, least) {
+      least = start.plus(rest)
+    }
   }
 
   least
 }
 
-fn cheaper(best: Cost?, other: Cost?) -> Cost? {
-  cost = other else return best
-  min(best else cost, cost)
+// Whether two costs add up to less than `best`. Making each sum would slow the search's inner loop.
+fn is_cheaper(a: Cost, b: Cost, best: Cost?) -> Bool {
+  least = best else return true
+  if a.plates + b.plates != least.plates { return a.plates + b.plates < least.plates }
+  if a.stray + b.stray != least.stray { return a.stray + b.stray < least.stray }
+  if a.iron + b.iron != least.iron { return a.iron + b.iron < least.iron }
+  a.heavy_sets + b.heavy_sets < least.heavy_sets
 }
 
 // A run of one set can be lifted with the pile as it is, if that's heavy enough.
 fn Search.cost_to_lift(self, node: Node, first: Int, last: Int) -> Cost? {
   goal = @goals[first]
   if first != last or node.load < goal.low { return none }
-  if goal.low == goal.high { return 0 }
-  (node.load - goal.ideal).abs().ceil_div(gram) * cost_of_stray_gram
+  if goal.low == goal.high { return Cost {} }
+  miss = node.load - goal.ideal
+  Cost { stray: miss.abs(), heavy_sets: if miss > 0 { 1 } else { 0 } }
 }
 
 fn Search.cost_to_add(self, link: Link, first: Int, last: Int) -> Cost? {
-  link.cost + try @nodes[link.position].cost(first, last)
+  link.cost.plus(try @nodes[link.position].cost(first, last))
 }
 
 fn Node.cost_to_split(self, first: Int, middle: Int, last: Int) -> Cost? {
-  (try @cost(first, middle)) + (try @cost(middle + 1, last))
+  (try @cost(first, middle)).plus(try @cost(middle + 1, last))
 }
 
 // Follows the choices that gave a run its cost, and adds the stack of each of its sets to `stacks`.

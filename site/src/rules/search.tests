@@ -2,7 +2,7 @@ import ./goal { goal_for }
 import ./loads { Loads }
 import ./model { FewPairs, every_stack, rack_of_pairs }
 import ./stack { count_moves, describe, load_of }
-import ./weight { Amount, lb }
+import ./weight { Amount, kg, lb }
 import ./workout { Bar, Kind, Leeway, LiftSet }
 
 fn work(pounds: Amount) -> LiftSet { LiftSet { id: 0, target: lb(pounds) } }

@@ -49,7 +49,7 @@ view Page() {
 
 view Welcome() {
   fn start_empty() {
-    state.change(it => it = Workout {})
+    state.change(it => it = Workout())
     Window.focus("new-plate")
   }
 

@@ -1,4 +1,4 @@
-import test_tabs { css, open_tab }
+import test_tabs { BrowserTab, css, open_tab }
 import ./garage { open_garage, stacks }
 
 with test_tabs
@@ -40,6 +40,36 @@ test "a damaged save gives way to the example, with a notice" {
   tab.store(:local, "workout", `{"rack":{"plates":[{"amount":0,"unit":"lb"}]}}`)
   tab.reload()
   expect tab.is_visible("Your saved workout couldn't be read, so this is the example.")
+}
+
+// Opens a save that has a set for each id, as someone might write it by hand.
+fn open_saved_ids(ids: [Int]) -> BrowserTab {
+  sets = ids.map(id => `{"target":{"amount":95,"unit":"lb"},"id":` + "{id}" + `}`)
+  tab = open_tab("/")
+  tab.store(:local, "workout", `{"sets":[` + sets.join(",") + `]}`)
+  tab.reload()
+  tab
+}
+
+test "a save with a repeated id or too many sets isn't used, but its text is kept" {
+  tab = open_saved_ids(each(List.filled_by(3, at => at % 2), List.filled_by(61, at => at)))
+  expect tab.is_visible("Your saved workout couldn't be read, so this is the example.")
+  damaged = tab.stored(:local, "workout")
+  tab.click("Remove set 1")
+  expect tab.count(css(".set")) == 8 and tab.stored(:local, "workout.unread") == damaged
+}
+
+test "a save with 60 sets is read, and has no room for another" {
+  tab = open_saved_ids(List.filled_by(60, at => at))
+  expect tab.count(css(".set")) == 60 and tab.is_disabled("Repeat set 1")
+}
+
+test "sets can be added to a save that has the largest id" {
+  tab = open_saved_ids([Int.max_value(), 1])
+  tab.click("Repeat set 1")
+  tab.click("Repeat set 1")
+  tab.reload()
+  expect tab.count(css(".set")) == 4
 }
 
 test "a first visit shows an example, which can be swapped for an empty garage" {

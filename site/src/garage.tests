@@ -1,17 +1,17 @@
 // What the page tests share: a small garage whose answers can be worked out by hand.
 import json
 import test_tabs { BrowserTab, css, open_blank_tab }
-import ./rules/model { rack_of_pairs }
+import ./rules/model { rack_of_pairs, workout_of }
 import ./rules/weight { Amount, lb }
-import ./rules/workout { LiftSet, Workout }
+import ./rules/workout { LiftSet }
 
 // Opens the page with a 45 lb bar, no collars, a pair each of 45, 35, 25 and 10 lb plates, and a
 // work set at each of these weights.
 pub fn open_garage(targets: [Amount]) -> BrowserTab {
-  workout = Workout {
-    rack: rack_of_pairs([lb(45), lb(35), lb(25), lb(10)]),
-    sets: List.filled_by(targets.size, at => LiftSet { id: at + 1, target: lb(targets[at]) }),
-  }
+  workout = workout_of(
+    rack_of_pairs([lb(45), lb(35), lb(25), lb(10)]),
+    targets.map(pounds => LiftSet { id: 0, target: lb(pounds) }),
+  )
 
   tab = open_blank_tab()
   tab.store(:local, "workout", json.encode(workout))

@@ -44,9 +44,6 @@ pub fn redo_change() {
   if @history.redo(edit shown) { @store.set(shown) }
 }
 
-// Does nothing if another tab has just removed the set.
 pub fn change_set(id: Int, make_change: pure fn(edit LiftSet)) {
-  change(it => if edit it.sets.first_where(set => set.id == id) is some(set) {
-    make_change(edit set)
-  })
+  change(it => it.change_set(id, make_change))
 }

@@ -2,7 +2,7 @@
 // and uses nothing of the goals or the search.
 import random { Rng }
 import ./loads { Loads }
-import ./model { every_stack }
+import ./model { every_stack, workout_of }
 import ./plan { Plan, make_plan }
 import ./rack { Rack }
 import ./stack { Stack }
@@ -134,7 +134,7 @@ fn draw_workout(edit rng: Rng, pair_count: Int) -> (Workout, List<Stack>) {
   })
 
   leeway = Leeway { amount: draw(edit rng, leeways), measure: draw(edit rng, Measure.all) }
-  (Workout { bar, rack: Rack { plates: pairs + [single] + pairs }, leeway, sets }, stacks)
+  (workout_of(Rack { plates: pairs + [single] + pairs }, sets, bar: bar, leeway: leeway), stacks)
 }
 
 // A target is a load, or midway between a load and the next, or anywhere up to beyond the heaviest.

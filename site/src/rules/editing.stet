@@ -1,22 +1,42 @@
 // Adding sets to a workout, and changing them.
-import ./weight { Thousandths, Unit, Weight }
-import ./workout { Bar, LiftSet, Reps, max_sets }
+part of workout
 
 pub data TooManySets {}
 
-// Inserts all of `new_sets` at this position, each with an id of its own, or else none of them.
-pub fn insert_sets(edit sets: List<LiftSet>, position: Size, new_sets: [LiftSet]) {
-  if sets.size + new_sets.size > max_sets { fail TooManySets {} }
-
-  first_id = (sets.map(set => set.id).max() else 0) + 1
-  for at, set in new_sets {
-    sets.insert(position + at, LiftSet { ..set, id: first_id + at })
-  }
+// Adds all of `new_sets` at the end, each with an id of its own, or else none of them.
+pub fn Workout.add_sets(edit self, new_sets: [LiftSet]) {
+  if @sets.size + new_sets.size > max_sets { fail TooManySets {} }
+  for set in new_sets { @sets.push(LiftSet { ..set, id: unused_id(@sets) }) }
 }
 
-pub fn repeat_set(edit sets: List<LiftSet>, id: Int) {
-  at = sets.find_where(set => set.id == id) else return
-  insert_sets(edit sets, at + 1, [sets[at]])
+// An edit that names a set does nothing if another tab has just removed it.
+pub fn Workout.repeat_set(edit self, id: Int) {
+  at = @sets.find_where(set => set.id == id) else return
+  if @sets.size == max_sets { fail TooManySets {} }
+  @sets.insert(at + 1, LiftSet { ..@sets[at], id: unused_id(@sets) })
+}
+
+// This is one more than the highest, unless a save that was written by hand has left no room there.
+fn unused_id(sets: [LiftSet]) -> Int {
+  var id = sets.map(set => set.id).max() else 1
+  while sets.any(set => set.id == id) { id = id.checked_add(1) else 1 }
+  id
+}
+
+pub fn Workout.remove_set(edit self, id: Int) { @sets.retain(set => set.id != id) }
+
+pub fn Workout.clear_sets(edit self) { @sets.clear() }
+
+pub fn Workout.move_set(edit self, move: Move<Int>) { move.apply(edit @sets, set => set.id) }
+
+pub fn Workout.share_bar(edit self, order: Order) { @sets = arrange(@sets, order) }
+
+// The set keeps its id, whatever `make_change` does.
+pub fn Workout.change_set(edit self, id: Int, make_change: pure fn(edit LiftSet)) {
+  at = @sets.find_where(set => set.id == id) else return
+  var set = copy @sets[at]
+  make_change(edit set)
+  @sets[at] = LiftSet { ..set, id }
 }
 
 // A pin or a rounding was chosen for the old target, and would hide the new one.

@@ -1,5 +1,3 @@
-import ./weight { kg, lb }
-
 fn ramp_to(target: Weight) -> List<Text> {
   warm_ups_for(LiftSet { id: 0, target }, Bar {}).map(set => "{set.target.label()} × {set.reps}")
 }
@@ -13,10 +11,11 @@ test "warm-ups climb by round numbers, between the bar and the work weight" {
 
 test "new sets get unused ids, and are refused together if there's no room for all" {
   set = LiftSet { id: 7, target: lb(135) }
-  var sets: List<LiftSet> = [set, LiftSet { ..set, id: 2 }]
-  repeat_set(edit sets, 7)
-  expect sets.map(it => it.id) == [7, 8, 2]
-  expect insert_sets(edit sets, 3, List.filled(58, set)) fails TooManySets {}
-  insert_sets(edit sets, 3, List.filled(57, set))
-  expect Set.of(sets.map(it => it.id)).size == 60
+  var workout = Workout { sets: [set, LiftSet { ..set, id: 2 }] }
+  workout.repeat_set(7)
+  expect workout.sets.map(it => it.id) == [7, 8, 2]
+  expect workout.add_sets(List.filled(58, set)) fails TooManySets {}
+  workout.add_sets(List.filled(57, set))
+  expect Set.of(workout.sets.map(it => it.id)).size == 60
+  expect workout.repeat_set(7) fails TooManySets {}
 }

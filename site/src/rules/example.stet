@@ -21,13 +21,18 @@ const sets: List<(Lifter, Kind, Amount, Reps)> = [
 ]
 
 pub fn squat_day() -> Workout {
-  Workout {
-    bar: Bar { weight: lb(45), collar: lb(2.5) },
-    // allow(slow-guard): This runs once, on a short list.
-    rack: Rack { plates: plates.flat_map(((size, count)) => List.filled(count, size)) },
-    sets: List.filled_by(sets.size, at => {
-      (lifter, kind, pounds, reps) = sets[at]
-      LiftSet { id: at + 1, lifter, kind, target: lb(pounds), reps }
-    }),
+  // allow(slow-guard): This runs once, on a short list.
+  rack = Rack { plates: plates.flat_map(((size, count)) => List.filled(count, size)) }
+  var workout = Workout(bar: Bar { weight: lb(45), collar: lb(2.5) }, rack: rack)
+  workout.add_sets(sets.map(((lifter, kind, pounds, reps)) => LiftSet {
+    id: 0,
+    lifter,
+    kind,
+    target: lb(pounds),
+    reps,
+  })) catch _ {
+    panic("the example has too many sets")
   }
+
+  workout
 }

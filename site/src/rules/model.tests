@@ -2,6 +2,7 @@
 import ./rack { Rack }
 import ./stack { Stack }
 import ./weight { Weight, kg, lb }
+import ./workout { Bar, Leeway, LiftSet, Workout }
 
 // There are few sizes, so that generated racks repeat them, and some add up to others.
 pub table Plate | size: Weight {
@@ -16,6 +17,18 @@ pub table Plate | size: Weight {
 pub type FewPairs = List<Plate> where it.size <= 5
 
 pub fn rack_of_pairs(pairs: [Weight]) -> Rack { Rack { plates: pairs + pairs } }
+
+// The sets are given ids from 1 up.
+pub fn workout_of(
+  rack: Rack,
+  sets: [LiftSet],
+  bar: Bar = Bar {},
+  leeway: Leeway = Leeway {},
+) -> Workout {
+  var workout = Workout(bar: bar, rack: rack, leeway: leeway)
+  workout.add_sets(sets)
+  workout
+}
 
 // Every stack that these pairs can make, in every order.
 pub fn every_stack(pairs: [Weight]) -> List<Stack> {

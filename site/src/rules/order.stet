@@ -10,6 +10,7 @@ pub table Order | label: Str {
 // Weaves the two lifters' sets together. Whoever is first now leads, where the order allows.
 pub fn arrange(sets: [LiftSet], order: Order) -> List<LiftSet> {
   // Each lifter has the same sets as before, in the same order.
+  claim is_permutation(result, sets)
   claim every lifter: Lifter {
     result.filter(set => set.lifter == lifter) == sets.filter(set => set.lifter == lifter)
   }
@@ -23,6 +24,7 @@ pub fn arrange(sets: [LiftSet], order: Order) -> List<LiftSet> {
     invariant 0 <= led <= leads.size and 0 <= followed <= follows.size
     invariant woven.filter(set => set.lifter == leader) == leads[..led]
     invariant woven.filter(set => set.lifter == follower) == follows[..followed]
+    invariant is_permutation(woven, leads[..led] + follows[..followed])
 
     if is_leaders_turn(order, leads.get(led), follows.get(followed), led - followed) {
       woven.push(leads[led])

@@ -1,4 +1,4 @@
-import ./model { rack_of_pairs }
+import ./model { rack_of_pairs, workout_of }
 import ./stack { describe }
 import ./weight { Amount, Thousandths, Weight, kg, lb, mass_label }
 import ./workout { Bar, Kind, Leeway }
@@ -7,7 +7,7 @@ fn work(pounds: Amount) -> LiftSet { LiftSet { id: 0, target: lb(pounds) } }
 
 fn plan_with(pairs: [Weight], sets: [LiftSet], bar: Bar = Bar {}) -> Plan {
   rack = rack_of_pairs(pairs)
-  make_plan(Workout { bar, rack, sets }, Loads(rack))
+  make_plan(workout_of(rack, sets, bar: bar), Loads(rack))
 }
 
 fn stacks_of(plan: Plan) -> List<Text> { plan.steps.map(step => describe(step.stack)) }
@@ -34,7 +34,7 @@ test "there's a plan with no sets, and with no plates" {
 
 test "a proposed stack that breaks a rule is replaced, and the plan isn't then called the best" {
   rack = rack_of_pairs([lb(45), lb(35), lb(10)])
-  workout = Workout { rack, sets: [work(135)] }
+  workout = workout_of(rack, [work(135)])
   goals = [goal_for(work(135), workout.bar, workout.leeway, Loads(rack))]
   kept = plan_from(Proposal { stacks: [[lb(10), lb(35)]], is_best: true }, goals, workout)
   expect stacks_of(kept) == ["10 lb, 35 lb"] and kept.is_best
@@ -66,7 +66,7 @@ test "the heaviest of everything is planned" {
     LiftSet { id: 2, target: kg(0), pin: List.filled(60, kg(150)) },
   ]
   bar = Bar { weight: kg(2000), collar: kg(2000) }
-  plan = make_plan(Workout { bar, rack, leeway: Leeway { amount: 2000 }, sets }, Loads(rack))
+  plan = make_plan(workout_of(rack, sets, bar: bar, leeway: Leeway { amount: 2000 }), Loads(rack))
   expect plan.steps.map(step => mass_label(step.total, :kg)) == ["6000 kg", "24000 kg"]
   expect plan.moves == 120
 }

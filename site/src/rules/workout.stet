@@ -1,8 +1,12 @@
 // Everything that the lifters enter: their gear, their sets and the warm-ups' leeway.
 import json { Json }
+import extra/sortable/moves { Move }
+import ./order { Order, arrange }
 import ./rack { Rack }
 import ./stack { Stack, load_of }
-import ./weight { Amount, Mass, Weight, kg, lb }
+import ./weight { Amount, Mass, Thousandths, Unit, Weight, kg, lb }
+
+part editing
 
 pub const max_sets = 60
 pub const max_reps = 99
@@ -68,17 +72,27 @@ pub fn Leeway.around(self, target: Weight) -> Mass {
   }
 }
 
-// `sets` are in the order that they're lifted.
-pub data Workout {
-  bar: Bar = Bar {},
-  rack: Rack = Rack {},
-  leeway: Leeway = Leeway {},
-  first_name: Text = "",
-  second_name: Text = "",
-  sets: List<LiftSet> = [],
+// `sets` are in the order that they're lifted, and are changed only in editing.stet.
+pub type Workout {
+  pub bar: Bar = Bar {},
+  pub rack: Rack = Rack {},
+  pub leeway: Leeway = Leeway {},
+  pub first_name: Text = "",
+  pub second_name: Text = "",
+  pub readonly sets: List<LiftSet> = [],
 }
+  // Every edit has to keep these, and a saved workout that breaks one isn't read.
+  claim @sets.size <= max_sets
+  // allow(slow-guard): A save is only tested for this once it has passed the limit above.
+  claim every later in 0..@sets.size {
+    every earlier in 0..later { @sets[earlier].id != @sets[later].id }
+  }
 
 pub Workout is Json
+
+pub fn Workout.new(bar: Bar = Bar {}, rack: Rack = Rack {}, leeway: Leeway = Leeway {}) -> Workout {
+  Workout { bar, rack, leeway }
+}
 
 pub fn Workout.name_of(self, lifter: Lifter) -> Text {
   name = if lifter == :first { @first_name } else { @second_name }

@@ -1,7 +1,8 @@
 // The form that adds sets to the end of the workout.
-import ../rules/editing { TooManySets, insert_sets, warm_ups_for }
 import ../rules/weight { Unit, Weight, read_amount }
-import ../rules/workout { Kind, LiftSet, Lifter, Reps, max_reps, max_sets }
+import ../rules/workout {
+  Kind, LiftSet, Lifter, Reps, TooManySets, max_reps, max_sets, warm_ups_for,
+}
 import ../state
 import ./fields { UnitSelect, amount_hint }
 
@@ -38,9 +39,7 @@ pub view AddSets() {
     }
 
     warm_ups = if @batch == :ramp { warm_ups_for(set, state.workout.bar) } else { List<LiftSet>() }
-    state.change(
-      it => insert_sets(edit it.sets, it.sets.size, warm_ups + List.filled(count, set))
-    ) catch TooManySets(_) {
+    state.change(it => it.add_sets(warm_ups + List.filled(count, set))) catch TooManySets(_) {
       return "A workout has room for {max_sets} sets."
     }
 

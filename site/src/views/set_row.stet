@@ -1,10 +1,9 @@
 // One set: what's asked for, how to load it, and what that weighs.
 import icons { Icon }
 import widgets/toasts
-import ../rules/editing { repeat_set, retarget }
 import ../rules/plan { Step }
 import ../rules/stack { describe }
-import ../rules/workout { Kind, LiftSet, Lifter, Reps, max_reps, max_sets }
+import ../rules/workout { Kind, LiftSet, Lifter, Reps, max_reps, max_sets, retarget }
 import ../state
 import ./barbell { Barbell }
 import ./change { Instructions }
@@ -128,7 +127,7 @@ view SetButtons(number: Int, id: Int) {
     aria-label="Repeat set {number}"
     data-tip="Repeat this set"
     disabled={state.workout.sets.size >= max_sets}
-    on.click={state.change(it => repeat_set(edit it.sets, id))}
+    on.click={state.change(it => it.repeat_set(id))}
   >
     <Icon name={icons.copy_plus}/>
   </button>
@@ -136,7 +135,7 @@ view SetButtons(number: Int, id: Int) {
     class="icon small ghost"
     aria-label="Remove set {number}"
     data-tip="Remove this set"
-    on.click={state.change(it => it.sets.retain(set => set.id != id))}
+    on.click={state.change(it => it.remove_set(id))}
   >
     <Icon name={icons.trash_2}/>
   </button>

@@ -2,7 +2,7 @@
 import icons { Icon }
 import extra/sortable { Sortable }
 import widgets/menus { Menu, MenuItem }
-import ../rules/order { Order, arrange }
+import ../rules/order { Order }
 import ../rules/plan { Step, make_plan }
 import ../rules/workout { Workout }
 import ../state
@@ -30,7 +30,7 @@ pub view SetList() {
         name={it => "set {it.number}"}
         label="Sets"
         by_handle_only
-        on.move={state.change(it => value.apply(edit it.sets, set => set.id))}
+        on.move={state.change(it => it.move_set(value))}
       >
         view row(it) { <SetRow number={it.number} step={it.step}/> }
       </Sortable>
@@ -51,18 +51,22 @@ view ListButtons() {
         for order in Order.all { <OrderItem order={order}/> }
       </Menu>
     }
-    <button class="small ghost" on.click={state.change(it => it.sets.clear())}>
+    <button class="small ghost" on.click={state.change(it => it.clear_sets())}>
       "Clear all sets"
     </button>
   </div>
 }
 
+fn in_order(take workout: Workout, order: Order) -> Workout {
+  workout.share_bar(order)
+  workout
+}
+
 // Each order is planned while the menu is open, so that its price is known before it's picked.
 view OrderItem(order: Order) {
-  live arranged = Workout { ..state.workout, sets: arrange(state.workout.sets, order) }
-  live moves = make_plan(@arranged, state.loads).moves
+  live moves = make_plan(in_order(state.workout, order), state.loads).moves
 
-  <MenuItem on.click={state.change(it => it.sets = arrange(it.sets, order))}>
+  <MenuItem on.click={state.change(it => it.share_bar(order))}>
     "{order.label} " <small class="price">"{@moves} changes"</small>
   </MenuItem>
 }

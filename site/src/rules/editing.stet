@@ -3,14 +3,50 @@ part of workout
 
 pub data TooManySets {}
 
+spec fn differs_only_in_sets(now: Workout, before: Workout) -> Bool {
+  now.bar == before.bar
+    and now.rack == before.rack
+    and now.leeway == before.leeway
+    and now.first_name == before.first_name
+    and now.second_name == before.second_name
+}
+
+spec fn differs_only_in_id(a: LiftSet, b: LiftSet) -> Bool { a == LiftSet { ..b, id: a.id } }
+
 // Adds all of `new_sets` at the end, each with an id of its own, or else none of them.
 pub fn Workout.add_sets(edit self, new_sets: [LiftSet]) {
+  spec before = old @sets
+  claim fails == (before.size + new_sets.size > 60)
+  claim never panics
+  claim differs_only_in_sets(self, old self)
+  claim if fails {
+    @sets == before
+  } else {
+    @sets.size == before.size + new_sets.size
+      and @sets[..before.size] == before
+      and every at, set in new_sets { differs_only_in_id(@sets[before.size + at], set) }
+  }
+
   if @sets.size + new_sets.size > max_sets { fail TooManySets {} }
   for set in new_sets { @sets.push(LiftSet { ..set, id: unused_id(@sets) }) }
 }
 
 // An edit that names a set does nothing if another tab has just removed it.
 pub fn Workout.repeat_set(edit self, id: Int) {
+  spec before = old @sets
+  spec is_there = before.any(set => set.id == id)
+  claim fails == (is_there and before.size == 60)
+  claim never panics
+  claim differs_only_in_sets(self, old self)
+  claim if fails or not is_there { @sets == before }
+  claim every at, set in before {
+    if succeeds and set.id == id {
+      @sets.size == before.size + 1
+        and @sets.without(at + 1) == before
+        and differs_only_in_id(@sets[at + 1], set)
+    }
+  }
+
   at = @sets.find_where(set => set.id == id) else return
   if @sets.size == max_sets { fail TooManySets {} }
   @sets.insert(at + 1, LiftSet { ..@sets[at], id: unused_id(@sets) })
@@ -23,16 +59,53 @@ fn unused_id(sets: [LiftSet]) -> Int {
   id
 }
 
-pub fn Workout.remove_set(edit self, id: Int) { @sets.retain(set => set.id != id) }
+pub fn Workout.remove_set(edit self, id: Int) {
+  claim differs_only_in_sets(self, old self)
+  claim @sets == (old @sets).filter(set => set.id != id)
 
-pub fn Workout.clear_sets(edit self) { @sets.clear() }
+  // No other set goes with it.
+  claim @sets.size >= old @sets.size - 1
 
-pub fn Workout.move_set(edit self, move: Move<Int>) { move.apply(edit @sets, set => set.id) }
+  @sets.retain(set => set.id != id)
+}
 
-pub fn Workout.share_bar(edit self, order: Order) { @sets = arrange(@sets, order) }
+pub fn Workout.clear_sets(edit self) {
+  claim differs_only_in_sets(self, old self) and @sets.is_empty()
+
+  @sets.clear()
+}
+
+pub fn Workout.move_set(edit self, move: Move<Int>) {
+  // No set is lost or altered, and the others keep their order.
+  claim differs_only_in_sets(self, old self) and is_permutation(@sets, old @sets)
+  claim @sets.filter(set => set.id != move.id) == (old @sets).filter(set => set.id != move.id)
+
+  // It lands just before the set that it was dropped in front of, or else last.
+  claim if @sets.any(set => set.id == move.id) {
+    match move.before {
+      none => @sets[@sets.size - 1].id == move.id
+      some(next) => if next != move.id and @sets.any(set => set.id == next) {
+        any at in 1..@sets.size { @sets[at - 1].id == move.id and @sets[at].id == next }
+      }
+    }
+  }
+
+  move.apply(edit @sets, set => set.id)
+}
+
+pub fn Workout.share_bar(edit self, order: Order) {
+  claim differs_only_in_sets(self, old self) and @sets == arrange(old @sets, order)
+
+  @sets = arrange(@sets, order)
+}
 
 // The set keeps its id, whatever `make_change` does.
 pub fn Workout.change_set(edit self, id: Int, make_change: pure fn(edit LiftSet)) {
+  claim differs_only_in_sets(self, old self) and @sets.size == old @sets.size
+  claim every at, set in old @sets {
+    if set.id == id { @sets[at].id == id } else { @sets[at] == set }
+  }
+
   at = @sets.find_where(set => set.id == id) else return
   var set = copy @sets[at]
   make_change(edit set)
@@ -41,6 +114,9 @@ pub fn Workout.change_set(edit self, id: Int, make_change: pure fn(edit LiftSet)
 
 // A pin or a rounding was chosen for the old target, and would hide the new one.
 pub fn retarget(edit set: LiftSet, target: Weight) {
+  claim set.target == target and set.pin is none and set.rounding is none
+  claim (set.id, set.lifter, set.kind, set.reps) == old (set.id, set.lifter, set.kind, set.reps)
+
   set = LiftSet { ..set, target, rounding: none, pin: none }
 }
 
@@ -54,6 +130,14 @@ table round_step(unit: Unit) -> Thousandths {
 
 // Returns warm-ups that climb to a work set by round numbers, starting no lower than the empty bar.
 pub fn warm_ups_for(work: LiftSet, bar: Bar) -> List<LiftSet> {
+  claim every set in result {
+    set.kind == :warm_up
+      and set.lifter == work.lifter
+      and bar.true_total([]) <= set.target.mass() < work.target.mass()
+  }
+
+  claim every at in 1..result.size { result[at - 1].target.mass() < result[at].target.mass() }
+
   step = round_step(work.target.unit).units
   var warm_ups = List<LiftSet>(), lightest = bar.total_with([])
   for (percent, reps) in ramp {

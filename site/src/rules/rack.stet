@@ -26,6 +26,11 @@ pub fn Rack.can_load(self, stack: [Weight]) -> Bool {
 }
 
 pub fn Rack.add(edit self, size: Weight, count: Size) {
+  claim succeeds == (is_plate(size) and old @plates.size + count <= 120)
+  claim every other: Weight {
+    @owned(other) == old @owned(other) + if succeeds and other == size { count } else { 0 }
+  }
+
   if not is_plate(size) { fail Refusal.not_a_plate }
   if count > max_plates - @plates.size { fail Refusal.full }
 
@@ -34,6 +39,9 @@ pub fn Rack.add(edit self, size: Weight, count: Size) {
 }
 
 pub fn Rack.remove_one(edit self, size: Weight) {
+  claim @owned(size) == max(old @owned(size) - 1, 0)
+  claim every other: Weight { other == size or @owned(other) == old @owned(other) }
+
   if @plates.find(size) is some(at) { _ = @plates.remove(at) }
 }
 

@@ -34,12 +34,15 @@ pub fn change<E>(make_change: pure fn(edit Workout) fails E) fails E {
   if @workout != before { @history.record(before) }
 }
 
+// A tab that was frozen may have missed another's change. Reading it first clears the history.
 pub fn undo_change() {
+  @store.read_again()
   var shown = copy @workout
   if @history.undo(edit shown) { @store.set(shown) }
 }
 
 pub fn redo_change() {
+  @store.read_again()
   var shown = copy @workout
   if @history.redo(edit shown) { @store.set(shown) }
 }

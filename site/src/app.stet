@@ -11,6 +11,9 @@ import ./views/rack { RackPanel }
 import ./views/sets { SetList }
 import ./views/settings { BarPanel, LiftersPanel }
 
+// No handler saves anything except as an edit that Undo knows of, or as Undo or Redo.
+claim never uses Storage.set except [state.change, state.undo_change, state.redo_change]
+
 type Shortcut = undo | redo
 
 const commands = [

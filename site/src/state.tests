@@ -1,6 +1,7 @@
 import json
-import test_tabs { BrowserTab, css }
-import ./garage { open_garage }
+import random
+import test_tabs { BrowserTab, css, open_tab }
+import ./garage { open_garage, totals }
 
 with test_tabs
 
@@ -48,4 +49,91 @@ test "while nothing can be saved the page says so, and edits and Undo still work
   tab.set_storage_full(false)
   tab.click("Redo")
   expect saved_in(tab).sets.size == 4
+}
+
+// A plain account of what the page should show, and of what each tab can undo.
+data Row { pounds: Int, reps: Int = 5, is_pinned: Bool = false }
+data ModelTab { tab: BrowserTab, past: List<List<Row>> = [], future: List<List<Row>> = [] }
+type Edit = add | repeat | remove | retarget | recount | pin
+
+// The garage can make each of these exactly.
+const targets = [95, 135, 185]
+
+// Makes the edit both on the page and in `rows`.
+fn make_edit(edit rng: random.Rng, tab: BrowserTab, edit rows: List<Row>) {
+  pounds = targets[rng.below(targets.size)]
+  at = rng.below(max(rows.size, 1))
+  match if rows.is_empty() { Edit.add } else { Edit.all[rng.below(Edit.all.size)] } {
+    :add => {
+      tab.type("Weight", "{pounds}")
+      tab.click("Add")
+      rows.push(Row { pounds })
+    }
+    :repeat => {
+      tab.click("Repeat set {at + 1}")
+      rows.insert(at + 1, rows[at])
+    }
+    :remove => {
+      tab.click("Remove set {at + 1}")
+      _ = rows.remove(at)
+    }
+    :retarget => {
+      tab.type("Target of set {at + 1}", "{pounds}.0")
+      tab.press("enter")
+      if pounds != rows[at].pounds { rows[at] = Row { pounds, reps: rows[at].reps } }
+    }
+    :recount => {
+      rows[at].reps = 5 + rng.below(2)
+      tab.type("Reps of set {at + 1}", "0{rows[at].reps}")
+      tab.press("enter")
+    }
+    :pin => {
+      tab.click("Pin set {at + 1}")
+      rows[at].is_pinned = not rows[at].is_pinned
+    }
+  }
+}
+
+fn expect_shown(model: ModelTab, rows: [Row]) {
+  tab = model.tab
+  expect totals(tab) == rows.map(row => "{row.pounds} lb")
+  expect tab.texts(css(".pin")).map(text => text == "Pinned") == rows.map(row => row.is_pinned)
+  for at, row in rows { expect tab.value("Reps of set {at + 1}") == "{row.reps}" }
+  expect tab.is_disabled("Undo") == model.past.is_empty()
+  expect tab.is_disabled("Redo") == model.future.is_empty()
+}
+
+test "edits, Undo, Redo and reloads in two tabs agree with a plain list" {
+  set_time_limit(120s)
+  var rng = random.new(each(0..10))  // There are few sessions, since each takes seconds.
+  var rows: List<Row> = [Row { pounds: 95 }, Row { pounds: 135 }]
+  var active = ModelTab { tab: open_garage([95, 135]) }, idle = ModelTab { tab: open_tab("/") }
+  for _ in 0..30 {
+    match rng.below(16) {
+      0 => {
+        active.tab.reload()
+        active = ModelTab { tab: active.tab }
+      }
+      1..=2 => (active, idle) = (idle, active)
+      3..=6 => if active.past.pop() is some(earlier) {
+        active.tab.click("Undo")
+        active.future.push(replace(edit rows, earlier))
+      }
+      7..=9 => if active.future.pop() is some(later) {
+        active.tab.click("Redo")
+        active.past.push(replace(edit rows, later))
+      }
+      else => {
+        before = copy rows
+        make_edit(edit rng, active.tab, edit rows)
+        if rows != before {
+          active = ModelTab { tab: active.tab, past: active.past + [before] }
+          idle = ModelTab { tab: idle.tab }
+        }
+      }
+    }
+
+    expect_shown(active, rows)
+    expect_shown(idle, rows)
+  }
 }

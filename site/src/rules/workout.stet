@@ -102,3 +102,8 @@ pub fn Workout.name_of(self, lifter: Lifter) -> Text {
 pub fn Workout.rename(edit self, lifter: Lifter, name: Str) {
   if lifter == :first { @first_name = name } else { @second_name = name }
 }
+
+// A workout is saved as JSON, which loses nothing and can always be read again.
+pub proof fn save_reads_back(workout: Workout) {
+  claim json.try_decode<Workout>(json.encode(workout)) == workout
+}

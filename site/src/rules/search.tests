@@ -103,3 +103,16 @@ test "a search that's cut short says so, and is no worse than not planning" {
   expect count_moves(best.stacks) <= count_moves(hurried.stacks)
   expect count_moves(hurried.stacks) <= count_moves(goals.map(goal => goal.plain))
 }
+
+// With this many sets, the effort can run out after every pile has been found.
+test "however little effort it's given, a search that says it's the best is" {
+  rack = rack_of_pairs([lb(45), lb(35), lb(25), lb(10), lb(10)])
+  goals = goals_of([work(115), work(135), work(95), work(185)].repeat(8), rack)
+  fewest = fewest_moves(goals, every_stack(rack.pairs(:lb)))
+  tries = List.filled_by(24, power => propose(goals, rack, effort: 1 << power))
+  expect not tries[0].is_best and tries[23].is_best
+  for proposal in tries {
+    expect meets_all(proposal, goals, rack)
+    expect not proposal.is_best or count_moves(proposal.stacks) == fewest
+  }
+}

@@ -29,3 +29,11 @@ test "only the target itself has the target's label" (load: Weight, target: Weig
   label = mass_label(load.mass(), target.unit, beside: target.mass())
   expect (label == target.label()) == (load.mass() == target.mass())
 }
+
+test "a weight is shown to within a twentieth of its unit" (load: Weight, target: Weight) {
+  label = mass_label(load.mass(), target.unit, beside: target.mass())
+  shown = label.cut(' ').0.to_float() else panic("a label begins with a number")
+  kilos = F64(load.amount.units) / 1000.0 * if load.unit == :lb { 0.45359237 } else { 1.0 }
+  truth = if target.unit == :lb { kilos / 0.45359237 } else { kilos }
+  expect (shown - truth).abs() < 0.050001 and label.ends_with(target.unit.name)
+}

@@ -44,3 +44,12 @@ test "a mistake adds nothing, and is explained" {
   tab.click("Add")
   expect tab.has_text(css("form [role=alert]"), message) and totals(tab) == ["135 lb"]
 }
+
+test "no warm-up is added that's lighter than this bar with its collars" {
+  tab = open_garage([])
+  tab.type("Each collar", "15")
+  tab.type("Kind", "Work sets, with warm-ups")
+  tab.type("Weight", "165")
+  tab.click("Add")
+  expect tab.count(css(".set")) == 3 and tab.value("Target of set 1") == "100"
+}

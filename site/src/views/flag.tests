@@ -50,3 +50,10 @@ test "a chosen side that loses its last load gives way to the closest, until it 
   tab.click("One more 10 lb")
   expect totals(tab) == ["275 lb"]
 }
+
+test "choosing a load lets go of the set's pin" {
+  tab = open_garage([150])
+  tab.click("Pin set 1")
+  tab.click("Below: 135 lb, for set 1")
+  expect totals(tab) == ["135 lb"] and tab.texts(css(".pin")) == ["Pin"]
+}

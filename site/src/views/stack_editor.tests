@@ -88,3 +88,11 @@ test "a plate is dragged within the editor, and the sets behind it stay put" {
   tab.click("Pin this stack")
   expect stacks(tab)[0] == "25 lb, 10 lb" and totals(tab) == ["115 lb", "205 lb"]
 }
+
+test "a plate that has no partner can't be put on" {
+  tab = open_garage([135])
+  tab.click("One fewer 25 lb")
+  tab.click("One more 45 lb")
+  tab.click("Build the stack for set 1")
+  expect tab.is_disabled("Put on 25 lb") and tab.is_disabled("Put on 45 lb")
+}

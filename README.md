@@ -16,7 +16,7 @@ It's written in Stet, whose pages are experimental, and has been tried only in C
 3. **Pin** any stack, or build your own with the pencil. The other sets are planned again at every edit.
 4. **Start lifting** shows one set at a time, with what comes off and what goes on. The arrow keys work there.
 
-Undo (Ctrl+Z) takes back edits until the page is reloaded, or another tab changes the workout.
+Undo (Ctrl+Z) takes back up to 1000 edits, until the page is reloaded, or another tab changes the workout.
 
 ## The rules
 
@@ -26,20 +26,36 @@ These are proved of every plan that's made. The claims are in [plan.stet](site/s
 - A set's weight is the bar, both collars and the plates on both ends. A pound is exactly 0.45359237 kg, and nothing is rounded until it's shown.
 - A target is flagged just when no stack of your plates makes it. The loads that are named below and above it can be made, and none is nearer. One is left out only if that side has none.
 - A pinned stack is kept, plate for plate, for as long as you have its plates.
-- If you pick the load below or above a flagged target, an unpinned set gets it.
-- Any other work set is as close to its target as your plates allow. Any other warm-up is within its leeway, or else as close as they allow.
-- Each set's instructions turn the stack before it into its own, taking plates only from the outside.
+- If you pick the load below or above a flagged target, an unpinned set gets it. If that side has no load, it gets the closest that there is.
+- Any other work set gets the closest load that your plates allow, and the lighter if it's midway between two. So does any other warm-up, unless it's within its leeway.
+- Each set's instructions turn the stack before it into its own, taking plates only from the outside, and the last ones clear the bar.
+- The count of changes is the number of plates in those instructions.
 
-The search itself isn't proved. Each stack that it proposes is checked, and one that failed would be replaced by a stack that's proved to keep the rules. It's also proved, in [order.stet](site/src/rules/order.stet), that Share the bar keeps each lifter's sets in their order.
+The search itself isn't proved. Each stack that it proposes is checked whenever a plan is made. One that failed would be replaced by a stack that's proved to keep the rules, and it's proved that such a plan isn't called the best.
+
+These are proved of the workout, in [workout.stet](site/src/rules/workout.stet), [editing.stet](site/src/rules/editing.stet), [order.stet](site/src/rules/order.stet) and [rack.stet](site/src/rules/rack.stet).
+
+- No edit leaves more than 60 sets, or two with the same id. Adding or repeating sets is refused just when there's no room for them all.
+- Adding, repeating, removing or moving a set does just that. Those, and changing a set, leave the other sets and the gear as they were.
+- Changing a set's target drops its pin and its choice of load, and keeps the rest of it.
+- Share the bar keeps each lifter's sets in their order.
+- The warm-ups that a work set brings rise, from no less than the bar and collars to less than the work set. Their percentages are only tested.
+- Adding or removing plates changes the count of that size alone.
+- The text that a workout is saved as reads back as the same workout.
+
+The compiler also checks that the page saves only through the three functions that make an edit, Undo and Redo ([app.stet](site/src/app.stet)).
+
+**Checked at run time:** a saved workout has to keep the limits on sets, ids, plates and numbers as it's read.
 
 **Both ends always match,** because a set has only one stack. That it's drawn on both ends is tested.
 
 These are only tested:
 
-- **The plan has the fewest changes.** On small generated workouts, it's compared with trying every order of every stack. A large collection can have too many stacks to search, and the page then says that a shorter plan may exist.
+- **The plan has the fewest changes,** and ties go as the next section says, which includes a midway warm-up that's within its leeway. [best_plan.tests](site/src/rules/best_plan.tests) compares whole plans with trying every order of every stack, on generated workouts of up to seven pairs and eight sets. A large collection can have too many stacks to search, and the page then says that a shorter plan may exist.
 - That planning finishes without a panic.
-- The counts of changes, the timeline, and reading and rounding numbers.
-- Everything that's drawn or pressed, and saving and Undo.
+- The changes that planning saved, the timeline, and reading and rounding numbers.
+- Everything that's drawn, and that each control makes the edit that it should.
+- That the browser keeps a save, and that Undo and Redo bring back the right workout, with two tabs as well.
 
 ## Choices where the brief is silent
 
@@ -47,10 +63,12 @@ These are only tested:
 - A target that's midway between two loads gets the lighter. A warm-up that has both within its leeway gets the heavier only if that makes a better plan, by the rule above.
 - The ends match plate for plate, so a 20 kg plate never balances a 45 lb one, and a single plate isn't used.
 - A warm-up that can't be made exactly is flagged too, but quietly if it's within its leeway.
-- Changing a set's target drops its pin and its choice of load. A pin whose plates have gone gives way, with a notice, and holds again if they come back.
+- Changing a set's target drops its pin and its choice of load, and choosing a load drops its pin. A pin whose plates have gone gives way, with a notice, and holds again if they come back.
 - An edit in the middle of a workout may change sets that are already done. Pin the one that's on the bar, and the next instructions start from it.
 - The plan doesn't know the sleeves' length or the plates' diameters. Pin a full-size plate if you pull from the floor.
 - There's room for 60 sets and 120 plates. A plate weighs up to 150, in steps of 0.005, and a target up to 2000, in either unit.
+- A save that's damaged, breaks those limits or repeats a set's id isn't mended. The page shows the example with a notice, and the next edit moves the old text to the storage key `workout.unread`.
+- If two tabs save within a few milliseconds of each other, one edit may be lost, since browsers don't lock this storage.
 
 On the machine that built it, 14 pairs of plates took under 60 ms to plan, and 25 pairs up to a third of a second. With 60 different odd sizes and 60 sets, the page pauses for about five seconds.
 

@@ -48,3 +48,26 @@ test "they keep their place through an edit, unless it removes their set" {
   tab.click("Clear all sets")
   expect tab.is_disabled("Start lifting")
 }
+
+test "choosing a load while lifting doesn't give instructions for a bar that was never loaded" {
+  tab = open_garage([115, 150])
+  tab.click("Start lifting")
+  expect shown(tab)[2] == "On 10 lb 25 lb"
+  tab.click("Next set")
+
+  // The plan now has a 35 for the first set, but the 10 and the 25 are on the bar.
+  tab.click(css(".stage .choice", showing: "Below"))
+  expect shown(tab)[1..] == ["135 lb", "From the inside out 35 lb 10 lb"]
+}
+
+test "nor does an edit that's made while resting after a set" {
+  tab = open_garage([115, 155])
+  tab.click("Start lifting")
+  expect shown(tab)[2] == "On 10 lb 25 lb"
+  tab.press("escape")
+  tab.type("Target of set 2", "205")
+  tab.press("enter")
+  tab.click("Start lifting")
+  tab.click("Next set")
+  expect shown(tab)[1..] == ["205 lb", "From the inside out 35 lb 45 lb"]
+}

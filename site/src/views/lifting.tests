@@ -1,3 +1,4 @@
+import random { Rng }
 import test_tabs { BrowserTab, css }
 import ../garage { open_garage }
 
@@ -70,4 +71,78 @@ test "nor does an edit that's made while resting after a set" {
   tab.click("Start lifting")
   tab.click("Next set")
   expect shown(tab)[1..] == ["205 lb", "From the inside out 35 lb 45 lb"]
+}
+
+// Someone who does just what the screen says. `bar` is what he has on each end, and `has_loaded` is
+// whether he has followed this screen yet.
+type Follower { tab: BrowserTab, bar: List<Text> = [], at: Int = 0, has_loaded: Bool = false }
+
+fn Follower.load_bar(edit self) {
+  drawn = @tab.texts(css(".stage .end-right .plate"))
+  if @has_loaded and @bar == drawn { return }
+
+  if @tab.texts(css(".stage .instructions")) == ["Take off any plates"] { @bar.clear() }
+  for at, verb in @tab.texts(css(".stage .handful b")) {
+    plates = @tab.texts(css(".stage .handful:nth-child({at + 1}) .plate-tag"))
+    match verb {
+      "Off" => for plate in plates { expect @bar.pop() == plate }
+      "On" => @bar += plates
+      "From the inside out" => @bar = plates
+      else => panic("he doesn't know what {verb} means")
+    }
+  }
+
+  expect @bar == drawn
+  @has_loaded = true
+}
+
+fn Follower.arrive_at(edit self, at: Int) {
+  if at != @at { (@at, @has_loaded) = (at, false) }
+}
+
+// The garage can make only some of these, and some in two ways.
+const targets = [95, 115, 130, 150, 155, 190, 205, 250]
+
+fn stop_to_edit(edit rng: Rng, tab: BrowserTab, number: Int) {
+  tab.press("escape")
+  if rng.below(3) == 0 and tab.is_enabled("Undo") {
+    tab.click("Undo")
+  } else {
+    tab.type("Target of set {number}", "{targets[rng.below(targets.size)]}")
+    tab.press("enter")
+  }
+
+  tab.click(css(".page > header > .primary"))
+}
+
+test "whatever he edits or skips, a lifter who follows the instructions gets the stack that's drawn" {
+  set_time_limit(120s)
+  var rng = random.new(each(0..8))  // There are few sessions, since each takes seconds.
+  tab = open_garage([115, 150, 130, 190])
+  var lifter = Follower { tab }
+  tab.click("Start lifting")
+  for _ in 0..30 {
+    if rng.below(2) == 0 { lifter.load_bar() }
+    number = 1 + rng.below(4)
+    match rng.below(10) {
+      0 => {
+        tab.press("left")
+        lifter.arrive_at(max(lifter.at - 1, 0))
+      }
+      1 => {
+        tab.click("Skip to set {number}")
+        lifter.arrive_at(number - 1)
+      }
+      2..=3 => stop_to_edit(edit rng, tab, number)
+      4..=5 => if tab.count(css(".stage .flag")) > 0 {
+        tab.click(css(".stage .choice:nth-child({1 + rng.below(2)})"))
+      }
+      else => {
+        lifter.load_bar()
+        tab.click(css(".session .primary"))
+        if lifter.at == 4 { tab.click("Start lifting") }
+        lifter.arrive_at((lifter.at + 1) % 5)
+      }
+    }
+  }
 }

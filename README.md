@@ -64,7 +64,8 @@ These are only tested:
 - The ends match plate for plate, so a 20 kg plate never balances a 45 lb one, and a single plate isn't used.
 - A warm-up that can't be made exactly is flagged too, but quietly if it's within its leeway.
 - Changing a set's target drops its pin and its choice of load, and choosing a load drops its pin. A pin whose plates have gone gives way, with a notice, and holds again if they come back.
-- An edit in the middle of a workout may change sets that are already done. Pin the one that's on the bar, and the next instructions start from it.
+- An edit in the middle of a workout may change sets that are already done. Pin the one that's on the bar, and the rest are planned around it.
+- While lifting, the instructions start from the stack that was shown for the set before. Where the page can't tell what's on the bar, it lists the whole stack instead: after going back or skipping, and for a set whose stack has changed since it was shown, and the set after that one.
 - The plan doesn't know the sleeves' length or the plates' diameters. Pin a full-size plate if you pull from the floor.
 - There's room for 60 sets and 120 plates. A plate weighs up to 150, in steps of 0.005, and a target up to 2000, in either unit.
 - A save that's damaged, breaks those limits or repeats a set's id isn't mended. The page shows the example with a notice, and the next edit moves the old text to the storage key `workout.unread`.

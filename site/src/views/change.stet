@@ -11,6 +11,14 @@ pub view Instructions(change: Change) {
   </p>
 }
 
+// For when the page can't tell what's on the bar.
+pub view WholeStack(stack: [Weight]) {
+  <p class="instructions">
+    if stack.is_empty() { <span class="muted">"Take off any plates"</span> }
+    <Handful verb="From the inside out" plates={stack}/>
+  </p>
+}
+
 view Handful(verb: Str, plates: [Weight]) {
   if plates.is_empty() { return }
   <span class="handful">

@@ -2,9 +2,10 @@
 import icons { Icon }
 import widgets/dialog { Dialog }
 import ../rules/plan { Step }
+import ../rules/stack { Stack, change_between }
 import ../state
 import ./barbell { Barbell }
-import ./change { Instructions }
+import ./change { Instructions, WholeStack }
 import ./flag { Flag }
 import ./total { Total }
 
@@ -21,21 +22,42 @@ pub view LiftButton() {
     :finish => @steps.size
   }
 
+  live stack: Stack = @steps.get(@at)?.stack else Stack()
+
+  // An edit plans the finished sets again too, so the plan can't say what's on the bar.
+  // `arrived_with` is what it held as they came to this place, if that's known. Since then they may
+  // have loaded any of the stacks that they've `seen` here.
+  var arrived_with: Stack? = Stack()
+  var seen = Set<Stack>()
+  live has_changed = @seen.keys().any(other => other != @stack)
+
+  task note_stack {
+    run while @is_open and not @seen.has(@stack)
+
+    @seen.add(@stack)
+  }
+
   // A removed set's id may be given to a new one, which isn't where they stopped.
   task forget_removed_set {
     run while @place is :set(id) and not @steps.any(step => step.set.id == id)
 
-    @place = :start
+    arrive(:start, none)
   }
 
-  fn go_to(position: Int) {
-    if position < 0 { return }
-    @place = if @steps.get(position) is some(step) { :set(step.set.id) } else { :finish }
+  fn arrive(next: Place, on_bar: Stack?) {
+    (@place, @arrived_with) = (next, on_bar)
+    @seen.clear()
+  }
+
+  fn go_to(position: Int, on_bar: Stack?) {
+    if position == @at or not 0 <= position <= @steps.size { return }
+    next: Place = if @steps.get(position) is some(step) { :set(step.set.id) } else { :finish }
+    arrive(next, on_bar)
   }
 
   fn close() {
     @is_open = false
-    if @place == :finish { @place = :start }
+    if @place == :finish { arrive(:start, Stack()) }
   }
 
   <button class="primary" disabled={@steps.is_empty()} on.click={@is_open = true}>
@@ -43,18 +65,32 @@ pub view LiftButton() {
     if 0 < @at < @steps.size { "Resume set {@at + 1}" } else { "Start lifting" }
   </button>
   if @is_open and not @steps.is_empty() {
-    <Session steps={@steps} at={@at} on.go={go_to(value)} on.close={close()}/>
+    <Session
+      steps={@steps}
+      at={@at}
+      on.next={go_to(@at + 1, if @has_changed { none } else { some(@stack) })}
+      on.skip={go_to(value, none)}
+      on.close={close()}
+    >
+      view instructions() {
+        if @arrived_with is some(on_bar) and not @has_changed {
+          <Instructions change={change_between(on_bar, @stack)}/>
+        } else {
+          <WholeStack stack={@stack}/>
+        }
+      }
+    </Session>
   }
 }
 
 // `at` goes one past the last set, for clearing the bar.
-view Session(steps: [Step], at: Int, on.go: Int, on.close) {
+view Session(steps: [Step], at: Int, instructions: view(), on.next, on.skip: Int, on.close) {
   <Dialog
     class="session"
     aria-label="Lifting"
     on.close={on.close()}
-    on.keydown.left={on.go(at - 1)}
-    on.keydown.right={on.go(at + 1)}
+    on.keydown.left={on.skip(at - 1)}
+    on.keydown.right={on.next()}
   >
     <header>
       <nav aria-label="Sets">
@@ -63,7 +99,7 @@ view Session(steps: [Step], at: Int, on.go: Int, on.close) {
             class="plain tick lifter-{step.set.lifter.name}"
             class.reached={index <= at}
             aria-label="Skip to set {index + 1}"
-            on.click={on.go(index)}
+            on.click={on.skip(index)}
           ></button>
         }
       </nav>
@@ -73,19 +109,19 @@ view Session(steps: [Step], at: Int, on.go: Int, on.close) {
     </header>
     <div class="stage" aria-live="polite">
       if steps.get(at) is some(step) {
-        <CurrentSet number={at + 1} count={steps.size} step={step}/>
+        <CurrentSet number={at + 1} count={steps.size} step={step}>instructions()</CurrentSet>
       } else {
         <h2>"That's the workout"</h2>
         <Barbell stack={[]} has_collars={false}/>
-        <div class="large"><Instructions change={state.plan.finish}/></div>
+        <div class="large">instructions()</div>
       }
     </div>
     <footer>
-      <button aria-disabled={at == 0} on.click={on.go(at - 1)}>"Back"</button>
+      <button aria-disabled={at == 0} on.click={on.skip(at - 1)}>"Back"</button>
       <button
         class="primary"
         autofocus
-        on.click={if at < steps.size { on.go(at + 1) } else { on.close() }}
+        on.click={if at < steps.size { on.next() } else { on.close() }}
       >
         if at + 1 < steps.size {
           "Next set"
@@ -99,7 +135,7 @@ view Session(steps: [Step], at: Int, on.go: Int, on.close) {
   </Dialog>
 }
 
-view CurrentSet(number: Int, count: Int, step: Step) {
+view CurrentSet(number: Int, count: Int, step: Step, children: view()) {
   <hgroup class="lifter-{step.set.lifter.name}">
     <h2 class="lifter">
       "{state.workout.name_of(step.set.lifter)}: {step.set.reps.with_noun("rep", "reps")}"
@@ -108,7 +144,7 @@ view CurrentSet(number: Int, count: Int, step: Step) {
   </hgroup>
   <div class="large"><Total total={step.total} target={step.set.target}/></div>
   <Barbell stack={step.stack} has_collars={state.has_collars}/>
-  <div class="large"><Instructions change={step.change}/></div>
+  <div class="large">children()</div>
   <div class="remark">
     if step.is_flagged() { <Flag number={number} step={step}/> }
   </div>

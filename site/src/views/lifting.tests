@@ -71,6 +71,8 @@ test "nor does an edit that's made while resting after a set" {
   tab.click("Start lifting")
   tab.click("Next set")
   expect shown(tab)[1..] == ["205 lb", "From the inside out 35 lb 45 lb"]
+  tab.click("Clear the bar")
+  expect shown(tab)[1] == "Off 45 lb 35 lb"
 }
 
 // Someone who does just what the screen says. `bar` is what he has on each end, and `has_loaded` is
@@ -100,11 +102,17 @@ fn Follower.arrive_at(edit self, at: Int) {
   if at != @at { (@at, @has_loaded) = (at, false) }
 }
 
+// There are four sets, and then a screen for clearing the bar.
+fn Follower.move_on(edit self) {
+  @load_bar()
+  @arrive_at((@at + 1) % 5)
+}
+
 // The garage can make only some of these, and some in two ways.
 const targets = [95, 115, 130, 150, 155, 190, 205, 250]
 
 fn stop_to_edit(edit rng: Rng, tab: BrowserTab, number: Int) {
-  tab.press("escape")
+  tab.click("Close")
   if rng.below(3) == 0 and tab.is_enabled("Undo") {
     tab.click("Undo")
   } else {
@@ -133,15 +141,17 @@ test "whatever he edits or skips, a lifter who follows the instructions gets the
         tab.click("Skip to set {number}")
         lifter.arrive_at(number - 1)
       }
-      2..=3 => stop_to_edit(edit rng, tab, number)
+      2..=3 => {
+        if lifter.at == 4 { lifter.move_on() }  // Closing the last screen ends the workout.
+        stop_to_edit(edit rng, tab, number)
+      }
       4..=5 => if tab.count(css(".stage .flag")) > 0 {
         tab.click(css(".stage .choice:nth-child({1 + rng.below(2)})"))
       }
       else => {
-        lifter.load_bar()
+        lifter.move_on()
         tab.click(css(".session .primary"))
-        if lifter.at == 4 { tab.click("Start lifting") }
-        lifter.arrive_at((lifter.at + 1) % 5)
+        if lifter.at == 0 { tab.click("Start lifting") }
       }
     }
   }

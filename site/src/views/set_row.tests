@@ -55,3 +55,12 @@ test "sets are repeated, removed and cleared, and Undo brings them back" {
   tab.click("Undo")
   expect totals(tab) == ["95 lb", "95 lb", "185 lb"]
 }
+
+test "a click on Pin counts, though the target that was just typed moves the button" {
+  tab = open_garage([135, 185, 95])
+  before = tab.bounding_box("Pin set 1")
+  tab.type("Target of set 1", "257")
+  tab.click("Pin set 1")
+  expect tab.bounding_box("Pin set 1").y > before.y + before.height / 2.0
+  expect totals(tab)[0] == "255 lb" and tab.texts(css(".pin")) == ["Pinned", "Pin", "Pin"]
+}

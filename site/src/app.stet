@@ -5,6 +5,7 @@ import widgets/tooltips { Tooltips }
 import ./rules/workout { Workout }
 import ./state
 import ./views/add_sets { AddSets }
+import ./views/fields
 import ./views/masthead { Masthead }
 import ./views/overview { Overview }
 import ./views/rack { RackPanel }
@@ -31,7 +32,12 @@ fn run(shortcut: Shortcut) {
 view Page() {
   var listener = Listener()
 
-  <div class="page" on.keydown={if @listener.press(event, commands) is some(id) { run(id) }}>
+  <div
+    class="page"
+    on.keydown={if @listener.press(event, commands) is some(id) { run(id) }}
+    on.mousedown={fields.begin_press(event)}
+    on.mouseup={fields.end_press()}
+  >
     <Masthead/>
     <main>
       if state.is_example { <Welcome/> }

@@ -1,4 +1,5 @@
 // Fields that save what's entered as soon as the person leaves them.
+import browser
 import widgets/toasts
 import ../rules/weight { Amount, Unit, Weight, amount_text, max_amount, read_amount }
 
@@ -40,4 +41,20 @@ pub view WeightField(label: Str, weight: Weight, on.enter: Weight) {
       on.enter={on.enter(Weight { ..weight, unit: value })}
     />
   </span>
+}
+
+// Leaving a field changes the plan, which can move a button from under the pointer before it's let
+// go. So the field keeps the focus through the press, and gives it up just before the click.
+var held_button: HTMLElement? = none
+
+pub fn begin_press(event: PointerEvent) {
+  @held_button = none  // The last press may have ended where the page didn't hear it.
+  if document.query_selector("input:focus") is none { return }
+  target = browser.event_of(event.handle)?.target?.as<Element>() else return
+  @held_button = target.closest("button")?.as<HTMLElement>()
+  if @held_button is not none { event.prevent_default() }
+}
+
+pub fn end_press() {
+  if @held_button.take() is some(button) { button.focus(prevent_scroll: true) }
 }

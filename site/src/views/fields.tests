@@ -1,5 +1,5 @@
 import test_tabs { BrowserTab, css }
-import ../garage { open_garage }
+import ../garage { open_garage, totals }
 
 with test_tabs
 
@@ -33,4 +33,21 @@ test "a button does the same straight after typing as it does after Enter" {
   }
 
   expect outcomes[1] == outcomes[0]
+}
+
+test "a field keeps the focus if selecting its text ends over a button" {
+  tab = open_garage([135])
+  tab.point_at("Target of set 1", 50.0, 10.0)
+  tab.pointer_down()
+  tab.point_at("Move set 1", 5.0, 5.0)
+  tab.pointer_up()
+  expect tab.is_focused("Target of set 1")
+}
+
+test "a set that's dragged straight after typing keeps what was typed" {
+  tab = open_garage([135, 185])
+  (number, expected) = each((1, "185 lb, 205 lb"), (2, "205 lb, 135 lb"))
+  tab.type("Target of set {number}", "205")
+  tab.drag("Move set 2", "Move set 1")
+  expect totals(tab).join(", ") == expected
 }

@@ -137,3 +137,21 @@ test "edits, Undo, Redo and reloads in two tabs agree with a plain list" {
     expect_shown(idle, rows)
   }
 }
+
+// A browser that's killed may not have written its last minute of local storage to disk. This takes
+// some steps, loses what they put there, and opens the page again.
+fn killed_after(tab: BrowserTab, steps: fn()) -> BrowserTab {
+  on_disk = Map.of(tab.stored_keys(:local), key => (key, tab.stored(:local, key)))
+  steps()
+  for key in tab.stored_keys(:local) {
+    tab.store(:local, key, on_disk.get(key) else none, is_heard: false)
+  }
+
+  tab.close()
+  open_tab("/")
+}
+
+test "an edit outlasts a browser that's killed" {
+  tab = open_garage([135])
+  expect totals(killed_after(tab, () => tab.click("Repeat set 1"))) == ["135 lb", "135 lb"]
+}

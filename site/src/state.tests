@@ -155,3 +155,17 @@ test "an edit outlasts a browser that's killed" {
   tab = open_garage([135])
   expect totals(killed_after(tab, () => tab.click("Repeat set 1"))) == ["135 lb", "135 lb"]
 }
+
+// The claim in app.stet says that there are no other ways to save than these three.
+test "what's shown after any edit, Undo or Redo is what's shown after a crash" {
+  tab = if each(true, false) { open_tab("/") } else { open_garage([135, 95]) }
+  presses = ["Remove set 1", "One fewer 25 lb", "Undo", "Redo"]
+  count = each(1..=presses.size)
+  var shown = List<Text>()
+  reopened = killed_after(tab, () => {
+    for button in presses[..count] { tab.click(button) }
+    shown = tab.texts(css(".set, .stock, .welcome"))
+  })
+
+  expect reopened.texts(css(".set, .stock, .welcome")) == shown
+}

@@ -69,6 +69,7 @@ These are only tested:
 - The plan doesn't know the sleeves' length or the plates' diameters. Pin a full-size plate if you pull from the floor.
 - There's room for 60 sets and 120 plates. A plate weighs up to 150, in steps of 0.005, and a target up to 2000, in either unit.
 - A save that's damaged, breaks those limits or repeats a set's id isn't mended. The page shows the example with a notice, and the next edit moves the old text to the storage key `workout.unread`.
+- The workout is saved in Stet's `:unsent` area, which outlasts a crash. Until there's one there, a workout in plain local storage stands in, and that's never changed.
 - If two tabs save within a few milliseconds of each other, one edit may be lost, since browsers don't lock this storage.
 
 On the machine that built it, 14 pairs of plates took under 60 ms to plan, and 25 pairs up to a third of a second. With 60 different odd sizes and 60 sets, the page pauses for about five seconds.

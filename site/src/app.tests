@@ -37,7 +37,7 @@ test "two tabs share the workout, and one can't undo over the other's change" {
 
 test "a damaged save gives way to the example, with a notice" {
   tab = open_tab("/")
-  tab.store(:local, "workout", `{"rack":{"plates":[{"amount":0,"unit":"lb"}]}}`)
+  tab.store(:unsent, "workout", `{"rack":{"plates":[{"amount":0,"unit":"lb"}]}}`)
   tab.reload()
   expect tab.is_visible("Your saved workout couldn't be read, so this is the example.")
 }
@@ -46,7 +46,7 @@ test "a damaged save gives way to the example, with a notice" {
 fn open_saved_ids(ids: [Int]) -> BrowserTab {
   sets = ids.map(id => `{"target":{"amount":95,"unit":"lb"},"id":` + "{id}" + `}`)
   tab = open_tab("/")
-  tab.store(:local, "workout", `{"sets":[` + sets.join(",") + `]}`)
+  tab.store(:unsent, "workout", `{"sets":[` + sets.join(",") + `]}`)
   tab.reload()
   tab
 }
@@ -54,9 +54,9 @@ fn open_saved_ids(ids: [Int]) -> BrowserTab {
 test "a save with a repeated id or too many sets isn't used, but its text is kept" {
   tab = open_saved_ids(each(List.filled_by(3, at => at % 2), List.filled_by(61, at => at)))
   expect tab.is_visible("Your saved workout couldn't be read, so this is the example.")
-  damaged = tab.stored(:local, "workout")
+  damaged = tab.stored(:unsent, "workout")
   tab.click("Remove set 1")
-  expect tab.count(css(".set")) == 8 and tab.stored(:local, "workout.unread") == damaged
+  expect tab.count(css(".set")) == 8 and tab.stored(:unsent, "workout.unread") == damaged
 }
 
 test "a save with 60 sets is read, and has no room for another" {

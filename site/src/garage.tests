@@ -1,6 +1,6 @@
 // What the page tests share: a small garage whose answers can be worked out by hand.
 import json
-import test_tabs { BrowserTab, css, open_blank_tab }
+import test_tabs { BrowserTab, css, open_tab }
 import ./rules/model { rack_of_pairs, workout_of }
 import ./rules/weight { Amount, lb }
 import ./rules/workout { LiftSet }
@@ -13,9 +13,9 @@ pub fn open_garage(targets: [Amount]) -> BrowserTab {
     targets.map(pounds => LiftSet { id: 0, target: lb(pounds) }),
   )
 
-  tab = open_blank_tab()
-  tab.store(:local, "workout", json.encode(workout))
-  tab.visit("/")
+  tab = open_tab("/")
+  tab.store(:unsent, "workout", json.encode(workout))
+  tab.reload()
   tab
 }
 

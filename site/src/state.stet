@@ -8,12 +8,17 @@ import ./rules/workout { LiftSet, Workout }
 
 var history = History<Workout>.new()
 
-// Undoing past another tab's change would erase it, so the history starts over there.
-live store = storage.slot("workout", example.squat_day(), on.outside_change: @history.clear())
+// Earlier versions of the page saved here. It's only read, and stands in until the next edit.
+live old_store = storage.slot("workout", example.squat_day())
+
+// `:unsent` is the area that outlasts a crash. Undoing past another tab's change would erase it, so
+// the history starts over there.
+live store =
+  storage.slot("workout", @old_store.value, area: :unsent, on.outside_change: @history.clear())
 
 pub live workout = @store.value
-pub live is_example = @store.found is none
-pub live is_unreadable = @store.is_unreadable
+pub live is_example = @store.found is none and @old_store.found is none
+pub live is_unreadable = @store.is_unreadable or (@is_example and @old_store.is_unreadable)
 pub live can_undo = @history.can_undo()
 pub live can_redo = @history.can_redo()
 

@@ -1,19 +1,19 @@
 import json
 import random
-import test_tabs { BrowserTab, css, open_tab }
+import test_tabs { BrowserTab, css, open_blank_tab, open_tab }
 import ./garage { open_garage, totals }
 
 with test_tabs
 
 fn saved_in(tab: BrowserTab) -> Workout {
-  json.decode<Workout>(tab.stored(:local, "workout") else panic("nothing is saved"))
+  json.decode<Workout>(tab.stored(:unsent, "workout") else panic("nothing is saved"))
 }
 
 // A tab that's frozen in the background isn't told of another's save.
 fn rename_unheard(tab: BrowserTab) {
   var theirs = saved_in(tab)
   theirs.rename(:second, "Jo")
-  tab.store(:local, "workout", json.encode(theirs), is_heard: false)
+  tab.store(:unsent, "workout", json.encode(theirs), is_heard: false)
 }
 
 test "Undo and Redo don't erase another tab's change that this one hasn't heard of" {
@@ -168,4 +168,28 @@ test "what's shown after any edit, Undo or Redo is what's shown after a crash" {
   })
 
   expect reopened.texts(css(".set, .stock, .welcome")) == shown
+}
+
+fn open_old_save(text: Str) -> BrowserTab {
+  tab = open_blank_tab()
+  tab.store(:local, "workout", text)
+  tab.visit("/")
+  tab
+}
+
+test "a workout that an earlier version saved is carried over, and its old copy is kept" {
+  text = `{"first_name":"Al","sets":[{"id":1,"target":{"amount":45,"unit":"lb"}}]}`
+  tab = open_old_save(text)
+  expect totals(tab) == ["45 lb"] and tab.count(css(".welcome")) == 0
+  tab.click("Repeat set 1")
+  tab.reload()
+  expect totals(tab) == ["45 lb", "45 lb"] and tab.value("Lifter 1") == "Al"
+  expect tab.stored(:local, "workout") == text
+}
+
+test "if that one is damaged, the page says so until the next edit" {
+  tab = open_old_save("[")
+  expect tab.is_visible("Your saved workout couldn't be read, so this is the example.")
+  tab.click("Remove set 1")
+  expect tab.count(css(".welcome")) == 0 and tab.stored(:local, "workout") == "["
 }

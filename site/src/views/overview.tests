@@ -46,7 +46,7 @@ test "a plate's block covers just the sets that it stays on for" {
 test "a plan isn't called the best when there were too many stacks to try" {
   rack = rack_of_pairs(List.filled_by(30, at => lb(Amount(at + 1))))
   tab = open_garage([])
-  tab.store(:local, "workout", json.encode(workout_of(rack, [LiftSet { id: 1, target: lb(405) }])))
+  tab.store(:unsent, "workout", json.encode(workout_of(rack, [LiftSet { id: 1, target: lb(405) }])))
 
   expect tab.has_text(css(".caption"), "so a shorter plan may exist.")
 }

@@ -54,3 +54,11 @@ test "a plan isn't called the best when there were too many stacks to try" {
 test "the timeline gives each set's real weight, and not its target" {
   expect open_garage([150]).texts(css(".stop")) == ["1 155 lb"]
 }
+
+test "a plan isn't called the shortest of all when a chosen load has made it longer" {
+  tab = open_garage([135, 137])
+  expect tab.is_visible("2 plate changes on each end")
+  tab.click("Above: 155 lb, for set 2")
+  expect tab.is_visible("4 plate changes on each end")
+  expect tab.has_text(css(".caption"), "no plan that keeps your chosen loads does the sets")
+}

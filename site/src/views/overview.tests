@@ -62,3 +62,25 @@ test "a plan isn't called the shortest of all when a chosen load has made it lon
   expect tab.is_visible("4 plate changes on each end")
   expect tab.has_text(css(".caption"), "no plan that keeps your chosen loads does the sets")
 }
+
+test "whatever the overview says with no exception is true with nothing pinned or chosen" {
+  tab = open_garage([95, 185, 95, 137, 150])
+  free = tab.texts(css("h2 b"))
+  said_when_free = tab.texts(css(".caption"))[0]
+  for number in [4, 5] {
+    match each(0..4) {
+      0 => {}
+      1 => tab.click(css("#set-{number} .choice", showing: "Below"))
+      2 => tab.click(css("#set-{number} .choice", showing: "Above"))
+      else => {
+        tab.click("Build the stack for set {number}")
+        tab.click("Put on 25 lb")
+        tab.click("Pin this stack")
+      }
+    }
+  }
+
+  caption = tab.texts(css(".caption"))[0]
+  expect not caption.contains("no plan does") or tab.texts(css("h2 b")) == free
+  if caption.cut_text("Giving each set").1 is some(rest) { expect said_when_free.ends_with(rest) }
+}

@@ -5,7 +5,19 @@ import ../rules/stays { stays_of }
 import ./plate { paint }
 import ./total { total_label }
 
+table proviso(has_pins: Bool, has_chosen_loads: Bool) -> Str {
+  false | false => ""
+  true  | false => " that keeps your pins"
+  false | true  => " that keeps your chosen loads"
+  true  | true  => " that keeps your pins and chosen loads"
+}
+
 pub view Overview(plan: Plan) {
+  live has_pins = plan.steps.any(step => step.is_pinned)
+  live has_chosen_loads = plan.steps.any(
+    step => step.set.rounding is not none and step.is_flagged() and not step.is_pinned
+  )
+
   <section class="panel" aria-label="The plan at a glance">
     <header>
       <h2><b>{plan.moves}</b>" plate changes on each end"</h2>
@@ -19,17 +31,13 @@ pub view Overview(plan: Plan) {
     <p class="muted caption">
       "Each block is a plate, for as long as it stays on. The innermost are at the bottom. "
       if plan.is_best {
-        around_pins = if plan.steps.any(step => step.is_pinned) {
-          " that keeps your pins"
-        } else {
-          ""
-        }
-        "From empty bar to empty bar, no plan{around_pins} does the sets in this order with fewer changes."
+        "From empty bar to empty bar, no plan{proviso(@has_pins, @has_chosen_loads)} does the sets in this order with fewer changes."
       } else {
         "There were too many stacks to try them all, so a shorter plan may exist."
       }
       if plan.unplanned_moves > plan.moves {
-        " Giving each set its closest load, heaviest plate first, would take {plan.unplanned_moves}."
+        which = if @has_pins or @has_chosen_loads { "each of the other sets" } else { "each set" }
+        " Giving {which} its closest load, heaviest plate first, would take {plan.unplanned_moves}."
       }
     </p>
   </section>

@@ -1,5 +1,5 @@
 import random { Rng }
-import test_tabs { BrowserTab, css }
+import test_tabs { BrowserTab, css, open_tab }
 import ../garage { open_garage }
 
 with test_tabs
@@ -48,6 +48,15 @@ test "they keep their place through an edit, unless it removes their set" {
   expect not tab.is_disabled("Start lifting")
   tab.click("Clear all sets")
   expect tab.is_disabled("Start lifting")
+}
+
+test "adding a set doesn't start lifting, after another tab has cleared the workout" {
+  tab = open_garage([95])
+  tab.click("Start lifting")
+  open_tab("/").click("Clear all sets")
+  tab.type("Weight", "135")
+  tab.click("Add")
+  expect tab.count(css(".session")) == 0
 }
 
 test "choosing a load while lifting doesn't give instructions for a bar that was never loaded" {

@@ -59,6 +59,24 @@ test "adding a set doesn't start lifting, after another tab has cleared the work
   expect tab.count(css(".session")) == 0
 }
 
+test "wherever they had got to, lifting is over once the workout has no sets" {
+  tab = open_garage([95, 135])
+  other = open_tab("/")
+  tab.click("Start lifting")
+  for _ in 0..each(0..=2) { tab.press("right") }
+  expect tab.count(css(".session")) == 1
+  if each(true, false) {
+    other.click("Clear all sets")
+  } else {
+    for number in [2, 1] { other.click("Remove set {number}") }
+  }
+
+  other.click("Undo")
+  expect tab.count(css(".session")) == 0
+  tab.click("Start lifting")
+  expect shown(tab)[1] == "95 lb"
+}
+
 test "choosing a load while lifting doesn't give instructions for a bar that was never loaded" {
   tab = open_garage([115, 150])
   tab.click("Start lifting")

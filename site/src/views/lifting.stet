@@ -44,6 +44,13 @@ pub view LiftButton() {
     arrive(:start, none)
   }
 
+  // Another tab may remove every set.
+  task close_when_empty {
+    run while @steps.is_empty()
+
+    close()
+  }
+
   fn arrive(next: Place, on_bar: Stack?) {
     (@place, @arrived_with) = (next, on_bar)
     @seen.clear()
@@ -64,7 +71,7 @@ pub view LiftButton() {
     <Icon name={icons.play}/>
     if 0 < @at < @steps.size { "Resume set {@at + 1}" } else { "Start lifting" }
   </button>
-  if @is_open and not @steps.is_empty() {
+  if @is_open {
     <Session
       steps={@steps}
       at={@at}

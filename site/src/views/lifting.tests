@@ -183,3 +183,12 @@ test "whatever he edits or skips, a lifter who follows the instructions gets the
     }
   }
 }
+
+test "on a phone that's turned sideways, a set and its button fit on the screen" {
+  tab = open_garage([187])
+  tab.resize(740, 340)
+  tab.click("Start lifting")
+  top = tab.bounding_box(css(".stage h2")).y
+  button = tab.bounding_box("Clear the bar")
+  expect top >= 0.0 and button.y + button.height <= 340.0
+}

@@ -192,3 +192,19 @@ test "on a phone that's turned sideways, a set and its button fit on the screen"
   button = tab.bounding_box("Clear the bar")
   expect top >= 0.0 and button.y + button.height <= 340.0
 }
+
+test "every screen of the example's workout fits a phone either way up, a tablet and a laptop" {
+  set_time_limit(120s)
+  (width, height) = each((360, 640), (640, 320), (844, 390), (768, 1024), (1024, 600), (1366, 650))
+  tab = open_tab("/")
+  tab.resize(width, height)
+  tab.click("Start lifting")
+  for _ in 0..10 {
+    for box in tab.bounding_boxes(css(".session :is(button, .stage > *, .plate-tag)")) {
+      expect box.x >= 0.0 and box.x + box.width <= F64(width)
+      expect box.y >= 0.0 and box.y + box.height <= F64(height)
+    }
+
+    tab.press("right")
+  }
+}

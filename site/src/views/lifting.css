@@ -32,3 +32,13 @@ nav { display: flex; flex: 1; gap: 2px; min-width: 0; }
 footer button { flex: 1; min-height: 3.4rem; font-size: 1.2rem; }
 footer [aria-disabled="true"] { opacity: 0.4; }
 footer .primary { flex: 3; }
+
+/* A low window has the words beside the bar, so that nothing has to be scrolled to. */
+@media (height < 40rem) and (orientation: landscape) {
+  .session { gap: 0; padding: 0.25rem 0.75rem; }
+  .stage { grid-template-columns: repeat(2, minmax(0, 1fr)); align-items: center; gap: 0.25rem 1rem; }
+  .stage > h2, .remark { grid-column: 1 / -1; }
+  .stage :global(.barbell) { max-height: 26dvh; }
+  .large { font-size: max(1rem, 5dvh); }
+  footer button { min-height: 2.75rem; }
+}

@@ -31,7 +31,7 @@ pub fn Workout.add_sets(edit self, new_sets: [LiftSet]) {
   for set in new_sets { @sets.push(LiftSet { ..set, id: unused_id(@sets) }) }
 }
 
-// An edit that names a set does nothing if another tab has just removed it.
+// An edit does nothing if no set has its id, as when another tab has just removed that set.
 pub fn Workout.repeat_set(edit self, id: Int) {
   spec before = old @sets
   spec is_there = before.any(set => set.id == id)
@@ -113,11 +113,14 @@ pub fn Workout.change_set(edit self, id: Int, make_change: pure fn(edit LiftSet)
 }
 
 // A pin or a rounding was chosen for the old target, and would hide the new one.
-pub fn retarget(edit set: LiftSet, target: Weight) {
-  claim set.target == target and set.pin is none and set.rounding is none
-  claim (set.id, set.lifter, set.kind, set.reps) == old (set.id, set.lifter, set.kind, set.reps)
+pub fn Workout.retarget_set(edit self, id: Int, target: Weight) {
+  claim differs_only_in_sets(self, old self) and @sets.size == old @sets.size
+  claim every at, set in old @sets {
+    @sets[at]
+      == if set.id == id { LiftSet { ..set, target, rounding: none, pin: none } } else { set }
+  }
 
-  set = LiftSet { ..set, target, rounding: none, pin: none }
+  @change_set(id, it => (it.target, it.rounding, it.pin) = (target, none, none))
 }
 
 // Each warm-up's percentage of the work weight, and its reps.
@@ -136,6 +139,8 @@ pub fn warm_ups_for(work: LiftSet, bar: Bar) -> List<LiftSet> {
       and bar.true_total([]) <= set.target.mass() < work.target.mass()
   }
 
+  // The work set's pin would load a warm-up with the full weight.
+  claim every set in result { set.pin is none and set.rounding is none }
   claim every at in 1..result.size { result[at - 1].target.mass() < result[at].target.mass() }
 
   step = round_step(work.target.unit).units
@@ -144,7 +149,7 @@ pub fn warm_ups_for(work: LiftSet, bar: Bar) -> List<LiftSet> {
     steps = (work.target.amount.units * percent / 100 + step / 2) / step
     target = Weight { ..work.target, amount: Thousandths.units(steps * step) }
     if lightest <= target.mass() < work.target.mass() {
-      warm_ups.push(LiftSet { ..work, kind: :warm_up, target, reps })
+      warm_ups.push(LiftSet { id: work.id, lifter: work.lifter, kind: :warm_up, target, reps })
       lightest = target.mass() + 1
     }
   }

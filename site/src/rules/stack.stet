@@ -68,6 +68,7 @@ pub fn count_moves(stacks: [Stack]) -> Int {
 
 pub fn heaviest_first(plates: [Weight]) -> Stack {
   claim is_permutation(result, plates)
+  claim every at in 1..result.size { result[at - 1].mass() >= result[at].mass() }
 
   plates.sorted_by(plate => -plate.mass())
 }

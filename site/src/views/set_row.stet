@@ -3,7 +3,7 @@ import icons { Icon }
 import widgets/toasts
 import ../rules/plan { Step }
 import ../rules/stack { describe }
-import ../rules/workout { Kind, LiftSet, Lifter, Reps, max_reps, max_sets, retarget }
+import ../rules/workout { Kind, LiftSet, Lifter, Reps, max_reps, max_sets }
 import ../state
 import ./barbell { Barbell }
 import ./change { Instructions }
@@ -74,7 +74,7 @@ view Aim(number: Int, set: LiftSet) {
       <WeightField
         label="Target of set {number}"
         weight={set.target}
-        on.enter={state.change_set(set.id, it => retarget(edit it, value))}
+        on.enter={state.change(it => it.retarget_set(set.id, value))}
       />
       "×"
       <input

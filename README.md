@@ -9,6 +9,15 @@ It's written in Stet, whose pages are experimental, and has been tried only in C
     stet prove
     stet release        # writes the site to site/dist
 
+## Open questions for the owner
+
+- **Should finished sets stay as they were lifted?** Any edit plans them again, so the rest may take more changes from the real bar than the count says. Next could pin each set instead.
+- **Should a warm-up stay under its work set?** Only the leeway limits it. With 30 lb of leeway, a 105 lb warm-up can get 135 lb before a work set of 115 lb.
+- **Should a pin that misses its target get a warning?** If the bar gets 20 lb heavier, a pinned set just says "20 lb over", since flags are for targets that can't be made.
+- **Should the plan know the sleeves' length and the plates' diameters?** It doesn't, so a stack may not fit, or may sit too low to pull from the floor, unless it's pinned.
+- **Should a reload keep more?** It forgets the place in lifting, and a number that's still being typed. Saving that could save half of it.
+- **Should a damaged save be mended?** One bad value sets all of it aside, and the page has no way to get it back.
+
 ## Using it
 
 1. Enter your bar, collars and plates, and how far warm-ups may stray, in percent, pounds or kilograms.
@@ -28,7 +37,7 @@ These are proved of every plan that's made. The claims are in [plan.stet](site/s
 - A pinned stack is kept, plate for plate, for as long as you have its plates.
 - If you pick the load below or above a flagged target, an unpinned set gets it. If that side has no load, it gets the closest that there is.
 - Any other work set gets the closest load that your plates allow, and the lighter if it's midway between two. So does any other warm-up, unless it's within its leeway.
-- Each set's instructions turn the stack before it into its own, taking plates only from the outside, and the last ones clear the bar.
+- Each set's instructions turn the stack before it in that plan into its own, taking plates only from the outside, and the last ones clear the bar.
 - The count of changes is the number of plates in those instructions.
 
 The search itself isn't proved. Each stack that it proposes is checked whenever a plan is made. One that failed would be replaced by a stack that's proved to keep the rules, and it's proved that such a plan isn't called the best.
@@ -38,8 +47,8 @@ These are proved of the workout, in [workout.stet](site/src/rules/workout.stet),
 - No edit leaves more than 60 sets, or two with the same id. Adding or repeating sets is refused just when there's no room for them all.
 - Adding, repeating, removing or moving a set does just that. Those, and changing a set, leave the other sets and the gear as they were.
 - Changing a set's target drops its pin and its choice of load, and keeps the rest of it.
-- Share the bar keeps each lifter's sets in their order.
-- The warm-ups that a work set brings rise, from no less than the bar and collars to less than the work set. Their percentages are only tested.
+- Share the bar keeps each lifter's sets in their order. How it weaves the two together is only tested.
+- The warm-ups that a work set brings rise, from no less than the bar and collars to less than the work set. That's their targets, and not the loads that they stray to. How many there are, and their percentages, are only tested.
 - Adding or removing plates changes the count of that size alone.
 - The text that a workout is saved as reads back as the same workout.
 
@@ -55,7 +64,8 @@ These are only tested:
 - That planning finishes without a panic.
 - The changes that planning saved, the timeline, and reading and rounding numbers.
 - Everything that's drawn, and that each control makes the edit that it should.
-- That the browser keeps a save, and that Undo and Redo bring back the right workout, with two tabs as well.
+- That the instructions while lifting fit what's on the bar, through edits and skips.
+- That the browser keeps a save, through a crash too, and that Undo and Redo bring back the right workout, with two tabs as well.
 
 ## Choices where the brief is silent
 
@@ -66,11 +76,10 @@ These are only tested:
 - Changing a set's target drops its pin and its choice of load, and choosing a load drops its pin. A pin whose plates have gone gives way, with a notice, and holds again if they come back.
 - An edit in the middle of a workout may change sets that are already done. Pin the one that's on the bar, and the rest are planned around it.
 - While lifting, the instructions start from the stack that was shown for the set before. Where the page can't tell what's on the bar, it lists the whole stack instead: after going back or skipping, and for a set whose stack has changed since it was shown, and the set after that one.
-- The plan doesn't know the sleeves' length or the plates' diameters. Pin a full-size plate if you pull from the floor.
 - There's room for 60 sets and 120 plates. A plate weighs up to 150, in steps of 0.005, and a target up to 2000, in either unit.
 - A save that's damaged, breaks those limits or repeats a set's id isn't mended. The page shows the example with a notice, and the next edit moves the old text to the storage key `workout.unread`.
 - The workout is saved in Stet's `:unsent` area, which outlasts a crash. Until there's one there, a workout in plain local storage stands in, and that's never changed.
-- If two tabs save within a few milliseconds of each other, one edit may be lost, since browsers don't lock this storage.
+- If two tabs save within a few milliseconds of each other, or while one is busy planning, one edit may be lost, since browsers don't lock this storage.
 
 On the machine that built it, 14 pairs of plates took under 60 ms to plan, and 25 pairs up to a third of a second. With 60 different odd sizes and 60 sets, the page pauses for about five seconds.
 

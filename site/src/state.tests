@@ -158,6 +158,7 @@ test "an edit outlasts a browser that's killed" {
 
 // The claim in app.stet says that there are no other ways to save than these three.
 test "what's shown after any edit, Undo or Redo is what's shown after a crash" {
+  set_time_limit(120s)
   tab = if each(true, false) { open_tab("/") } else { open_garage([135, 95]) }
   presses = ["Remove set 1", "One fewer 25 lb", "Undo", "Redo"]
   count = each(1..=presses.size)

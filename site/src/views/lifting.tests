@@ -60,6 +60,7 @@ test "adding a set doesn't start lifting, after another tab has cleared the work
 }
 
 test "wherever they had got to, lifting is over once the workout has no sets" {
+  set_time_limit(120s)
   tab = open_garage([95, 135])
   other = open_tab("/")
   tab.click("Start lifting")

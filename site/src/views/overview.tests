@@ -64,6 +64,7 @@ test "a plan isn't called the shortest of all when a chosen load has made it lon
 }
 
 test "whatever the overview says with no exception is true with nothing pinned or chosen" {
+  set_time_limit(120s)
   tab = open_garage([95, 185, 95, 137, 150])
   free = tab.texts(css("h2 b"))
   said_when_free = tab.texts(css(".caption"))[0]

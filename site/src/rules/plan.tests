@@ -5,9 +5,14 @@ import ./workout { Bar, Kind, Leeway }
 
 fn work(pounds: Amount) -> LiftSet { LiftSet { id: 0, target: lb(pounds) } }
 
-fn plan_with(pairs: [Weight], sets: [LiftSet], bar: Bar = Bar {}) -> Plan {
+fn plan_with(
+  pairs: [Weight],
+  sets: [LiftSet],
+  bar: Bar = Bar {},
+  leeway: Leeway = Leeway {},
+) -> Plan {
   rack = rack_of_pairs(pairs)
-  make_plan(workout_of(rack, sets, bar: bar), Loads(rack))
+  make_plan(workout_of(rack, sets, bar: bar, leeway: leeway), Loads(rack))
 }
 
 fn stacks_of(plan: Plan) -> List<Text> { plan.steps.map(step => describe(step.stack)) }
@@ -91,4 +96,55 @@ test "the least iron is carried, even if that saves under a kilogram" {
     == "45 lb, 20 kg"
   expect stacks_of(plan_with([lb(45), kg(20)], [work(135), work(223), work(133)]))[1]
     == "45 lb, 20 kg"
+}
+
+const small_rack = [lb(45), lb(35), lb(25), lb(10)]
+const large_rack = [lb(45), lb(45), lb(45), lb(25), lb(10), lb(10), lb(5), lb(2.5)]
+const thirty_pounds = Leeway { amount: 30, measure: :lb }
+
+fn partners(set: LiftSet) -> LiftSet { LiftSet { ..set, lifter: :second } }
+
+// Says what each set weighs, and how many changes that takes.
+fn outcome(plan: Plan) -> Text {
+  "{plan.steps.map(step => mass_label(step.total, :lb)).join(", ")} in {plan.moves}"
+}
+
+test "a warm-up isn't given its work set's weight to save changes" {
+  expect outcome(plan_with(large_rack, [warm_up(300), work(315)])) == "295 lb, 315 lb in 10"
+}
+
+test "a warm-up stays under its own lifter's work set, and not the partner's" {
+  sets = [partners(work(135)), warm_up(105), partners(work(135)), work(115)]
+  expect outcome(plan_with(small_rack, sets, leeway: thirty_pounds))
+    == "135 lb, 95 lb, 135 lb, 115 lb in 8"
+  expect outcome(plan_with(large_rack, [warm_up(130), partners(work(135)), work(185)]))
+    == "135 lb, 135 lb, 185 lb in 4"
+}
+
+test "a warm-up with no lighter load in its leeway gets its closest" {
+  plan = plan_with(small_rack, [warm_up(110), work(115)])
+  expect outcome(plan) == "115 lb, 115 lb in 2"
+  expect plan.steps[0].below == lb(95).mass() and plan.steps[0].above == lb(115).mass()
+}
+
+test "a warm-up whose target isn't lower than its work set's may stray to it" {
+  expect outcome(plan_with(large_rack, [warm_up(140), work(135)])) == "135 lb, 135 lb in 2"
+  expect outcome(plan_with(small_rack, [warm_up(135), work(135)], leeway: thirty_pounds))
+    == "135 lb, 135 lb in 2"
+}
+
+test "a warm-up stays under the load that its work set gets, whether that's chosen or pinned" {
+  (work_set, expected) = each(
+    (LiftSet { ..work(125), rounding: :up }, "115 lb, 135 lb in 4"),
+    (LiftSet { ..work(125), rounding: :down }, "95 lb, 115 lb in 4"),
+    (LiftSet { ..work(135), pin: some([lb(35)]) }, "95 lb, 115 lb in 4"),
+  )
+  expect outcome(plan_with(small_rack, [warm_up(105), work_set], leeway: thirty_pounds)) == expected
+}
+
+test "a pin or a chosen load on a warm-up stands, though it's the work set's weight" {
+  first =
+    each(LiftSet { ..warm_up(105), rounding: :up }, LiftSet { ..warm_up(105), pin: some([lb(35)]) })
+  expect outcome(plan_with(small_rack, [first, work(115)], leeway: thirty_pounds))
+    == "115 lb, 115 lb in 2"
 }

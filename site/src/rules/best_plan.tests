@@ -15,24 +15,37 @@ fn total_of(stack: [Weight], bar: Bar) -> Mass {
   bar.weight.mass() + 2 * (bar.collar.mass() + iron_in(stack))
 }
 
-// Returns those of `stacks` that the rules allow for this set.
-fn allowed_for(set: LiftSet, workout: Workout, stacks: [Stack]) -> List<Stack> {
+// Returns those of `stacks` that the rules allow for the set at this position.
+fn allowed_for(at: Int, workout: Workout, stacks: [Stack]) -> List<Stack> {
+  set = workout.sets[at]
   if set.pin is some(pin) and stacks.has(pin) { return [pin] }
 
-  totals = Set.of(allowed_totals(set, workout.leeway, stacks.map(it => total_of(it, workout.bar))))
+  totals = Set.of(allowed_totals(at, workout, stacks))
   stacks.filter(it => totals.has(total_of(it, workout.bar)))
 }
 
-fn allowed_totals(set: LiftSet, leeway: Leeway, totals: [Mass]) -> List<Mass> {
+fn allowed_totals(at: Int, workout: Workout, stacks: [Stack]) -> List<Mass> {
+  set = workout.sets[at]
   target = set.target.mass()
+  totals = stacks.map(it => total_of(it, workout.bar))
   closest = totals.min_by(it => ((it - target).abs(), it)) else panic("the bare bar is a load")
   if closest != target {
     if set.rounding == :down { return [totals.filter(it => it < target).max() else closest] }
     if set.rounding == :up { return [totals.filter(it => it > target).min() else closest] }
   }
 
-  near = totals.filter(it => (it - target).abs() <= leeway.around(set.target))
-  if set.kind == :warm_up and not near.is_empty() { near } else { [closest] }
+  if set.kind == :work { return [closest] }
+
+  var near = totals.filter(it => (it - target).abs() <= workout.leeway.around(set.target))
+  for later in at + 1..workout.sets.size {
+    other = workout.sets[later]
+    if other.kind != :work or other.lifter != set.lifter { continue }
+    work_total = total_of(allowed_for(later, workout, stacks)[0], workout.bar)
+    if target < other.target.mass() { near.retain(it => it < work_total) }
+    break
+  }
+
+  if near.is_empty() { [closest] } else { near }
 }
 
 // What makes one plan better than another, most important first.
@@ -66,9 +79,9 @@ fn score_of(plan: Plan, bar: Bar) -> Score {
 // after lifting the sets so far and then taking off any number of plates.
 fn best_score(workout: Workout, stacks: [Stack]) -> Score {
   var reached = Map.of([Stack()], it => (it, Score {}))
-  for set in workout.sets {
+  for at, set in workout.sets {
     var next = Map<Stack, Score>()
-    for stack in allowed_for(set, workout, stacks) {
+    for stack in allowed_for(at, workout, stacks) {
       var ways = List<Score>()
       for kept in 0..=stack.size {
         if reached.get(stack[..kept]) is some(score) {
@@ -123,6 +136,7 @@ fn draw_workout(edit rng: Rng, pair_count: Int) -> (Workout, List<Stack>) {
   stacks = every_stack(pairs)
   sets = List.filled_by(1 + rng.below(8), id => LiftSet {
     id,
+    lifter: if rng.below(3) == 0 { :second } else { :first },
     kind: draw(edit rng, Kind.all),
     target: draw_target(edit rng, stacks, bar, units),
     rounding: Rounding.all.get(rng.below(8)),
@@ -152,11 +166,23 @@ fn draw_target(edit rng: Rng, stacks: [Stack], bar: Bar, units: [Unit]) -> Weigh
 }
 
 fn expect_best_plan(workout: Workout, stacks: [Stack]) {
-  plan = make_plan(workout, Loads(workout.rack))
-  expect plan.is_best and plan.moves <= plan.unplanned_moves
-  for step in plan.steps {
-    expect allowed_for(step.set, workout, stacks).has(step.stack)
-  }
+  loads = Loads(workout.rack)
+  plan = make_plan(workout, loads)
+  expect plan.is_best
+  for at, step in plan.steps { expect allowed_for(at, workout, stacks).has(step.stack) }
+
+  // The overview compares the plan with the closest loads, which are what no leeway gives. Only a
+  // rule against one of those can make the plan the longer of the two.
+  strict = make_plan(
+    workout_of(workout.rack, workout.sets, bar: workout.bar, leeway: Leeway { amount: 0 }),
+    loads,
+  )
+  expect plan.unplanned_moves == strict.unplanned_moves
+  is_allowed = List.filled_by(
+    strict.steps.size,
+    at => allowed_for(at, workout, stacks).has(strict.steps[at].stack),
+  )
+  expect plan.moves <= plan.unplanned_moves or is_allowed.has(false)
 
   best = best_score(workout, stacks)
   expect plan.moves == best.changes

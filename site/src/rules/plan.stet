@@ -39,10 +39,9 @@ spec fn keeps_pin(step: Step, workout: Workout) -> Bool {
 // Unless the lifter chose its load, a set has the closest. Only a warm-up may stray, within its
 // leeway.
 spec fn is_close(step: Step, workout: Workout) -> Bool {
-  miss = (step.total - step.set.target.mass()).abs()
   step.is_pinned
-    or (step.set.rounding is not none and step.is_flagged())
-    or (step.set.kind == :warm_up and miss <= workout.leeway.around(step.set.target))
+    or has_chosen_load(step)
+    or is_in_leeway(step.total, step.set, workout)
     or is_closest(step, workout)
 }
 
@@ -114,6 +113,39 @@ pub proof fn no_silent_miss(step: Step, workout: Workout) {
   claim step.is_flagged() or step.is_pinned or step.set.kind == :warm_up or step.total == target
 }
 
+// The set at `at` is a warm-up, and the one at `later` is the same lifter's next work set, and has a
+// heavier target.
+spec fn leads_up_to(sets: [LiftSet], at: Int, later: Int) -> Bool {
+  0 <= at < later < sets.size
+    and sets[at].kind == :warm_up
+    and sets[later].kind == :work
+    and sets[later].lifter == sets[at].lifter
+    and sets[at].target.mass() < sets[later].target.mass()
+    and every between in at + 1..later {
+      sets[between].kind == :warm_up or sets[between].lifter != sets[at].lifter
+    }
+}
+
+// Unless the lifter chose its load, a warm-up gets one in its leeway that's lighter than
+// `work_total`. If there's none, it gets its closest.
+spec fn stays_under(step: Step, work_total: Mass, workout: Workout) -> Bool {
+  step.is_pinned
+    or has_chosen_load(step)
+    or (step.total < work_total and is_in_leeway(step.total, step.set, workout))
+    or (is_closest(step, workout) and every other: Stack {
+      total = workout.bar.true_total(other)
+      if workout.rack.can_load(other) and is_in_leeway(total, step.set, workout) {
+        total >= work_total
+      }
+    })
+}
+
+spec fn has_chosen_load(step: Step) -> Bool { step.set.rounding is not none and step.is_flagged() }
+
+spec fn is_in_leeway(total: Mass, set: LiftSet, workout: Workout) -> Bool {
+  set.kind == :warm_up and (total - set.target.mass()).abs() <= workout.leeway.around(set.target)
+}
+
 spec fn plates_on(step: Step) -> Int { step.change.put_on.size }
 spec fn plates_off(step: Step) -> Int { step.change.take_off.size }
 
@@ -122,6 +154,21 @@ pub fn make_plan(workout: Workout, loads: Loads) -> Plan {
   require loads.rack == workout.rack
   claim result.steps.map(step => step.set) == workout.sets
   claim every step in result.steps { keeps_rules(step, workout) }
+  claim every at, warm_up in result.steps {
+    every later, work in result.steps {
+      if leads_up_to(workout.sets, at, later) { stays_under(warm_up, work.total, workout) }
+    }
+  }
+
+  // Nobody is given an extra work set by the leeway. A warm-up that's as heavy as its work set has
+  // the load that the lifter picked, or the one that it would have with no leeway at all.
+  claim every at, warm_up in result.steps {
+    every later, work in result.steps {
+      if leads_up_to(workout.sets, at, later) and warm_up.total >= work.total {
+        warm_up.is_pinned or has_chosen_load(warm_up) or is_closest(warm_up, workout)
+      }
+    }
+  }
 
   // Each step's instructions start from what the step before left on the bar.
   claim every at, step in result.steps {

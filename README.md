@@ -12,7 +12,6 @@ It's written in Stet, whose pages are experimental, and has been tried only in C
 ## Open questions for the owner
 
 - **Should finished sets stay as they were lifted?** Any edit plans them again, so the rest may take more changes from the real bar than the count says. Next could pin each set instead.
-- **Should a warm-up stay under its work set?** Only the leeway limits it. With 30 lb of leeway, a 105 lb warm-up can get 135 lb before a work set of 115 lb.
 - **Should a pin that misses its target get a warning?** If the bar gets 20 lb heavier, a pinned set just says "20 lb over", since flags are for targets that can't be made.
 - **Should the plan know the sleeves' length and the plates' diameters?** It doesn't, so a stack may not fit, or may sit too low to pull from the floor, unless it's pinned.
 - **Should a reload keep more?** It forgets the place in lifting, and a number that's still being typed. Saving that could save half of it.
@@ -37,6 +36,7 @@ These are proved of every plan that's made. The claims are in [plan.stet](site/s
 - A pinned stack is kept, plate for plate, for as long as you have its plates.
 - If you pick the load below or above a flagged target, an unpinned set gets it. If that side has no load, it gets the closest that there is.
 - Any other work set gets the closest load that your plates allow, and the lighter if it's midway between two. So does any other warm-up, unless it's within its leeway.
+- A warm-up's work set is the same lifter's next one. If that has a heavier target, the leeway covers only loads that are lighter than the load which the work set gets. The warm-up has one of those, or its closest load if there are none, unless you pinned it or picked its load. So leeway never takes it up to or past that work set.
 - Each set's instructions turn the stack before it in that plan into its own, taking plates only from the outside, and the last ones clear the bar.
 - The count of changes is the number of plates in those instructions.
 
@@ -48,7 +48,7 @@ These are proved of the workout, in [workout.stet](site/src/rules/workout.stet),
 - Adding, repeating, removing or moving a set does just that. Those, and changing a set, leave the other sets and the gear as they were.
 - Changing a set's target drops its pin and its choice of load, and keeps the rest of it.
 - Share the bar keeps each lifter's sets in their order. How it weaves the two together is only tested.
-- The warm-ups that a work set brings rise, from no less than the bar and collars to less than the work set. That's their targets, and not the loads that they stray to. How many there are, and their percentages, are only tested.
+- The targets of the warm-ups that a work set brings rise, from no less than the bar and collars to less than the work set's. How many there are, and their percentages, are only tested.
 - Adding or removing plates changes the count of that size alone.
 - The text that a workout is saved as reads back as the same workout.
 
@@ -70,7 +70,7 @@ These are only tested:
 ## Choices where the brief is silent
 
 - A change is one plate going on or coming off one end, from an empty bar back to an empty bar. Of the plans with the fewest, it takes the one whose warm-ups stray least, and then the one that carries the least iron.
-- A target that's midway between two loads gets the lighter. A warm-up that has both within its leeway gets the heavier only if that makes a better plan, by the rule above.
+- A target that's midway between two loads gets the lighter. A warm-up whose leeway covers both gets the heavier only if that makes a better plan, by the rule above.
 - The ends match plate for plate, so a 20 kg plate never balances a 45 lb one, and a single plate isn't used.
 - A warm-up that can't be made exactly is flagged too, but quietly if it's within its leeway.
 - Changing a set's target drops its pin and its choice of load, and choosing a load drops its pin. A pin whose plates have gone gives way, with a notice, and holds again if they come back.

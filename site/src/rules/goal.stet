@@ -54,7 +54,7 @@ pub spec fn Goal.suits(self, set: LiftSet, bar: Bar, leeway: Leeway, rack: Rack)
 }
 
 pub spec fn Goal.needs_rounding(self, rounding: Rounding?) -> Bool {
-  rounding is not none and true_load(@plain) != @ideal
+  rounding is not none and not (@nearest.below is some(stack) and true_load(stack) == @ideal)
 }
 
 // The target can't be made, and the goal allows only the nearest load on the chosen side, or on the
@@ -73,20 +73,58 @@ pub spec fn Goal.is_rounded(self, rounding: Rounding?) -> Bool {
     and @high == @low
 }
 
-// Every load that the goal allows is within the slack. Or else it allows only the closest load,
-// which is the lighter if there are two.
+// Every load that the goal allows is within the slack. Or else it allows only the closest load.
 pub spec fn Goal.is_tight(self, slack: Mass, rack: Rack) -> Bool {
-  widest_miss = max(@ideal - @low, @high - @ideal)
-  widest_miss <= slack or every other: Stack {
-    miss = (true_load(other) - @ideal).abs()
+  @is_within(slack) or (@low == @high and @has_closest(rack))
+}
+
+pub spec fn Goal.is_within(self, slack: Mass) -> Bool {
+  @ideal - slack <= @low and @high <= @ideal + slack
+}
+
+// `plain` has the closest load, which is the lighter if there are two.
+pub spec fn Goal.has_closest(self, rack: Rack) -> Bool {
+  load = true_load(@plain)
+  miss = (load - @ideal).abs()
+  every other: Stack {
+    other_miss = (true_load(other) - @ideal).abs()
     if rack.can_load(other) {
-      @low == @high and widest_miss <= miss and if widest_miss == miss { @high <= true_load(other) }
+      miss <= other_miss and if miss == other_miss { load <= true_load(other) }
     }
   }
 }
 
+// The goal allows the lifter's own choice. Or else it allows the closest load, and all of the slack
+// if that's within it.
+pub spec fn Goal.is_unhindered(self, set: LiftSet, leeway: Leeway, rack: Rack) -> Bool {
+  slack = slack_for(set, leeway)
+  if @is_pinned or @needs_rounding(set.rounding) {
+    @low == @high
+  } else if (true_load(@plain) - @ideal).abs() <= slack {
+    @has_closest(rack) and @low == @ideal - slack and @high == @ideal + slack
+  } else {
+    @has_closest(rack) and @low == @high
+  }
+}
+
+// Unless the lifter chose its load, the goal allows only loads in the slack that are lighter than
+// `limit`. If there are none, it allows only the closest.
+pub spec fn Goal.is_under(self, limit: Mass, set: LiftSet, leeway: Leeway, rack: Rack) -> Bool {
+  slack = slack_for(set, leeway)
+  @is_pinned
+    or @needs_rounding(set.rounding)
+    or (@high < limit and @is_within(slack))
+    or (@low == @high and @has_closest(rack) and every other: Stack {
+      if rack.can_load(other) and (true_load(other) - @ideal).abs() <= slack {
+        true_load(other) >= limit
+      }
+    })
+}
+
+// Returns what a set would ask if it were the only one.
 pub fn goal_for(set: LiftSet, bar: Bar, leeway: Leeway, loads: Loads) -> Goal {
   claim result.suits(set, bar, leeway, loads.rack)
+  claim result.is_unhindered(set, leeway, loads.rack)
 
   ideal = set.target.mass() - bar.total_with([])
   nearest = Nearest { below: loads.at_most(ideal), above: loads.at_least(ideal) }
@@ -111,6 +149,36 @@ pub fn goal_for(set: LiftSet, bar: Bar, leeway: Leeway, loads: Loads) -> Goal {
   may_stray = (load - ideal).abs() <= slack and not is_rounded
   (low, high) = if may_stray { (ideal - slack, ideal + slack) } else { (load, load) }
   Goal { ideal, low, high, plain, is_pinned: false, nearest }
+}
+
+// Narrows a warm-up's goal to the loads that are lighter than `limit`, or else to its closest.
+pub fn Goal.kept_under(self, limit: Mass, loads: Loads) -> Goal {
+  if @low == @high or @high < limit { return self }
+
+  closest = load_of(@plain)
+  if closest < limit { return Goal { ..self, high: limit - 1 } }
+  if loads.at_most(limit - 1) is some(lighter) and load_of(lighter) >= @low {
+    return Goal { ..self, high: limit - 1, plain: lighter }
+  }
+
+  Goal { ..self, low: closest, high: closest }
+}
+
+// Narrowing a goal keeps all that a plan relies on.
+pub proof fn narrows(
+  goal: Goal,
+  limit: Mass,
+  set: LiftSet,
+  bar: Bar,
+  leeway: Leeway,
+  loads: Loads,
+) {
+  spec narrowed = goal.kept_under(limit, loads)
+
+  require goal.suits(set, bar, leeway, loads.rack) and goal.is_unhindered(set, leeway, loads.rack)
+
+  claim narrowed.suits(set, bar, leeway, loads.rack)
+  claim narrowed.is_under(limit, set, leeway, loads.rack)
 }
 
 pub fn slack_for(set: LiftSet, leeway: Leeway) -> Mass {

@@ -2,7 +2,7 @@
 import ./goal { Goal, goal_for }
 import ./loads { Loads }
 import ./search { Proposal }
-import ./stack { Change, Stack, change_between, count_moves }
+import ./stack { Change, Stack, change_between, count_moves, load_of, true_load }
 import ./weight { Mass }
 import ./workout { LiftSet, Workout }
 
@@ -113,8 +113,8 @@ pub proof fn no_silent_miss(step: Step, workout: Workout) {
   claim step.is_flagged() or step.is_pinned or step.set.kind == :warm_up or step.total == target
 }
 
-// The set at `at` is a warm-up, and the one at `later` is the same lifter's next work set, and has a
-// heavier target.
+// The set at `at` is a warm-up, and the one at `later` is the same lifter's next work set, and has
+// a heavier target.
 spec fn leads_up_to(sets: [LiftSet], at: Int, later: Int) -> Bool {
   0 <= at < later < sets.size
     and sets[at].kind == :warm_up
@@ -182,11 +182,44 @@ pub fn make_plan(workout: Workout, loads: Loads) -> Plan {
     == result.steps.sum(plates_on) + result.steps.sum(plates_off) + result.finish.take_off.size
   claim result.steps.sum(plates_on) == result.steps.sum(plates_off) + result.finish.take_off.size
 
-  goals = workout.sets.map(set => goal_for(set, workout.bar, workout.leeway, loads))
-  plan_from(search.propose(goals, workout.rack), goals, workout)
+  alone = workout.sets.map(set => goal_for(set, workout.bar, workout.leeway, loads))
+  goals = List.filled_by(alone.size, at => under_work_set(at, alone, workout, loads))
+  plan_from(search.propose(goals, workout.rack), goals, alone, workout)
 }
 
-fn plan_from(proposal: Proposal, goals: [Goal], workout: Workout) -> Plan {
+// Narrows the goal of the set at `at`, if it's a warm-up. A work set never strays, so its load is
+// known before the search.
+fn under_work_set(at: Int, alone: [Goal], workout: Workout, loads: Loads) -> Goal {
+  proved require 0 <= at < alone.size
+    and alone.size == workout.sets.size
+    and loads.rack == workout.rack
+  proved require alone[at].suits(workout.sets[at], workout.bar, workout.leeway, workout.rack)
+  proved require alone[at].is_unhindered(workout.sets[at], workout.leeway, workout.rack)
+  claim result.suits(workout.sets[at], workout.bar, workout.leeway, workout.rack)
+  claim workout.sets[at].kind == :warm_up or result == alone[at]
+  claim every later, work in alone {
+    if leads_up_to(workout.sets, at, later) {
+      result.is_under(true_load(work.plain), workout.sets[at], workout.leeway, workout.rack)
+    }
+  }
+
+  later = heavier_work_set(workout.sets, at) else return alone[at]
+  limit = load_of(alone[later].plain)
+  proof goal.narrows(alone[at], limit, workout.sets[at], workout.bar, workout.leeway, loads)
+  alone[at].kept_under(limit, loads)
+}
+
+fn heavier_work_set(sets: [LiftSet], at: Int) -> Int? {
+  claim every later in 0..sets.size { leads_up_to(sets, at, later) == (result == later) }
+
+  set = sets[at]
+  if set.kind != :warm_up { return none }
+  later = at + 1 + try sets[at + 1..].find_where(it => it.kind == :work and it.lifter == set.lifter)
+  if set.target.mass() < sets[later].target.mass() { later } else { none }
+}
+
+// `alone` has each set's goal as it would be without the others.
+fn plan_from(proposal: Proposal, goals: [Goal], alone: [Goal], workout: Workout) -> Plan {
   proved require goals.size == workout.sets.size
   proved require every at, goal in goals {
     goal.suits(workout.sets[at], workout.bar, workout.leeway, workout.rack)
@@ -206,7 +239,7 @@ fn plan_from(proposal: Proposal, goals: [Goal], workout: Workout) -> Plan {
   finish = change_between(steps.last()?.stack else Stack(), [])
   Plan {
     moves: steps.sum(step => step.change.moves()) + finish.moves(),
-    unplanned_moves: count_moves(goals.map(goal => goal.plain)),
+    unplanned_moves: count_moves(alone.map(goal => goal.plain)),
     is_best: proposal.is_best and steps.map(step => step.stack) == proposal.stacks,
     steps,
     finish,
@@ -218,6 +251,12 @@ fn step_for(set: LiftSet, goal: Goal, proposed: Stack, on_bar: Stack, workout: W
   proved require goal.suits(set, workout.bar, workout.leeway, workout.rack)
   claim result.set == set and result.change == change_between(on_bar, result.stack)
   claim keeps_rules(result, workout)
+  claim set.kind == :warm_up or result.total == workout.bar.true_total(goal.plain)
+  claim every limit: Mass {
+    if set.kind == :warm_up and goal.is_under(limit, set, workout.leeway, workout.rack) {
+      stays_under(result, workout.bar.true_total([]) + limit, workout)
+    }
+  }
 
   is_allowed = workout.rack.can_load(proposed) and goal.is_met_by(proposed)
   stack = if is_allowed { proposed } else { goal.plain }

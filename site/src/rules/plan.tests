@@ -41,13 +41,17 @@ test "a proposed stack that breaks a rule is replaced, and the plan isn't then c
   rack = rack_of_pairs([lb(45), lb(35), lb(10)])
   workout = workout_of(rack, [work(135)])
   goals = [goal_for(work(135), workout.bar, workout.leeway, Loads(rack))]
-  kept = plan_from(Proposal { stacks: [[lb(10), lb(35)]], is_best: true }, goals, workout)
+  kept = plan_from(Proposal { stacks: [[lb(10), lb(35)]], is_best: true }, goals, goals, workout)
   expect stacks_of(kept) == ["10 lb, 35 lb"] and kept.is_best
 
   too_light: Stack = [lb(35)]
   not_owned: Stack = [lb(25), lb(20)]
-  mended =
-    plan_from(Proposal { stacks: [each(too_light, not_owned)], is_best: true }, goals, workout)
+  mended = plan_from(
+    Proposal { stacks: [each(too_light, not_owned)], is_best: true },
+    goals,
+    goals,
+    workout,
+  )
   expect stacks_of(mended) == ["45 lb"] and not mended.is_best
 }
 
@@ -81,7 +85,9 @@ fn warm_up(pounds: Amount) -> LiftSet { LiftSet { ..work(pounds), kind: :warm_up
 test "a warm-up that's midway gets the lighter load, unless the heavier saves a change" {
   pairs = [lb(45), lb(2.5)]
   expect stacks_of(plan_with(pairs, [warm_up(137.5), work(140)])) == ["45 lb", "45 lb, 2.5 lb"]
-  expect stacks_of(plan_with(pairs, [work(140), warm_up(137.5), work(140)]))[1] == "45 lb, 2.5 lb"
+  expect stacks_of(plan_with(pairs, [work(140), partners(warm_up(137.5)), work(140)]))[1]
+    == "45 lb, 2.5 lb"
+  expect stacks_of(plan_with(pairs, [work(140), warm_up(137.5), work(140)]))[1] == "45 lb"
   expect stacks_of(plan_with([lb(45), lb(44.5)], [warm_up(134.5)])) == ["44.5 lb"]
 }
 

@@ -72,6 +72,7 @@ These are only tested:
 - A change is one plate going on or coming off one end, from an empty bar back to an empty bar. Of the plans with the fewest, it takes the one whose warm-ups stray least, and then the one that carries the least iron.
 - A target that's midway between two loads gets the lighter. A warm-up whose leeway covers both gets the heavier only if that makes a better plan, by the rule above.
 - The ends match plate for plate, so a 20 kg plate never balances a 45 lb one, and a single plate isn't used.
+- Holding a warm-up under its work set can take more changes than the closest loads would. The overview then shows no saving. It names that rule as an exception whenever the rule has narrowed a leeway.
 - A warm-up that can't be made exactly is flagged too, but quietly if it's within its leeway.
 - Changing a set's target drops its pin and its choice of load, and choosing a load drops its pin. A pin whose plates have gone gives way, with a notice, and holds again if they come back.
 - An edit in the middle of a workout may change sets that are already done. Pin the one that's on the bar, and the rest are planned around it.

@@ -3,16 +3,21 @@ import json
 import test_tabs { BrowserTab, css, open_tab }
 import ./rules/model { rack_of_pairs, workout_of }
 import ./rules/weight { Amount, lb }
-import ./rules/workout { LiftSet }
+import ./rules/workout { Leeway, LiftSet, Workout }
+
+pub fn work(pounds: Amount) -> LiftSet { LiftSet { id: 0, target: lb(pounds) } }
+pub fn warm_up(pounds: Amount) -> LiftSet { LiftSet { ..work(pounds), kind: :warm_up } }
 
 // Opens the page with a 45 lb bar, no collars, a pair each of 45, 35, 25 and 10 lb plates, and a
 // work set at each of these weights.
-pub fn open_garage(targets: [Amount]) -> BrowserTab {
-  workout = workout_of(
-    rack_of_pairs([lb(45), lb(35), lb(25), lb(10)]),
-    targets.map(pounds => LiftSet { id: 0, target: lb(pounds) }),
-  )
+pub fn open_garage(targets: [Amount]) -> BrowserTab { open_sets(targets.map(work)) }
 
+// The same garage, with any sets.
+pub fn open_sets(sets: [LiftSet], leeway: Leeway = Leeway {}) -> BrowserTab {
+  open_workout(workout_of(rack_of_pairs([lb(45), lb(35), lb(25), lb(10)]), sets, leeway: leeway))
+}
+
+pub fn open_workout(workout: Workout) -> BrowserTab {
   tab = open_tab("/")
   tab.store(:unsent, "workout", json.encode(workout))
   tab.reload()

@@ -22,8 +22,9 @@ pub fn Step.is_flagged(self) -> Bool { @below != @set.target.mass() }
 
 // `finish` clears the bar after the last set. Moves are counted for one end of the bar.
 // `unplanned_moves` is what the same sets would take if each had its closest load, heaviest plate
-// first. `is_best` says that these are the stacks that an exhaustive search chose.
-pub data Plan { steps: List<Step>, finish: Change, moves: Int, unplanned_moves: Int, is_best: Bool }
+// first. `is_best` says that these are the stacks that an exhaustive search chose, and
+// `holds_back_warm_up` that it had less than a warm-up's whole leeway to choose from.
+pub data Plan { steps: List<Step>, finish: Change, moves: Int, unplanned_moves: Int, is_best: Bool, holds_back_warm_up: Bool }
 
 // No set uses more plates than are owned, and its total includes the bar and collars.
 spec fn is_real(step: Step, workout: Workout) -> Bool {
@@ -241,6 +242,7 @@ fn plan_from(proposal: Proposal, goals: [Goal], alone: [Goal], workout: Workout)
     moves: steps.sum(step => step.change.moves()) + finish.moves(),
     unplanned_moves: count_moves(alone.map(goal => goal.plain)),
     is_best: proposal.is_best and steps.map(step => step.stack) == proposal.stacks,
+    holds_back_warm_up: goals != alone,
     steps,
     finish,
   }

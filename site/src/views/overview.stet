@@ -31,7 +31,12 @@ pub view Overview(plan: Plan) {
     <p class="muted caption">
       "Each block is a plate, for as long as it stays on. The innermost are at the bottom. "
       if plan.is_best {
-        "From empty bar to empty bar, no plan{proviso(@has_pins, @has_chosen_loads)} does the sets in this order with fewer changes."
+        "From empty bar to empty bar, no plan{proviso(@has_pins, @has_chosen_loads)} does the sets in this order with fewer changes"
+        if plan.holds_back_warm_up {
+          ", unless a warm-up is as heavy as its work set."
+        } else {
+          "."
+        }
       } else {
         "There were too many stacks to try them all, so a shorter plan may exist."
       }

@@ -1,9 +1,9 @@
 import json
 import test_tabs { css, open_tab }
-import ../garage { open_garage }
+import ../garage { open_garage, open_sets, totals, warm_up, work }
 import ../rules/model { rack_of_pairs, workout_of }
 import ../rules/weight { Amount, lb }
-import ../rules/workout { LiftSet }
+import ../rules/workout { Leeway, LiftSet }
 
 with test_tabs
 
@@ -84,4 +84,17 @@ test "whatever the overview says with no exception is true with nothing pinned o
   caption = tab.texts(css(".caption"))[0]
   expect not caption.contains("no plan does") or tab.texts(css("h2 b")) == free
   if caption.cut_text("Giving each set").1 is some(rest) { expect said_when_free.ends_with(rest) }
+}
+
+test "a plan isn't called the shortest of all when a warm-up was held under its work set" {
+  // Both closest loads are 115 lb, which takes 2 changes, so planning has saved nothing.
+  tab = open_sets([warm_up(110), work(115)], leeway: Leeway { amount: 30, measure: :lb })
+  expect totals(tab) == ["95 lb", "115 lb"] and tab.is_visible("4 plate changes on each end")
+  expect tab.count(css(".saving")) == 0
+  expect tab.texts(css(".caption"))[0]
+    .ends_with("fewer changes, unless a warm-up is as heavy as its work set.")
+
+  tab.type("Lifter of set 1", "Partner")
+  expect tab.is_visible("2 plate changes on each end")
+  expect tab.texts(css(".caption"))[0].ends_with("fewer changes.")
 }

@@ -1,5 +1,6 @@
 import test_tabs { css, role }
-import ../garage { open_garage, stacks, totals }
+import ../garage { open_garage, open_sets, stacks, totals, warm_up, work }
+import ../rules/workout { Leeway, LiftSet }
 
 with test_tabs
 
@@ -27,4 +28,14 @@ test "each way to share the bar shows its changes before it's picked" {
   ]
   tab.click("Take turns 8 changes")
   expect totals(tab) == ["135 lb", "95 lb", "135 lb", "95 lb"]
+}
+
+test "the changes that it shows keep each warm-up under its work set" {
+  partners = LiftSet { ..work(135), lifter: :second }
+  sets = [partners, partners, warm_up(105), work(115)]
+  tab = open_sets(sets, leeway: Leeway { amount: 30, measure: :lb })
+  tab.click("Share the bar")
+  tab.click("Take turns 8 changes")
+  expect totals(tab) == ["135 lb", "95 lb", "135 lb", "115 lb"]
+  expect tab.is_visible("8 plate changes on each end")
 }

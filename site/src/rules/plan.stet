@@ -103,7 +103,7 @@ spec fn keeps_rules(step: Step, workout: Workout) -> Bool {
     and names_real_loads(step, workout)
 }
 
-// A set is flagged just when no stack makes its target. A work set that has no flag and no pin
+// A set is flagged just when no stack makes its target. A work set that has no flag
 // weighs exactly what was asked for, so nobody lifts the wrong weight without being told.
 pub proof fn no_silent_miss(step: Step, workout: Workout) {
   spec target = step.set.target.mass()
@@ -111,7 +111,7 @@ pub proof fn no_silent_miss(step: Step, workout: Workout) {
   require keeps_rules(step, workout)
 
   claim step.is_flagged() == not can_make(target, workout)
-  claim step.is_flagged() or step.is_pinned or step.set.kind == :warm_up or step.total == target
+  claim step.is_flagged() or step.set.kind == :warm_up or step.total == target
 }
 
 // The set at `at` is a warm-up, and the one at `later` is the same lifter's next work set, and has

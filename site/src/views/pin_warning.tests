@@ -1,7 +1,7 @@
 import test_tabs { BrowserTab, css }
 import ../garage { open_garage, open_sets, totals, warm_up, work }
 import ../rules/weight { Amount, lb }
-import ../rules/workout { Leeway, LiftSet }
+import ../rules/workout { Kind, Leeway, LiftSet }
 
 with test_tabs
 
@@ -59,4 +59,32 @@ test "a work set that's pinned light is warned of, and its warm-up stays under i
   tab = open_sets(sets, leeway: Leeway { amount: 30, measure: :lb })
   expect totals(tab) == ["95 lb", "115 lb"]
   expect warnings(tab) == ["Pinned at 115 lb, 20 lb under its target of 135 lb. Unpin"]
+}
+
+// A stack for each load that the garage makes from 65 to 185 lb.
+const ladder: List<(Int, List<Amount>)> = [
+  (65, [10]),
+  (95, [25]),
+  (115, [35]),
+  (135, [45]),
+  (155, [45, 10]),
+  (165, [35, 25]),
+  (185, [45, 25]),
+]
+
+test "in the list and while lifting, just the pins that nothing else accounts for are warned of" {
+  set_time_limit(120s)
+  kind = each(Kind.work, Kind.warm_up)
+  (target, nearest) = each((135, [135, 135]), (125, [115, 135]), (400, [275, 275]))
+  sets = ladder.map(((_, plates)) => pinned(LiftSet { ..work(Amount(target)), kind }, plates))
+  tab = open_sets(sets, leeway: Leeway { amount: 30, measure: :lb })
+  tab.click("Start lifting")
+  for at, (total, _) in ladder {
+    is_excused = nearest.has(total) or (kind == :warm_up and (total - target).abs() <= 30)
+    shown = tab.texts(css(".stage .pin-warning"))
+    expect shown.is_empty() == is_excused
+    expect shown.all(it => it.starts_with("Pinned at {total} lb, {(total - target).abs()} lb "))
+    expect tab.texts(css("#set-{at + 1} .pin-warning")) == shown
+    tab.press("right")
+  }
 }

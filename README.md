@@ -12,7 +12,6 @@ It's written in Stet, whose pages are experimental, and has been tried only in C
 ## Open questions for the owner
 
 - **Should finished sets stay as they were lifted?** Any edit plans them again, so the rest may take more changes from the real bar than the count says. Next could pin each set instead.
-- **Should a pin that misses its target get a warning?** If the bar gets 20 lb heavier, a pinned set just says "20 lb over", since flags are for targets that can't be made.
 - **Should the plan know the sleeves' length and the plates' diameters?** It doesn't, so a stack may not fit, or may sit too low to pull from the floor, unless it's pinned.
 - **Should a reload keep more?** It forgets the place in lifting, and a number that's still being typed. Saving that could save half of it.
 - **Should a damaged save be mended?** One bad value sets all of it aside, and the page has no way to get it back.
@@ -34,6 +33,8 @@ These are proved of every plan that's made. The claims are in [plan.stet](site/s
 - A set's weight is the bar, both collars and the plates on both ends. A pound is exactly 0.45359237 kg, and nothing is rounded until it's shown.
 - A target is flagged just when no stack of your plates makes it. The loads that are named below and above it can be made, and none is nearer. One is left out only if that side has none.
 - A pinned stack is kept, plate for plate, for as long as you have its plates.
+- A pin that holds gets a warning, unless its load is the target, one of the two that the flag names, or within a warm-up's leeway. Pinning the stack that the plan gave a set never raises it.
+- A work set that has no flag and no warning weighs exactly its target. That the page draws them is only tested.
 - If you pick the load below or above a flagged target, an unpinned set gets it. If that side has no load, it gets the closest that there is.
 - Any other work set gets the closest load that your plates allow, and the lighter if it's midway between two. So does any other warm-up, unless it's within its leeway.
 - A warm-up's work set is the same lifter's next one. If that has a heavier target, the leeway covers only loads that are lighter than the load which the work set gets. The warm-up has one of those, or its closest load if there are none, unless you pinned it or picked its load. So leeway never takes it up to or past that work set.
@@ -74,6 +75,7 @@ These are only tested:
 - The ends match plate for plate, so a 20 kg plate never balances a 45 lb one, and a single plate isn't used.
 - Holding a warm-up under its work set can take more changes than the closest loads would. The overview then shows no saving. It names that rule as an exception whenever the rule has narrowed a leeway.
 - A warm-up that can't be made exactly is flagged too, but quietly if it's within its leeway.
+- A pin's warning is in the list and on the lifting screen, with a button that unpins the set. For a warm-up it goes by the whole leeway, so one that's pinned at its work set's weight, within that, has no warning.
 - Changing a set's target drops its pin and its choice of load, and choosing a load drops its pin. A pin whose plates have gone gives way, with a notice, and holds again if they come back.
 - An edit in the middle of a workout may change sets that are already done. Pin the one that's on the bar, and the rest are planned around it.
 - While lifting, the instructions start from the stack that was shown for the set before. Where the page can't tell what's on the bar, it lists the whole stack instead: after going back or skipping, and for a set whose stack has changed since it was shown, and the set after that one.

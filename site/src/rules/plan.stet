@@ -1,10 +1,10 @@
 // A stack for every set. The claims here are the rules that the page keeps.
-import ./goal { Goal, goal_for }
+import ./goal { Goal, goal_for, slack_for }
 import ./loads { Loads }
 import ./search { Proposal }
 import ./stack { Change, Stack, change_between, count_moves, load_of, true_load }
 import ./weight { Mass }
-import ./workout { LiftSet, Workout }
+import ./workout { Leeway, LiftSet, Workout }
 
 // `total`, `below` and `above` include the bar and collars. The last two are the nearest loads to
 // the set's target. `change` is how to get here from the set before.
@@ -19,6 +19,14 @@ pub data Step {
 }
 
 pub fn Step.is_flagged(self) -> Bool { @below != @set.target.mass() }
+
+// Whether a pin holds the set at a load that the plan wouldn't offer for its target.
+pub fn Step.has_pin_warning(self, leeway: Leeway) -> Bool {
+  @is_pinned
+    and @total != @below
+    and @total != @above
+    and (@total - @set.target.mass()).abs() > slack_for(@set, leeway)
+}
 
 // `finish` clears the bar after the last set. Moves are counted for one end of the bar.
 // `unplanned_moves` is what the same sets would take if each had its closest load, heaviest plate
@@ -103,15 +111,30 @@ spec fn keeps_rules(step: Step, workout: Workout) -> Bool {
     and names_real_loads(step, workout)
 }
 
-// A set is flagged just when no stack makes its target. A work set that has no flag
-// weighs exactly what was asked for, so nobody lifts the wrong weight without being told.
+// A set is flagged just when no stack makes its target. A work set that has no flag and no
+// warning weighs exactly what was asked for, so nobody lifts the wrong weight without being told.
 pub proof fn no_silent_miss(step: Step, workout: Workout) {
   spec target = step.set.target.mass()
 
   require keeps_rules(step, workout)
 
   claim step.is_flagged() == not can_make(target, workout)
-  claim step.is_flagged() or step.set.kind == :warm_up or step.total == target
+  claim step.is_flagged() or step.has_pin_warning(workout.leeway) or step.set.kind == :warm_up or step.total == target
+
+  // A pin that holds is warned of, unless its load is one of these.
+  spec is_named = step.is_flagged() and (step.total == step.below or step.total == step.above)
+  claim step.has_pin_warning(workout.leeway)
+    == (step.is_pinned and not (step.total == target or is_named or is_in_leeway(step.total, step.set, workout)))
+}
+
+// Pinning the stack that the plan gave a set raises no warning. `after` is the workout with that pin.
+pub proof fn pinning_is_quiet(planned: Step, before: Workout, pinned: Step, after: Workout) {
+  require keeps_rules(planned, before) and not planned.is_pinned
+  require keeps_rules(pinned, after)
+  require pinned.set == LiftSet { ..planned.set, pin: planned.stack }
+  require after.bar == before.bar and after.rack == before.rack and after.leeway == before.leeway
+
+  claim pinned.is_pinned and not pinned.has_pin_warning(after.leeway)
 }
 
 // The set at `at` is a warm-up, and the one at `later` is the same lifter's next work set, and has

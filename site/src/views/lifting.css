@@ -28,7 +28,7 @@ nav { display: flex; flex: 1; gap: 2px; min-width: 0; }
 .stage { display: grid; grid-template-columns: minmax(0, 1fr); align-content: space-evenly; gap: 0.5rem; text-align: center; }
 .stage h2 { font-size: clamp(1.6rem, 6vmin, 3rem); }
 .large { font-size: clamp(1.35rem, 4vmin, 2.2rem); }
-.remark { min-height: 2.6rem; }
+.remark { display: grid; align-content: start; gap: 0.25rem; min-height: 2.6rem; }
 footer button { flex: 1; min-height: 3.4rem; font-size: 1.2rem; }
 footer [aria-disabled="true"] { opacity: 0.4; }
 footer .primary { flex: 3; }

@@ -7,6 +7,7 @@ import ../state
 import ./barbell { Barbell }
 import ./change { Instructions, WholeStack }
 import ./flag { Flag }
+import ./pin_warning { PinWarning }
 import ./total { Total }
 
 // A set is known by its id, so that the lifters keep their place if they stop to edit the workout.
@@ -153,6 +154,7 @@ view CurrentSet(number: Int, count: Int, step: Step, children: view()) {
   <Barbell stack={step.stack} has_collars={state.has_collars}/>
   <div class="large">children()</div>
   <div class="remark">
+    <PinWarning number={number} step={step}/>
     if step.is_flagged() { <Flag number={number} step={step}/> }
   </div>
 }

@@ -9,6 +9,7 @@ import ./barbell { Barbell }
 import ./change { Instructions }
 import ./fields { WeightField }
 import ./flag { Flag }
+import ./pin_warning { PinWarning }
 import ./stack_editor { StackEditor }
 import ./total { Total }
 
@@ -31,6 +32,7 @@ pub view SetRow(number: Int, step: Step) {
         <SetButtons number={number} id={step.set.id}/>
       </div>
     </div>
+    <PinWarning number={number} step={step}/>
     if step.is_flagged() { <Flag number={number} step={step}/> }
     if step.set.pin is some(pin) and not step.is_pinned {
       <div class="notice lost-pin">

@@ -1,0 +1,5 @@
+button { font-size: inherit; }
+
+@media print {
+  button { display: none; }
+}

@@ -1,6 +1,6 @@
 import random { Rng }
 import test_tabs { BrowserTab, css, open_tab }
-import ../garage { open_garage }
+import ../garage { open_garage, open_sets, warm_up, work }
 
 with test_tabs
 
@@ -206,6 +206,16 @@ test "every screen of the example's workout fits a phone either way up, a tablet
       expect box.y >= 0.0 and box.y + box.height <= F64(height)
     }
 
+    tab.press("right")
+  }
+}
+
+test "Below and Above are tall enough for a thumb while lifting, on a quiet flag too" {
+  tab = open_sets([warm_up(150), work(187)])
+  tab.click("Start lifting")
+  expect tab.count(css(".stage .flag.quiet")) == 1
+  for _ in 0..2 {
+    expect tab.bounding_boxes(css(".stage button")).map(box => box.height >= 44.0) == [true, true]
     tab.press("right")
   }
 }

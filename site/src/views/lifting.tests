@@ -1,6 +1,8 @@
 import random { Rng }
 import test_tabs { BrowserTab, css, open_tab }
-import ../garage { open_garage, open_sets, warm_up, work }
+import ../garage { open_garage, open_sets, open_workout, warm_up, work }
+import ../rules/example
+import ../rules/weight { kg, lb }
 
 with test_tabs
 
@@ -217,5 +219,39 @@ test "Below and Above are tall enough for a thumb while lifting, on a quiet flag
   for _ in 0..2 {
     expect tab.bounding_boxes(css(".stage button")).map(box => box.height >= 44.0) == [true, true]
     tab.press("right")
+  }
+}
+
+// Small phones either way up, low laptops and a tablet.
+const windows = [
+  (320, 568), (360, 560), (360, 640), (375, 553), (480, 320), (568, 320), (640, 320), (740, 340),
+  (844, 390), (1024, 600), (1024, 640), (1366, 650), (768, 1024),
+]
+
+test "with a flag and a pin's warning together, all of a set fits, and its buttons are 44 pixels tall" {
+  set_time_limit(120s)
+  var workout = example.squat_day()
+  workout.change_set(workout.sets[8].id, it => it.pin = [lb(45), kg(20), kg(15), lb(25), lb(10)])
+  tab = open_workout(workout)
+  tab.click("Start lifting")
+
+  // Coming from the set before gives instructions, and skipping lists the whole stack.
+  number = each(8, 9)
+  tab.click("Skip to set {number}")
+  if number == 8 { tab.press("right") }
+  expect tab.count(css(".stage .flag")) == 1 and tab.count(css(".stage .pin-warning")) == 1
+  for (width, height) in windows {
+    tab.resize(width, height)
+    expect tab.bounding_boxes(css(".stage button")).all(box => box.height >= 44.0)
+    parts = tab.bounding_boxes(
+      css(".session :is(button, hgroup, .total, .barbell, .plate-tag, .notice > :first-child)")
+    )
+    for at, box in parts {
+      expect box.x >= 0.0 and box.x + box.width <= F64(width)
+      expect box.y >= 0.0 and box.y + box.height <= F64(height)
+      expect not parts[..at].any(other => other.overlaps(box))
+    }
+
+    expect tab.bounding_box(css(".stage .barbell")).height >= 40.0
   }
 }

@@ -84,6 +84,8 @@ h2 { margin: 0; font-size: 1.25rem; }
   font-size: 0.82rem;
 }
 
+.notice button { border: 1px solid var(--input); font-size: inherit; }
+
 /* A printout is for the garage wall, so it has just the plan. */
 @media print {
   .page :is(aside, form, .welcome, .jumps, .tools, .buttons), .page > header button { display: none !important; }

@@ -1,6 +1,7 @@
 .session {
   display: grid;
   grid-template: auto 1fr auto / minmax(0, 1fr);
+  gap: 0;
   width: 100vw;
   max-width: none;
   height: 100dvh;
@@ -11,6 +12,7 @@
   border-radius: 0;
 }
 
+header, .stage, footer { margin: 0; }
 header, footer { display: flex; align-items: center; gap: 0.75rem; }
 nav { display: flex; flex: 1; gap: 2px; min-width: 0; }
 
@@ -25,20 +27,44 @@ nav { display: flex; flex: 1; gap: 2px; min-width: 0; }
 }
 
 .tick.reached { opacity: 1; }
-.stage { display: grid; grid-template-columns: minmax(0, 1fr); align-content: space-evenly; gap: 0.5rem; text-align: center; }
 .stage h2 { font-size: clamp(1.6rem, 6vmin, 3rem); }
+
+.stage {
+  container-type: inline-size;
+  display: flex;
+  flex-direction: column;
+  justify-content: space-evenly;
+  gap: 0.5rem;
+  padding-block: 0.25rem;
+  text-align: center;
+}
+
+/* The bar's picture gives up height to the notices. At its largest, it's as wide as the stage. */
+.stage :global(.barbell) { flex: 1 1 0; height: 0; min-height: 2.5rem; max-height: 23.2cqw; }
 .large { font-size: clamp(1.35rem, 4vmin, 2.2rem); }
-.remark { display: grid; align-content: start; gap: 0.25rem; min-height: 2.6rem; }
+.remark { display: grid; align-content: start; gap: 0.25rem; min-height: 3.5rem; }
+.remark :global(button) { min-height: max(44px, 2.75rem); }
+.remark :global(.pin-warning) { flex-wrap: nowrap; }
 footer button { flex: 1; min-height: 3.4rem; font-size: 1.2rem; }
 footer [aria-disabled="true"] { opacity: 0.4; }
 footer .primary { flex: 3; }
 
+@media (height < 44rem) {
+  .session { padding-block: 0.25rem; }
+  .stage { gap: 0.25rem; }
+  .remark { min-height: 2.75rem; }
+  .remark :global(.notice) { padding-block: 0.2rem; }
+  footer button { min-height: 2.75rem; }
+}
+
 /* A low window has the words beside the bar, so that nothing has to be scrolled to. */
 @media (height < 40rem) and (orientation: landscape) {
-  .session { gap: 0; padding: 0.25rem 0.75rem; }
-  .stage { grid-template-columns: repeat(2, minmax(0, 1fr)); align-items: center; gap: 0.25rem 1rem; }
+  .session { padding-inline: 0.75rem; }
+  .stage { display: grid; grid-template-columns: repeat(2, minmax(0, 1fr)); align-content: space-evenly; align-items: center; gap: 0.25rem 1rem; }
   .stage > h2, .remark { grid-column: 1 / -1; }
-  .stage :global(.barbell) { max-height: 26dvh; }
+  .stage :global(.barbell) { height: auto; max-height: 26dvh; }
   .large { font-size: max(1rem, 5dvh); }
-  footer button { min-height: 2.75rem; }
+  .remark { display: flex; }
+  .remark :global(.notice) { flex: auto; }
+  .remark :global(.choices) { flex-wrap: nowrap; }
 }

@@ -1,5 +1,3 @@
-button { font-size: inherit; }
-
 @media print {
   button { display: none; }
 }

@@ -58,7 +58,7 @@ view Timeline(steps: [Step]) {
         class="stay plate-tag {paint(stay.plate)}"
         style.grid-area="{@tallest - stay.depth} / {stay.first + 1} / auto / {stay.last + 2}"
       >
-        {stay.plate.label()}
+        <span>{stay.plate.label()}</span>
       </span>
     }
     for at, step in steps key at {

@@ -1,9 +1,6 @@
 // The whole plan at a glance: how many changes it takes, and which plates stay on.
-import icons { Icon }
-import ../rules/plan { Plan, Step }
-import ../rules/stays { stays_of }
-import ./plate { paint }
-import ./total { total_label }
+import ../rules/plan { Plan }
+import ./timeline { Timeline }
 
 table proviso(has_pins: Bool, has_chosen_loads: Bool) -> Str {
   false | false => ""
@@ -46,34 +43,4 @@ pub view Overview(plan: Plan) {
       }
     </p>
   </section>
-}
-
-view Timeline(steps: [Step]) {
-  live stays = stays_of(steps.map(step => step.stack))
-  live tallest = steps.map(step => step.stack.size).max() else 0
-
-  <div class="timeline">
-    for at, stay in @stays key at {
-      <span
-        class="stay plate-tag {paint(stay.plate)}"
-        style.grid-area="{@tallest - stay.depth} / {stay.first + 1} / auto / {stay.last + 2}"
-      >
-        <span>{stay.plate.label()}</span>
-      </span>
-    }
-    for at, step in steps key at {
-      <button
-        class="plain stop lifter-{step.set.lifter.name}"
-        style.grid-area="{@tallest + 1} / {at + 1}"
-        aria-label="Go to set {at + 1}"
-        on.click={Window.scroll_to("set-{at + 1}")}
-      >
-        <span class="lifter">
-          {at + 1}
-          if step.is_pinned { <Icon name={icons.pin}/> }
-        </span>
-        <small>{total_label(step.total, step.set.target)}</small>
-      </button>
-    }
-  </div>
 }

@@ -79,6 +79,7 @@ These are only tested:
 - Changing a set's target drops its pin and its choice of load, and choosing a load drops its pin. A pin whose plates have gone gives way, with a notice, and holds again if they come back.
 - An edit in the middle of a workout may change sets that are already done. Pin the one that's on the bar, and the rest are planned around it.
 - While lifting, the instructions start from the stack that was shown for the set before. Where the page can't tell what's on the bar, it lists the whole stack instead: after going back or skipping, and for a set whose stack has changed since it was shown, and the set after that one.
+- A timeline that's too wide for the screen scrolls by whole sets, with a button on each side that counts the sets out of view. A printout has it in rows of twelve, where a block that ends in a point goes on in the next row.
 - There's room for 60 sets and 120 plates. A plate weighs up to 150, in steps of 0.005, and a target up to 2000, in either unit.
 - A save that's damaged, breaks those limits or repeats a set's id isn't mended. The page shows the example with a notice, and the next edit moves the old text to the storage key `workout.unread`.
 - The workout is saved in Stet's `:unsent` area, which outlasts a crash. Until there's one there, a workout in plain local storage stands in, and that's never changed.

@@ -1,7 +1,5 @@
-.timeline { overflow-x: auto; }
 .strip { display: grid; gap: 3px; }
-.timeline .strip { grid-auto-columns: minmax(3.1rem, 1fr); }
-.stay { padding: 0.2rem 0; overflow: hidden; font-size: 0.75rem; text-align: center; }
+.stay { display: flex; justify-content: center; padding: 0.2rem 0; font-size: 0.75rem; }
 
 .stop {
   display: grid;
@@ -13,6 +11,7 @@
   border-top: 3px solid var(--lifter);
   border-radius: 0 0 4px 4px;
   outline-offset: -2px;
+  scroll-snap-align: start;
   line-height: 1.25;
   white-space: nowrap;
 }
@@ -20,9 +19,19 @@
 .stop:hover { background: var(--muted); }
 .stop small { font-size: 0.72rem; }
 
+.timeline { --column: max(3.1rem, var(--letters) * 0.45rem); overflow-x: auto; scroll-snap-type: x mandatory; }
+.timeline .strip { grid-auto-columns: minmax(var(--column), 1fr); min-width: min-content; }
+
+/* Only whole columns are in view, and a long block's label stays among them, so none is cut off. */
+.scrolls { width: calc(round(down, 100% + 3px, var(--column) + 3px) - 3px); }
+.timeline .stay span { position: sticky; inset-inline: 0; padding-inline: 0.15em; }
+
+.pager { display: flex; margin-top: 0.3rem; outline: none; }
+.later { margin-inline-start: auto; }
+
 @media screen and (width < 34rem) {
-  .timeline .strip { grid-auto-columns: minmax(2.1rem, 1fr); }
-  .stay { font-size: 0.65rem; white-space: normal; }
+  .timeline { --column: max(2.1rem, var(--letters) * 0.39rem); }
+  .stay { font-size: 0.65rem; }
   .stop small { display: none; }
 }
 
@@ -41,6 +50,6 @@
 }
 
 @media print {
-  .timeline { display: none; }
+  .on-screen { display: none; }
   .on-paper { display: block; }
 }

@@ -110,3 +110,25 @@ test "wherever it's scrolled to, it counts the sets out of view, and each block 
     expect not tab.overflows_horizontally(css("html"))
   }
 }
+
+test "the counts follow the sets, and their buttons turn the page" {
+  set_time_limit(120s)
+  tab = open_long_workout(20, odd: lb(10))
+  tab.resize(390, 800)
+  tab.click("11 later sets")
+  expect tab.texts(css(".pager button")) == ["9 earlier sets", "2 later sets"]
+  tab.click("2 later sets")
+  expect tab.texts(css(".pager button")) == ["11 earlier sets"]
+  tab.click("Remove set 1")
+  expect_all_accounted_for(tab)
+  tab.click("10 earlier sets")
+  expect tab.texts(css(".pager button")) == ["1 earlier set", "9 later sets"]
+  tab.set_printing(true)
+  tab.set_printing(false)
+  expect_all_accounted_for(tab)
+  tab.click("1 earlier set")
+  for _ in 0..10 { tab.click("Remove set 1") }
+  expect tab.count(css(".pager")) == 0 and not tab.overflows_horizontally(css(".timeline"))
+  tab.click("Repeat set 1")
+  expect tab.texts(css(".pager button")) == ["1 later set"]
+}

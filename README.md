@@ -9,12 +9,13 @@ It's written in Stet, whose pages are experimental, and has been tried only in C
     stet prove
     stet release        # writes the site to site/dist
 
-## Open questions for the owner
+## Limits
 
-- **Should finished sets stay as they were lifted?** Any edit plans them again, so the rest may take more changes from the real bar than the count says. Next could pin each set instead.
-- **Should the plan know the sleeves' length and the plates' diameters?** It doesn't, so a stack may not fit, or may sit too low to pull from the floor, unless it's pinned.
-- **Should a reload keep more?** It forgets the place in lifting, and a number that's still being typed. Saving that could save half of it.
-- **Should a damaged save be mended?** One bad value sets all of it aside, and the page has no way to get it back.
+- Any edit plans the finished sets again, so the rest may take more changes from the real bar than the count says. Pin the set that's on the bar, and the rest are planned around it.
+- The plan knows no sleeve length or plate diameter. A stack may not fit, or may sit too low to pull from the floor, unless you pin one that does.
+- A reload forgets the place in lifting.
+- A half-typed number isn't saved.
+- A damaged save isn't mended. One bad value sets all of it aside, and the page has no way to get it back.
 
 ## Using it
 
@@ -77,7 +78,6 @@ These are only tested:
 - A warm-up that can't be made exactly is flagged too, but quietly if it's within its leeway.
 - A pin's warning is in the list and on the lifting screen, with a button that unpins the set. For a warm-up it goes by the whole leeway, so one that's pinned at its work set's weight, within that, has no warning.
 - Changing a set's target drops its pin and its choice of load, and choosing a load drops its pin. A pin whose plates have gone gives way, with a notice, and holds again if they come back.
-- An edit in the middle of a workout may change sets that are already done. Pin the one that's on the bar, and the rest are planned around it.
 - While lifting, the instructions start from the stack that was shown for the set before. Where the page can't tell what's on the bar, it lists the whole stack instead: after going back or skipping, and for a set whose stack has changed since it was shown, and the set after that one.
 - A timeline that's too wide for the screen scrolls by whole sets, with a button on each side that counts the sets out of view. A printout has it in rows of twelve, where a block that ends in a point goes on in the next row.
 - There's room for 60 sets and 120 plates. A plate weighs up to 150, in steps of 0.005, and a target up to 2000, in either unit.

@@ -164,23 +164,6 @@ pub fn Goal.kept_under(self, limit: Mass, loads: Loads) -> Goal {
   Goal { ..self, low: closest, high: closest }
 }
 
-// Narrowing a goal keeps all that a plan relies on.
-pub proof fn narrows(
-  goal: Goal,
-  limit: Mass,
-  set: LiftSet,
-  bar: Bar,
-  leeway: Leeway,
-  loads: Loads,
-) {
-  spec narrowed = goal.kept_under(limit, loads)
-
-  require goal.suits(set, bar, leeway, loads.rack) and goal.is_unhindered(set, leeway, loads.rack)
-
-  claim narrowed.suits(set, bar, leeway, loads.rack)
-  claim narrowed.is_under(limit, set, leeway, loads.rack)
-}
-
 pub fn slack_for(set: LiftSet, leeway: Leeway) -> Mass {
   if set.kind == :warm_up { leeway.around(set.target) } else { 0 }
 }

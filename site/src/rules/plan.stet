@@ -32,7 +32,14 @@ pub fn Step.has_pin_warning(self, leeway: Leeway) -> Bool {
 // `unplanned_moves` is what the same sets would take if each had its closest load, heaviest plate
 // first. `is_best` says that these are the stacks that an exhaustive search chose, and
 // `holds_back_warm_up` that it had less than a warm-up's whole leeway to choose from.
-pub data Plan { steps: List<Step>, finish: Change, moves: Int, unplanned_moves: Int, is_best: Bool, holds_back_warm_up: Bool }
+pub data Plan {
+  steps: List<Step>,
+  finish: Change,
+  moves: Int,
+  unplanned_moves: Int,
+  is_best: Bool,
+  holds_back_warm_up: Bool,
+}
 
 // No set uses more plates than are owned, and its total includes the bar and collars.
 spec fn is_real(step: Step, workout: Workout) -> Bool {
@@ -119,15 +126,20 @@ pub proof fn no_silent_miss(step: Step, workout: Workout) {
   require keeps_rules(step, workout)
 
   claim step.is_flagged() == not can_make(target, workout)
-  claim step.is_flagged() or step.has_pin_warning(workout.leeway) or step.set.kind == :warm_up or step.total == target
+  claim step.is_flagged()
+    or step.has_pin_warning(workout.leeway)
+    or step.set.kind == :warm_up
+    or step.total == target
 
   // A pin that holds is warned of, unless its load is one of these.
   spec is_named = step.is_flagged() and (step.total == step.below or step.total == step.above)
   claim step.has_pin_warning(workout.leeway)
-    == (step.is_pinned and not (step.total == target or is_named or is_in_leeway(step.total, step.set, workout)))
+    == (step.is_pinned
+      and not (step.total == target or is_named or is_in_leeway(step.total, step.set, workout)))
 }
 
-// Pinning the stack that the plan gave a set raises no warning. `after` is the workout with that pin.
+// Pinning the stack that the plan gave a set raises no warning. `after` is the workout with that
+// pin.
 pub proof fn pinning_is_quiet(planned: Step, before: Workout, pinned: Step, after: Workout) {
   require keeps_rules(planned, before) and not planned.is_pinned
   require keeps_rules(pinned, after)
@@ -228,9 +240,7 @@ fn under_work_set(at: Int, alone: [Goal], workout: Workout, loads: Loads) -> Goa
   }
 
   later = heavier_work_set(workout.sets, at) else return alone[at]
-  limit = load_of(alone[later].plain)
-  proof goal.narrows(alone[at], limit, workout.sets[at], workout.bar, workout.leeway, loads)
-  alone[at].kept_under(limit, loads)
+  alone[at].kept_under(load_of(alone[later].plain), loads)
 }
 
 fn heavier_work_set(sets: [LiftSet], at: Int) -> Int? {

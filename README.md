@@ -65,7 +65,7 @@ These are only tested:
 - **The plan has the fewest changes,** and ties go as the next section says, which includes a midway warm-up that's within its leeway. [best_plan.tests](site/src/rules/best_plan.tests) compares whole plans with trying every order of every stack, on generated workouts of up to seven pairs and eight sets. A large collection can have too many stacks to search, and the page then says that a shorter plan may exist.
 - That planning finishes without a panic.
 - The changes that planning saved, the timeline, and reading and rounding numbers.
-- Everything that's drawn, and that each control makes the edit that it should.
+- Everything that's drawn, and that each control makes the edit that it should. That includes the timeline's fit on a screen and on paper, and the lifting screen's in windows down to 320 by 568 and 480 by 320. Colors are only checked by eye.
 - That the instructions while lifting fit what's on the bar, through edits and skips.
 - That the browser keeps a save, through a crash too, and that Undo and Redo bring back the right workout, with two tabs as well.
 
@@ -74,7 +74,7 @@ These are only tested:
 - A change is one plate going on or coming off one end, from an empty bar back to an empty bar. Of the plans with the fewest, it takes the one whose warm-ups stray least, and then the one that carries the least iron.
 - A target that's midway between two loads gets the lighter. A warm-up whose leeway covers both gets the heavier only if that makes a better plan, by the rule above.
 - The ends match plate for plate, so a 20 kg plate never balances a 45 lb one, and a single plate isn't used.
-- Holding a warm-up under its work set can take more changes than the closest loads would. The overview then shows no saving. It names that rule as an exception whenever the rule has narrowed a leeway.
+- Holding a warm-up under its work set can take more changes than the closest loads would. The overview then shows no saving. If the rule has narrowed any leeway, it's named as an exception to "no plan has fewer changes".
 - A warm-up that can't be made exactly is flagged too, but quietly if it's within its leeway.
 - A pin's warning is in the list and on the lifting screen, with a button that unpins the set. For a warm-up it goes by the whole leeway, so one that's pinned at its work set's weight, within that, has no warning.
 - Changing a set's target drops its pin and its choice of load, and choosing a load drops its pin. A pin whose plates have gone gives way, with a notice, and holds again if they come back.

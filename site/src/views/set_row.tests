@@ -29,6 +29,8 @@ test "only a warm-up strays, and only as far as it may" {
   tab.type("Warm-ups may stray, unit", "lb")
   expect totals(tab) == ["115 lb", "135 lb"] and stacks(tab) == ["35 lb", "35 lb, 10 lb"]
   tab.type("Kind of set 1", "Warm-up")
+  expect totals(tab) == ["115 lb", "135 lb"]  // It may not reach its own lifter's work set.
+  tab.type("Lifter of set 2", "Partner")
   expect stacks(tab) == ["45 lb", "45 lb"]
   tab.type("Warm-ups may stray", "19.9")
   tab.press("enter")

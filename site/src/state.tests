@@ -1,6 +1,6 @@
 import json
 import random
-import test_tabs { BrowserTab, css, open_blank_tab, open_tab }
+import test_tabs { BrowserTab, css, open_blank_tab, open_tab, role }
 import ./garage { open_garage, totals }
 
 with test_tabs
@@ -99,8 +99,8 @@ fn expect_shown(model: ModelTab, rows: [Row]) {
   expect totals(tab) == rows.map(row => "{row.pounds} lb")
   expect tab.texts(css(".pin")).map(text => text == "Pinned") == rows.map(row => row.is_pinned)
   for at, row in rows { expect tab.value("Reps of set {at + 1}") == "{row.reps}" }
-  expect tab.is_disabled("Undo") == model.past.is_empty()
-  expect tab.is_disabled("Redo") == model.future.is_empty()
+  expect tab.is_disabled(role(:button, "Undo")) == model.past.is_empty()
+  expect tab.is_disabled(role(:button, "Redo")) == model.future.is_empty()
 }
 
 test "edits, Undo, Redo and reloads in two tabs agree with a plain list" {
@@ -116,11 +116,11 @@ test "edits, Undo, Redo and reloads in two tabs agree with a plain list" {
       }
       1..=2 => (active, idle) = (idle, active)
       3..=6 => if active.past.pop() is some(earlier) {
-        active.tab.click("Undo")
+        active.tab.click(role(:button, "Undo"))
         active.future.push(replace(edit rows, earlier))
       }
       7..=9 => if active.future.pop() is some(later) {
-        active.tab.click("Redo")
+        active.tab.click(role(:button, "Redo"))
         active.past.push(replace(edit rows, later))
       }
       else => {

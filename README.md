@@ -19,8 +19,8 @@ It's written in Stet, whose pages are experimental, and has been tried only in C
 
 ## Using it
 
-1. Enter your bar, collars and plates, and how far warm-ups may stray, in percent, pounds or kilograms.
-2. Add each lifter's sets. Work sets can bring warm-ups, at about 40, 60 and 80%. Drag the sets into order, or open **Share the bar**, which shows how many changes each order takes.
+1. Enter your bar, collars and plates, and how far warm-ups and work sets may stray, in percent, pounds or kilograms. For work sets it starts at 0.
+2. Add each lifter's sets. Work sets can bring warm-ups, at about 40, 60 and 80%. Switch on **Exact** for one that mustn't stray, such as a record attempt. Drag the sets into order, or open **Share the bar**, which shows how many changes each order takes.
 3. **Pin** any stack, or build your own with the pencil. The other sets are planned again at every edit.
 4. **Start lifting** shows one set at a time, with what comes off and what goes on. The arrow keys work there.
 
@@ -34,11 +34,13 @@ These are proved of every plan that's made. The claims are in [plan.stet](site/s
 - A set's weight is the bar, both collars and the plates on both ends. A pound is exactly 0.45359237 kg, and nothing is rounded until it's shown.
 - A target is flagged just when no stack of your plates makes it. The loads that are named below and above it can be made, and none is nearer. One is left out only if that side has none.
 - A pinned stack is kept, plate for plate, for as long as you have its plates.
-- A pin that holds gets a warning, unless its load is the target, one of the two that the flag names, or within a warm-up's leeway. Pinning the stack that the plan gave a set never raises it.
-- A work set that has no flag and no warning weighs exactly its target. That the page draws them is only tested.
+- A pin that holds gets a warning, unless its load is the target, one of the two that the flag names, or within the set's whole leeway. Pinning the stack that the plan gave a set never raises it.
+- A work set that's off its target has a note, a flag or a warning. If it's outside its leeway, it has a warning or a loud flag. A flag is quiet just when the load is within the leeway, and the note is only for a set that has neither of the others. That the page draws them is only tested.
 - If you pick the load below or above a flagged target, an unpinned set gets it. If that side has no load, it gets the closest that there is.
-- Any other work set gets the closest load that your plates allow, and the lighter if it's midway between two. So does any other warm-up, unless it's within its leeway.
-- A warm-up's work set is the same lifter's next one. If that has a heavier target, the leeway covers only loads that are lighter than the load which the work set gets. The warm-up has one of those, or its closest load if there are none, unless you pinned it or picked its load. So leeway never takes it up to or past that work set.
+- Any other set gets a load within its leeway, or else the closest that your plates allow, which is the lighter if it's midway between two. An Exact work set has no leeway, and the switch does nothing to a warm-up.
+- A set's *plain load* is its pin if that holds, else the load that you picked, else its closest. A work set that strays is strictly nearer to its own plain load than to that of any work set of the same lifter's with another target. If that one is pinned, it only has to stay on the same side of it. If their plain loads are equal, it doesn't stray. So leeway never changes which of the two is the heavier, and never makes them equal.
+- A warm-up's work set is the same lifter's next one. If that has a heavier target, the leeway covers only loads that are lighter than the work set's plain load. The warm-up has one of those, or its closest load if there are none, unless you pinned it or picked its load. The work set goes under its plain load only to one that's heavier than any which those warm-ups may get. So leeway never takes a warm-up up to or past the load that its work set gets.
+- Letting work sets stray never makes a plan take more changes than a setting of 0 does, even when there are too many stacks to try them all.
 - Each set's instructions turn the stack before it in that plan into its own, taking plates only from the outside, and the last ones clear the bar.
 - The count of changes is the number of plates in those instructions.
 
@@ -71,10 +73,12 @@ These are only tested:
 
 ## Choices where the brief is silent
 
-- A change is one plate going on or coming off one end, from an empty bar back to an empty bar. Of the plans with the fewest, it takes the one whose warm-ups stray least, and then the one that carries the least iron.
-- A target that's midway between two loads gets the lighter. A warm-up whose leeway covers both gets the heavier only if that makes a better plan, by the rule above.
+- A change is one plate going on or coming off one end, from an empty bar back to an empty bar. Of the plans with the fewest, it takes the one whose work sets miss their targets least in all, then the one whose warm-ups stray least, and then the one that carries the least iron.
+- A target that's midway between two loads gets the lighter. A set whose leeway covers both gets the heavier only if that makes a better plan, by the rule above.
 - The ends match plate for plate, so a 20 kg plate never balances a 45 lb one, and a single plate isn't used.
 - Holding a warm-up under its work set can take more changes than the closest loads would. The overview then shows no saving. If the rule has narrowed any leeway, it's named as an exception to "no plan has fewer changes".
+- The overview says how many changes the work sets' leeway saves against 0, if any.
+- The Exact switch keeps a set's pin and its choice of load, is copied by Repeat, and outlasts a change of target. The lifting screen says when a work set is Exact.
 - A warm-up that can't be made exactly is flagged too, but quietly if it's within its leeway.
 - A pin's warning is in the list and on the lifting screen, with a button that unpins the set. For a warm-up it goes by the whole leeway, so one that's pinned at its work set's weight, within that, has no warning.
 - Changing a set's target drops its pin and its choice of load, and choosing a load drops its pin. A pin whose plates have gone gives way, with a notice, and holds again if they come back.

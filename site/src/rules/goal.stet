@@ -3,7 +3,7 @@ import ./loads { Loads }
 import ./rack { Rack }
 import ./stack { Stack, load_of, true_load }
 import ./weight { Mass, Weight }
-import ./workout { Bar, Leeway, LiftSet, Rounding }
+import ./workout { Bar, LiftSet, Rounding }
 
 // The stacks that come nearest to a target from each side. If it can be made, they both make it.
 pub data Nearest { below: Stack?, above: Stack? }
@@ -41,7 +41,7 @@ pub fn Goal.is_met_by(self, stack: [Weight]) -> Bool {
 }
 
 // All that a plan relies on in a set's goal.
-pub spec fn Goal.suits(self, set: LiftSet, bar: Bar, leeway: Leeway, rack: Rack) -> Bool {
+pub spec fn Goal.suits(self, set: LiftSet, bar: Bar, slack: Mass, rack: Rack) -> Bool {
   @ideal == set.target.mass() - bar.true_total([])
     and @nearest.is_right(rack, @ideal)
     and rack.can_load(@plain)
@@ -50,7 +50,7 @@ pub spec fn Goal.suits(self, set: LiftSet, bar: Bar, leeway: Leeway, rack: Rack)
     and (if @is_pinned { set.pin == some(@plain) })
     and (@is_pinned
       or @is_rounded(set.rounding)
-      or (not @needs_rounding(set.rounding) and @is_tight(slack_for(set, leeway), rack)))
+      or (not @needs_rounding(set.rounding) and @is_tight(slack, rack)))
 }
 
 pub spec fn Goal.needs_rounding(self, rounding: Rounding?) -> Bool {
@@ -96,8 +96,7 @@ pub spec fn Goal.has_closest(self, rack: Rack) -> Bool {
 
 // The goal allows the lifter's own choice. Or else it allows the closest load, and all of the slack
 // if that's within it.
-pub spec fn Goal.is_unhindered(self, set: LiftSet, leeway: Leeway, rack: Rack) -> Bool {
-  slack = slack_for(set, leeway)
+pub spec fn Goal.is_unhindered(self, set: LiftSet, slack: Mass, rack: Rack) -> Bool {
   if @is_pinned or @needs_rounding(set.rounding) {
     @low == @high
   } else if (true_load(@plain) - @ideal).abs() <= slack {
@@ -109,8 +108,7 @@ pub spec fn Goal.is_unhindered(self, set: LiftSet, leeway: Leeway, rack: Rack) -
 
 // Unless the lifter chose its load, the goal allows only loads in the slack that are lighter than
 // `limit`. If there are none, it allows only the closest.
-pub spec fn Goal.is_under(self, limit: Mass, set: LiftSet, leeway: Leeway, rack: Rack) -> Bool {
-  slack = slack_for(set, leeway)
+pub spec fn Goal.is_under(self, limit: Mass, set: LiftSet, slack: Mass, rack: Rack) -> Bool {
   @is_pinned
     or @needs_rounding(set.rounding)
     or (@high < limit and @is_within(slack))
@@ -122,9 +120,9 @@ pub spec fn Goal.is_under(self, limit: Mass, set: LiftSet, leeway: Leeway, rack:
 }
 
 // Returns what a set would ask if it were the only one.
-pub fn goal_for(set: LiftSet, bar: Bar, leeway: Leeway, loads: Loads) -> Goal {
-  claim result.suits(set, bar, leeway, loads.rack)
-  claim result.is_unhindered(set, leeway, loads.rack)
+pub fn goal_for(set: LiftSet, bar: Bar, slack: Mass, loads: Loads) -> Goal {
+  claim result.suits(set, bar, slack, loads.rack)
+  claim result.is_unhindered(set, slack, loads.rack)
 
   ideal = set.target.mass() - bar.total_with([])
   nearest = Nearest { below: loads.at_most(ideal), above: loads.at_least(ideal) }
@@ -144,7 +142,6 @@ pub fn goal_for(set: LiftSet, bar: Bar, leeway: Leeway, loads: Loads) -> Goal {
   prove loads.rack.can_load(Stack())  // The bare bar is on one side of any target.
   plain = nearest.pick(ideal, set.rounding)
   load = load_of(plain)
-  slack = slack_for(set, leeway)
   is_rounded = set.rounding is not none and load != ideal
   may_stray = (load - ideal).abs() <= slack and not is_rounded
   (low, high) = if may_stray { (ideal - slack, ideal + slack) } else { (load, load) }
@@ -162,10 +159,6 @@ pub fn Goal.kept_under(self, limit: Mass, loads: Loads) -> Goal {
   }
 
   Goal { ..self, low: closest, high: closest }
-}
-
-pub fn slack_for(set: LiftSet, leeway: Leeway) -> Mass {
-  if set.kind == :warm_up { leeway.around(set.target) } else { 0 }
 }
 
 // Left to itself, this takes the closer side. A tie goes to the lighter, which is the safer miss.

@@ -1,11 +1,17 @@
 import ./model { rack_of_pairs }
 import ./weight { kg, lb, mass_label }
+import ./workout { Leeway, Workout }
 
 // With its collars, this bar can be 50, 70, 100, 120, 140, 160, 190 or 210 lb.
 const bar = Bar { weight: lb(45), collar: lb(2.5) }
 
 fn allowed(set: LiftSet, leeway: Leeway = Leeway { amount: 10 }) -> Text {
-  goal = goal_for(set, bar, leeway, Loads(rack_of_pairs([lb(45), lb(25), lb(10)])))
+  goal = goal_for(
+    set,
+    bar,
+    Workout(leeway: leeway).slack_for(set),
+    Loads(rack_of_pairs([lb(45), lb(25), lb(10)])),
+  )
   low = mass_label(goal.low + lb(50).mass(), :lb)
   high = mass_label(goal.high + lb(50).mass(), :lb)
   if low == high { low } else { "{low} to {high}" }

@@ -1,10 +1,10 @@
 // A stack for every set. The claims here are the rules that the page keeps.
-import ./goal { Goal, goal_for, slack_for }
+import ./goal { Goal, goal_for }
 import ./loads { Loads }
 import ./search { Proposal }
 import ./stack { Change, Stack, change_between, count_moves, load_of, true_load }
 import ./weight { Mass }
-import ./workout { Leeway, LiftSet, Workout }
+import ./workout { LiftSet, Workout }
 
 // `total`, `below` and `above` include the bar and collars. The last two are the nearest loads to
 // the set's target. `change` is how to get here from the set before.
@@ -21,11 +21,11 @@ pub data Step {
 pub fn Step.is_flagged(self) -> Bool { @below != @set.target.mass() }
 
 // Whether a pin holds the set at a load that the plan wouldn't offer for its target.
-pub fn Step.has_pin_warning(self, leeway: Leeway) -> Bool {
+pub fn Step.has_pin_warning(self, workout: Workout) -> Bool {
   @is_pinned
     and @total != @below
     and @total != @above
-    and (@total - @set.target.mass()).abs() > slack_for(@set, leeway)
+    and (@total - @set.target.mass()).abs() > workout.slack_for(@set)
 }
 
 // `finish` clears the bar after the last set. Moves are counted for one end of the bar.
@@ -127,13 +127,13 @@ pub proof fn no_silent_miss(step: Step, workout: Workout) {
 
   claim step.is_flagged() == not can_make(target, workout)
   claim step.is_flagged()
-    or step.has_pin_warning(workout.leeway)
+    or step.has_pin_warning(workout)
     or step.set.kind == :warm_up
     or step.total == target
 
   // A pin that holds is warned of, unless its load is one of these.
   spec is_named = step.is_flagged() and (step.total == step.below or step.total == step.above)
-  claim step.has_pin_warning(workout.leeway)
+  claim step.has_pin_warning(workout)
     == (step.is_pinned
       and not (step.total == target or is_named or is_in_leeway(step.total, step.set, workout)))
 }
@@ -146,7 +146,7 @@ pub proof fn pinning_is_quiet(planned: Step, before: Workout, pinned: Step, afte
   require pinned.set == LiftSet { ..planned.set, pin: planned.stack }
   require after.bar == before.bar and after.rack == before.rack and after.leeway == before.leeway
 
-  claim pinned.is_pinned and not pinned.has_pin_warning(after.leeway)
+  claim pinned.is_pinned and not pinned.has_pin_warning(after)
 }
 
 // The set at `at` is a warm-up, and the one at `later` is the same lifter's next work set, and has
@@ -218,7 +218,7 @@ pub fn make_plan(workout: Workout, loads: Loads) -> Plan {
     == result.steps.sum(plates_on) + result.steps.sum(plates_off) + result.finish.take_off.size
   claim result.steps.sum(plates_on) == result.steps.sum(plates_off) + result.finish.take_off.size
 
-  alone = workout.sets.map(set => goal_for(set, workout.bar, workout.leeway, loads))
+  alone = workout.sets.map(set => goal_for(set, workout.bar, workout.slack_for(set), loads))
   goals = List.filled_by(alone.size, at => under_work_set(at, alone, workout, loads))
   plan_from(search.propose(goals, workout.rack), goals, alone, workout)
 }
@@ -229,13 +229,15 @@ fn under_work_set(at: Int, alone: [Goal], workout: Workout, loads: Loads) -> Goa
   proved require 0 <= at < alone.size
     and alone.size == workout.sets.size
     and loads.rack == workout.rack
-  proved require alone[at].suits(workout.sets[at], workout.bar, workout.leeway, workout.rack)
-  proved require alone[at].is_unhindered(workout.sets[at], workout.leeway, workout.rack)
-  claim result.suits(workout.sets[at], workout.bar, workout.leeway, workout.rack)
-  claim workout.sets[at].kind == :warm_up or result == alone[at]
+  spec set = workout.sets[at]
+  spec slack = workout.slack_for(set)
+  proved require alone[at].suits(set, workout.bar, slack, workout.rack)
+  proved require alone[at].is_unhindered(set, slack, workout.rack)
+  claim result.suits(set, workout.bar, slack, workout.rack)
+  claim set.kind == :warm_up or result == alone[at]
   claim every later, work in alone {
     if leads_up_to(workout.sets, at, later) {
-      result.is_under(true_load(work.plain), workout.sets[at], workout.leeway, workout.rack)
+      result.is_under(true_load(work.plain), set, slack, workout.rack)
     }
   }
 
@@ -256,7 +258,7 @@ fn heavier_work_set(sets: [LiftSet], at: Int) -> Int? {
 fn plan_from(proposal: Proposal, goals: [Goal], alone: [Goal], workout: Workout) -> Plan {
   proved require goals.size == workout.sets.size
   proved require every at, goal in goals {
-    goal.suits(workout.sets[at], workout.bar, workout.leeway, workout.rack)
+    goal.suits(workout.sets[at], workout.bar, workout.slack_for(workout.sets[at]), workout.rack)
   }
 
   // The search only vouches for its own stacks, so a plan isn't called the best if one was
@@ -283,12 +285,12 @@ fn plan_from(proposal: Proposal, goals: [Goal], alone: [Goal], workout: Workout)
 
 // A proposed stack is only used if it passes the rules, so nothing here relies on how it was found.
 fn step_for(set: LiftSet, goal: Goal, proposed: Stack, on_bar: Stack, workout: Workout) -> Step {
-  proved require goal.suits(set, workout.bar, workout.leeway, workout.rack)
+  proved require goal.suits(set, workout.bar, workout.slack_for(set), workout.rack)
   claim result.set == set and result.change == change_between(on_bar, result.stack)
   claim keeps_rules(result, workout)
   claim set.kind == :warm_up or result.total == workout.bar.true_total(goal.plain)
   claim every limit: Mass {
-    if set.kind == :warm_up and goal.is_under(limit, set, workout.leeway, workout.rack) {
+    if set.kind == :warm_up and goal.is_under(limit, set, workout.slack_for(set), workout.rack) {
       stays_under(result, workout.bar.true_total([]) + limit, workout)
     }
   }

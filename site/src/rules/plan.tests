@@ -40,7 +40,7 @@ test "there's a plan with no sets, and with no plates" {
 test "a proposed stack that breaks a rule is replaced, and the plan isn't then called the best" {
   rack = rack_of_pairs([lb(45), lb(35), lb(10)])
   workout = workout_of(rack, [work(135)])
-  goals = [goal_for(work(135), workout.bar, workout.leeway, Loads(rack))]
+  goals = [goal_for(work(135), workout.bar, 0, Loads(rack))]
   kept = plan_from(Proposal { stacks: [[lb(10), lb(35)]], is_best: true }, goals, goals, workout)
   expect stacks_of(kept) == ["10 lb, 35 lb"] and kept.is_best
 

@@ -3,14 +3,15 @@ import ./loads { Loads }
 import ./model { FewPairs, every_stack, rack_of_pairs }
 import ./stack { count_moves, describe, load_of }
 import ./weight { Amount, kg, lb }
-import ./workout { Bar, Kind, Leeway, LiftSet }
+import ./workout { Bar, Kind, Leeway, LiftSet, Workout }
 
 fn work(pounds: Amount) -> LiftSet { LiftSet { id: 0, target: lb(pounds) } }
 fn warm_up(pounds: Amount) -> LiftSet { LiftSet { ..work(pounds), kind: :warm_up } }
 
 fn goals_of(sets: [LiftSet], rack: Rack) -> List<Goal> {
   loads = Loads(rack)
-  sets.map(set => goal_for(set, Bar {}, Leeway { amount: 15 }, loads))
+  workout = Workout(leeway: Leeway { amount: 15 })
+  sets.map(set => goal_for(set, Bar {}, workout.slack_for(set), loads))
 }
 
 fn stacks_for(pairs: [Weight], sets: [LiftSet]) -> List<Text> {

@@ -94,6 +94,11 @@ pub fn Workout.new(bar: Bar = Bar {}, rack: Rack = Rack {}, leeway: Leeway = Lee
   Workout { bar, rack, leeway }
 }
 
+// How far a set may stray from its target, before the other sets are taken into account.
+pub fn Workout.slack_for(self, set: LiftSet) -> Mass {
+  if set.kind == :warm_up { @leeway.around(set.target) } else { 0 }
+}
+
 pub fn Workout.name_of(self, lifter: Lifter) -> Text {
   name = if lifter == :first { @first_name } else { @second_name }
   if name.is_blank() { lifter.stand_in } else { name.trim() }

@@ -1,6 +1,5 @@
 // The notice on a set whose target can't be made, with the nearest loads to choose from.
 import icons { Icon }
-import ../rules/goal { slack_for }
 import ../rules/plan { Step }
 import ../rules/weight { Mass }
 import ../rules/workout { Rounding }
@@ -10,7 +9,7 @@ import ./total { total_label }
 pub view Flag(number: Int, step: Step) {
   // A warm-up that's within its leeway is flagged too, but quietly.
   live is_harmless =
-    (step.total - step.set.target.mass()).abs() <= slack_for(step.set, state.workout.leeway)
+    (step.total - step.set.target.mass()).abs() <= state.workout.slack_for(step.set)
 
   <div class="notice flag" class.quiet={@is_harmless}>
     <span><Icon name={icons.flag}/>" {step.set.target.label()} can't be made exactly."</span>

@@ -6,7 +6,7 @@ import ../state
 import ./total { total_label }
 
 pub view PinWarning(number: Int, step: Step) {
-  if not step.has_pin_warning(state.workout.leeway) { return }
+  if not step.has_pin_warning(state.workout) { return }
 
   target = step.set.target
 

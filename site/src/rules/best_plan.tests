@@ -2,7 +2,7 @@
 // and uses nothing of the goals or the search.
 import random { Rng }
 import ./loads { Loads }
-import ./model { every_stack, workout_of }
+import ./model { every_stack, rack_of_pairs, workout_of }
 import ./plan { Plan, make_plan }
 import ./rack { Rack }
 import ./stack { Stack }
@@ -15,41 +15,105 @@ fn total_of(stack: [Weight], bar: Bar) -> Mass {
   bar.weight.mass() + 2 * (bar.collar.mass() + iron_in(stack))
 }
 
+fn held_pin(set: LiftSet, stacks: [Stack]) -> Stack? {
+  if set.pin is some(pin) and stacks.has(pin) { pin } else { none }
+}
+
 // Returns those of `stacks` that the rules allow for the set at this position.
 fn allowed_for(at: Int, workout: Workout, stacks: [Stack]) -> List<Stack> {
-  set = workout.sets[at]
-  if set.pin is some(pin) and stacks.has(pin) { return [pin] }
+  if held_pin(workout.sets[at], stacks) is some(pin) { return [pin] }
 
   totals = Set.of(allowed_totals(at, workout, stacks))
   stacks.filter(it => totals.has(total_of(it, workout.bar)))
 }
 
+// A set's pin if that holds, else its chosen load, else its closest.
+fn plain_total(set: LiftSet, bar: Bar, stacks: [Stack]) -> Mass {
+  if held_pin(set, stacks) is some(pin) { return total_of(pin, bar) }
+
+  target = set.target.mass()
+  totals = stacks.map(it => total_of(it, bar))
+  closest = totals.min_by(it => ((it - target).abs(), it)) else panic("the bare bar is a load")
+  if closest != target {
+    if set.rounding == :down { return totals.filter(it => it < target).max() else closest }
+    if set.rounding == :up { return totals.filter(it => it > target).min() else closest }
+  }
+
+  closest
+}
+
+// Returns the position of a warm-up's work set, if that has a heavier target.
+fn work_set_above(at: Int, sets: [LiftSet]) -> Int? {
+  for later in at + 1..sets.size {
+    if sets[later].kind == :work and sets[later].lifter == sets[at].lifter {
+      return if sets[at].target.mass() < sets[later].target.mass() { later } else { none }
+    }
+  }
+
+  none
+}
+
 fn allowed_totals(at: Int, workout: Workout, stacks: [Stack]) -> List<Mass> {
   set = workout.sets[at]
   target = set.target.mass()
-  totals = stacks.map(it => total_of(it, workout.bar))
-  closest = totals.min_by(it => ((it - target).abs(), it)) else panic("the bare bar is a load")
-  if closest != target {
-    if set.rounding == :down { return [totals.filter(it => it < target).max() else closest] }
-    if set.rounding == :up { return [totals.filter(it => it > target).min() else closest] }
-  }
+  totals = Set.of(stacks.map(it => total_of(it, workout.bar))).keys()
+  plain = plain_total(set, workout.bar, stacks)
+  is_chosen = set.rounding is not none and not totals.has(target)
+  if held_pin(set, stacks) is not none or is_chosen { return [plain] }
 
-  if set.kind == :work { return [closest] }
+  if set.kind == :work {
+    if set.is_exact { return [plain] }
+    near = totals.filter(it => (it - target).abs() <= workout.work_leeway.around(set.target))
+    return [plain] + work_set_strays(at, near, workout, stacks)
+  }
 
   var near = totals.filter(it => (it - target).abs() <= workout.leeway.around(set.target))
-  for later in at + 1..workout.sets.size {
-    other = workout.sets[later]
-    if other.kind != :work or other.lifter != set.lifter { continue }
-    work_total = total_of(allowed_for(later, workout, stacks)[0], workout.bar)
-    if target < other.target.mass() { near.retain(it => it < work_total) }
-    break
+  if work_set_above(at, workout.sets) is some(later) {
+    work_total = plain_total(workout.sets[later], workout.bar, stacks)
+    near.retain(it => it < work_total)
   }
 
-  if near.is_empty() { [closest] } else { near }
+  if near.is_empty() { [plain] } else { near }
+}
+
+// Returns those of `near` that the lifter's other sets leave to the work set at this position.
+fn work_set_strays(
+  at: Int,
+  take near: List<Mass>,
+  workout: Workout,
+  stacks: [Stack],
+) -> List<Mass> {
+  set = workout.sets[at]
+  plain = plain_total(set, workout.bar, stacks)
+  for other_at, other in workout.sets {
+    if other.lifter != set.lifter { continue }
+    if other.kind == :warm_up {
+      if work_set_above(other_at, workout.sets) != at { continue }
+      theirs = allowed_totals(other_at, workout, stacks)
+      near.retain(it => it >= plain or theirs.all(load => it > load))
+    } else if other.target.mass() != set.target.mass() {
+      theirs = plain_total(other, workout.bar, stacks)
+      if theirs == plain { return [] }
+      if held_pin(other, stacks) is none {
+        near.retain(it => (it - plain).abs() < (it - theirs).abs())
+      } else {
+        near.retain(it => if plain < theirs { it < theirs } else { it > theirs })
+      }
+    }
+  }
+
+  near
 }
 
 // What makes one plan better than another, most important first.
-type Score { changes: Int = 0, stray: Mass = 0, iron: Mass = 0, sets_over_target: Int = 0 }
+type Score {
+  changes: Int = 0,
+  work_miss: Mass = 0,
+  warm_up_miss: Mass = 0,
+  iron: Mass = 0,
+  sets_over_target: Int = 0,
+}
+
 Score is Ordered
 
 fn Score.after_moving(self, plates: [Weight]) -> Score {
@@ -60,7 +124,8 @@ fn Score.after_lifting(self, stack: [Weight], set: LiftSet, bar: Bar) -> Score {
   miss = total_of(stack, bar) - set.target.mass()
   Score {
     ..self,
-    stray: @stray + miss.abs(),
+    work_miss: @work_miss + if set.kind == :work { miss.abs() } else { 0 },
+    warm_up_miss: @warm_up_miss + if set.kind == :warm_up { miss.abs() } else { 0 },
     sets_over_target: @sets_over_target + if miss > 0 { 1 } else { 0 },
   }
 }
@@ -189,6 +254,22 @@ fn expect_best_plan(workout: Workout, stacks: [Stack]) {
   expect score_of(plan, workout.bar) == best
 }
 
+// Gives the work sets some leeway, makes a few sets Exact, and has a few repeat another's target.
+fn let_work_stray(edit rng: Rng, take workout: Workout) -> Workout {
+  workout.work_leeway = Leeway {
+    amount: draw(edit rng, leeways[1..]),
+    measure: draw(edit rng, Measure.all),
+  }
+
+  for set in copy workout.sets {
+    is_exact = rng.below(6) == 0
+    target = if rng.below(6) == 0 { draw(edit rng, workout.sets).target } else { set.target }
+    workout.change_set(set.id, it => (it.is_exact, it.target) = (is_exact, target))
+  }
+
+  workout
+}
+
 test "no plan is better, on up to five pairs" (seed: u64) {
   set_time_limit(120s)
   var rng = random.new(seed)
@@ -204,4 +285,46 @@ test "no plan is better, on six or seven pairs" (seed: u64) {
   pair_count = 6 + rng.below(2)
   (workout, stacks) = draw_workout(edit rng, pair_count)
   expect_best_plan(workout, stacks)
+}
+
+test "no plan is better when work sets may stray, on up to five pairs" (seed: u64) {
+  set_time_limit(120s)
+  var rng = random.new(seed)
+  for round in 0..18 {
+    (workout, stacks) = draw_workout(edit rng, round % 6)
+    expect_best_plan(let_work_stray(edit rng, workout), stacks)
+  }
+}
+
+test "no plan is better when work sets may stray, on six or seven pairs" (seed: u64) {
+  set_time_limit(120s)
+  var rng = random.new(seed)
+  pair_count = 6 + rng.below(2)
+  (workout, stacks) = draw_workout(edit rng, pair_count)
+  expect_best_plan(let_work_stray(edit rng, workout), stacks)
+}
+
+// With only these few loads, sets often crowd each other, and a load is often just halfway.
+test "no plan is better when the sets are close together" (seed: u64) {
+  set_time_limit(120s)
+  var rng = random.new(seed)
+  pairs = [lb(25), lb(10), lb(5), lb(2.5)]
+  stacks = every_stack(pairs)
+  for _ in 0..30 {
+    sets = List.filled_by(2 + rng.below(4), id => LiftSet {
+      id,
+      lifter: if rng.below(4) == 0 { :second } else { :first },
+      kind: if rng.below(3) == 0 { :warm_up } else { :work },
+      target: lb(Thousandths.units(70_000 + 2500 * rng.below(16))),
+      rounding: Rounding.all.get(rng.below(12)),
+      pin: if rng.below(6) == 0 { some(draw(edit rng, stacks)) } else { none },
+    })
+
+    leeway = Leeway { amount: Amount(5 * rng.below(3)), measure: :lb }
+    work_leeway = Leeway { amount: Amount(5 + 5 * rng.below(4)), measure: :lb }
+    expect_best_plan(
+      workout_of(rack_of_pairs(pairs), sets, leeway: leeway, work_leeway: work_leeway),
+      stacks,
+    )
+  }
 }

@@ -7,6 +7,7 @@ spec fn differs_only_in_sets(now: Workout, before: Workout) -> Bool {
   now.bar == before.bar
     and now.rack == before.rack
     and now.leeway == before.leeway
+    and now.work_leeway == before.work_leeway
     and now.first_name == before.first_name
     and now.second_name == before.second_name
 }
@@ -149,7 +150,7 @@ pub fn warm_ups_for(work: LiftSet, bar: Bar) -> List<LiftSet> {
     steps = (work.target.amount.units * percent / 100 + step / 2) / step
     target = Weight { ..work.target, amount: Thousandths.units(steps * step) }
     if lightest <= target.mass() < work.target.mass() {
-      warm_ups.push(LiftSet { id: work.id, lifter: work.lifter, kind: :warm_up, target, reps })
+      warm_ups.push(LiftSet { id: work.id, lifter: work.lifter, kind: :warm_up, target, reps, is_exact: false })
       lightest = target.mass() + 1
     }
   }

@@ -3,7 +3,7 @@ import ./loads { Loads }
 import ./rack { Rack }
 import ./stack { Stack, load_of, true_load }
 import ./weight { Mass, Weight }
-import ./workout { Bar, LiftSet, Rounding }
+import ./workout { Bar, Kind, LiftSet, Rounding }
 
 // The stacks that come nearest to a target from each side. If it can be made, they both make it.
 pub data Nearest { below: Stack?, above: Stack? }
@@ -26,6 +26,7 @@ pub spec fn Nearest.is_right(self, rack: Rack, ideal: Mass) -> Bool {
 // `ideal`, `low` and `high` are loads of plates, without the bar and collars. `plain` is a stack
 // that meets the goal, chosen with no thought for the other sets. If `is_pinned`, no other does.
 pub data Goal {
+  kind: Kind,
   ideal: Mass,
   low: Mass,
   high: Mass,
@@ -130,6 +131,7 @@ pub fn goal_for(set: LiftSet, bar: Bar, slack: Mass, loads: Loads) -> Goal {
   // A pin gives way if its plates have left the rack, and holds again if they come back.
   if set.pin is some(pin) and loads.rack.can_load(pin) {
     return Goal {
+      kind: set.kind,
       ideal,
       low: load_of(pin),
       high: load_of(pin),
@@ -145,7 +147,7 @@ pub fn goal_for(set: LiftSet, bar: Bar, slack: Mass, loads: Loads) -> Goal {
   is_rounded = set.rounding is not none and load != ideal
   may_stray = (load - ideal).abs() <= slack and not is_rounded
   (low, high) = if may_stray { (ideal - slack, ideal + slack) } else { (load, load) }
-  Goal { ideal, low, high, plain, is_pinned: false, nearest }
+  Goal { kind: set.kind, ideal, low, high, plain, is_pinned: false, nearest }
 }
 
 // Narrows a warm-up's goal to the loads that are lighter than `limit`, or else to its closest.
@@ -159,6 +161,22 @@ pub fn Goal.kept_under(self, limit: Mass, loads: Loads) -> Goal {
   }
 
   Goal { ..self, low: closest, high: closest }
+}
+
+// Narrows a work set's goal to its own side of another work set. That one may stray too, so they
+// each stop short of halfway, unless it's pinned.
+pub fn Goal.keep_clear_of(edit self, other: Goal) {
+  (own, theirs) = (load_of(@plain), load_of(other.plain))
+  room = max((theirs - own).abs() - 1, 0)
+  reach = if other.is_pinned { room } else { room / 2 }
+  if theirs >= own { @high = min(@high, own + reach) }
+  if theirs <= own { @low = max(@low, own - reach) }
+}
+
+// Narrows a work set's goal, so that it only goes under its plain load to one that's heavier than
+// any which this warm-up may get.
+pub fn Goal.keep_above(edit self, warm_up: Goal) {
+  @low = max(@low, min(warm_up.high + 1, load_of(@plain)))
 }
 
 // Left to itself, this takes the closer side. A tie goes to the lighter, which is the safer miss.

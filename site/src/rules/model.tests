@@ -2,7 +2,7 @@
 import ./rack { Rack }
 import ./stack { Stack }
 import ./weight { Weight, kg, lb }
-import ./workout { Bar, Leeway, LiftSet, Workout }
+import ./workout { Bar, Leeway, LiftSet, Workout, no_leeway }
 
 // There are few sizes, so that generated racks repeat them, and some add up to others.
 pub table Plate | size: Weight {
@@ -24,8 +24,10 @@ pub fn workout_of(
   sets: [LiftSet],
   bar: Bar = Bar {},
   leeway: Leeway = Leeway {},
+  work_leeway: Leeway = no_leeway,
 ) -> Workout {
   var workout = Workout(bar: bar, rack: rack, leeway: leeway)
+  workout.work_leeway = work_leeway
   workout.add_sets(sets)
   workout
 }

@@ -4,7 +4,7 @@ import ./loads { Loads }
 import ./search { Proposal }
 import ./stack { Change, Stack, change_between, count_moves, load_of, true_load }
 import ./weight { Mass }
-import ./workout { LiftSet, Workout }
+import ./workout { Kind, LiftSet, Workout }
 
 // `total`, `below` and `above` include the bar and collars. The last two are the nearest loads to
 // the set's target. `change` is how to get here from the set before.
@@ -219,12 +219,13 @@ pub fn make_plan(workout: Workout, loads: Loads) -> Plan {
   claim result.steps.sum(plates_on) == result.steps.sum(plates_off) + result.finish.take_off.size
 
   alone = workout.sets.map(set => goal_for(set, workout.bar, workout.slack_for(set), loads))
-  goals = List.filled_by(alone.size, at => under_work_set(at, alone, workout, loads))
+  held = List.filled_by(alone.size, at => under_work_set(at, alone, workout, loads))
+  goals = List.filled_by(held.size, at => in_its_place(at, held, workout))
   plan_from(search.propose(goals, workout.rack), goals, alone, workout)
 }
 
-// Narrows the goal of the set at `at`, if it's a warm-up. A work set never strays, so its load is
-// known before the search.
+// Narrows the goal of the set at `at`, if it's a warm-up. This goes by its work set's plain load,
+// which is known before the search.
 fn under_work_set(at: Int, alone: [Goal], workout: Workout, loads: Loads) -> Goal {
   proved require 0 <= at < alone.size
     and alone.size == workout.sets.size
@@ -243,6 +244,26 @@ fn under_work_set(at: Int, alone: [Goal], workout: Workout, loads: Loads) -> Goa
 
   later = heavier_work_set(workout.sets, at) else return alone[at]
   alone[at].kept_under(load_of(alone[later].plain), loads)
+}
+
+// Narrows the goal of the set at `at`, if it's a work set, so that it keeps its place among its
+// lifter's other sets whichever loads they get. The warm-ups in `held` have been narrowed already.
+fn in_its_place(at: Int, held: [Goal], workout: Workout) -> Goal {
+  set = workout.sets[at]
+  var goal = copy held[at]
+  if set.kind == :warm_up or goal.low == goal.high { return goal }
+
+  for other_at, other in workout.sets {
+    if other.kind == :work
+        and other.lifter == set.lifter
+        and other.target.mass() != set.target.mass() {
+      goal.keep_clear_of(held[other_at])
+    } else if heavier_work_set(workout.sets, other_at) == at {
+      goal.keep_above(held[other_at])
+    }
+  }
+
+  goal
 }
 
 fn heavier_work_set(sets: [LiftSet], at: Int) -> Int? {
@@ -277,10 +298,14 @@ fn plan_from(proposal: Proposal, goals: [Goal], alone: [Goal], workout: Workout)
     moves: steps.sum(step => step.change.moves()) + finish.moves(),
     unplanned_moves: count_moves(alone.map(goal => goal.plain)),
     is_best: proposal.is_best and steps.map(step => step.stack) == proposal.stacks,
-    holds_back_warm_up: goals != alone,
+    holds_back_warm_up: is_narrowed(:warm_up, goals, alone),
     steps,
     finish,
   }
+}
+
+fn is_narrowed(kind: Kind, goals: [Goal], alone: [Goal]) -> Bool {
+  goals.filter(goal => goal.kind == kind) != alone.filter(goal => goal.kind == kind)
 }
 
 // A proposed stack is only used if it passes the rules, so nothing here relies on how it was found.

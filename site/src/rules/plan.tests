@@ -1,7 +1,7 @@
 import ./model { rack_of_pairs, workout_of }
 import ./stack { describe }
 import ./weight { Amount, Thousandths, Weight, kg, lb, mass_label }
-import ./workout { Bar, Kind, Leeway }
+import ./workout { Bar, Kind, Leeway, no_leeway }
 
 fn work(pounds: Amount) -> LiftSet { LiftSet { id: 0, target: lb(pounds) } }
 
@@ -10,9 +10,10 @@ fn plan_with(
   sets: [LiftSet],
   bar: Bar = Bar {},
   leeway: Leeway = Leeway {},
+  work_leeway: Leeway = no_leeway,
 ) -> Plan {
   rack = rack_of_pairs(pairs)
-  make_plan(workout_of(rack, sets, bar: bar, leeway: leeway), Loads(rack))
+  make_plan(workout_of(rack, sets, bar: bar, leeway: leeway, work_leeway: work_leeway), Loads(rack))
 }
 
 fn stacks_of(plan: Plan) -> List<Text> { plan.steps.map(step => describe(step.stack)) }
@@ -152,5 +153,70 @@ test "a pin or a chosen load on a warm-up stands, though it's the work set's wei
   first =
     each(LiftSet { ..warm_up(105), rounding: :up }, LiftSet { ..warm_up(105), pin: some([lb(35)]) })
   expect outcome(plan_with(small_rack, [first, work(115)], leeway: thirty_pounds))
+    == "115 lb, 115 lb in 2"
+}
+
+fn by_pounds(amount: Amount) -> Leeway { Leeway { amount, measure: :lb } }
+fn exact(set: LiftSet) -> LiftSet { LiftSet { ..set, is_exact: true } }
+
+fn straying(sets: [LiftSet], work_leeway: Leeway = by_pounds(5)) -> Text {
+  outcome(plan_with(large_rack, sets, work_leeway: work_leeway))
+}
+
+test "a work set strays to the edge of its leeway, though its target can be made" {
+  expect straying([work(220)]) == "225 lb in 4"
+  expect straying([work(220)], work_leeway: each(by_pounds(0), by_pounds(4.999), Leeway {
+    amount: 2,
+  })) == "220 lb in 10"
+
+  expect straying(
+    [work(220)],
+    work_leeway: each(Leeway { amount: 2.5 }, Leeway { amount: 2.3, measure: :kg }),
+  ) == "225 lb in 4"
+}
+
+test "Exact takes away a work set's leeway, and not a warm-up's" {
+  expect straying([exact(work(220))]) == "220 lb in 10"
+  expect straying([exact(warm_up(220))]) == "225 lb in 4"
+}
+
+test "a work set keeps clear of its own lifter's others, and goes nearer to one that's pinned" {
+  expect straying([work(220), work(225)]) == "215 lb, 225 lb in 10"
+  expect straying([partners(work(220)), work(225)]) == "225 lb, 225 lb in 4"
+  expect straying([LiftSet { ..work(230), pin: some([lb(45), lb(45), lb(2.5)]) }, work(220)])
+    == "230 lb, 225 lb in 6"
+  expect straying([exact(work(230)), work(220)]) == "230 lb, 220 lb in 12"
+}
+
+test "work sets with one target may differ" {
+  expect straying([work(140), partners(exact(work(135))), exact(work(140))])
+    == "135 lb, 135 lb, 140 lb in 4"
+}
+
+test "a work set goes under its plain load only if that's above all that its warm-ups may get" {
+  expect straying([warm_up(130), work(140)]) == "135 lb, 140 lb in 4"
+  expect straying([partners(warm_up(130)), work(140)]) == "135 lb, 135 lb in 2"
+  expect straying([warm_up(120), work(140)]) == "115 lb, 135 lb in 6"
+  expect straying([LiftSet { ..warm_up(120), pin: some([lb(45)]) }, work(140)])
+    == "135 lb, 140 lb in 4"
+}
+
+test "a work set's chosen load stands, and one with no load in its leeway gets its closest" {
+  expect straying([work(222)]) == "225 lb in 4"
+  expect straying([LiftSet { ..work(222), rounding: :down }]) == "220 lb in 10"
+  expect straying([work(222)], work_leeway: by_pounds(1)) == "220 lb in 10"
+}
+
+test "work sets with different targets and the same plain load don't stray" {
+  sets = [work(113), work(120), partners(work(135))]
+  expect outcome(plan_with(small_rack, sets, work_leeway: by_pounds(25)))
+    == "115 lb, 115 lb, 115 lb in 2"
+  expect outcome(plan_with(small_rack, sets[1..], work_leeway: by_pounds(25)))
+    == "135 lb, 135 lb in 2"
+}
+
+test "of the shortest plans, the work sets' misses count before the warm-ups'" {
+  sets = [partners(warm_up(95)), work(110)]
+  expect outcome(plan_with(small_rack, sets, leeway: by_pounds(20), work_leeway: by_pounds(25)))
     == "115 lb, 115 lb in 2"
 }

@@ -13,14 +13,21 @@ import ./weight { Mass, Weight }
 // This is roughly a count of the search's steps, and keeps it quick enough to run at every edit.
 const usual_effort = 12_000_000
 
-// Costs are compared a field at a time: the plates put on, how far sets stray from their targets,
-// the iron that's carried, and how many sets stray to the heavy side.
-type Cost { plates: Int = 0, stray: Mass = 0, iron: Mass = 0, heavy_sets: Int = 0 }
+// Costs are compared a field at a time: the plates put on, how far work sets stray from their
+// targets, how far warm-ups do, the iron that's carried, and how many sets stray to the heavy side.
+type Cost {
+  plates: Int = 0,
+  work_stray: Mass = 0,
+  warm_up_stray: Mass = 0,
+  iron: Mass = 0,
+  heavy_sets: Int = 0,
+}
 
 fn Cost.plus(self, other: Cost) -> Cost {
   Cost {
     plates: @plates + other.plates,
-    stray: @stray + other.stray,
+    work_stray: @work_stray + other.work_stray,
+    warm_up_stray: @warm_up_stray + other.warm_up_stray,
     iron: @iron + other.iron,
     heavy_sets: @heavy_sets + other.heavy_sets,
   }
@@ -122,7 +129,10 @@ fn Search.least_cost(self, node: Node, first: Int, last: Int) -> Cost? {
 fn is_cheaper(a: Cost, b: Cost, best: Cost?) -> Bool {
   least = best else return true
   if a.plates + b.plates != least.plates { return a.plates + b.plates < least.plates }
-  if a.stray + b.stray != least.stray { return a.stray + b.stray < least.stray }
+  work_stray = a.work_stray + b.work_stray
+  if work_stray != least.work_stray { return work_stray < least.work_stray }
+  warm_up_stray = a.warm_up_stray + b.warm_up_stray
+  if warm_up_stray != least.warm_up_stray { return warm_up_stray < least.warm_up_stray }
   if a.iron + b.iron != least.iron { return a.iron + b.iron < least.iron }
   a.heavy_sets + b.heavy_sets < least.heavy_sets
 }
@@ -133,7 +143,11 @@ fn Search.cost_to_lift(self, node: Node, first: Int, last: Int) -> Cost? {
   if first != last or node.load < goal.low { return none }
   if goal.low == goal.high { return Cost {} }
   miss = node.load - goal.ideal
-  Cost { stray: miss.abs(), heavy_sets: if miss > 0 { 1 } else { 0 } }
+  heavy_sets = if miss > 0 { 1 } else { 0 }
+  match goal.kind {
+    :work => Cost { work_stray: miss.abs(), heavy_sets }
+    :warm_up => Cost { warm_up_stray: miss.abs(), heavy_sets }
+  }
 }
 
 fn Search.cost_to_add(self, link: Link, first: Int, last: Int) -> Cost? {

@@ -1,4 +1,4 @@
-// Everything that the lifters enter: their gear, their sets and the warm-ups' leeway.
+// Everything that the lifters enter: their gear, their sets and how far those may stray.
 import json { Json }
 import extra/sortable/moves { Move }
 import ./order { Order, arrange }
@@ -25,6 +25,7 @@ pub table Kind | label: Str {
 }
 
 // `rounding` is the lifter's choice of load, if he has made one, for a target that can't be made.
+// `is_exact` takes away a work set's leeway, and does nothing to a warm-up.
 pub data LiftSet {
   key id: Int,
   lifter: Lifter = :first,
@@ -33,6 +34,7 @@ pub data LiftSet {
   reps: Reps = 5,
   rounding: Rounding? = none,
   pin: Stack? = none,
+  is_exact: Bool = false,
 }
 
 // `collar` is the weight of one of the two.
@@ -55,7 +57,7 @@ pub table Measure | label: Str {
   kg              | "kg"
 }
 
-// How far a warm-up may stray from its target, in either direction.
+// How far a set may stray from its target, in either direction.
 pub data Leeway { amount: Amount = 5, measure: Measure = :percent }
 
 pub fn Leeway.around(self, target: Weight) -> Mass {
@@ -72,11 +74,15 @@ pub fn Leeway.around(self, target: Weight) -> Mass {
   }
 }
 
-// `sets` are in the order that they're lifted, and are changed only in editing.stet.
+pub const no_leeway = Leeway { amount: 0, measure: :lb }
+
+// `leeway` is for warm-ups, and `work_leeway` for work sets. `sets` are in the order that they're
+// lifted, and are changed only in editing.stet.
 pub type Workout {
   pub bar: Bar = Bar {},
   pub rack: Rack = Rack {},
   pub leeway: Leeway = Leeway {},
+  pub work_leeway: Leeway = no_leeway,
   pub first_name: Text = "",
   pub second_name: Text = "",
   pub readonly sets: List<LiftSet> = [],
@@ -96,7 +102,10 @@ pub fn Workout.new(bar: Bar = Bar {}, rack: Rack = Rack {}, leeway: Leeway = Lee
 
 // How far a set may stray from its target, before the other sets are taken into account.
 pub fn Workout.slack_for(self, set: LiftSet) -> Mass {
-  if set.kind == :warm_up { @leeway.around(set.target) } else { 0 }
+  match set.kind {
+    :warm_up => @leeway.around(set.target)
+    :work => if set.is_exact { 0 } else { @work_leeway.around(set.target) }
+  }
 }
 
 pub fn Workout.name_of(self, lifter: Lifter) -> Text {

@@ -252,6 +252,15 @@ fn expect_best_plan(workout: Workout, stacks: [Stack]) {
   best = best_score(workout, stacks)
   expect plan.moves == best.changes
   expect score_of(plan, workout.bar) == best
+
+  at_zero = workout_of(workout.rack, workout.sets, bar: workout.bar, leeway: workout.leeway)
+  changes_at_zero = if at_zero == workout {
+    best.changes
+  } else {
+    best_score(at_zero, stacks).changes
+  }
+
+  expect plan.saved_by_straying == changes_at_zero - best.changes
 }
 
 // Gives the work sets some leeway, makes a few sets Exact, and has a few repeat another's target.

@@ -150,7 +150,15 @@ pub fn warm_ups_for(work: LiftSet, bar: Bar) -> List<LiftSet> {
     steps = (work.target.amount.units * percent / 100 + step / 2) / step
     target = Weight { ..work.target, amount: Thousandths.units(steps * step) }
     if lightest <= target.mass() < work.target.mass() {
-      warm_ups.push(LiftSet { id: work.id, lifter: work.lifter, kind: :warm_up, target, reps, is_exact: false })
+      warm_ups.push(LiftSet {
+        id: work.id,
+        lifter: work.lifter,
+        kind: :warm_up,
+        target,
+        reps,
+        is_exact: false,
+      })
+
       lightest = target.mass() + 1
     }
   }

@@ -1,7 +1,7 @@
 // A slow, plain account of what a rack can do, for other tests to compare with.
 import ./rack { Rack }
 import ./stack { Stack }
-import ./weight { Weight, kg, lb }
+import ./weight { Amount, Weight, kg, lb }
 import ./workout { Bar, Leeway, LiftSet, Workout, no_leeway }
 
 // There are few sizes, so that generated racks repeat them, and some add up to others.
@@ -30,6 +30,25 @@ pub fn workout_of(
   workout.work_leeway = work_leeway
   workout.add_sets(sets)
   workout
+}
+
+// The owner's day, with 0.25 lb collars. He and the partner take turns at four warm-ups and four
+// work sets each.
+pub fn long_day(work_leeway: Leeway) -> Workout {
+  pounds: List<Amount> = [45, 45, 45, 35, 25, 25, 10, 10, 5, 5, 2.5, 1.25]
+  kilos: List<Amount> = [25, 20, 15, 10, 5, 2.5, 1.25]
+  targets: List<Amount> = [
+    135, 65, 225, 95, 275, 115, 315, 135, 365, 155, 405, 165, 405, 165, 335, 145,
+  ]
+  sets = List.filled_by(targets.size, at => LiftSet {
+    id: 0,
+    lifter: if at % 2 == 0 { :first } else { :second },
+    kind: if at < 8 { :warm_up } else { :work },
+    target: lb(targets[at]),
+  })
+
+  rack = rack_of_pairs(pounds.map(lb) + kilos.map(kg))
+  workout_of(rack, sets, bar: Bar { collar: lb(0.25) }, work_leeway: work_leeway)
 }
 
 // Every stack that these pairs can make, in every order.

@@ -1,7 +1,7 @@
 // Piles are choices of plates that have no order yet. This finds those that are worth searching.
 import ./goal { Goal }
 import ./rack { Rack }
-import ./stack { pair_mass }
+import ./stack { Stack, pair_mass }
 import ./weight { Mass, Weight }
 
 // A pile is a number with one digit for each size of plate, which says how many it has. So adding a
@@ -45,7 +45,7 @@ pub data Shortlist { piles: Set<Pile>, is_complete: Bool }
 
 // Lists the piles that meet each goal, along with all their parts. A large rack has too many to
 // search, so the goals take turns, fewest plates first, until `effort` is used up.
-pub fn shortlist(goals: [Goal], pegs: [Peg], effort: Int) -> Shortlist {
+pub fn shortlist(goals: [Goal], known: [Stack], pegs: [Peg], effort: Int) -> Shortlist {
   ranges =
     Set.of(goals.filter(goal => not goal.is_pinned).map(goal => (goal.low, goal.high))).keys()
   hunts = ranges.map(((low, high)) => hunt(pegs, low, high, effort / 20 / ranges.size))
@@ -60,8 +60,8 @@ pub fn shortlist(goals: [Goal], pegs: [Peg], effort: Int) -> Shortlist {
 
   // With the plain stacks in it, the list has a way through every set, however short it is.
   var piles = take gathering.piles
-  for goal in goals {
-    for pile in stages_of(goal.plain, pegs) { piles.add(pile) }
+  for stack in goals.map(goal => goal.plain) + known {
+    for pile in stages_of(stack, pegs) { piles.add(pile) }
   }
 
   Shortlist { piles, is_complete }

@@ -32,6 +32,7 @@ pub fn Step.has_pin_warning(self, workout: Workout) -> Bool {
 // `unplanned_moves` is what the same sets would take if each had its closest load, heaviest plate
 // first. `is_best` says that these are the stacks that an exhaustive search chose, and
 // `holds_back_warm_up` that it had less than a warm-up's whole leeway to choose from.
+// `saved_by_straying` is how many more moves it would take if work sets had no leeway.
 pub data Plan {
   steps: List<Step>,
   finish: Change,
@@ -39,6 +40,7 @@ pub data Plan {
   unplanned_moves: Int,
   is_best: Bool,
   holds_back_warm_up: Bool,
+  saved_by_straying: Int = 0,
 }
 
 // No set uses more plates than are owned, and its total includes the bar and collars.
@@ -218,10 +220,24 @@ pub fn make_plan(workout: Workout, loads: Loads) -> Plan {
     == result.steps.sum(plates_on) + result.steps.sum(plates_off) + result.finish.take_off.size
   claim result.steps.sum(plates_on) == result.steps.sum(plates_off) + result.finish.take_off.size
 
+  strict = search_plan([], workout.without_work_leeway(), loads)
+  if not workout.lets_work_stray() { return strict }
+
+  // More leeway means more stacks to try, so a search that's cut short is given the strict plan's.
+  // It isn't proved to do as well with them, so that's checked.
+  plan = search_plan(strict.steps.map(step => step.stack), workout, loads)
+  if plan.moves > strict.moves { return Plan { ..strict, is_best: false } }
+  Plan { ..plan, saved_by_straying: strict.moves - plan.moves }
+}
+
+// Makes a plan by a search that includes the `known` stacks.
+fn search_plan(known: [Stack], workout: Workout, loads: Loads) -> Plan {
+  proved require loads.rack == workout.rack
+
   alone = workout.sets.map(set => goal_for(set, workout.bar, workout.slack_for(set), loads))
   held = List.filled_by(alone.size, at => under_work_set(at, alone, workout, loads))
   goals = List.filled_by(held.size, at => in_its_place(at, held, workout))
-  plan_from(search.propose(goals, workout.rack), goals, alone, workout)
+  plan_from(search.propose(goals, workout.rack, known: known), goals, alone, workout)
 }
 
 // Narrows the goal of the set at `at`, if it's a warm-up. This goes by its work set's plain load,

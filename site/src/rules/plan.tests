@@ -1,4 +1,4 @@
-import ./model { rack_of_pairs, workout_of }
+import ./model { long_day, rack_of_pairs, workout_of }
 import ./stack { describe }
 import ./weight { Amount, Thousandths, Weight, kg, lb, mass_label }
 import ./workout { Bar, Kind, Leeway, no_leeway }
@@ -65,7 +65,7 @@ test "the most sets are planned on the most sizes of plate" {
 
   sets =
     List.filled_by(60, at => LiftSet { ..work(Amount(at * 677 % 2001)), kind: Kind.all[at % 2] })
-  plan = plan_with(pairs, sets)
+  plan = plan_with(pairs, sets, work_leeway: each(no_leeway, Leeway { amount: 2000 }))
   expect plan.steps.size == 60 and not plan.is_best and plan.moves <= plan.unplanned_moves
 }
 
@@ -219,4 +219,28 @@ test "of the shortest plans, the work sets' misses count before the warm-ups'" {
   sets = [partners(warm_up(95)), work(110)]
   expect outcome(plan_with(small_rack, sets, leeway: by_pounds(20), work_leeway: by_pounds(25)))
     == "115 lb, 115 lb in 2"
+}
+
+test "a pound of leeway takes the owner's day from 76 changes to 52" {
+  set_time_limit(120s)
+  loads = Loads(long_day(no_leeway).rack)
+  strict = make_plan(long_day(no_leeway), loads)
+  expect strict.moves == 76 and strict.saved_by_straying == 0
+  plan = make_plan(long_day(by_pounds(1)), loads)
+  expect plan.moves == 52 and plan.saved_by_straying == 24 and plan.is_best
+}
+
+test "with too many stacks to try, leeway for work sets never costs a change" {
+  set_time_limit(120s)
+  var workout = long_day(by_pounds(each(25, 2000)))
+  if each(false, true) {
+    workout.rack = rack_of_pairs(List.filled_by(30, at => lb(Amount(at + 1))))
+  }
+
+  loads = Loads(workout.rack)
+  plan = make_plan(workout, loads)
+  workout.work_leeway.amount = 0
+  strict = make_plan(workout, loads)
+  expect not plan.is_best and plan.moves <= strict.moves
+  expect plan.saved_by_straying == strict.moves - plan.moves
 }

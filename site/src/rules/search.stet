@@ -36,11 +36,17 @@ fn Cost.plus(self, other: Cost) -> Cost {
 // If `is_best`, no plan has fewer changes. Otherwise there were too many piles to try them all.
 pub data Proposal { stacks: List<Stack>, is_best: Bool }
 
-pub fn propose(goals: [Goal], rack: Rack, effort: Int = usual_effort) -> Proposal {
+// The `known` stacks are always tried, however little effort there is.
+pub fn propose(
+  goals: [Goal],
+  rack: Rack,
+  known: [Stack] = [],
+  effort: Int = usual_effort,
+) -> Proposal {
   if goals.is_empty() { return Proposal { stacks: [], is_best: true } }
 
   pegs = pegs_of(rack)
-  list = shortlist(goals, pegs, effort)
+  list = shortlist(goals, known, pegs, effort)
   pins = goals.map(goal => if goal.is_pinned { some(stages_of(goal.plain, pegs)) } else { none })
   var search = Search { goals, pegs, pins }
 

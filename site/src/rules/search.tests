@@ -117,3 +117,11 @@ test "however little effort it's given, a search that says it's the best is" {
     expect not proposal.is_best or count_moves(proposal.stacks) == fewest
   }
 }
+
+test "a search that's cut short does as well as the stacks that it's given" {
+  rack = rack_of_pairs([lb(45), lb(45), lb(35), lb(25), lb(10), lb(10), lb(5), kg(20), kg(10)])
+  goals = goals_of([warm_up(135), work(95), warm_up(225), work(115), work(315)], rack)
+  known = propose(goals, rack).stacks
+  expect count_moves(propose(goals, rack, effort: 0).stacks) > count_moves(known)
+  expect count_moves(propose(goals, rack, known: known, effort: 0).stacks) == count_moves(known)
+}

@@ -108,6 +108,12 @@ pub fn Workout.slack_for(self, set: LiftSet) -> Mass {
   }
 }
 
+pub fn Workout.lets_work_stray(self) -> Bool {
+  @sets.any(set => set.kind == :work and @slack_for(set) > 0)
+}
+
+pub fn Workout.without_work_leeway(self) -> Workout { Workout { ..self, work_leeway: no_leeway } }
+
 pub fn Workout.name_of(self, lifter: Lifter) -> Text {
   name = if lifter == :first { @first_name } else { @second_name }
   if name.is_blank() { lifter.stand_in } else { name.trim() }

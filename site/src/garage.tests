@@ -17,6 +17,13 @@ pub fn open_sets(sets: [LiftSet], leeway: Leeway = Leeway {}) -> BrowserTab {
   open_workout(workout_of(rack_of_pairs([lb(45), lb(35), lb(25), lb(10)]), sets, leeway: leeway))
 }
 
+// The same bar, with three pairs of 45, two of 10, and one each of 25, 5 and 2.5 lb, and this many
+// pounds of leeway for work sets.
+pub fn open_large_garage(sets: [LiftSet], work_leeway: Amount = 5) -> BrowserTab {
+  rack = rack_of_pairs([lb(45), lb(45), lb(45), lb(25), lb(10), lb(10), lb(5), lb(2.5)])
+  open_workout(workout_of(rack, sets, work_leeway: Leeway { amount: work_leeway, measure: :lb }))
+}
+
 pub fn open_workout(workout: Workout) -> BrowserTab {
   tab = open_tab("/")
   tab.store(:unsent, "workout", json.encode(workout))

@@ -194,3 +194,33 @@ test "if that one is damaged, the page says so until the next edit" {
   tab.click("Remove set 1")
   expect tab.count(css(".welcome")) == 0 and tab.stored(:local, "workout") == "["
 }
+
+// The page wrote this before work sets could stray.
+const save_without_work_leeway =
+  `{"bar":{"weight":{"amount":45.000,"unit":"lb"},"collar":{"amount":0.000,"unit":"lb"}},`
+    + `"rack":{"plates":[`
+    + `{"amount":45.000,"unit":"lb"},{"amount":25.000,"unit":"lb"},{"amount":10.000,"unit":"lb"},`
+    + `{"amount":5.000,"unit":"lb"},{"amount":2.500,"unit":"lb"},{"amount":45.000,"unit":"lb"},`
+    + `{"amount":25.000,"unit":"lb"},{"amount":10.000,"unit":"lb"},{"amount":5.000,"unit":"lb"},`
+    + `{"amount":2.500,"unit":"lb"}]},`
+    + `"leeway":{"amount":5.000,"measure":"percent"},"first_name":"","second_name":"","sets":[`
+    + `{"id":1,"lifter":"first","kind":"warm_up","target":{"amount":135.000,"unit":"lb"},"reps":5},`
+    + `{"id":2,"lifter":"first","kind":"work","target":{"amount":220.000,"unit":"lb"},"reps":5}]}`
+
+test "an older save has no work leeway and no Exact set, and keeps both once they're set" {
+  tab = open_tab("/")
+  tab.store(:unsent, "workout", save_without_work_leeway)
+  tab.reload()
+  expect tab.value("Work sets may stray") == "0"
+    and tab.count(css(`.exact[aria-checked="true"]`)) == 0
+  expect totals(tab) == ["135 lb", "220 lb"] and tab.is_visible("10 plate changes on each end")
+
+  tab.type("Work sets may stray", "5")
+  tab.click("Exact, for set 2")
+  tab.type("Target of set 2", "210")
+  tab.click("Repeat set 2")
+  tab.reload()
+  expect tab.value("Work sets may stray") == "5" and tab.value("Work sets may stray, unit") == "lb"
+  expect tab.is_checked("Exact, for set 2") and tab.is_checked("Exact, for set 3")
+  expect totals(tab) == ["135 lb", "210 lb", "210 lb"]
+}

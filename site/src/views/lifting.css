@@ -41,6 +41,7 @@ nav { display: flex; flex: 1; gap: 2px; min-width: 0; }
 
 /* The bar's picture gives up height to the notices. At its largest, it's as wide as the stage. */
 .stage :global(.barbell) { flex: 1 1 0; height: 0; min-height: 2.5rem; max-height: 23.2cqw; }
+.exact { color: var(--foreground); }
 .large { font-size: clamp(1.35rem, 4vmin, 2.2rem); }
 .remark { display: grid; align-content: start; gap: 0.25rem; min-height: 3.5rem; }
 .remark :global(button) { min-height: max(44px, 2.75rem); }

@@ -148,7 +148,15 @@ view CurrentSet(number: Int, count: Int, step: Step, children: view()) {
     <h2 class="lifter">
       "{state.workout.name_of(step.set.lifter)}: {step.set.reps.with_noun("rep", "reps")}"
     </h2>
-    <p>"Set {number} of {count} · {step.set.kind.label}"</p>
+    // "Exact" takes the place of "Work set", since a longer line would wrap in a small window.
+    <p>
+      "Set {number} of {count} · "
+      if step.set.kind == :work and step.set.is_exact {
+        <b class="exact">"Exact"</b>
+      } else {
+        {step.set.kind.label}
+      }
+    </p>
   </hgroup>
   <div class="large"><Total total={step.total} target={step.set.target}/></div>
   <Barbell stack={step.stack} has_collars={state.has_collars}/>

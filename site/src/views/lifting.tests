@@ -3,6 +3,7 @@ import test_tabs { BrowserTab, css, open_tab }
 import ../garage { open_garage, open_sets, open_workout, warm_up, work }
 import ../rules/example
 import ../rules/weight { kg, lb }
+import ../rules/workout { LiftSet }
 
 with test_tabs
 
@@ -253,5 +254,15 @@ test "with a flag and a pin's warning together, all of a set fits, and its butto
     }
 
     expect tab.bounding_box(css(".stage .barbell")).height >= 40.0
+  }
+}
+
+test "the lifting screen says that a work set is Exact, and never that a warm-up is" {
+  tab = open_sets([LiftSet { ..warm_up(95), is_exact: true }, work(135), work(185)])
+  tab.click("Exact, for set 3")
+  tab.click("Start lifting")
+  for line in ["Set 1 of 3 · Warm-up", "Set 2 of 3 · Work set", "Set 3 of 3 · Exact"] {
+    expect tab.texts(css(".stage hgroup p")) == [line]
+    tab.press("right")
   }
 }

@@ -44,7 +44,18 @@
 .outcome { display: flex; flex-wrap: wrap; align-items: center; justify-content: space-between; gap: 0.4rem; }
 .tools { display: flex; }
 .pin { padding-inline: 0.4rem; }
-.pin[aria-pressed="true"] { background: var(--foreground); color: var(--background); }
+.exact { justify-self: start; padding-inline: 0.4rem; }
+.exact :global(svg) { width: 1.4rem; height: 1.4rem; }
+.pin[aria-pressed="true"], .exact[aria-checked="true"] { background: var(--foreground); color: var(--background); }
+
+
+@media (pointer: coarse) {
+  .exact { min-height: 44px; }
+}
+
+@media print {
+  .exact[aria-checked="false"] { display: none; }
+}
 
 @container sets (width >= 40rem) {
   .set { grid-template-columns: 14rem minmax(0, 1fr) 11rem; }

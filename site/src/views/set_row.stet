@@ -86,7 +86,28 @@ view Aim(number: Int, set: LiftSet) {
         on.change={enter_reps(value)}
       />
     </div>
+    if set.kind == :work { <ExactSwitch number={number} set={set}/> }
   </div>
+}
+
+// This isn't a checkbox, since only a button is kept from moving under a press (fields.stet).
+view ExactSwitch(number: Int, set: LiftSet) {
+  fn toggle() {
+    is_exact = not set.is_exact
+    state.change_set(set.id, it => it.is_exact = is_exact)
+  }
+
+  <button
+    class="small ghost exact"
+    role="switch"
+    aria-label="Exact, for set {number}"
+    aria-checked={set.is_exact}
+    data-tip="An Exact set has no leeway"
+    on.click={toggle()}
+  >
+    <Icon name={if set.is_exact { icons.toggle_right } else { icons.toggle_left }}/>
+    "Exact"
+  </button>
 }
 
 view PinButtons(number: Int, step: Step) {

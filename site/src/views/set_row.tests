@@ -1,5 +1,5 @@
-import test_tabs { css }
-import ../garage { open_garage, stacks, totals }
+import test_tabs { css, open_blank_tab, role }
+import ../garage { open_garage, open_large_garage, stacks, totals, work }
 
 with test_tabs
 
@@ -65,4 +65,48 @@ test "a click on Pin counts, though the target that was just typed moves the but
   tab.click("Pin set 1")
   expect tab.bounding_box("Pin set 1").y > before.y + before.height / 2.0
   expect totals(tab)[0] == "255 lb" and tab.texts(css(".pin")) == ["Pinned", "Pin", "Pin"]
+}
+
+test "Exact takes a work set's leeway away, until it's undone or the set is a warm-up" {
+  tab = open_large_garage([work(220)])
+  expect totals(tab) == ["225 lb"] and not tab.is_checked("Exact, for set 1")
+  tab.click("Exact, for set 1")
+  expect totals(tab) == ["220 lb"] and tab.is_checked("Exact, for set 1")
+  tab.press("ctrl+z")
+  expect totals(tab) == ["225 lb"] and not tab.is_checked("Exact, for set 1")
+  tab.click(role(:button, "Redo"))
+  tab.type("Kind of set 1", "Warm-up")
+  expect totals(tab) == ["225 lb"] and tab.count(role(:switch)) == 0
+  tab.type("Kind of set 1", "Work set")
+  expect totals(tab) == ["220 lb"] and tab.is_checked("Exact, for set 1")
+}
+
+test "Exact keeps a pin or a chosen load" {
+  tab = open_large_garage([work(222)])
+  tab.click(each("Pin set 1", "Above: 225 lb, for set 1"))
+  tab.click("Exact, for set 1")
+  expect totals(tab) == ["225 lb"] and tab.count(css(`.set [aria-pressed="true"]`)) == 1
+}
+
+test "a click on Exact counts, though the target that was just typed moves the switch" {
+  tab = open_garage([135, 185, 95])
+  before = tab.bounding_box("Exact, for set 2")
+  tab.type("Target of set 1", "257")
+  if each(true, false) { tab.click("Exact, for set 2") } else { tab.tap("Exact, for set 2") }
+  expect tab.bounding_box("Exact, for set 2").y > before.y + before.height
+  expect totals(tab)[0] == "255 lb" and tab.is_checked("Exact, for set 2")
+}
+
+test "Exact and the work sets' leeway can be set on a phone" {
+  tab = open_blank_tab()
+  tab.add_touch_screen()
+  tab.resize(320, 568)
+  tab.visit("/")
+  tab.tap("Work sets may stray")
+  tab.type("Work sets may stray", "5")
+  tab.tap("Exact, for set 9")
+  tab.reload()
+  expect tab.value("Work sets may stray") == "5" and tab.is_checked("Exact, for set 9")
+  expect tab.bounding_box("Exact, for set 9").height >= 44.0
+  expect not tab.overflows_horizontally(css("html"))
 }

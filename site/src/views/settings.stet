@@ -1,6 +1,6 @@
-// The bar and collars, the warm-ups' leeway and the lifters' names.
-import ../rules/weight { mass_label }
-import ../rules/workout { Lifter, Measure }
+// The bar and collars, how far sets may stray and the lifters' names.
+import ../rules/weight { Amount, mass_label }
+import ../rules/workout { Leeway, Lifter, Measure }
 import ../state
 import ./fields { AmountField, WeightField }
 
@@ -30,26 +30,27 @@ pub view BarPanel() {
         on.enter={state.change(it => it.bar.collar = value)}
       />
     </div>
-    <LeewayField/>
+    <LeewayField
+      label="Warm-ups may stray"
+      leeway={state.workout.leeway}
+      on.amount={state.change(it => it.leeway.amount = value)}
+      on.measure={state.change(it => it.leeway.measure = value)}
+    />
+    <LeewayField
+      label="Work sets may stray"
+      leeway={state.workout.work_leeway}
+      on.amount={state.change(it => it.work_leeway.amount = value)}
+      on.measure={state.change(it => it.work_leeway.measure = value)}
+    />
   </section>
 }
 
-view LeewayField() {
-  live leeway = state.workout.leeway
-
+view LeewayField(label: Str, leeway: Leeway, on.amount: Amount, on.measure: Measure) {
   <div class="setting">
-    "Warm-ups may stray"
+    {label}
     <span class="with-unit">
-      <AmountField
-        label="Warm-ups may stray"
-        amount={@leeway.amount}
-        on.enter={state.change(it => it.leeway.amount = value)}
-      />
-      <select
-        aria-label="Warm-ups may stray, unit"
-        value={@leeway.measure}
-        on.change={state.change(it => it.leeway.measure = value)}
-      >
+      <AmountField label={label} amount={leeway.amount} on.enter={on.amount(value)}/>
+      <select aria-label="{label}, unit" value={leeway.measure} on.change={on.measure(value)}>
         for measure in Measure.all { <option value={measure.name}>{measure.label}</option> }
       </select>
     </span>

@@ -1,5 +1,5 @@
-import test_tabs { css }
-import ../garage { open_garage, stacks, totals }
+import test_tabs { css, open_tab, role }
+import ../garage { open_garage, open_large_garage, stacks, totals, work }
 
 with test_tabs
 
@@ -22,4 +22,36 @@ test "a weight that can't be read is turned down, and the field goes back" {
   tab.type("Bar", each("", "-3", "heavy"))
   tab.press("enter")
   expect tab.value("Bar") == "45" and tab.has_text(css(".toast"), "Bar wasn't changed.")
+}
+
+test "work sets may stray by nothing in the example, nor in an empty garage" {
+  tab = open_tab("/")
+  expect tab.value("Work sets may stray") == "0"
+    and tab.count(css(`.exact[aria-checked="true"]`)) == 0
+  tab.click("Start empty")
+  expect tab.value("Work sets may stray") == "0"
+}
+
+test "the work sets' leeway has its own amount and unit, which are saved and can be undone" {
+  tab = open_large_garage([work(220)], work_leeway: 0)
+  expect totals(tab) == ["220 lb"]
+  tab.type("Work sets may stray", "2.3")
+  tab.type("Work sets may stray, unit", "kg")
+  expect totals(tab) == ["225 lb"]
+  tab.click(role(:button, "Undo"))
+  expect totals(tab) == ["220 lb"] and tab.value("Work sets may stray, unit") == "lb"
+  tab.type("Work sets may stray, unit", "%")
+  tab.reload()
+  expect totals(tab) == ["225 lb"] and tab.value("Work sets may stray") == "2.3"
+  expect tab.value("Warm-ups may stray") == "5"
+}
+
+test "the work sets' leeway has the same limits as the warm-ups'" {
+  tab = open_garage([135])
+  tab.type("Work sets may stray", "2000")
+  tab.press("enter")
+  tab.type("Work sets may stray", each("2000.001", "-1", ""))
+  tab.press("enter")
+  expect tab.value("Work sets may stray") == "2000"
+  expect tab.has_text(css(".toast"), "Work sets may stray wasn't changed.")
 }

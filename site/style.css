@@ -84,6 +84,7 @@ h2 { margin: 0; font-size: 1.25rem; }
   font-size: 0.82rem;
 }
 
+.notice.quiet { padding-block: 0; background: none; color: var(--muted-foreground); }
 .notice button { border: 1px solid var(--input); font-size: inherit; }
 
 /* A printout is for the garage wall, so it has just the plan. */

@@ -20,12 +20,22 @@ pub data Step {
 
 pub fn Step.is_flagged(self) -> Bool { @below != @set.target.mass() }
 
+// Whether the load is within the set's whole leeway, which makes its flag a quiet one.
+pub fn Step.is_close_enough(self, workout: Workout) -> Bool {
+  (@total - @set.target.mass()).abs() <= workout.slack_for(@set)
+}
+
 // Whether a pin holds the set at a load that the plan wouldn't offer for its target.
 pub fn Step.has_pin_warning(self, workout: Workout) -> Bool {
-  @is_pinned
-    and @total != @below
-    and @total != @above
-    and (@total - @set.target.mass()).abs() > workout.slack_for(@set)
+  @is_pinned and @total != @below and @total != @above and not @is_close_enough(workout)
+}
+
+// Whether a work set is off its target, and nothing else says so.
+pub fn Step.has_note(self, workout: Workout) -> Bool {
+  @set.kind == :work
+    and @total != @set.target.mass()
+    and not @is_flagged()
+    and not @has_pin_warning(workout)
 }
 
 // `finish` clears the bar after the last set. Moves are counted for one end of the bar.

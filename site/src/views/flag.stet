@@ -7,11 +7,8 @@ import ../state
 import ./total { total_label }
 
 pub view Flag(number: Int, step: Step) {
-  // A warm-up that's within its leeway is flagged too, but quietly.
-  live is_harmless =
-    (step.total - step.set.target.mass()).abs() <= state.workout.slack_for(step.set)
-
-  <div class="notice flag" class.quiet={@is_harmless}>
+  // A set that's within its leeway is flagged too, but quietly.
+  <div class="notice flag" class.quiet={step.is_close_enough(state.workout)}>
     <span><Icon name={icons.flag}/>" {step.set.target.label()} can't be made exactly."</span>
     <span class="choices">
       <Choice number={number} step={step} rounding={:down} load={step.below}/>

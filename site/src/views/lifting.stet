@@ -8,6 +8,7 @@ import ./barbell { Barbell }
 import ./change { Instructions, WholeStack }
 import ./flag { Flag }
 import ./pin_warning { PinWarning }
+import ./stray_note { StrayNote }
 import ./total { Total }
 
 // A set is known by its id, so that the lifters keep their place if they stop to edit the workout.
@@ -164,5 +165,6 @@ view CurrentSet(number: Int, count: Int, step: Step, children: view()) {
   <div class="remark">
     <PinWarning number={number} step={step}/>
     if step.is_flagged() { <Flag number={number} step={step}/> }
+    <StrayNote step={step}/>
   </div>
 }

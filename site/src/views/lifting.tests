@@ -3,7 +3,7 @@ import test_tabs { BrowserTab, css, open_tab }
 import ../garage { open_garage, open_sets, open_workout, warm_up, work }
 import ../rules/example
 import ../rules/weight { kg, lb }
-import ../rules/workout { LiftSet }
+import ../rules/workout { Leeway, LiftSet }
 
 with test_tabs
 
@@ -233,6 +233,8 @@ test "with a flag and a pin's warning together, all of a set fits, and its butto
   set_time_limit(120s)
   var workout = example.squat_day()
   workout.change_set(workout.sets[8].id, it => it.pin = [lb(45), kg(20), kg(15), lb(25), lb(10)])
+  is_exact = each(false, true)
+  workout.change_set(workout.sets[8].id, it => it.is_exact = is_exact)
   tab = open_workout(workout)
   tab.click("Start lifting")
 
@@ -241,11 +243,32 @@ test "with a flag and a pin's warning together, all of a set fits, and its butto
   tab.click("Skip to set {number}")
   if number == 8 { tab.press("right") }
   expect tab.count(css(".stage .flag")) == 1 and tab.count(css(".stage .pin-warning")) == 1
+  expect_fit(tab)
+}
+
+test "all of a set fits with its note too" {
+  set_time_limit(120s)
+  var workout = example.squat_day()
+  workout.work_leeway = Leeway { amount: 15 }
+  workout.change_set(workout.sets[6].id, it => it.pin = [lb(45), kg(20), kg(15), lb(25), lb(5)])
+  tab = open_workout(workout)
+  tab.click("Start lifting")
+  tab.click("Skip to set 7")
+  expect tab.texts(css(".stage .notice")) == ["This is 34.3 lb over its target of 320 lb."]
+  expect_fit(tab, has_buttons: false)
+}
+
+fn expect_fit(tab: BrowserTab, has_buttons: Bool = true) {
   for (width, height) in windows {
     tab.resize(width, height)
-    expect tab.bounding_boxes(css(".stage button")).all(box => box.height >= 44.0)
+    if has_buttons {
+      expect tab.bounding_boxes(css(".stage button")).all(box => box.height >= 44.0)
+    }
+
     parts = tab.bounding_boxes(
-      css(".session :is(button, hgroup, .total, .barbell, .plate-tag, .notice > :first-child)")
+      css(
+        ".session :is(button, hgroup, .total, .barbell, .plate-tag, .notice > :first-child, .stray-note)"
+      )
     )
     for at, box in parts {
       expect box.x >= 0.0 and box.x + box.width <= F64(width)

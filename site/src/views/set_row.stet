@@ -11,6 +11,7 @@ import ./fields { WeightField }
 import ./flag { Flag }
 import ./pin_warning { PinWarning }
 import ./stack_editor { StackEditor }
+import ./stray_note { StrayNote }
 import ./total { Total }
 
 pub view SetRow(number: Int, step: Step) {
@@ -34,6 +35,7 @@ pub view SetRow(number: Int, step: Step) {
     </div>
     <PinWarning number={number} step={step}/>
     if step.is_flagged() { <Flag number={number} step={step}/> }
+    <StrayNote step={step}/>
     if step.set.pin is some(pin) and not step.is_pinned {
       <div class="notice lost-pin">
         "This set was pinned to {describe(pin)}. You no longer have the plates for that."

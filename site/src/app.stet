@@ -42,7 +42,7 @@ view Page() {
     <main>
       if state.is_example { <Welcome/> }
       <Jumps/>
-      if not state.plan.steps.is_empty() { <Overview plan={state.plan}/> }
+      if not state.plan.steps.is_empty() { <Overview plan={state.plan} workout={state.workout}/> }
       <SetList/>
       <AddSets/>
     </main>

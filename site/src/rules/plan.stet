@@ -41,8 +41,8 @@ pub fn Step.has_note(self, workout: Workout) -> Bool {
 // `finish` clears the bar after the last set. Moves are counted for one end of the bar.
 // `unplanned_moves` is what the same sets would take if each had its closest load, heaviest plate
 // first. `is_best` says that these are the stacks that an exhaustive search chose, and
-// `holds_back_warm_up` that it had less than a warm-up's whole leeway to choose from.
-// `saved_by_straying` is how many more moves it would take if work sets had no leeway.
+// `holds_back_warm_up` and `holds_back_work_set` that it had less than such a set's whole leeway to
+// choose from. `saved_by_straying` is how many more moves it would take if work sets had no leeway.
 pub data Plan {
   steps: List<Step>,
   finish: Change,
@@ -50,6 +50,7 @@ pub data Plan {
   unplanned_moves: Int,
   is_best: Bool,
   holds_back_warm_up: Bool,
+  holds_back_work_set: Bool,
   saved_by_straying: Int = 0,
 }
 
@@ -325,6 +326,7 @@ fn plan_from(proposal: Proposal, goals: [Goal], alone: [Goal], workout: Workout)
     unplanned_moves: count_moves(alone.map(goal => goal.plain)),
     is_best: proposal.is_best and steps.map(step => step.stack) == proposal.stacks,
     holds_back_warm_up: is_narrowed(:warm_up, goals, alone),
+    holds_back_work_set: is_narrowed(:work, goals, alone),
     steps,
     finish,
   }

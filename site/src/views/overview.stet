@@ -1,41 +1,73 @@
 // The whole plan at a glance: how many changes it takes, and which plates stay on.
 import ../rules/plan { Plan }
+import ../rules/workout { Workout }
 import ./timeline { Timeline }
 
-table proviso(has_pins: Bool, has_chosen_loads: Bool) -> Str {
-  false | false => ""
-  true  | false => " that keeps your pins"
-  false | true  => " that keeps your chosen loads"
-  true  | true  => " that keeps your pins and chosen loads"
+// Names the lifters' own choices that a shorter plan might have to give up.
+fn proviso(has_pins: Bool, has_chosen_loads: Bool, has_exact_sets: Bool) -> Text {
+  var kept = List<Text>()
+  if has_pins { kept.push("pins") }
+  if has_chosen_loads { kept.push("chosen loads") }
+  if has_exact_sets { kept.push("Exact sets") }
+  last = kept.pop() else return ""
+  " that keeps your {if kept.is_empty() { last } else { "{kept.join(", ")} and {last}" }}"
 }
 
-pub view Overview(plan: Plan) {
+// Names the rules that kept some leeway from the search.
+fn exception(plan: Plan, workout: Workout) -> Text {
+  var cases = List<Text>()
+  if plan.holds_back_warm_up {
+    // It's held under the work set's plain load, even if that set strays to a heavier one.
+    cases.push(
+      if workout.lets_work_stray() {
+        "a warm-up is as heavy as its work set would be with no leeway"
+      } else {
+        "a warm-up is as heavy as its work set"
+      }
+    )
+  }
+
+  if plan.holds_back_work_set {
+    cases.push("a work set uses leeway that's held back to keep its lifter's weights in order")
+  }
+
+  if cases.is_empty() { "" } else { ", unless {cases.join(", or ")}" }
+}
+
+pub view Overview(plan: Plan, workout: Workout) {
   live has_pins = plan.steps.any(step => step.is_pinned)
   live has_chosen_loads = plan.steps.any(
     step => step.set.rounding is not none and step.is_flagged() and not step.is_pinned
   )
+  live has_exact_sets =
+    workout.work_leeway.amount > 0 and workout.sets.any(set => set.kind == :work and set.is_exact)
 
   <section class="panel" aria-label="The plan at a glance">
     <header>
       <h2><b>{plan.moves}</b>" plate changes on each end"</h2>
-      if plan.unplanned_moves > plan.moves {
-        <span class="badge success saving">
-          "{plan.unplanned_moves - plan.moves} saved by planning"
-        </span>
-      }
+      <div class="savings">
+        if plan.unplanned_moves > plan.moves {
+          <span class="badge success saving">
+            "{plan.unplanned_moves - plan.moves} saved by planning"
+          </span>
+        }
+        if plan.saved_by_straying > 0 {
+          <span class="badge success stray-saving">
+            "Letting work sets stray saves {plan.saved_by_straying}"
+          </span>
+        }
+      </div>
     </header>
     <Timeline steps={plan.steps}/>
     <p class="muted caption">
       "Each block is a plate, for as long as it stays on. The innermost are at the bottom. "
       if plan.is_best {
-        "From empty bar to empty bar, no plan{proviso(@has_pins, @has_chosen_loads)} does the sets in this order with fewer changes"
-        if plan.holds_back_warm_up {
-          ", unless a warm-up is as heavy as its work set."
-        } else {
-          "."
-        }
+        "From empty bar to empty bar, no plan{proviso(@has_pins, @has_chosen_loads, @has_exact_sets)} does the sets in this order with fewer changes{exception(plan, workout)}."
       } else {
         "There were too many stacks to try them all, so a shorter plan may exist."
+      }
+      if plan.saved_by_straying > 0 {
+        " With no leeway for work sets, the plan would take {plan.moves + plan.saved_by_straying}."
       }
       if plan.unplanned_moves > plan.moves {
         which = if @has_pins or @has_chosen_loads { "each of the other sets" } else { "each set" }

@@ -1,9 +1,9 @@
 import json
-import test_tabs { css, open_tab }
-import ../garage { open_garage, open_sets, totals, warm_up, work }
-import ../rules/model { rack_of_pairs, workout_of }
+import test_tabs { BrowserTab, css, open_tab }
+import ../garage { open_garage, open_large_garage, open_sets, open_workout, totals, warm_up, work }
+import ../rules/model { long_day, rack_of_pairs, workout_of }
 import ../rules/weight { Amount, lb }
-import ../rules/workout { Leeway, LiftSet }
+import ../rules/workout { Leeway, LiftSet, no_leeway }
 
 with test_tabs
 
@@ -97,4 +97,53 @@ test "a plan isn't called the shortest of all when a warm-up was held under its 
   tab.type("Lifter of set 1", "Partner")
   expect tab.is_visible("2 plate changes on each end")
   expect tab.texts(css(".caption"))[0].ends_with("fewer changes.")
+}
+
+fn caption_of(tab: BrowserTab) -> Text { tab.texts(css(".caption"))[0] }
+
+test "a pound of leeway saves the owner's day 24 changes, and quiets every flag" {
+  set_time_limit(120s)
+  tab = open_workout(long_day(no_leeway))
+  expect tab.is_visible("76 plate changes on each end") and tab.count(css(".stray-saving")) == 0
+  expect tab.count(css(".flag:not(.quiet)")) == 8
+
+  tab.type("Work sets may stray", "1")
+  tab.press("enter")
+  expect tab.is_visible("52 plate changes on each end")
+  expect tab.texts(css(".stray-saving")) == ["Letting work sets stray saves 24"]
+  expect caption_of(tab).contains("With no leeway for work sets, the plan would take 76.")
+  expect tab.count(css(".flag.quiet")) == 16 and tab.count(css(".flag:not(.quiet)")) == 0
+}
+
+test "a plan isn't called the shortest of all when an Exact set has made it longer" {
+  tab = open_large_garage([work(220)])
+  expect tab.texts(css(".stray-saving")) == ["Letting work sets stray saves 6"]
+  expect caption_of(tab).contains("no plan does the sets in this order with fewer changes.")
+
+  tab.click("Exact, for set 1")
+  expect tab.is_visible("10 plate changes on each end") and tab.count(css(".stray-saving")) == 0
+  expect caption_of(tab).contains("no plan that keeps your Exact sets does the sets")
+}
+
+test "nor when a work set was kept clear of another, or above its warm-up" {
+  (first, second) = each((work(220), work(225)), (warm_up(130), work(140)))
+  tab = open_large_garage([first, second])
+  expect caption_of(tab).contains(
+    "fewer changes, unless a work set uses leeway that's held back to keep its lifter's weights in order."
+  )
+
+  tab.type("Lifter of set 1", "Partner")
+  expect caption_of(tab).contains("fewer changes.")
+}
+
+test "a warm-up is said to be held under its work set's plain load, when that set may stray" {
+  // The warm-up can't have 220 lb, though the work set could have 225 lb.
+  tab = open_large_garage([warm_up(215), work(220)])
+  expect caption_of(tab)
+    .contains("unless a warm-up is as heavy as its work set would be with no leeway, or a work set")
+}
+
+test proviso {
+  true, true, false => " that keeps your pins and chosen loads"
+  true, true, true  => " that keeps your pins, chosen loads and Exact sets"
 }

@@ -1,5 +1,5 @@
 import test_tabs { css, role }
-import ../garage { open_garage, open_sets, stacks, totals, warm_up, work }
+import ../garage { open_garage, open_large_garage, open_sets, stacks, totals, warm_up, work }
 import ../rules/workout { Leeway, LiftSet }
 
 with test_tabs
@@ -38,4 +38,12 @@ test "the changes that it shows keep each warm-up under its work set" {
   tab.click("Take turns 8 changes")
   expect totals(tab) == ["135 lb", "95 lb", "135 lb", "115 lb"]
   expect tab.is_visible("8 plate changes on each end")
+}
+
+test "the changes that it shows let work sets stray" {
+  tab = open_large_garage([work(220), work(220), LiftSet { ..work(140), lifter: :second }])
+  tab.click("Share the bar")
+  tab.click("Take turns 6 changes")
+  expect totals(tab) == ["225 lb", "135 lb", "225 lb"]
+  expect tab.is_visible("6 plate changes on each end")
 }

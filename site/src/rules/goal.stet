@@ -49,6 +49,7 @@ pub spec fn Goal.suits(self, set: LiftSet, bar: Bar, slack: Mass, rack: Rack) ->
     and @low <= true_load(@plain) <= @high
     and @is_pinned == (set.pin is some(pin) and rack.can_load(pin))
     and (if @is_pinned { set.pin == some(@plain) })
+    and (@is_pinned or @needs_rounding(set.rounding) or set.kind == :warm_up or @has_closest(rack))
     and (@is_pinned
       or @is_rounded(set.rounding)
       or (not @needs_rounding(set.rounding) and @is_tight(slack, rack)))
@@ -118,6 +119,32 @@ pub spec fn Goal.is_under(self, limit: Mass, set: LiftSet, slack: Mass, rack: Ra
         true_load(other) >= limit
       }
     })
+}
+
+// Unless the lifter chose its load, `high` is no less than any load in the slack that's lighter
+// than `limit`.
+pub spec fn Goal.reaches_up_to(self, limit: Mass, set: LiftSet, slack: Mass, rack: Rack) -> Bool {
+  @is_pinned or @needs_rounding(set.rounding) or every other: Stack {
+    load = true_load(other)
+    if rack.can_load(other) and (load - @ideal).abs() <= slack and load < limit { load <= @high }
+  }
+}
+
+// This is `wider` with fewer loads, and still has its plain one.
+pub spec fn Goal.narrows(self, wider: Goal) -> Bool {
+  self == Goal { ..wider, low: @low, high: @high }
+    and wider.low <= @low <= true_load(@plain) <= @high <= wider.high
+}
+
+pub spec fn Goal.is_clear_of(self, other: Goal) -> Bool {
+  (own, theirs) = (true_load(@plain), true_load(other.plain))
+  if own < theirs {
+    if other.is_pinned { @high < theirs } else { 2 * @high < own + theirs }
+  } else if own > theirs {
+    if other.is_pinned { @low > theirs } else { 2 * @low > own + theirs }
+  } else {
+    @low == own and @high == own
+  }
 }
 
 // Returns what a set would ask if it were the only one.

@@ -65,8 +65,7 @@ spec fn keeps_pin(step: Step, workout: Workout) -> Bool {
     and if step.is_pinned { step.set.pin == some(step.stack) }
 }
 
-// Unless the lifter chose its load, a set has the closest. Only a warm-up may stray, within its
-// leeway.
+// Unless the lifter chose its load, a set has one within its leeway, or else the closest.
 spec fn is_close(step: Step, workout: Workout) -> Bool {
   step.is_pinned
     or has_chosen_load(step)
@@ -131,24 +130,30 @@ spec fn keeps_rules(step: Step, workout: Workout) -> Bool {
     and names_real_loads(step, workout)
 }
 
-// A set is flagged just when no stack makes its target. A work set that has no flag and no
-// warning weighs exactly what was asked for, so nobody lifts the wrong weight without being told.
+// A set is flagged just when no stack makes its target. A work set that's off its target has a
+// note, a flag or a warning, so nobody lifts the wrong weight without being told.
 pub proof fn no_silent_miss(step: Step, workout: Workout) {
   spec target = step.set.target.mass()
 
   require keeps_rules(step, workout)
 
   claim step.is_flagged() == not can_make(target, workout)
-  claim step.is_flagged()
+  claim step.has_note(workout)
+    == (step.set.kind == :work
+      and step.total != target
+      and can_make(target, workout)
+      and not step.has_pin_warning(workout))
+
+  // A flag is quiet just within the leeway, and outside that there's always something loud.
+  spec is_excused = step.total == target or is_in_leeway(step.total, step.set, workout)
+  claim step.is_close_enough(workout) == is_excused
+  claim is_excused
     or step.has_pin_warning(workout)
-    or step.set.kind == :warm_up
-    or step.total == target
+    or (step.is_flagged() and not step.is_close_enough(workout))
 
   // A pin that holds is warned of, unless its load is one of these.
   spec is_named = step.is_flagged() and (step.total == step.below or step.total == step.above)
-  claim step.has_pin_warning(workout)
-    == (step.is_pinned
-      and not (step.total == target or is_named or is_in_leeway(step.total, step.set, workout)))
+  claim step.has_pin_warning(workout) == (step.is_pinned and not (is_excused or is_named))
 }
 
 // Pinning the stack that the plan gave a set raises no warning. `after` is the workout with that
@@ -158,6 +163,7 @@ pub proof fn pinning_is_quiet(planned: Step, before: Workout, pinned: Step, afte
   require keeps_rules(pinned, after)
   require pinned.set == LiftSet { ..planned.set, pin: planned.stack }
   require after.bar == before.bar and after.rack == before.rack and after.leeway == before.leeway
+  require after.work_leeway == before.work_leeway
 
   claim pinned.is_pinned and not pinned.has_pin_warning(after)
 }
@@ -192,20 +198,100 @@ spec fn stays_under(step: Step, work_total: Mass, workout: Workout) -> Bool {
 spec fn has_chosen_load(step: Step) -> Bool { step.set.rounding is not none and step.is_flagged() }
 
 spec fn is_in_leeway(total: Mass, set: LiftSet, workout: Workout) -> Bool {
-  set.kind == :warm_up and (total - set.target.mass()).abs() <= workout.leeway.around(set.target)
+  miss = (total - set.target.mass()).abs()
+  if set.kind == :warm_up {
+    miss <= workout.leeway.around(set.target)
+  } else {
+    not set.is_exact and miss <= workout.work_leeway.around(set.target)
+  }
+}
+
+// A set's pin if that holds, else its chosen load, else its closest.
+spec fn plain_load(step: Step) -> Mass {
+  if step.is_pinned or has_chosen_load(step) { return step.total }
+  target = step.set.target.mass()
+  below = step.below else return step.above else step.total
+  above = step.above else return below
+  if target - below <= above - target { below } else { above }
+}
+
+// A work set goes under its plain load only to one that's heavier than any which this warm-up has,
+// or could have been given.
+spec fn stays_above(work: Step, warm_up: Step, workout: Workout) -> Bool {
+  work.total >= plain_load(work)
+    or (work.total > warm_up.total
+      and (warm_up.is_pinned or has_chosen_load(warm_up) or every other: Stack {
+        total = workout.bar.true_total(other)
+        if workout.rack.can_load(other)
+            and is_in_leeway(total, warm_up.set, workout)
+            and total < plain_load(work) {
+          total < work.total
+        }
+      }))
+}
+
+// These are two of one lifter's work sets, with different targets.
+spec fn are_ranked(a: LiftSet, b: LiftSet) -> Bool {
+  a.kind == :work
+    and b.kind == :work
+    and a.lifter == b.lifter
+    and a.target.mass() != b.target.mass()
+}
+
+// A work set that strays is nearer to its own plain load than to the other's, or on the same side
+// of that if it's pinned. If the two are equal, it doesn't stray.
+spec fn stays_clear(step: Step, other: Step) -> Bool {
+  (own, theirs) = (plain_load(step), plain_load(other))
+  if own == theirs {
+    step.total == own
+  } else if other.is_pinned {
+    if own < theirs { step.total < theirs } else { step.total > theirs }
+  } else {
+    (step.total - own).abs() < (step.total - theirs).abs()
+  }
+}
+
+// The rules between one set and another.
+spec fn keeps_order(steps: [Step], workout: Workout) -> Bool {
+  every at, step in steps {
+    every other_at, other in steps {
+      (if leads_up_to(workout.sets, at, other_at) {
+        stays_under(step, plain_load(other), workout) and stays_above(other, step, workout)
+      }) and if are_ranked(step.set, other.set) { stays_clear(step, other) }
+    }
+  }
 }
 
 spec fn plates_on(step: Step) -> Int { step.change.put_on.size }
 spec fn plates_off(step: Step) -> Int { step.change.take_off.size }
+
+spec fn has_true_instructions(plan: Plan) -> Bool {
+  steps = plan.steps
+
+  // Each step's instructions start from what the step before left on the bar.
+  is_chained = every at, step in steps {
+    step.change == change_between(if at == 0 { Stack() } else { steps[at - 1].stack }, step.stack)
+  }
+
+  // The count is of the plates in the instructions, which take off as many as they put on.
+  is_chained
+    and plan.finish == change_between(steps.last()?.stack else Stack(), [])
+    and plan.moves == steps.sum(plates_on) + steps.sum(plates_off) + plan.finish.take_off.size
+    and steps.sum(plates_on) == steps.sum(plates_off) + plan.finish.take_off.size
+}
 
 // `loads` is passed in so that it's only worked out again when the rack changes.
 pub fn make_plan(workout: Workout, loads: Loads) -> Plan {
   require loads.rack == workout.rack
   claim result.steps.map(step => step.set) == workout.sets
   claim every step in result.steps { keeps_rules(step, workout) }
-  claim every at, warm_up in result.steps {
-    every later, work in result.steps {
-      if leads_up_to(workout.sets, at, later) { stays_under(warm_up, work.total, workout) }
+  claim keeps_order(result.steps, workout)
+  claim has_true_instructions(result)
+
+  // Leeway never changes which of a lifter's two work sets is the heavier, or makes them equal.
+  claim every a in result.steps {
+    every b in result.steps {
+      if are_ranked(a.set, b.set) { (a.total < b.total) == (plain_load(a) < plain_load(b)) }
     }
   }
 
@@ -219,18 +305,6 @@ pub fn make_plan(workout: Workout, loads: Loads) -> Plan {
     }
   }
 
-  // Each step's instructions start from what the step before left on the bar.
-  claim every at, step in result.steps {
-    step.change
-      == change_between(if at == 0 { Stack() } else { result.steps[at - 1].stack }, step.stack)
-  }
-
-  // The count is of the plates in the instructions, which take off as many as they put on.
-  claim result.finish == change_between(result.steps.last()?.stack else Stack(), [])
-  claim result.moves
-    == result.steps.sum(plates_on) + result.steps.sum(plates_off) + result.finish.take_off.size
-  claim result.steps.sum(plates_on) == result.steps.sum(plates_off) + result.finish.take_off.size
-
   strict = search_plan([], workout.without_work_leeway(), loads)
   if not workout.lets_work_stray() { return strict }
 
@@ -241,14 +315,77 @@ pub fn make_plan(workout: Workout, loads: Loads) -> Plan {
   Plan { ..plan, saved_by_straying: strict.moves - plan.moves }
 }
 
+// Letting work sets stray never takes more changes than a setting of 0, in any unit, and the saving
+// is the difference.
+pub proof fn straying_costs_nothing(workout: Workout, zeroed: Workout, loads: Loads) {
+  require loads.rack == workout.rack
+  require zeroed.work_leeway.amount == 0
+  require identical(zeroed.without_work_leeway(), workout.without_work_leeway())
+
+  claim if make_plan(workout, loads) returns plan {
+    if make_plan(zeroed, loads) returns at_zero {
+      plan.moves <= at_zero.moves and plan.saved_by_straying == at_zero.moves - plan.moves
+    }
+  }
+}
+
 // Makes a plan by a search that includes the `known` stacks.
 fn search_plan(known: [Stack], workout: Workout, loads: Loads) -> Plan {
   proved require loads.rack == workout.rack
+  claim result.steps.map(step => step.set) == workout.sets
+  claim every step in result.steps { keeps_rules(step, workout) }
+  claim keeps_order(result.steps, workout)
+  claim has_true_instructions(result) and result.saved_by_straying == 0
 
   alone = workout.sets.map(set => goal_for(set, workout.bar, workout.slack_for(set), loads))
+  goals = narrowed(alone, workout, loads)
+  plan = plan_from(search.propose(goals, workout.rack, known: known), goals, alone, workout)
+  proof order_follows(plan.steps, goals, workout)
+  plan
+}
+
+spec fn all_suit(goals: [Goal], workout: Workout) -> Bool {
+  goals.size == workout.sets.size and every at, set in workout.sets {
+    goals[at].suits(set, workout.bar, workout.slack_for(set), workout.rack)
+  }
+}
+
+// Whichever loads these goals are met with, the sets keep their order.
+spec fn are_in_order(goals: [Goal], workout: Workout) -> Bool {
+  goals.size == workout.sets.size and every at, set in workout.sets {
+    every other_at, other in workout.sets {
+      (if leads_up_to(workout.sets, at, other_at) {
+        is_below(goals[at], set, goals[other_at], workout)
+      }) and if are_ranked(set, other) { goals[at].is_clear_of(goals[other_at]) }
+    }
+  }
+}
+
+spec fn is_below(warm_up: Goal, set: LiftSet, work: Goal, workout: Workout) -> Bool {
+  (limit, slack) = (true_load(work.plain), workout.slack_for(set))
+  warm_up.is_under(limit, set, slack, workout.rack)
+    and warm_up.reaches_up_to(limit, set, slack, workout.rack)
+    and (work.low > warm_up.high or work.low == limit)
+}
+
+proof fn order_follows(steps: [Step], goals: [Goal], workout: Workout) {
+  require steps.map(step => step.set) == workout.sets and are_in_order(goals, workout)
+  require every at, step in steps { follows(step, goals[at], workout) }
+
+  claim keeps_order(steps, workout)
+}
+
+// `alone` has each set's goal as it would be without the others.
+fn narrowed(alone: [Goal], workout: Workout, loads: Loads) -> List<Goal> {
+  proved require loads.rack == workout.rack and all_suit(alone, workout)
+  proved require every at, set in workout.sets {
+    alone[at].is_unhindered(set, workout.slack_for(set), workout.rack)
+  }
+
+  claim all_suit(result, workout) and are_in_order(result, workout)
+
   held = List.filled_by(alone.size, at => under_work_set(at, alone, workout, loads))
-  goals = List.filled_by(held.size, at => in_its_place(at, held, workout))
-  plan_from(search.propose(goals, workout.rack, known: known), goals, alone, workout)
+  List.filled_by(held.size, at => in_its_place(at, held, workout))
 }
 
 // Narrows the goal of the set at `at`, if it's a warm-up. This goes by its work set's plain load,
@@ -266,6 +403,7 @@ fn under_work_set(at: Int, alone: [Goal], workout: Workout, loads: Loads) -> Goa
   claim every later, work in alone {
     if leads_up_to(workout.sets, at, later) {
       result.is_under(true_load(work.plain), set, slack, workout.rack)
+        and result.reaches_up_to(true_load(work.plain), set, slack, workout.rack)
     }
   }
 
@@ -276,6 +414,17 @@ fn under_work_set(at: Int, alone: [Goal], workout: Workout, loads: Loads) -> Goa
 // Narrows the goal of the set at `at`, if it's a work set, so that it keeps its place among its
 // lifter's other sets whichever loads they get. The warm-ups in `held` have been narrowed already.
 fn in_its_place(at: Int, held: [Goal], workout: Workout) -> Goal {
+  proved require 0 <= at < held.size and held.size == workout.sets.size
+  proved require held[at].low <= true_load(held[at].plain) <= held[at].high
+  claim result.narrows(held[at])
+  claim workout.sets[at].kind == :work or result == held[at]
+  claim every other_at, other in held {
+    (if are_ranked(workout.sets[at], workout.sets[other_at]) { result.is_clear_of(other) })
+      and if leads_up_to(workout.sets, other_at, at) {
+        result.low > other.high or result.low == true_load(result.plain)
+      }
+  }
+
   set = workout.sets[at]
   var goal = copy held[at]
   if set.kind == :warm_up or goal.low == goal.high { return goal }
@@ -304,10 +453,14 @@ fn heavier_work_set(sets: [LiftSet], at: Int) -> Int? {
 
 // `alone` has each set's goal as it would be without the others.
 fn plan_from(proposal: Proposal, goals: [Goal], alone: [Goal], workout: Workout) -> Plan {
-  proved require goals.size == workout.sets.size
-  proved require every at, goal in goals {
-    goal.suits(workout.sets[at], workout.bar, workout.slack_for(workout.sets[at]), workout.rack)
+  proved require all_suit(goals, workout)
+
+  claim result.steps.map(step => step.set) == workout.sets
+  claim every at, step in result.steps {
+    keeps_rules(step, workout) and follows(step, goals[at], workout)
   }
+
+  claim has_true_instructions(result) and result.saved_by_straying == 0
 
   // The search only vouches for its own stacks, so a plan isn't called the best if one was
   // replaced.
@@ -336,17 +489,29 @@ fn is_narrowed(kind: Kind, goals: [Goal], alone: [Goal]) -> Bool {
   goals.filter(goal => goal.kind == kind) != alone.filter(goal => goal.kind == kind)
 }
 
+// What the rules between sets need to know of a step that was made for this goal.
+spec fn follows(step: Step, goal: Goal, workout: Workout) -> Bool {
+  bare = workout.bar.true_total([])
+  goal.low <= step.total - bare <= goal.high
+    and goal.ideal == step.set.target.mass() - bare
+    and step.is_pinned == goal.is_pinned
+    and has_chosen_load(step) == goal.needs_rounding(step.set.rounding)
+    and if step.set.kind == :work {
+      plain_load(step) == bare + true_load(goal.plain)
+    } else {
+      every limit: Mass {
+        if goal.is_under(limit, step.set, workout.slack_for(step.set), workout.rack) {
+          stays_under(step, bare + limit, workout)
+        }
+      }
+    }
+}
+
 // A proposed stack is only used if it passes the rules, so nothing here relies on how it was found.
 fn step_for(set: LiftSet, goal: Goal, proposed: Stack, on_bar: Stack, workout: Workout) -> Step {
   proved require goal.suits(set, workout.bar, workout.slack_for(set), workout.rack)
   claim result.set == set and result.change == change_between(on_bar, result.stack)
-  claim keeps_rules(result, workout)
-  claim set.kind == :warm_up or result.total == workout.bar.true_total(goal.plain)
-  claim every limit: Mass {
-    if set.kind == :warm_up and goal.is_under(limit, set, workout.slack_for(set), workout.rack) {
-      stays_under(result, workout.bar.true_total([]) + limit, workout)
-    }
-  }
+  claim keeps_rules(result, workout) and follows(result, goal, workout)
 
   is_allowed = workout.rack.can_load(proposed) and goal.is_met_by(proposed)
   stack = if is_allowed { proposed } else { goal.plain }

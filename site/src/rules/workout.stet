@@ -112,7 +112,12 @@ pub fn Workout.lets_work_stray(self) -> Bool {
   @sets.any(set => set.kind == :work and @slack_for(set) > 0)
 }
 
-pub fn Workout.without_work_leeway(self) -> Workout { Workout { ..self, work_leeway: no_leeway } }
+pub fn Workout.without_work_leeway(self) -> Workout {
+  claim result.work_leeway == Leeway { amount: 0, measure: :lb }
+  claim identical(Workout { ..result, work_leeway: @work_leeway }, self)
+
+  Workout { ..self, work_leeway: no_leeway }
+}
 
 pub fn Workout.name_of(self, lifter: Lifter) -> Text {
   name = if lifter == :first { @first_name } else { @second_name }

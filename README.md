@@ -40,7 +40,7 @@ These are proved of every plan that's made. The claims are in [plan.stet](site/s
 - Any other set gets a load within its leeway, or else the closest that your plates allow, which is the lighter if it's midway between two. An Exact work set has no leeway, and the switch does nothing to a warm-up.
 - A set's *plain load* is its pin if that holds, else the load that you picked, else its closest. A work set that strays is strictly nearer to its own plain load than to that of any work set of the same lifter's with another target. If that one is pinned, it only has to stay on the same side of it. If their plain loads are equal, it doesn't stray. So leeway never changes which of the two is the heavier, and never makes them equal.
 - A warm-up's work set is the same lifter's next one. If that has a heavier target, the leeway covers only loads that are lighter than the work set's plain load. The warm-up has one of those, or its closest load if there are none, unless you pinned it or picked its load. The work set goes under its plain load only to one that's heavier than any which those warm-ups may get. So leeway never takes a warm-up up to or past the load that its work set gets.
-- Letting work sets stray never makes a plan take more changes than a setting of 0 does, even when there are too many stacks to try them all.
+- Letting work sets stray never makes a plan take more changes than a setting of 0 does, even when there are too many stacks to try them all, and the saving that's counted is the difference. This is checked on every plan: both are made, and if the one with leeway were longer, the other would be used.
 - Each set's instructions turn the stack before it in that plan into its own, taking plates only from the outside, and the last ones clear the bar.
 - The count of changes is the number of plates in those instructions.
 
@@ -64,9 +64,9 @@ The compiler also checks that the page saves only through the three functions th
 
 These are only tested:
 
-- **The plan has the fewest changes,** and ties go as the next section says, which includes a midway warm-up that's within its leeway. [best_plan.tests](site/src/rules/best_plan.tests) compares whole plans with trying every order of every stack, on generated workouts of up to seven pairs and eight sets. A large collection can have too many stacks to search, and the page then says that a shorter plan may exist.
+- **The plan has the fewest changes,** and ties go as the next section says, which includes a midway set that's within its leeway. So it's only tested that a set is offered all of the loads that the rules allow it. [best_plan.tests](site/src/rules/best_plan.tests) compares whole plans with trying every order of every stack, on generated workouts of up to seven pairs and eight sets. A large collection can have too many stacks to search, and the page then says that a shorter plan may exist.
 - That planning finishes without a panic.
-- The changes that planning saved, the timeline, and reading and rounding numbers.
+- The changes that planning saved, the overview's wording, the timeline, and reading and rounding numbers.
 - Everything that's drawn, and that each control makes the edit that it should. That includes the timeline's fit on a screen and on paper, and the lifting screen's in windows down to 320 by 568 and 480 by 320. Colors are only checked by eye.
 - That the instructions while lifting fit what's on the bar, through edits and skips.
 - That the browser keeps a save, through a crash too, and that Undo and Redo bring back the right workout, with two tabs as well.
@@ -76,11 +76,12 @@ These are only tested:
 - A change is one plate going on or coming off one end, from an empty bar back to an empty bar. Of the plans with the fewest, it takes the one whose work sets miss their targets least in all, then the one whose warm-ups stray least, and then the one that carries the least iron.
 - A target that's midway between two loads gets the lighter. A set whose leeway covers both gets the heavier only if that makes a better plan, by the rule above.
 - The ends match plate for plate, so a 20 kg plate never balances a 45 lb one, and a single plate isn't used.
-- Holding a warm-up under its work set can take more changes than the closest loads would. The overview then shows no saving. If the rule has narrowed any leeway, it's named as an exception to "no plan has fewer changes".
-- The overview says how many changes the work sets' leeway saves against 0, if any.
-- The Exact switch keeps a set's pin and its choice of load, is copied by Repeat, and outlasts a change of target. The lifting screen says when a work set is Exact.
+- Holding a warm-up under its work set can take more changes than the closest loads would. The overview then shows no saving. If that rule, or one that keeps work sets in order, has narrowed any leeway, it's named as an exception to "no plan has fewer changes". So are Exact sets, unless the setting is 0.
+- The overview says how many changes the work sets' leeway saves against 0, if any. "Saved by planning" still compares with the closest loads, so the two aren't to be added up.
+- The work sets' leeway starts in pounds. A set whose chosen side has no load doesn't stray from its closest.
+- The Exact switch keeps a set's pin and its choice of load, is copied by Repeat, and outlasts a change of target. It's hidden while the set is a warm-up, and remembered. The lifting screen says "Exact" in place of "Work set", so that the line doesn't grow.
 - A warm-up that can't be made exactly is flagged too, but quietly if it's within its leeway.
-- A pin's warning is in the list and on the lifting screen, with a button that unpins the set. For a warm-up it goes by the whole leeway, so one that's pinned at its work set's weight, within that, has no warning.
+- A pin's warning is in the list and on the lifting screen, with a button that unpins the set. It goes by the whole leeway, so a set that's pinned at another's weight, within that, has no warning.
 - Changing a set's target drops its pin and its choice of load, and choosing a load drops its pin. A pin whose plates have gone gives way, with a notice, and holds again if they come back.
 - While lifting, the instructions start from the stack that was shown for the set before. Where the page can't tell what's on the bar, it lists the whole stack instead: after going back or skipping, and for a set whose stack has changed since it was shown, and the set after that one.
 - A timeline that's too wide for the screen scrolls by whole sets, with a button on each side that counts the sets out of view. A printout has it in rows of twelve, where a block that ends in a point goes on in the next row.
@@ -89,10 +90,10 @@ These are only tested:
 - The workout is saved in Stet's `:unsent` area, which outlasts a crash. Until there's one there, a workout in plain local storage stands in, and that's never changed.
 - If two tabs save within a few milliseconds of each other, or while one is busy planning, one edit may be lost, since browsers don't lock this storage.
 
-On the machine that built it, 14 pairs of plates took under 60 ms to plan, and 25 pairs up to a third of a second. With 60 different odd sizes and 60 sets, the page pauses for about five seconds.
+On the machine that built it, 14 pairs of plates took under 60 ms to plan, and 25 pairs up to a third of a second. With 60 different odd sizes and 60 sets, the page pauses for about five seconds. When work sets may stray it plans twice, which takes up to about three times as long.
 
 ## The code
 
-site/src/rules has the rules, with no vars or views, and [search.stet](site/src/rules/search.stet) explains the search. state.stet has the saved workout, and views/ has the page's parts, each with its styles and tests.
+site/src/rules has the rules, with no vars or views, [narrowing.stet](site/src/rules/narrowing.stet) works out which loads each set may have beside the others, and [search.stet](site/src/rules/search.stet) explains the search. state.stet has the saved workout, and views/ has the page's parts, each with its styles and tests.
 
-It uses Stet's look, icons, sortable, undo, dialog, menus, toasts, tooltips and shortcuts. It leaves out extra/data_table, since sets are dragged into order and the plates are a short list of steppers, with no columns to sort or filter. It leaves out tabs so that the plan stays in view while the plates are edited.
+It uses Stet's look, icons, sortable, undo, dialog, menus, toasts, tooltips and shortcuts. It leaves out extra/data_table, since sets are dragged into order and the plates are a short list of steppers, with no columns to sort or filter. It leaves out tabs so that the plan stays in view while the plates are edited. Exact is a button with a switch's role and not the look's checkbox, which could slide from under a click that came straight after typing.

@@ -9,17 +9,22 @@ It's written in Stet, whose pages are experimental, and has been tried only in C
     stet prove
     stet release        # writes the site to site/dist
 
+## A question for the owner
+
+Lifting from the floor asks for a full-size plate even if that takes more changes, but letting work sets stray must never take more changes than a setting of 0. The two clash when a work set can only get its plate by straying, as with 95, 115 and 95 lb and 20 lb of leeway: a 45 for the second set makes 6 changes of 4. The older rule is kept, so that set sits low, and the overview says why. Should the plate come first?
+
 ## Limits
 
 - Any edit plans the finished sets again, so the rest may take more changes from the real bar than the count says. Pin the set that's on the bar, and the rest are planned around it.
-- The plan knows no sleeve length or plate diameter. A stack may not fit, or may sit too low to pull from the floor, unless you pin one that does.
+- The plan knows no sleeve length, so a stack may not fit, unless you pin one that does.
+- It knows no plate's diameter either, and takes a plate as *full-size* if it weighs 44 lb or more. A lighter bumper can be just as tall, but isn't counted, so the page will say that the bar sits low on it.
 - A reload forgets the place in lifting.
 - A half-typed number isn't saved.
 - A damaged save isn't mended. One bad value sets all of it aside, and the page has no way to get it back.
 
 ## Using it
 
-1. Enter your bar, collars and plates, and how far warm-ups and work sets may stray, in percent, pounds or kilograms. For work sets it starts at 0.
+1. Enter your bar, collars and plates, and how far warm-ups and work sets may stray, in percent, pounds or kilograms. For work sets it starts at 0. On deadlift day, switch on **Lifting from the floor**.
 2. Add each lifter's sets. Work sets can bring warm-ups, at about 40, 60 and 80%. Switch on **Exact** for one that mustn't stray, such as a record attempt. Drag the sets into order, or open **Share the bar**, which shows how many changes each order takes.
 3. **Pin** any stack, or build your own with the pencil. The other sets are planned again at every edit.
 4. **Start lifting** shows one set at a time, with what comes off and what goes on. The arrow keys work there.
@@ -70,6 +75,15 @@ These are only tested:
 - Everything that's drawn, and that each control makes the edit that it should. That includes the timeline's fit on a screen and on paper, and the lifting screen's in windows down to 320 by 568 and 480 by 320. Colors are only checked by eye.
 - That the instructions while lifting fit what's on the bar, through edits and skips.
 - That the browser keeps a save, through a crash too, and that Undo and Redo bring back the right workout, with two tabs as well.
+
+## Lifting from the floor
+
+The switch is for the whole workout, and is off at first. With it off, it has no effect on the plan.
+
+- With it on, a set has a full-size plate, anywhere in its stack, if any load that the rules above allow it can be made with one. So a set may use its leeway to get one, but keeps its pin or its chosen load, and an Exact set doesn't stray.
+- Of the plans that do so, it takes the one with the fewest changes, and ties go as ever.
+- There's one exception, since the work sets' leeway never costs a change. A work set that can only get the plate by straying goes without if the plan would then be longer than with a setting of 0. Earlier sets come first, and each gets its plate if that fits.
+- A set says that the bar sits low just when the switch is on and it has no full-size plate.
 
 ## Choices where the brief is silent
 

@@ -6,14 +6,24 @@ import ./weight { Mass, Unit, Weight }
 
 // Pounds and kilograms hardly ever add up to the same mass, so one list of all their mixtures
 // could run to millions. Each unit has a short list instead, and a load is one entry from each.
-pub type Loads { pub readonly rack: Rack, pounds: Sums, kilos: Sums }
+// `full_size` has each unit's list again, with just the loads that can have a full-size plate.
+pub type Loads { pub readonly rack: Rack, pounds: Sums, kilos: Sums, full_size: (Sums, Sums)? }
   claim @pounds.pairs == @rack.pairs(:lb) and @kilos.pairs == @rack.pairs(:kg)
 
-pub fn Loads.new(rack: Rack) -> Loads {
-  claim result.rack == rack
+pub fn Loads.new(rack: Rack, is_from_floor: Bool = false) -> Loads {
+  claim result.rack == rack and result.is_from_floor() == is_from_floor
 
-  Loads { rack, pounds: Sums(rack.pairs(:lb)), kilos: Sums(rack.pairs(:kg)) }
+  (pounds, kilos) = (rack.pairs(:lb), rack.pairs(:kg))
+  full_size = if is_from_floor {
+    some((Sums(pounds, needs_full_size: true), Sums(kilos, needs_full_size: true)))
+  } else {
+    none
+  }
+
+  Loads { rack, pounds: Sums(pounds), kilos: Sums(kilos), full_size }
 }
+
+pub fn Loads.is_from_floor(self) -> Bool { @full_size is not none }
 
 // Returns the heaviest stack whose load is at most `limit`.
 pub fn Loads.at_most(self, limit: Mass) -> Stack? {
@@ -39,6 +49,27 @@ pub fn Loads.at_least(self, limit: Mass) -> Stack? {
 
   (_, heavier) = @around(limit - 1)
   @stack_for(try heavier)
+}
+
+// Returns a stack that has a full-size plate, and whose load is from `low` to `high`.
+pub fn Loads.full_size_between(self, low: Mass, high: Mass) -> Stack? {
+  proved require @is_from_floor()
+
+  (pounds, kilos) = @full_size else panic("these loads weren't made for lifting from the floor")
+  if mix_between(pounds, @kilos, low, high) is some(stack) { return stack }
+  mix_between(kilos, @pounds, low, high)
+}
+
+// Returns a stack that has some plates from `lead`, and makes up its load from `rest`.
+fn mix_between(lead: Sums, rest: Sums, low: Mass, high: Mass) -> Stack? {
+  for load in reverse lead.loads {
+    if load == 0 or load > high { continue }
+    if neighbors(rest.loads, high - load).0 is some(extra) and load + extra >= low {
+      return heaviest_first(lead.stack_for(load) + rest.stack_for(extra))
+    }
+  }
+
+  none
 }
 
 // A load, as the part that pound plates make and the part that kilogram plates make.

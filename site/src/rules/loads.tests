@@ -31,3 +31,30 @@ test "the nearest loads match trying every stack" (plates: FewPairs, pounds: u8)
   expect loads.at_most(limit).map(it => load_of(it)) == all.filter(it => it <= limit).max()
   expect loads.at_least(limit).map(it => load_of(it)) == all.filter(it => it >= limit).min()
 }
+
+test "a load is made with a full-size plate, though it has a shorter stack without one" {
+  loads = Loads(rack_of_pairs([lb(45), lb(35), lb(25), lb(10), lb(5)]), is_from_floor: true)
+  expect loads.at_most(lb(120).mass()) == some([lb(35), lb(25)])
+  expect loads.full_size_between(lb(120).mass(), lb(120).mass()) == some([lb(45), lb(10), lb(5)])
+  expect loads.full_size_between(0, lb(90).mass() - 1) is none
+}
+
+test "a full-size stack is found whenever trying every stack finds one" (plates: FewPairs) {
+  set_time_limit(120s)
+  pairs = plates.map(plate => plate.size)
+  stacks = every_stack(pairs)
+  tall = stacks.filter(it => it.has(lb(45)) or it.has(kg(20)))
+  loads = Loads(rack_of_pairs(pairs), is_from_floor: true)
+
+  // Each range has a load just inside or just outside one of its ends.
+  width = lb(15).mass()
+  for load in Set.of(stacks.map(it => load_of(it))) {
+    for (low, high) in [(load, load), (load + 1, load + width), (load - width, load - 1)] {
+      fitting = tall.filter(it => low <= load_of(it) <= high)
+      match loads.full_size_between(low, high) {
+        some(stack) => expect fitting.has(stack)
+        none => expect fitting.is_empty()
+      }
+    }
+  }
+}

@@ -1,5 +1,5 @@
 // Stacks of plates, and what it takes to turn one into another.
-import ./weight { Mass, Weight }
+import ./weight { Mass, Weight, lb }
 
 // The plates on one end of the bar, from the inside out. There's no second stack for the other
 // end, so the two can't differ.
@@ -22,6 +22,11 @@ pub spec fn true_load(stack: [Weight]) -> Mass {
 }
 
 pub fn copies(plates: [Weight], size: Weight) -> Size { plates.count(plate => plate == size) }
+
+// A full-size plate holds the bar at the height to pull from the floor. A 20 kg plate is one.
+pub fn is_full_size(plate: Weight) -> Bool { plate.mass() >= lb(44).mass() }
+
+pub fn has_full_size(stack: [Weight]) -> Bool { stack.any(is_full_size) }
 
 // The plates to take off one end, and then those to put on, each in the order that they're handled.
 pub data Change { take_off: List<Weight>, put_on: List<Weight> }

@@ -14,3 +14,11 @@ test "moves include loading the empty bar and clearing it" {
   expect count_moves([]) == 0
   expect count_moves([[lb(45)], [lb(45), lb(25)], [lb(45), lb(25)], [lb(45), lb(10)]]) == 6
 }
+
+test is_full_size {
+  lb(44)     => true
+  lb(43.995) => false
+  kg(20)     => true
+  kg(19.96)  => true
+  kg(19.955) => false
+}

@@ -1,6 +1,6 @@
 // Every load that some of a list of pairs can make.
 import ./rack
-import ./stack { Stack, pair_mass, true_load }
+import ./stack { Stack, is_full_size, pair_mass, true_load }
 import ./weight { Mass, Weight }
 
 const heaviest_pair = pair_mass(weight.kg(2000))
@@ -21,8 +21,10 @@ spec fn can_make(pairs: [Weight], count: Int, load: Mass) -> Bool {
 }
 
 // `loads` is sorted, and `needed` says how far along `pairs` one has to go to make each of them.
+// If `needs_full_size`, the first pair that a load takes has to be a full-size one.
 pub type Sums {
   pub readonly pairs: List<Weight>,
+  pub readonly needs_full_size: Bool,
   pub readonly loads: List<Mass>,
   needed: Map<Mass, Int>,
 }
@@ -37,7 +39,7 @@ spec fn is_table(needed: Map<Mass, Int>, pairs: [Weight], done: Int) -> Bool {
   }
 }
 
-pub fn Sums.new(pairs: [Weight]) -> Sums {
+pub fn Sums.new(pairs: [Weight], needs_full_size: Bool = false) -> Sums {
   claim result.pairs == pairs
 
   var needed = Map<Mass, Int>()
@@ -46,22 +48,22 @@ pub fn Sums.new(pairs: [Weight]) -> Sums {
     invariant is_table(needed, pairs, at)
 
     spec before = needed
-    add_pair(edit needed, pair_mass(plate), at + 1)
+    add_pair(edit needed, pair_mass(plate), at + 1, is_full_size(plate) or not needs_full_size)
     prove every load: Mass { can_make(pairs, at, load) == before.has(load) }
   }
 
-  Sums { pairs, loads: needed.keys().sorted(), needed }
+  Sums { pairs, needs_full_size, loads: needed.keys().sorted(), needed }
 }
 
 // Adds the loads that one more pair makes possible.
-fn add_pair(edit needed: Map<Mass, Int>, mass: Mass, count: Int) {
+fn add_pair(edit needed: Map<Mass, Int>, mass: Mass, count: Int, may_be_first: Bool) {
   claim every load, before in old needed { needed.get(load) == before and needed.has(load + mass) }
   claim every load, after in needed {
     (old needed).has(load) or (after == count and (old needed).has(load - mass))
   }
 
   for load in needed.keys() {
-    if not needed.has(load + mass) { needed[load + mass] = count }
+    if (may_be_first or load != 0) and not needed.has(load + mass) { needed[load + mass] = count }
   }
 }
 

@@ -24,7 +24,8 @@ pub live can_redo = @history.can_redo()
 
 pub live rack = @workout.rack
 pub live has_collars = @workout.bar.collar.mass() > 0
-pub live loads = Loads(@rack)
+pub live is_from_floor = @workout.is_from_floor
+pub live loads = Loads(@rack, is_from_floor: @is_from_floor)
 pub live plan = make_plan(@workout, @loads)
 
 // Makes and saves one change, which Undo can take back.

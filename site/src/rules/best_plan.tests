@@ -27,6 +27,18 @@ fn allowed_for(at: Int, workout: Workout, stacks: [Stack]) -> List<Stack> {
   stacks.filter(it => totals.has(total_of(it, workout.bar)))
 }
 
+fn is_tall(stack: [Weight]) -> Bool { stack.any(plate => plate.mass() >= lb(44).mass()) }
+
+// Returns the stacks that each set may have. From the floor, those have a full-size plate if any
+// do.
+fn choices_for(workout: Workout, stacks: [Stack]) -> List<List<Stack>> {
+  List.filled_by(workout.sets.size, at => {
+    allowed = allowed_for(at, workout, stacks)
+    tall = allowed.filter(it => is_tall(it))
+    if workout.is_from_floor and not tall.is_empty() { tall } else { allowed }
+  })
+}
+
 // A set's pin if that holds, else its chosen load, else its closest.
 fn plain_total(set: LiftSet, bar: Bar, stacks: [Stack]) -> Mass {
   if held_pin(set, stacks) is some(pin) { return total_of(pin, bar) }
@@ -142,11 +154,11 @@ fn score_of(plan: Plan, bar: Bar) -> Score {
 
 // Goes through the sets in turn. `reached` has the best score that leaves each stack on the bar,
 // after lifting the sets so far and then taking off any number of plates.
-fn best_score(workout: Workout, stacks: [Stack]) -> Score {
+fn best_score(workout: Workout, choices: [List<Stack>]) -> Score {
   var reached = Map.of([Stack()], it => (it, Score {}))
   for at, set in workout.sets {
     var next = Map<Stack, Score>()
-    for stack in allowed_for(at, workout, stacks) {
+    for stack in choices[at] {
       var ways = List<Score>()
       for kept in 0..=stack.size {
         if reached.get(stack[..kept]) is some(score) {
@@ -186,7 +198,7 @@ const leeways: List<Amount> = [0, 1, 2.5, 5, 10, 25, 100]
 fn draw<T: Copy>(edit rng: Rng, choices: [T]) -> T { choices[rng.below(choices.size)] }
 
 // Returns a workout, and every stack that its rack can load.
-fn draw_workout(edit rng: Rng, pair_count: Int) -> (Workout, List<Stack>) {
+fn draw_workout(edit rng: Rng, pair_count: Int, given: [Weight] = []) -> (Workout, List<Stack>) {
   // Ties are common in a garage that has only one unit.
   units = draw(edit rng, garages)
   sizes = units.flat_map(unit => if unit == :lb { pound_plates[..] } else { kilo_plates[..] })
@@ -196,7 +208,7 @@ fn draw_workout(edit rng: Rng, pair_count: Int) -> (Workout, List<Stack>) {
     kilo_bars[..]
   }))
 
-  pairs = List.filled_by(pair_count, _ => draw(edit rng, sizes))
+  pairs = given + List.filled_by(pair_count, _ => draw(edit rng, sizes))
   single = draw(edit rng, sizes)
   stacks = every_stack(pairs)
   sets = List.filled_by(1 + rng.below(8), id => LiftSet {
@@ -231,33 +243,39 @@ fn draw_target(edit rng: Rng, stacks: [Stack], bar: Bar, units: [Unit]) -> Weigh
 }
 
 fn expect_best_plan(workout: Workout, stacks: [Stack]) {
-  loads = Loads(workout.rack)
-  plan = make_plan(workout, loads)
+  plan = make_plan(workout, Loads(workout.rack, is_from_floor: workout.is_from_floor))
+  choices = choices_for(workout, stacks)
   expect plan.is_best
-  for at, step in plan.steps { expect allowed_for(at, workout, stacks).has(step.stack) }
+  for at, step in plan.steps { expect choices[at].has(step.stack) }
 
   // The overview compares the plan with the closest loads, which are what no leeway gives. Only a
-  // rule against one of those can make the plan the longer of the two.
+  // rule against one of those, or a full-size plate, can make the plan the longer of the two.
   strict = make_plan(
     workout_of(workout.rack, workout.sets, bar: workout.bar, leeway: Leeway { amount: 0 }),
-    loads,
+    Loads(workout.rack),
   )
   expect plan.unplanned_moves == strict.unplanned_moves
   is_allowed = List.filled_by(
     strict.steps.size,
     at => allowed_for(at, workout, stacks).has(strict.steps[at].stack),
   )
-  expect plan.moves <= plan.unplanned_moves or is_allowed.has(false)
+  expect plan.moves <= plan.unplanned_moves or is_allowed.has(false) or workout.is_from_floor
 
-  best = best_score(workout, stacks)
+  best = best_score(workout, choices)
   expect plan.moves == best.changes
   expect score_of(plan, workout.bar) == best
 
-  at_zero = workout_of(workout.rack, workout.sets, bar: workout.bar, leeway: workout.leeway)
+  at_zero = workout_of(
+    workout.rack,
+    workout.sets,
+    bar: workout.bar,
+    leeway: workout.leeway,
+    is_from_floor: workout.is_from_floor,
+  )
   changes_at_zero = if at_zero == workout {
     best.changes
   } else {
-    best_score(at_zero, stacks).changes
+    best_score(at_zero, choices_for(at_zero, stacks)).changes
   }
 
   expect plan.saved_by_straying == changes_at_zero - best.changes
@@ -335,5 +353,24 @@ test "no plan is better when the sets are close together" (seed: u64) {
       workout_of(rack_of_pairs(pairs), sets, leeway: leeway, work_leeway: work_leeway),
       stacks,
     )
+  }
+}
+
+// The rack has a plate that's just full-size or just short of it, and others that may add up to it.
+fn draw_floor_workout(edit rng: Rng, pair_count: Int) -> (Workout, List<Stack>) {
+  large = draw(edit rng, [lb(45), lb(45), lb(44), lb(43.5), kg(20)])
+  smaller = if large.unit == :lb { [lb(35), lb(10)] } else { [kg(15), kg(5)] }
+  (drawn, stacks) = draw_workout(edit rng, pair_count, given: [large] + smaller[..rng.below(3)])
+  var workout = drawn
+  workout.is_from_floor = true
+  (workout, stacks)
+}
+
+test "no plan is better from the floor" (seed: u64) {
+  set_time_limit(120s)
+  var rng = random.new(seed)
+  for round in 0..8 {
+    (workout, stacks) = draw_floor_workout(edit rng, round % 4)
+    expect_best_plan(workout, stacks)
   }
 }

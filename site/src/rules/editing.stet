@@ -8,6 +8,7 @@ spec fn differs_only_in_sets(now: Workout, before: Workout) -> Bool {
     and now.rack == before.rack
     and now.leeway == before.leeway
     and now.work_leeway == before.work_leeway
+    and now.is_from_floor == before.is_from_floor
     and now.first_name == before.first_name
     and now.second_name == before.second_name
 }

@@ -1,7 +1,7 @@
 // What one set asks of its stack.
 import ./loads { Loads }
 import ./rack { Rack }
-import ./stack { Stack, load_of, true_load }
+import ./stack { Stack, has_full_size, load_of, true_load }
 import ./weight { Mass, Weight }
 import ./workout { Bar, Kind, LiftSet, Rounding }
 
@@ -25,6 +25,7 @@ pub spec fn Nearest.is_right(self, rack: Rack, ideal: Mass) -> Bool {
 
 // `ideal`, `low` and `high` are loads of plates, without the bar and collars. `plain` is a stack
 // that meets the goal, chosen with no thought for the other sets. If `is_pinned`, no other does.
+// If the set is to have a full-size plate, `full_size` is a stack that meets the goal and has one.
 pub data Goal {
   kind: Kind,
   ideal: Mass,
@@ -33,12 +34,19 @@ pub data Goal {
   plain: Stack,
   is_pinned: Bool,
   nearest: Nearest,
+  full_size: Stack? = none,
 }
 
 pub fn Goal.is_met_by(self, stack: [Weight]) -> Bool {
-  claim result == if @is_pinned { stack == @plain } else { @low <= true_load(stack) <= @high }
+  claim result
+    == if @is_pinned {
+      stack == @plain
+    } else {
+      @low <= true_load(stack) <= @high and (@full_size is none or has_full_size(stack))
+    }
 
-  if @is_pinned { stack == @plain } else { @low <= load_of(stack) <= @high }
+  if @is_pinned { return stack == @plain }
+  @low <= load_of(stack) <= @high and (@full_size is none or has_full_size(stack))
 }
 
 // All that a plan relies on in a set's goal.
@@ -204,6 +212,15 @@ pub fn Goal.keep_clear_of(edit self, other: Goal) {
 // any which this warm-up may get.
 pub fn Goal.keep_above(edit self, warm_up: Goal) {
   @low = max(@low, min(warm_up.high + 1, load_of(@plain)))
+}
+
+// Asks for a full-size plate, if any load that the goal allows can have one.
+pub fn Goal.from_floor(self, loads: Loads) -> Goal {
+  proved require loads.is_from_floor()
+
+  if @is_pinned { return self }
+  if has_full_size(@plain) { return Goal { ..self, full_size: @plain } }
+  Goal { ..self, full_size: loads.full_size_between(@low, @high) }
 }
 
 // Left to itself, this takes the closer side. A tie goes to the lighter, which is the safer miss.

@@ -16,6 +16,9 @@ pub table Plate | size: Weight {
 
 pub type FewPairs = List<Plate> where it.size <= 5
 
+// The owner's plates on deadlift day.
+pub const floor_pairs = [lb(45), lb(45), lb(35), lb(25), lb(25), lb(10), lb(5)]
+
 pub fn rack_of_pairs(pairs: [Weight]) -> Rack { Rack { plates: pairs + pairs } }
 
 // The sets are given ids from 1 up.
@@ -25,9 +28,11 @@ pub fn workout_of(
   bar: Bar = Bar {},
   leeway: Leeway = Leeway {},
   work_leeway: Leeway = no_leeway,
+  is_from_floor: Bool = false,
 ) -> Workout {
   var workout = Workout(bar: bar, rack: rack, leeway: leeway)
   workout.work_leeway = work_leeway
+  workout.is_from_floor = is_from_floor
   workout.add_sets(sets)
   workout
 }

@@ -58,9 +58,9 @@ pub fn shortlist(goals: [Goal], known: [Stack], pegs: [Peg], effort: Int) -> Sho
 
   is_complete = gathering.effort_left > 0 and hunts.all(it => it.tries_left > 0)
 
-  // With the plain stacks in it, the list has a way through every set, however short it is.
+  // With the goals' own stacks in it, the list has a way through every set, however short it is.
   var piles = take gathering.piles
-  for stack in goals.map(goal => goal.plain) + known {
+  for stack in goals.map(goal => goal.plain) + goals.filter_map(goal => goal.full_size) + known {
     for pile in stages_of(stack, pegs) { piles.add(pile) }
   }
 

@@ -282,9 +282,13 @@ spec fn has_true_instructions(plan: Plan) -> Bool {
     and steps.sum(plates_on) == steps.sum(plates_off) + plan.finish.take_off.size
 }
 
-// `loads` is passed in so that it's only worked out again when the rack changes.
+fn are_for(loads: Loads, workout: Workout) -> Bool {
+  loads.rack == workout.rack and loads.is_from_floor() == workout.is_from_floor
+}
+
+// `loads` is passed in so that it's only worked out again when the rack or the switch changes.
 pub fn make_plan(workout: Workout, loads: Loads) -> Plan {
-  require loads.rack == workout.rack
+  require are_for(loads, workout)
   claim result.steps.map(step => step.set) == workout.sets
   claim every step in result.steps { keeps_rules(step, workout) }
   claim keeps_order(result.steps, workout)
@@ -320,7 +324,7 @@ pub fn make_plan(workout: Workout, loads: Loads) -> Plan {
 // Letting work sets stray never takes more changes than a setting of 0, in any unit, and the saving
 // is the difference.
 pub proof fn straying_costs_nothing(workout: Workout, zeroed: Workout, loads: Loads) {
-  require loads.rack == workout.rack
+  require are_for(loads, workout)
   require zeroed.work_leeway.amount == 0
   require identical(zeroed.without_work_leeway(), workout.without_work_leeway())
 
@@ -333,14 +337,15 @@ pub proof fn straying_costs_nothing(workout: Workout, zeroed: Workout, loads: Lo
 
 // Makes a plan by a search that includes the `known` stacks.
 fn search_plan(known: [Stack], workout: Workout, loads: Loads) -> Plan {
-  proved require loads.rack == workout.rack
+  proved require are_for(loads, workout)
   claim result.steps.map(step => step.set) == workout.sets
   claim every step in result.steps { keeps_rules(step, workout) }
   claim keeps_order(result.steps, workout)
   claim has_true_instructions(result) and result.saved_by_straying == 0
 
   alone = workout.sets.map(set => goal_for(set, workout.bar, workout.slack_for(set), loads))
-  goals = narrowed(alone, workout, loads)
+  ordered = narrowed(alone, workout, loads)
+  goals = if workout.is_from_floor { ordered.map(goal => goal.from_floor(loads)) } else { ordered }
   plan = plan_from(search.propose(goals, workout.rack, known: known), goals, alone, workout)
   proof order_follows(plan.steps, goals, workout)
   plan
@@ -381,7 +386,11 @@ fn plan_from(proposal: Proposal, goals: [Goal], alone: [Goal], workout: Workout)
 }
 
 fn is_narrowed(kind: Kind, goals: [Goal], alone: [Goal]) -> Bool {
-  goals.filter(goal => goal.kind == kind) != alone.filter(goal => goal.kind == kind)
+  ranges_of(kind, goals) != ranges_of(kind, alone)
+}
+
+fn ranges_of(kind: Kind, goals: [Goal]) -> List<(Mass, Mass)> {
+  goals.filter(goal => goal.kind == kind).map(goal => (goal.low, goal.high))
 }
 
 // What the rules between sets need to know of a step that was made for this goal.
@@ -409,7 +418,7 @@ fn step_for(set: LiftSet, goal: Goal, proposed: Stack, on_bar: Stack, workout: W
   claim keeps_rules(result, workout) and follows(result, goal, workout)
 
   is_allowed = workout.rack.can_load(proposed) and goal.is_met_by(proposed)
-  stack = if is_allowed { proposed } else { goal.plain }
+  stack = if is_allowed { proposed } else { goal.full_size else goal.plain }
   step = Step {
     set,
     stack,

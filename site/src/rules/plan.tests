@@ -1,4 +1,4 @@
-import ./model { long_day, rack_of_pairs, workout_of }
+import ./model { floor_pairs, long_day, rack_of_pairs, workout_of }
 import ./stack { describe }
 import ./weight { Amount, Thousandths, Weight, kg, lb, mass_label }
 import ./workout { Bar, Kind, Leeway, no_leeway }
@@ -11,9 +11,18 @@ fn plan_with(
   bar: Bar = Bar {},
   leeway: Leeway = Leeway {},
   work_leeway: Leeway = no_leeway,
+  is_from_floor: Bool = false,
 ) -> Plan {
   rack = rack_of_pairs(pairs)
-  make_plan(workout_of(rack, sets, bar: bar, leeway: leeway, work_leeway: work_leeway), Loads(rack))
+  workout = workout_of(
+    rack,
+    sets,
+    bar: bar,
+    leeway: leeway,
+    work_leeway: work_leeway,
+    is_from_floor: is_from_floor,
+  )
+  make_plan(workout, Loads(rack, is_from_floor: is_from_floor))
 }
 
 fn stacks_of(plan: Plan) -> List<Text> { plan.steps.map(step => describe(step.stack)) }
@@ -243,4 +252,63 @@ test "with too many stacks to try, leeway for work sets never costs a change" {
   strict = make_plan(workout, loads)
   expect not plan.is_best and plan.moves <= strict.moves
   expect plan.saved_by_straying == strict.moves - plan.moves
+}
+
+// Gives each set's stack, and how many changes they take.
+fn loading(plan: Plan) -> Text { "{stacks_of(plan).join("; ")} in {plan.moves}" }
+
+fn from_floor(sets: [LiftSet], pairs: [Weight] = floor_pairs, work_leeway: Amount = 0) -> Text {
+  loading(plan_with(pairs, sets, work_leeway: by_pounds(work_leeway), is_from_floor: true))
+}
+
+test "from the floor, a set has a full-size plate even if that takes more changes" {
+  expect loading(plan_with(floor_pairs, [work(165)])) == "35 lb, 25 lb in 4"
+  expect from_floor([each(work(165), partners(work(165)))]) == "45 lb, 10 lb, 5 lb in 6"
+}
+
+test "of the plans that have full-size plates, it takes the shortest" {
+  sets = [work(155), work(245), work(145)]
+  off = plan_with(floor_pairs, sets)
+  expect off.moves == 8
+  expect off.steps.map(step => step.stack.has(lb(45))) == [false, true, false]
+  expect from_floor(sets) == "45 lb, 10 lb; 45 lb, 10 lb, 45 lb; 45 lb, 5 lb in 8"
+}
+
+test "the full-size plate needn't be innermost, or the same one" {
+  expect from_floor([work(155), work(265)], pairs: [lb(100), lb(45), lb(10)])
+    == "10 lb, 45 lb; 10 lb, 100 lb in 6"
+}
+
+test "a 20 kg plate is full-size" {
+  pairs = [kg(20), kg(15), kg(10), kg(10), kg(5)]
+  sets = [LiftSet { id: 0, target: kg(70) }, LiftSet { id: 0, target: kg(90) }]
+  expect loading(plan_with(pairs, sets, bar: Bar { weight: kg(20) }, is_from_floor: true))
+    == "20 kg, 5 kg; 20 kg, 5 kg, 10 kg in 6"
+}
+
+test "a set strays to a full-size plate only within its leeway" {
+  expect from_floor([warm_up(129)]) == "45 lb in 2"
+  expect from_floor([warm_up(128)]) == "35 lb, 5 lb in 4"
+  expect from_floor([work(125)], work_leeway: 10) == "45 lb in 2"
+  expect from_floor([work(125)], work_leeway: 9) == "35 lb, 5 lb in 4"
+  expect from_floor([exact(work(125))], work_leeway: 10) == "35 lb, 5 lb in 4"
+}
+
+test "a full-size plate doesn't take a warm-up to its work set's weight" {
+  expect from_floor([warm_up(129), work(135)]) == "35 lb, 5 lb; 45 lb in 6"
+}
+
+test "a pin or a chosen load stands, though it has no full-size plate" {
+  expect from_floor([LiftSet { ..work(165), pin: some([lb(25), lb(35)]) }]) == "25 lb, 35 lb in 4"
+  expect from_floor([LiftSet { ..warm_up(133), rounding: :down }]) == "35 lb, 5 lb in 4"
+  expect from_floor([LiftSet { ..work(167), rounding: :down }]) == "45 lb, 10 lb, 5 lb in 6"
+}
+
+test "a proposed stack that lacks its full-size plate is replaced" {
+  rack = rack_of_pairs(floor_pairs)
+  loads = Loads(rack, is_from_floor: true)
+  workout = workout_of(rack, [work(165)], is_from_floor: true)
+  goals = [goal_for(work(165), workout.bar, 0, loads).from_floor(loads)]
+  plan = plan_from(Proposal { stacks: [[lb(35), lb(25)]], is_best: true }, goals, goals, workout)
+  expect loading(plan) == "45 lb, 10 lb, 5 lb in 6" and not plan.is_best
 }

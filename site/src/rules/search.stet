@@ -7,7 +7,7 @@
 import ./goal { Goal }
 import ./piles { Peg, Pile, pegs_of, pile_load, shortlist, stages_of }
 import ./rack { Rack }
-import ./stack { Stack }
+import ./stack { Stack, is_full_size }
 import ./weight { Mass, Weight }
 
 // This is roughly a count of the search's steps, and keeps it quick enough to run at every edit.
@@ -69,7 +69,13 @@ type Search {
 
 // `costs[first][n]` is the least cost of the sets from `first` to `first + n`, if this pile stays
 // on for all of them. A row ends where that's no longer possible.
-type Node { pile: Pile, load: Mass, links: List<Link>, costs: List<List<Cost>> }
+type Node {
+  pile: Pile,
+  load: Mass,
+  has_full_size: Bool,
+  links: List<Link>,
+  costs: List<List<Cost>>,
+}
 
 // Adding a plate from this peg leads to the node at `position`.
 type Link { peg: Int, position: Int, cost: Cost }
@@ -80,6 +86,7 @@ fn Search.solve(edit self, pile: Pile) {
   var node = Node {
     pile,
     load: pile_load(pile, @pegs),
+    has_full_size: @pegs.any(peg => is_full_size(peg.size) and peg.count_in(pile) > 0),
     links: @links_from(pile),
     costs: List.filled(@goals.size, List<Cost>()),
   }
@@ -143,10 +150,11 @@ fn is_cheaper(a: Cost, b: Cost, best: Cost?) -> Bool {
   a.heavy_sets + b.heavy_sets < least.heavy_sets
 }
 
-// A run of one set can be lifted with the pile as it is, if that's heavy enough.
+// A run of one set can be lifted with the pile as it is, if that's heavy and tall enough.
 fn Search.cost_to_lift(self, node: Node, first: Int, last: Int) -> Cost? {
   goal = @goals[first]
   if first != last or node.load < goal.low { return none }
+  if goal.full_size is not none and not node.has_full_size { return none }
   if goal.low == goal.high { return Cost {} }
   miss = node.load - goal.ideal
   heavy_sets = if miss > 0 { 1 } else { 0 }

@@ -125,3 +125,12 @@ test "a search that's cut short does as well as the stacks that it's given" {
   expect count_moves(propose(goals, rack, effort: 0).stacks) > count_moves(known)
   expect count_moves(propose(goals, rack, known: known, effort: 0).stacks) == count_moves(known)
 }
+
+test "a search that's cut short still gives a full-size plate to each set that asks for one" {
+  rack = rack_of_pairs([lb(45), lb(35), lb(25), lb(10), lb(5)])
+  loads = Loads(rack, is_from_floor: true)
+  goals = goals_of([work(165), work(95), warm_up(120)], rack).map(goal => goal.from_floor(loads))
+  hurried = propose(goals, rack, effort: 0)
+  expect meets_all(hurried, goals, rack)
+  expect hurried.stacks.map(stack => stack.has(lb(45))) == [true, false, true]
+}

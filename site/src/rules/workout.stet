@@ -77,12 +77,13 @@ pub fn Leeway.around(self, target: Weight) -> Mass {
 pub const no_leeway = Leeway { amount: 0, measure: :lb }
 
 // `leeway` is for warm-ups, and `work_leeway` for work sets. `sets` are in the order that they're
-// lifted, and are changed only in editing.stet.
+// lifted, and are changed only in editing.stet. If `is_from_floor`, the bar rests on its plates.
 pub type Workout {
   pub bar: Bar = Bar {},
   pub rack: Rack = Rack {},
   pub leeway: Leeway = Leeway {},
   pub work_leeway: Leeway = no_leeway,
+  pub is_from_floor: Bool = false,
   pub first_name: Text = "",
   pub second_name: Text = "",
   pub readonly sets: List<LiftSet> = [],

@@ -117,6 +117,24 @@ fn work_set_strays(
   near
 }
 
+// Straying never takes more than `most_changes`. This tries every way to excuse the work sets that
+// need their leeway for a full-size plate, sparing the earliest first, and takes the first that
+// fits.
+fn choices_within(most_changes: Int, workout: Workout, stacks: [Stack]) -> List<List<Stack>> {
+  wanted = choices_for(workout, stacks)
+  var ways: List<List<List<Stack>>> = [copy wanted]
+  for at, set in reverse workout.sets {
+    plain = plain_total(set, workout.bar, stacks)
+    if set.kind == :warm_up or wanted[at].any(it => total_of(it, workout.bar) == plain) { continue }
+    for way in copy ways {
+      ways.push(way[..at] + [allowed_for(at, workout, stacks)] + way[at + 1..])
+    }
+  }
+
+  ways.first_where(way => best_score(workout, way).changes <= most_changes)
+    else panic("the plain loads always fit")
+}
+
 // What makes one plan better than another, most important first.
 type Score {
   changes: Int = 0,
@@ -244,8 +262,23 @@ fn draw_target(edit rng: Rng, stacks: [Stack], bar: Bar, units: [Unit]) -> Weigh
 
 fn expect_best_plan(workout: Workout, stacks: [Stack]) {
   plan = make_plan(workout, Loads(workout.rack, is_from_floor: workout.is_from_floor))
-  choices = choices_for(workout, stacks)
-  expect plan.is_best
+  at_zero = workout_of(
+    workout.rack,
+    workout.sets,
+    bar: workout.bar,
+    leeway: workout.leeway,
+    is_from_floor: workout.is_from_floor,
+  )
+  wanted = choices_for(workout, stacks)
+  changes_at_zero = if at_zero == workout {
+    plan.moves  // That's compared with the model's below.
+  } else {
+    best_score(at_zero, choices_for(at_zero, stacks)).changes
+  }
+
+  may_clash = workout.is_from_floor and at_zero != workout
+  choices = if may_clash { choices_within(changes_at_zero, workout, stacks) } else { wanted }
+  expect plan.is_best and plan.holds_back_full_size == (choices != wanted)
   for at, step in plan.steps { expect choices[at].has(step.stack) }
 
   // The overview compares the plan with the closest loads, which are what no leeway gives. Only a
@@ -264,20 +297,6 @@ fn expect_best_plan(workout: Workout, stacks: [Stack]) {
   best = best_score(workout, choices)
   expect plan.moves == best.changes
   expect score_of(plan, workout.bar) == best
-
-  at_zero = workout_of(
-    workout.rack,
-    workout.sets,
-    bar: workout.bar,
-    leeway: workout.leeway,
-    is_from_floor: workout.is_from_floor,
-  )
-  changes_at_zero = if at_zero == workout {
-    best.changes
-  } else {
-    best_score(at_zero, choices_for(at_zero, stacks)).changes
-  }
-
   expect plan.saved_by_straying == changes_at_zero - best.changes
 }
 
@@ -372,5 +391,37 @@ test "no plan is better from the floor" (seed: u64) {
   for round in 0..8 {
     (workout, stacks) = draw_floor_workout(edit rng, round % 4)
     expect_best_plan(workout, stacks)
+  }
+}
+
+test "no plan is better from the floor when work sets may stray" (seed: u64) {
+  set_time_limit(120s)
+  var rng = random.new(seed)
+  for round in 0..6 {
+    (workout, stacks) = draw_floor_workout(edit rng, round % 3)
+    expect_best_plan(let_work_stray(edit rng, workout), stacks)
+  }
+}
+
+// These sets are on either side of 135 lb, so straying to a 45 often costs changes.
+test "no plan is better when full-size plates cost more than the leeway saves" (seed: u64) {
+  set_time_limit(120s)
+  var rng = random.new(seed)
+  pairs = [lb(45), lb(25), lb(10), lb(5)]
+  stacks = every_stack(pairs)
+  targets: List<Amount> = [95, 95, 95, 105, 115, 115, 115, 125, 125, 145]
+  for _ in 0..12 {
+    sets = List.filled_by(3 + rng.below(5), id => LiftSet {
+      id,
+      lifter: if rng.below(2) == 0 { :second } else { :first },
+      kind: if rng.below(3) == 0 { :warm_up } else { :work },
+      target: lb(draw(edit rng, targets)),
+    })
+
+    work_leeway = Leeway { amount: Amount(10 + 10 * rng.below(3)), measure: :lb }
+    expect_best_plan(
+      workout_of(rack_of_pairs(pairs), sets, work_leeway: work_leeway, is_from_floor: true),
+      stacks,
+    )
   }
 }

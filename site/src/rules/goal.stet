@@ -42,11 +42,15 @@ pub fn Goal.is_met_by(self, stack: [Weight]) -> Bool {
     == if @is_pinned {
       stack == @plain
     } else {
-      @low <= true_load(stack) <= @high and (@full_size is none or has_full_size(stack))
+      @low <= true_load(stack) <= @high and @is_tall_enough(stack)
     }
 
   if @is_pinned { return stack == @plain }
-  @low <= load_of(stack) <= @high and (@full_size is none or has_full_size(stack))
+  @low <= load_of(stack) <= @high and @is_tall_enough(stack)
+}
+
+fn Goal.is_tall_enough(self, stack: [Weight]) -> Bool {
+  @full_size is none or has_full_size(stack) or @strays_for_full_size()
 }
 
 // All that a plan relies on in a set's goal.
@@ -220,7 +224,16 @@ pub fn Goal.from_floor(self, loads: Loads) -> Goal {
 
   if @is_pinned { return self }
   if has_full_size(@plain) { return Goal { ..self, full_size: @plain } }
+
+  load = load_of(@plain)
+  if loads.full_size_between(load, load) is some(stack) { return Goal { ..self, full_size: stack } }
   Goal { ..self, full_size: loads.full_size_between(@low, @high) }
+}
+
+// Whether this is a work set that needs its leeway to get a full-size plate. It may have to go
+// without, since that leeway never costs a change.
+pub fn Goal.strays_for_full_size(self) -> Bool {
+  @kind == :work and @full_size is some(stack) and load_of(stack) != load_of(@plain)
 }
 
 // Left to itself, this takes the closer side. A tie goes to the lighter, which is the safer miss.

@@ -2,7 +2,7 @@
 import ./goal { Goal, goal_for }
 import ./loads { Loads }
 import ./search { Proposal }
-import ./stack { Change, Stack, change_between, count_moves, load_of, true_load }
+import ./stack { Change, Stack, change_between, count_moves, has_full_size, load_of, true_load }
 import ./weight { Mass }
 import ./workout { Kind, LiftSet, Workout }
 
@@ -44,7 +44,9 @@ pub fn Step.has_note(self, workout: Workout) -> Bool {
 // `unplanned_moves` is what the same sets would take if each had its closest load, heaviest plate
 // first. `is_best` says that these are the stacks that an exhaustive search chose, and
 // `holds_back_warm_up` and `holds_back_work_set` that it had less than such a set's whole leeway to
-// choose from. `saved_by_straying` is how many more moves it would take if work sets had no leeway.
+// choose from. `saved_by_straying` is how many more moves it would take if work sets had no leeway,
+// and `holds_back_full_size` says that one has no full-size plate, though its leeway has room for
+// one.
 pub data Plan {
   steps: List<Step>,
   finish: Change,
@@ -53,6 +55,7 @@ pub data Plan {
   is_best: Bool,
   holds_back_warm_up: Bool,
   holds_back_work_set: Bool,
+  holds_back_full_size: Bool,
   saved_by_straying: Int = 0,
 }
 
@@ -335,8 +338,8 @@ pub proof fn straying_costs_nothing(workout: Workout, zeroed: Workout, loads: Lo
   }
 }
 
-// Makes a plan by a search that includes the `known` stacks.
-fn search_plan(known: [Stack], workout: Workout, loads: Loads) -> Plan {
+// `strict` has the stacks of the plan with no leeway for work sets, unless this is that plan.
+fn search_plan(strict: [Stack], workout: Workout, loads: Loads) -> Plan {
   proved require are_for(loads, workout)
   claim result.steps.map(step => step.set) == workout.sets
   claim every step in result.steps { keeps_rules(step, workout) }
@@ -346,7 +349,7 @@ fn search_plan(known: [Stack], workout: Workout, loads: Loads) -> Plan {
   alone = workout.sets.map(set => goal_for(set, workout.bar, workout.slack_for(set), loads))
   ordered = narrowed(alone, workout, loads)
   goals = if workout.is_from_floor { ordered.map(goal => goal.from_floor(loads)) } else { ordered }
-  plan = plan_from(search.propose(goals, workout.rack, known: known), goals, alone, workout)
+  plan = plan_from(search.propose_within(strict, goals, workout.rack), goals, alone, workout)
   proof order_follows(plan.steps, goals, workout)
   plan
 }
@@ -367,10 +370,13 @@ fn plan_from(proposal: Proposal, goals: [Goal], alone: [Goal], workout: Workout)
   claim result.is_best
     == (proposal.is_best and result.steps.map(step => step.stack) == proposal.stacks)
 
-  var steps = List<Step>()
+  var steps = List<Step>(), holds_back_full_size = false
   for at, set in workout.sets {
     on_bar = steps.last()?.stack else Stack()
     steps.push(step_for(set, goals[at], proposal.stacks[at], on_bar, workout))
+    if goals[at].full_size is not none and not has_full_size(steps[at].stack) {
+      holds_back_full_size = true
+    }
   }
 
   finish = change_between(steps.last()?.stack else Stack(), [])
@@ -380,6 +386,7 @@ fn plan_from(proposal: Proposal, goals: [Goal], alone: [Goal], workout: Workout)
     is_best: proposal.is_best and steps.map(step => step.stack) == proposal.stacks,
     holds_back_warm_up: is_narrowed(:warm_up, goals, alone),
     holds_back_work_set: is_narrowed(:work, goals, alone),
+    holds_back_full_size,
     steps,
     finish,
   }

@@ -312,3 +312,17 @@ test "a proposed stack that lacks its full-size plate is replaced" {
   plan = plan_from(Proposal { stacks: [[lb(35), lb(25)]], is_best: true }, goals, goals, workout)
   expect loading(plan) == "45 lb, 10 lb, 5 lb in 6" and not plan.is_best
 }
+
+test "a work set doesn't stray to a full-size plate if that would take more changes than 0 does" {
+  sets = [work(95), work(115), work(95)]
+  plan = plan_with(floor_pairs, sets, work_leeway: by_pounds(20), is_from_floor: true)
+  expect loading(plan) == "25 lb; 25 lb, 10 lb; 25 lb in 4"
+  expect plan.is_best and plan.holds_back_full_size and plan.saved_by_straying == 0
+}
+
+test "it does if the leeway saves as many elsewhere, and the earlier sets come first" {
+  // At 0, the last set takes 2 changes. Its leeway saves those, which pays for one 45.
+  light = exact(work(95))
+  sets = [light, work(115), light, work(115), light, partners(work(105))]
+  expect from_floor(sets, work_leeway: 20) == "25 lb; 45 lb; 25 lb; 25 lb, 10 lb; 25 lb; 25 lb in 8"
+}

@@ -7,7 +7,7 @@
 import ./goal { Goal }
 import ./piles { Peg, Pile, pegs_of, pile_load, shortlist, stages_of }
 import ./rack { Rack }
-import ./stack { Stack, is_full_size }
+import ./stack { Stack, count_moves, has_full_size, is_full_size }
 import ./weight { Mass, Weight }
 
 // This is roughly a count of the search's steps, and keeps it quick enough to run at every edit.
@@ -35,6 +35,35 @@ fn Cost.plus(self, other: Cost) -> Cost {
 
 // If `is_best`, no plan has fewer changes. Otherwise there were too many piles to try them all.
 pub data Proposal { stacks: List<Stack>, is_best: Bool }
+
+// `strict` has the stacks that the sets get when work sets have no leeway. If straying to full-size
+// plates takes more moves than those do, the earlier sets get theirs first, for as long as they
+// fit.
+pub fn propose_within(strict: [Stack], goals: [Goal], rack: Rack) -> Proposal {
+  most_moves = count_moves(strict)
+  tallest = propose(goals, rack, known: strict)
+  if count_moves(tallest.stacks) <= most_moves or not goals.any(it => it.strays_for_full_size()) {
+    return tallest
+  }
+
+  var asked =
+    goals.map(it => if it.strays_for_full_size() { Goal { ..it, full_size: none } } else { it })
+  var best = propose(asked, rack, known: strict)
+  for at, goal in goals {
+    if not goal.strays_for_full_size() { continue }
+    asked[at] = goal
+    if has_full_size(best.stacks[at]) { continue }
+
+    taller = propose(asked, rack, known: best.stacks)
+    if count_moves(taller.stacks) <= most_moves {
+      best = taller
+    } else {
+      asked[at].full_size = none
+    }
+  }
+
+  best
+}
 
 // The `known` stacks are always tried, however little effort there is.
 pub fn propose(

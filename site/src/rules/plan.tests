@@ -326,3 +326,12 @@ test "it does if the leeway saves as many elsewhere, and the earlier sets come f
   sets = [light, work(115), light, work(115), light, partners(work(105))]
   expect from_floor(sets, work_leeway: 20) == "25 lb; 45 lb; 25 lb; 25 lb, 10 lb; 25 lb; 25 lb in 8"
 }
+
+test "the most sets are planned when every full-size plate would cost a change" {
+  set_time_limit(120s)
+  rack = long_day(no_leeway).rack
+  sets = [exact(work(95))] + List.filled(59, partners(work(95)))
+  pairs = rack.pairs(:lb) + rack.pairs(:kg)
+  plan = plan_with(pairs, sets, work_leeway: by_pounds(40), is_from_floor: true)
+  expect plan.moves == 2 and plan.holds_back_full_size and not plan.is_best
+}

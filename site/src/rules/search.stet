@@ -12,6 +12,7 @@ import ./weight { Mass, Weight }
 
 // This is roughly a count of the search's steps, and keeps it quick enough to run at every edit.
 const usual_effort = 12_000_000
+const full_retries = 8
 
 // Costs are compared a field at a time: the plates put on, how far work sets stray from their
 // targets, how far warm-ups do, the iron that's carried, and how many sets stray to the heavy side.
@@ -41,25 +42,29 @@ pub data Proposal { stacks: List<Stack>, is_best: Bool }
 // fit.
 pub fn propose_within(strict: [Stack], goals: [Goal], rack: Rack) -> Proposal {
   most_moves = count_moves(strict)
+  straying = goals.count(it => it.strays_for_full_size())
   tallest = propose(goals, rack, known: strict)
-  if count_moves(tallest.stacks) <= most_moves or not goals.any(it => it.strays_for_full_size()) {
-    return tallest
-  }
+  if straying == 0 or count_moves(tallest.stacks) <= most_moves { return tallest }
 
   var asked =
     goals.map(it => if it.strays_for_full_size() { Goal { ..it, full_size: none } } else { it })
   var best = propose(asked, rack, known: strict)
+
+  // Each of these sets may take a search, so beyond a few they share the effort.
+  effort = usual_effort * full_retries / max(straying, full_retries)
   for at, goal in goals {
     if not goal.strays_for_full_size() { continue }
     asked[at] = goal
     if has_full_size(best.stacks[at]) { continue }
 
-    taller = propose(asked, rack, known: best.stacks)
+    taller = propose(asked, rack, known: best.stacks, effort: effort)
     if count_moves(taller.stacks) <= most_moves {
-      best = taller
+      best.stacks = taller.stacks
     } else {
       asked[at].full_size = none
     }
+
+    if not taller.is_best { best.is_best = false }
   }
 
   best

@@ -1,7 +1,7 @@
 // What the page tests share: a small garage whose answers can be worked out by hand.
 import json
 import test_tabs { BrowserTab, css, open_tab }
-import ./rules/model { rack_of_pairs, workout_of }
+import ./rules/model { floor_pairs, rack_of_pairs, workout_of }
 import ./rules/weight { Amount, lb }
 import ./rules/workout { Leeway, LiftSet, Workout }
 
@@ -23,6 +23,15 @@ pub fn open_large_garage(sets: [LiftSet], work_leeway: Amount = 5) -> BrowserTab
   rack = rack_of_pairs([lb(45), lb(45), lb(45), lb(25), lb(10), lb(10), lb(5), lb(2.5)])
   open_workout(workout_of(rack, sets, work_leeway: Leeway { amount: work_leeway, measure: :lb }))
 }
+
+// The same bar, with two pairs each of 45 and 25 lb, and one each of 35, 10 and 5 lb. Lifting from
+// the floor is switched off.
+pub fn open_deadlift_garage(sets: [LiftSet], work_leeway: Amount = 0) -> BrowserTab {
+  rack = rack_of_pairs(floor_pairs)
+  open_workout(workout_of(rack, sets, work_leeway: Leeway { amount: work_leeway, measure: :lb }))
+}
+
+pub const floor_switch = "Lifting from the floor"
 
 pub fn open_workout(workout: Workout) -> BrowserTab {
   tab = open_tab("/")

@@ -1,7 +1,7 @@
 import json
 import random
 import test_tabs { BrowserTab, css, open_blank_tab, open_tab, role }
-import ./garage { open_garage, totals }
+import ./garage { floor_switch, open_garage, stacks, totals }
 
 with test_tabs
 
@@ -223,4 +223,48 @@ test "an older save has no work leeway and no Exact set, and keeps both once the
   expect tab.value("Work sets may stray") == "5" and tab.value("Work sets may stray, unit") == "lb"
   expect tab.is_checked("Exact, for set 2") and tab.is_checked("Exact, for set 3")
   expect totals(tab) == ["135 lb", "210 lb", "210 lb"]
+}
+
+// The page wrote this before it had the switch for lifting from the floor.
+const save_without_floor =
+  `{"bar":{"weight":{"amount":45.000,"unit":"lb"},"collar":{"amount":0.000,"unit":"lb"}},`
+    + `"rack":{"plates":[`
+    + `{"amount":45.000,"unit":"lb"},{"amount":45.000,"unit":"lb"},{"amount":35.000,"unit":"lb"},`
+    + `{"amount":25.000,"unit":"lb"},{"amount":25.000,"unit":"lb"},{"amount":10.000,"unit":"lb"},`
+    + `{"amount":5.000,"unit":"lb"},{"amount":45.000,"unit":"lb"},{"amount":45.000,"unit":"lb"},`
+    + `{"amount":35.000,"unit":"lb"},{"amount":25.000,"unit":"lb"},{"amount":25.000,"unit":"lb"},`
+    + `{"amount":10.000,"unit":"lb"},{"amount":5.000,"unit":"lb"}]},`
+    + `"leeway":{"amount":5.000,"measure":"percent"},"work_leeway":{"amount":0.000,"measure":"lb"},`
+    + `"first_name":"","second_name":"","sets":[{"id":1,"lifter":"first","kind":"work",`
+    + `"target":{"amount":165.000,"unit":"lb"},"reps":5,"is_exact":false}]}`
+
+fn expect_floor(tab: BrowserTab, is_on: Bool) {
+  expect tab.is_checked(floor_switch) == is_on
+  expect stacks(tab) == [if is_on { "45 lb, 10 lb, 5 lb" } else { "35 lb, 25 lb" }]
+  expect tab.is_visible("{if is_on { 6 } else { 4 }} plate changes on each end")
+}
+
+test "an older save isn't lifted from the floor, and the switch is saved and can be undone" {
+  tab = open_tab("/")
+  tab.store(:unsent, "workout", save_without_floor)
+  tab.reload()
+  expect_floor(tab, false)
+  tab.click(floor_switch)
+  expect_floor(tab, true)
+  tab.click(role(:button, "Undo"))
+  expect_floor(tab, false)
+  tab.click(role(:button, "Redo"))
+  expect_floor(tab, true)
+  tab.reload()
+  expect_floor(tab, true)
+}
+
+test "a tab plans again when another flips the switch" {
+  tab = open_tab("/")
+  tab.store(:unsent, "workout", save_without_floor)
+  other = open_tab("/")
+  other.click(floor_switch)
+  expect_floor(tab, true)
+  tab.click(floor_switch)
+  expect_floor(other, false)
 }

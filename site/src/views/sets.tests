@@ -1,5 +1,8 @@
-import test_tabs { css, role }
-import ../garage { open_garage, open_large_garage, open_sets, stacks, totals, warm_up, work }
+import test_tabs { BrowserTab, css, role }
+import ../garage {
+  floor_switch, open_deadlift_garage, open_garage, open_large_garage, open_sets, stacks, totals,
+  warm_up, work,
+}
 import ../rules/workout { Leeway, LiftSet }
 
 with test_tabs
@@ -46,4 +49,30 @@ test "the changes that it shows let work sets stray" {
   tab.click("Take turns 6 changes")
   expect totals(tab) == ["225 lb", "135 lb", "225 lb"]
   expect tab.is_visible("6 plate changes on each end")
+}
+
+fn prices(tab: BrowserTab) -> List<Text> {
+  tab.click("Share the bar")
+  shown = tab.texts(role(:menuitem))
+  tab.press("escape")
+  shown
+}
+
+test "the changes that it shows have full-size plates, when lifting from the floor" {
+  tab = open_deadlift_garage([work(255), work(165), work(275), work(185)])
+  for number in [2, 4] { tab.type("Lifter of set {number}", "Partner") }
+  expect prices(tab) == [
+    "Take turns 10 changes",
+    "Lighter set goes next 10 changes",
+    "One lifter, then the other 10 changes",
+  ]
+  tab.click(floor_switch)
+  expect prices(tab) == [
+    "Take turns 12 changes",
+    "Lighter set goes next 12 changes",
+    "One lifter, then the other 14 changes",
+  ]
+  tab.click("Share the bar")
+  tab.click("One lifter, then the other 14 changes")
+  expect tab.is_visible("14 plate changes on each end")
 }

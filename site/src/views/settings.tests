@@ -1,5 +1,7 @@
-import test_tabs { css, open_tab, role }
-import ../garage { open_garage, open_large_garage, stacks, totals, work }
+import test_tabs { css, open_blank_tab, open_tab, role }
+import ../garage {
+  floor_switch, open_deadlift_garage, open_garage, open_large_garage, stacks, totals, work,
+}
 
 with test_tabs
 
@@ -54,4 +56,33 @@ test "the work sets' leeway has the same limits as the warm-ups'" {
   tab.press("enter")
   expect tab.value("Work sets may stray") == "2000"
   expect tab.has_text(css(".toast"), "Work sets may stray wasn't changed.")
+}
+
+test "lifting from the floor is off in the example, and in an empty garage" {
+  tab = open_tab("/")
+  expect not tab.is_checked(floor_switch)
+  tab.click("Start empty")
+  expect not tab.is_checked(floor_switch)
+}
+
+test "lifting from the floor can be switched on and off on a phone" {
+  tab = open_blank_tab()
+  tab.add_touch_screen()
+  tab.resize(320, 568)
+  tab.visit("/")
+  tab.tap(floor_switch)
+  expect tab.is_checked(floor_switch) and tab.bounding_box(floor_switch).height >= 44.0
+  expect not tab.overflows_horizontally(css("html"))
+  tab.tap(floor_switch)
+  expect not tab.is_checked(floor_switch)
+}
+
+test "a press on that switch counts, though the weight that was just typed moves it" {
+  tab = open_deadlift_garage([work(165)])
+  tab.resize(390, 2400)
+  before = tab.bounding_box(floor_switch)
+  tab.type("Target of set 1", "167")
+  if each(true, false) { tab.click(floor_switch) } else { tab.tap(floor_switch) }
+  expect tab.bounding_box(floor_switch).y > before.y + before.height
+  expect tab.is_checked(floor_switch) and stacks(tab) == ["45 lb, 10 lb, 5 lb"]
 }

@@ -40,6 +40,13 @@ pub fn Step.has_note(self, workout: Workout) -> Bool {
     and not @has_pin_warning(workout)
 }
 
+// Whether the bar needs blocks under it.
+pub fn Step.sits_low(self, workout: Workout) -> Bool {
+  claim result == (workout.is_from_floor and every plate in @stack { plate.mass() < 44_000 * 45_359_237 })
+
+  workout.is_from_floor and not has_full_size(@stack)
+}
+
 // `finish` clears the bar after the last set. Moves are counted for one end of the bar.
 // `unplanned_moves` is what the same sets would take if each had its closest load, heaviest plate
 // first. `is_best` says that these are the stacks that an exhaustive search chose, and

@@ -56,6 +56,11 @@ footer .primary { flex: 3; }
   .remark { min-height: 2.75rem; }
   .remark :global(.notice) { padding-block: 0.2rem; }
   footer button { min-height: 2.75rem; }
+
+  /* The note that the bar sits low gets its line from the space between the others. */
+  .stage:has(:global(.low-note)) { row-gap: 2px; padding-block: 0; }
+  .stage:has(:global(.low-note)) hgroup { gap: 0; }
+  .stage:has(:global(.low-note)) :global(:is(hgroup > *, .total > *, .low-note)) { line-height: 1.05; }
 }
 
 /* A low window has the words beside the bar, so that nothing has to be scrolled to. */

@@ -7,6 +7,7 @@ import ../state
 import ./barbell { Barbell }
 import ./change { Instructions, WholeStack }
 import ./flag { Flag }
+import ./low_note { LowNote }
 import ./pin_warning { PinWarning }
 import ./stray_note { StrayNote }
 import ./total { Total }
@@ -162,6 +163,7 @@ view CurrentSet(number: Int, count: Int, step: Step, children: view()) {
   <div class="large"><Total total={step.total} target={step.set.target}/></div>
   <Barbell stack={step.stack} has_collars={state.has_collars}/>
   <div class="large">children()</div>
+  <LowNote step={step}/>
   <div class="remark">
     <PinWarning number={number} step={step}/>
     if step.is_flagged() { <Flag number={number} step={step}/> }

@@ -258,6 +258,48 @@ test "all of a set fits with its note too" {
   expect_fit(tab, has_buttons: false)
 }
 
+test "all of a set fits when it sits low too, with a flag and a warning, or with a note" {
+  set_time_limit(120s)
+  var workout = example.squat_day()
+  workout.is_from_floor = true
+  (number, notices) = each((9, 3), (7, 2))
+  if number == 7 { workout.work_leeway = Leeway { amount: 25 } }
+  workout.change_set(workout.sets[number - 1].id, it => it.pin = [
+    kg(15), lb(25), kg(10), lb(10), lb(10),
+  ])
+  tab = open_workout(workout)
+  tab.click("Start lifting")
+  if each(true, false) {
+    tab.click("Skip to set {number}")
+  } else {
+    tab.click("Skip to set {number - 1}")
+    tab.press("right")
+  }
+
+  expect tab.count(css(".stage .notice")) == notices and tab.count(css(".stage .low-note")) == 1
+  expect_fit(tab, has_buttons: number == 9)
+}
+
+// These windows are too low for any set, so the last button is as far down as the set pushes it.
+test "a set needs no more height when it sits low" {
+  set_time_limit(120s)
+  (width, height) = each((320, 330), (480, 200))
+  var tops = List<F64>()
+  for is_from_floor in [false, true] {
+    var workout = example.squat_day()
+    workout.is_from_floor = is_from_floor
+    workout.change_set(workout.sets[0].id, it => it.pin = [kg(15), lb(25)])
+    tab = open_workout(workout)
+    tab.click("Start lifting")
+    tab.resize(width, height)
+    expect tab.count(css(".stage .low-note")) == if is_from_floor { 1 } else { 0 }
+    tops.push(tab.bounding_box("Next set").y - tab.bounding_box("Close").y)
+    tab.close()
+  }
+
+  expect tops[0] > F64(height) and tops[1] <= tops[0]
+}
+
 fn expect_fit(tab: BrowserTab, has_buttons: Bool = true) {
   for (width, height) in windows {
     tab.resize(width, height)
@@ -267,7 +309,7 @@ fn expect_fit(tab: BrowserTab, has_buttons: Bool = true) {
 
     parts = tab.bounding_boxes(
       css(
-        ".session :is(button, hgroup, .total, .barbell, .plate-tag, .notice > :first-child, .stray-note)"
+        ".session :is(button, hgroup, .total, .barbell, .plate-tag, .notice > :first-child, .stray-note, .low-note)"
       )
     )
     for at, box in parts {

@@ -9,6 +9,7 @@ import ./barbell { Barbell }
 import ./change { Instructions }
 import ./fields { WeightField }
 import ./flag { Flag }
+import ./low_note { LowNote }
 import ./pin_warning { PinWarning }
 import ./stack_editor { StackEditor }
 import ./stray_note { StrayNote }
@@ -36,6 +37,7 @@ pub view SetRow(number: Int, step: Step) {
     <PinWarning number={number} step={step}/>
     if step.is_flagged() { <Flag number={number} step={step}/> }
     <StrayNote step={step}/>
+    <LowNote step={step}/>
     if step.set.pin is some(pin) and not step.is_pinned {
       <div class="notice lost-pin">
         "This set was pinned to {describe(pin)}. You no longer have the plates for that."

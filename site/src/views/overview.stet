@@ -1,5 +1,6 @@
 // The whole plan at a glance: how many changes it takes, and which plates stay on.
 import ../rules/plan { Plan }
+import ../rules/stack { has_full_size }
 import ../rules/workout { Workout }
 import ./timeline { Timeline }
 
@@ -13,7 +14,7 @@ fn proviso(has_pins: Bool, has_chosen_loads: Bool, has_exact_sets: Bool) -> Text
   " that keeps your {if kept.is_empty() { last } else { "{kept.join(", ")} and {last}" }}"
 }
 
-// Names the rules that kept some leeway from the search.
+// Names the rules that kept some leeway, or some stacks, from the search.
 fn exception(plan: Plan, workout: Workout) -> Text {
   var cases = List<Text>()
   if plan.holds_back_warm_up {
@@ -29,6 +30,10 @@ fn exception(plan: Plan, workout: Workout) -> Text {
 
   if plan.holds_back_work_set {
     cases.push("a work set uses leeway that's held back to keep its lifter's weights in order")
+  }
+
+  if workout.is_from_floor and plan.steps.any(it => not it.is_pinned and has_full_size(it.stack)) {
+    cases.push("a set gives up its full-size plate")
   }
 
   if cases.is_empty() { "" } else { ", unless {cases.join(", or ")}" }
@@ -65,6 +70,9 @@ pub view Overview(plan: Plan, workout: Workout) {
         "From empty bar to empty bar, no plan{proviso(@has_pins, @has_chosen_loads, @has_exact_sets)} does the sets in this order with fewer changes{exception(plan, workout)}."
       } else {
         "There were too many stacks to try them all, so a shorter plan may exist."
+      }
+      if plan.holds_back_full_size {
+        " A work set could stray to a full-size plate, but sits low so that the plan takes no more changes than with no leeway for work sets."
       }
       if plan.saved_by_straying > 0 {
         " With no leeway for work sets, the plan would take {plan.moves + plan.saved_by_straying}."

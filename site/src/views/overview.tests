@@ -1,6 +1,9 @@
 import json
 import test_tabs { BrowserTab, css, open_tab }
-import ../garage { open_garage, open_large_garage, open_sets, open_workout, totals, warm_up, work }
+import ../garage {
+  floor_switch, open_deadlift_garage, open_garage, open_large_garage, open_sets, open_workout,
+  totals, warm_up, work,
+}
 import ../rules/model { long_day, rack_of_pairs, workout_of }
 import ../rules/weight { Amount, lb }
 import ../rules/workout { Leeway, LiftSet, no_leeway }
@@ -146,4 +149,31 @@ test "a warm-up is said to be held under its work set's plain load, when that se
 test proviso {
   true, true, false => " that keeps your pins and chosen loads"
   true, true, true  => " that keeps your pins, chosen loads and Exact sets"
+}
+
+test "a plan isn't called the shortest of all when a full-size plate has made it longer" {
+  tab = open_deadlift_garage([work(165)])
+  expect caption_of(tab).ends_with("no plan does the sets in this order with fewer changes.")
+  tab.click(floor_switch)
+  expect tab.is_visible("6 plate changes on each end") and tab.count(css(".saving")) == 0
+  expect caption_of(tab).ends_with("fewer changes, unless a set gives up its full-size plate.")
+}
+
+test "what the work sets' leeway saves is counted with full-size plates on both sides" {
+  // At 0 this is a 45, a 10 and a 5, and not the 35 and 25 that would take 4.
+  tab = open_deadlift_garage([work(165)], work_leeway: 10)
+  tab.click(floor_switch)
+  expect totals(tab) == ["155 lb"] and tab.is_visible("4 plate changes on each end")
+  expect tab.texts(css(".stray-saving")) == ["Letting work sets stray saves 2"]
+  expect caption_of(tab).contains("With no leeway for work sets, the plan would take 6.")
+}
+
+test "the overview says why a work set doesn't stray to a full-size plate" {
+  reason = "A work set could stray to a full-size plate, but sits low"
+  tab = open_deadlift_garage([work(95), work(115), work(95)], work_leeway: 20)
+  expect not caption_of(tab).contains(reason)
+  tab.click(floor_switch)
+  expect totals(tab) == ["95 lb", "115 lb", "95 lb"] and caption_of(tab).contains(reason)
+  tab.click("Remove set 3")
+  expect totals(tab) == ["95 lb", "135 lb"] and not caption_of(tab).contains(reason)
 }

@@ -55,7 +55,8 @@ fn Goal.is_tall_enough(self, stack: [Weight]) -> Bool {
 
 // All that a plan relies on in a set's goal.
 pub spec fn Goal.suits(self, set: LiftSet, bar: Bar, slack: Mass, rack: Rack) -> Bool {
-  @ideal == set.target.mass() - bar.true_total([])
+  @kind == set.kind
+    and @ideal == set.target.mass() - bar.true_total([])
     and @nearest.is_right(rack, @ideal)
     and rack.can_load(@plain)
     and @low <= true_load(@plain) <= @high
@@ -159,10 +160,23 @@ pub spec fn Goal.is_clear_of(self, other: Goal) -> Bool {
   }
 }
 
+// From the floor, the goal asks for a full-size plate if any of its loads can have one, and names a
+// stack at its plain load if that can.
+pub spec fn Goal.suits_floor(self, is_from_floor: Bool, rack: Rack) -> Bool {
+  stack =
+    @full_size else return not is_from_floor or @is_pinned or rack.lacks_full_size(@low, @high)
+  plain_load = true_load(@plain)
+  not @is_pinned
+    and rack.can_load(stack)
+    and has_full_size(stack)
+    and @low <= true_load(stack) <= @high
+    and (true_load(stack) == plain_load or rack.lacks_full_size(plain_load, plain_load))
+}
+
 // Returns what a set would ask if it were the only one.
 pub fn goal_for(set: LiftSet, bar: Bar, slack: Mass, loads: Loads) -> Goal {
   claim result.suits(set, bar, slack, loads.rack)
-  claim result.is_unhindered(set, slack, loads.rack)
+  claim result.is_unhindered(set, slack, loads.rack) and result.full_size is none
 
   ideal = set.target.mass() - bar.total_with([])
   nearest = Nearest { below: loads.at_most(ideal), above: loads.at_least(ideal) }
@@ -220,7 +234,10 @@ pub fn Goal.keep_above(edit self, warm_up: Goal) {
 
 // Asks for a full-size plate, if any load that the goal allows can have one.
 pub fn Goal.from_floor(self, loads: Loads) -> Goal {
-  proved require loads.is_from_floor()
+  proved require loads.is_from_floor() and @full_size is none
+  proved require loads.rack.can_load(@plain) and @low <= true_load(@plain) <= @high
+  claim result == Goal { ..self, full_size: result.full_size }
+  claim result.suits_floor(true, loads.rack)
 
   if @is_pinned { return self }
   if has_full_size(@plain) { return Goal { ..self, full_size: @plain } }

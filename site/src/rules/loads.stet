@@ -1,7 +1,7 @@
 // The loads that a rack can make, and the nearest of them to a target.
 import ./rack { Rack }
-import ./stack { Stack, copies, heaviest_first, true_load }
-import ./sums { Sums, is_rising }
+import ./stack { Stack, copies, has_full_size, heaviest_first, true_load }
+import ./sums { Sums, is_drawn_from, is_rising }
 import ./weight { Mass, Unit, Weight }
 
 // Pounds and kilograms hardly ever add up to the same mass, so one list of all their mixtures
@@ -9,6 +9,13 @@ import ./weight { Mass, Unit, Weight }
 // `full_size` has each unit's list again, with just the loads that can have a full-size plate.
 pub type Loads { pub readonly rack: Rack, pounds: Sums, kilos: Sums, full_size: (Sums, Sums)? }
   claim @pounds.pairs == @rack.pairs(:lb) and @kilos.pairs == @rack.pairs(:kg)
+  claim not @pounds.needs_full_size and not @kilos.needs_full_size
+  claim if @full_size is some((pounds, kilos)) {
+    pounds.pairs == @pounds.pairs
+      and kilos.pairs == @kilos.pairs
+      and pounds.needs_full_size
+      and kilos.needs_full_size
+  }
 
 pub fn Loads.new(rack: Rack, is_from_floor: Bool = false) -> Loads {
   claim result.rack == rack and result.is_from_floor() == is_from_floor
@@ -54,14 +61,39 @@ pub fn Loads.at_least(self, limit: Mass) -> Stack? {
 // Returns a stack that has a full-size plate, and whose load is from `low` to `high`.
 pub fn Loads.full_size_between(self, low: Mass, high: Mass) -> Stack? {
   proved require @is_from_floor()
+  claim if result is some(found) {
+    @rack.can_load(found) and has_full_size(found) and low <= true_load(found) <= high
+  }
+
+  claim result is not none or @rack.lacks_full_size(low, high)
 
   (pounds, kilos) = @full_size else panic("these loads weren't made for lifting from the floor")
   if mix_between(pounds, @kilos, low, high) is some(stack) { return stack }
-  mix_between(kilos, @pounds, low, high)
+  found = mix_between(kilos, @pounds, low, high)
+  prove every other: Stack {
+    if found is none and @rack.can_load(other) and has_full_size(other) {
+      not low <= true_load(other) <= high
+    }
+  } by {
+    splits_by_unit(self, other)
+  }
+
+  found
 }
 
 // Returns a stack that has some plates from `lead`, and makes up its load from `rest`.
 fn mix_between(lead: Sums, rest: Sums, low: Mass, high: Mass) -> Stack? {
+  proved require lead.needs_full_size
+  claim if result is some(found) {
+    is_drawn_from(found, lead.pairs + rest.pairs)
+      and has_full_size(found)
+      and low <= true_load(found) <= high
+  }
+
+  claim result is not none or every a in lead.loads {
+    every b in rest.loads { a == 0 or not low <= a + b <= high }
+  }
+
   for load in reverse lead.loads {
     if load == 0 or load > high { continue }
     if neighbors(rest.loads, high - load).0 is some(extra) and load + extra >= low {
@@ -198,7 +230,15 @@ proof fn splits_by_unit(loads: Loads, stack: [Weight]) {
   claim true_load(stack) == true_load(pounds) + true_load(kilos)
   claim 0 <= true_load(pounds) <= Int.max_value() and 0 <= true_load(kilos) <= Int.max_value()
   claim loads.pounds.has(true_load(pounds)) and loads.kilos.has(true_load(kilos))
+  claim if has_full_size(stack) and loads.full_size is some((full_pounds, full_kilos)) {
+    (true_load(pounds) > 0 and full_pounds.has(true_load(pounds)))
+      or (true_load(kilos) > 0 and full_kilos.has(true_load(kilos)))
+  }
 
   sums.has_every_stack(loads.pounds, pounds)
   sums.has_every_stack(loads.kilos, kilos)
+  if loads.full_size is some((full_pounds, full_kilos)) {
+    if has_full_size(pounds) { sums.has_every_stack(full_pounds, pounds) }
+    if has_full_size(kilos) { sums.has_every_stack(full_kilos, kilos) }
+  }
 }

@@ -41,6 +41,7 @@ fn narrowed(alone: [Goal], workout: Workout, loads: Loads) -> List<Goal> {
   }
 
   claim all_suit(result, workout) and are_in_order(result, workout)
+  claim every at, goal in result { goal.full_size == alone[at].full_size }
 
   held = List.filled_by(alone.size, at => under_work_set(at, alone, workout, loads))
   List.filled_by(held.size, at => in_its_place(at, held, workout))
@@ -58,6 +59,7 @@ fn under_work_set(at: Int, alone: [Goal], workout: Workout, loads: Loads) -> Goa
   proved require alone[at].is_unhindered(set, slack, workout.rack)
   claim result.suits(set, workout.bar, slack, workout.rack)
   claim set.kind == :warm_up or result == alone[at]
+  claim result.full_size == alone[at].full_size
   claim every later, work in alone {
     if leads_up_to(workout.sets, at, later) {
       result.is_under(true_load(work.plain), set, slack, workout.rack)

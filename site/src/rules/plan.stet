@@ -42,7 +42,8 @@ pub fn Step.has_note(self, workout: Workout) -> Bool {
 
 // Whether the bar needs blocks under it.
 pub fn Step.sits_low(self, workout: Workout) -> Bool {
-  claim result == (workout.is_from_floor and every plate in @stack { plate.mass() < 44_000 * 45_359_237 })
+  claim result
+    == (workout.is_from_floor and every plate in @stack { plate.mass() < 44_000 * 45_359_237 })
 
   workout.is_from_floor and not has_full_size(@stack)
 }
@@ -132,6 +133,17 @@ spec fn can_make(total: Mass, workout: Workout) -> Bool {
   }
 }
 
+// A set that isn't pinned sits low only if its weight can't be made with a full-size plate. For a
+// work set, that's the weight that it would have with no leeway.
+spec fn is_low_only_if_forced(step: Step, workout: Workout) -> Bool {
+  total = if step.set.kind == :work { plain_load(step) } else { step.total }
+  step.is_pinned or not step.sits_low(workout) or every other: Stack {
+    if workout.rack.can_load(other) and has_full_size(other) {
+      workout.bar.true_total(other) != total
+    }
+  }
+}
+
 spec fn keeps_rules(step: Step, workout: Workout) -> Bool {
   opaque
   is_real(step, workout)
@@ -140,6 +152,7 @@ spec fn keeps_rules(step: Step, workout: Workout) -> Bool {
     and keeps_rounding(step, workout)
     and names_nearest(step, workout)
     and names_real_loads(step, workout)
+    and is_low_only_if_forced(step, workout)
 }
 
 // A set is flagged just when no stack makes its target. A work set that's off its target has a
@@ -364,6 +377,7 @@ fn search_plan(strict: [Stack], workout: Workout, loads: Loads) -> Plan {
 // `alone` has each set's goal as it would be without the others.
 fn plan_from(proposal: Proposal, goals: [Goal], alone: [Goal], workout: Workout) -> Plan {
   proved require all_suit(goals, workout)
+  proved require every goal in goals { goal.suits_floor(workout.is_from_floor, workout.rack) }
 
   claim result.steps.map(step => step.set) == workout.sets
   claim every at, step in result.steps {
@@ -377,13 +391,10 @@ fn plan_from(proposal: Proposal, goals: [Goal], alone: [Goal], workout: Workout)
   claim result.is_best
     == (proposal.is_best and result.steps.map(step => step.stack) == proposal.stacks)
 
-  var steps = List<Step>(), holds_back_full_size = false
+  var steps = List<Step>()
   for at, set in workout.sets {
     on_bar = steps.last()?.stack else Stack()
     steps.push(step_for(set, goals[at], proposal.stacks[at], on_bar, workout))
-    if goals[at].full_size is not none and not has_full_size(steps[at].stack) {
-      holds_back_full_size = true
-    }
   }
 
   finish = change_between(steps.last()?.stack else Stack(), [])
@@ -393,10 +404,18 @@ fn plan_from(proposal: Proposal, goals: [Goal], alone: [Goal], workout: Workout)
     is_best: proposal.is_best and steps.map(step => step.stack) == proposal.stacks,
     holds_back_warm_up: is_narrowed(:warm_up, goals, alone),
     holds_back_work_set: is_narrowed(:work, goals, alone),
-    holds_back_full_size,
+    holds_back_full_size: is_left_low(steps, goals),
     steps,
     finish,
   }
+}
+
+fn is_left_low(steps: [Step], goals: [Goal]) -> Bool {
+  for at, step in steps {
+    if goals[at].full_size is not none and not has_full_size(step.stack) { return true }
+  }
+
+  false
 }
 
 fn is_narrowed(kind: Kind, goals: [Goal], alone: [Goal]) -> Bool {
@@ -428,6 +447,7 @@ spec fn follows(step: Step, goal: Goal, workout: Workout) -> Bool {
 // A proposed stack is only used if it passes the rules, so nothing here relies on how it was found.
 fn step_for(set: LiftSet, goal: Goal, proposed: Stack, on_bar: Stack, workout: Workout) -> Step {
   proved require goal.suits(set, workout.bar, workout.slack_for(set), workout.rack)
+  proved require goal.suits_floor(workout.is_from_floor, workout.rack)
   claim result.set == set and result.change == change_between(on_bar, result.stack)
   claim keeps_rules(result, workout) and follows(result, goal, workout)
 
@@ -444,5 +464,11 @@ fn step_for(set: LiftSet, goal: Goal, proposed: Stack, on_bar: Stack, workout: W
   }
 
   prove is_real(step, workout)
+  prove follows(step, goal, workout)
+  spec load = true_load(if set.kind == :work { goal.plain } else { stack })
+  prove if step.sits_low(workout) and not goal.is_pinned {
+    workout.rack.lacks_full_size(load, load)
+  }
+
   step
 }

@@ -1,6 +1,6 @@
 // The plates that someone owns.
-import ./stack { copies, heaviest_first }
-import ./weight { Unit, Weight }
+import ./stack { Stack, copies, has_full_size, heaviest_first, true_load }
+import ./weight { Mass, Unit, Weight }
 
 // These limits are far beyond a garage's, and keep the list of possible loads short enough to make.
 pub const max_plates = 120
@@ -23,6 +23,13 @@ pub fn Rack.can_load(self, stack: [Weight]) -> Bool {
   claim result == every size: Weight { 2 * copies(stack, size) <= copies(@plates, size) }
 
   stack.all(size => 2 * copies(stack, size) <= @owned(size))
+}
+
+// No stack with a full-size plate has a load from `low` to `high`.
+pub spec fn Rack.lacks_full_size(self, low: Mass, high: Mass) -> Bool {
+  every stack: Stack {
+    if @can_load(stack) and has_full_size(stack) { not low <= true_load(stack) <= high }
+  }
 }
 
 pub fn Rack.add(edit self, size: Weight, count: Size) {
@@ -58,6 +65,10 @@ pub fn Rack.sizes(self) -> List<Weight> {
 // One plate for each pair that's marked in this unit, heaviest first.
 pub fn Rack.pairs(self, unit: Unit) -> List<Weight> {
   claim result.size <= @plates.size
+  claim every later in 0..result.size {
+    every earlier in 0..later { result[earlier].mass() >= result[later].mass() }
+  }
+
   claim every size: Weight {
     copies(result, size) == if size.unit == unit { @owned(size) / 2 } else { 0 }
   }

@@ -33,6 +33,28 @@ proof fn order_follows(steps: [Step], goals: [Goal], workout: Workout) {
   claim keeps_order(steps, workout)
 }
 
+// The warm-up at `at` is offered all of its leeway, but for loads that are as heavy as its work
+// set.
+spec fn keeps_leeway(goal: Goal, at: Int, goals: [Goal], workout: Workout) -> Bool {
+  set = workout.sets[at]
+  set.kind == :work or goal.is_pinned or goal.needs_rounding(set.rounding) or every other: Stack {
+    load = true_load(other)
+    if workout.rack.can_load(other) and (load - goal.ideal).abs() <= workout.slack_for(set) {
+      goal.low <= load <= goal.high
+        or (heavier_work_set(workout.sets, at) is some(later)
+          and load >= true_load(goals[later].plain))
+    }
+  }
+}
+
+proof fn reach_follows(steps: [Step], goals: [Goal], workout: Workout) {
+  require steps.map(step => step.set) == workout.sets and goals.size == steps.size
+  require every at, step in steps { follows(step, goals[at], workout) }
+  require every at, goal in goals { keeps_leeway(goal, at, goals, workout) }
+
+  claim warm_ups_reach_full_size(steps, workout)
+}
+
 // `alone` has each set's goal as it would be without the others.
 fn narrowed(alone: [Goal], workout: Workout, loads: Loads) -> List<Goal> {
   proved require loads.rack == workout.rack and all_suit(alone, workout)
@@ -42,6 +64,7 @@ fn narrowed(alone: [Goal], workout: Workout, loads: Loads) -> List<Goal> {
 
   claim all_suit(result, workout) and are_in_order(result, workout)
   claim every at, goal in result { goal.full_size == alone[at].full_size }
+  claim every at, goal in result { keeps_leeway(goal, at, result, workout) }
 
   held = List.filled_by(alone.size, at => under_work_set(at, alone, workout, loads))
   List.filled_by(held.size, at => in_its_place(at, held, workout))
@@ -59,7 +82,7 @@ fn under_work_set(at: Int, alone: [Goal], workout: Workout, loads: Loads) -> Goa
   proved require alone[at].is_unhindered(set, slack, workout.rack)
   claim result.suits(set, workout.bar, slack, workout.rack)
   claim set.kind == :warm_up or result == alone[at]
-  claim result.full_size == alone[at].full_size
+  claim result.full_size == alone[at].full_size and keeps_leeway(result, at, alone, workout)
   claim every later, work in alone {
     if leads_up_to(workout.sets, at, later) {
       result.is_under(true_load(work.plain), set, slack, workout.rack)

@@ -287,6 +287,28 @@ spec fn keeps_order(steps: [Step], workout: Workout) -> Bool {
   }
 }
 
+// A warm-up whose load is left to the plan sits low only if each full-size stack in its leeway is
+// too heavy for the work set that it leads up to.
+spec fn warm_ups_reach_full_size(steps: [Step], workout: Workout) -> Bool {
+  every at, step in steps {
+    if step.set.kind == :warm_up
+        and step.sits_low(workout)
+        and not step.is_pinned
+        and not has_chosen_load(step) {
+      every other: Stack {
+        total = workout.bar.true_total(other)
+        if workout.rack.can_load(other)
+            and has_full_size(other)
+            and is_in_leeway(total, step.set, workout) {
+          any later, work in steps {
+            leads_up_to(workout.sets, at, later) and total >= plain_load(work)
+          }
+        }
+      }
+    }
+  }
+}
+
 spec fn plates_on(step: Step) -> Int { step.change.put_on.size }
 spec fn plates_off(step: Step) -> Int { step.change.take_off.size }
 
@@ -314,7 +336,7 @@ pub fn make_plan(workout: Workout, loads: Loads) -> Plan {
   require are_for(loads, workout)
   claim result.steps.map(step => step.set) == workout.sets
   claim every step in result.steps { keeps_rules(step, workout) }
-  claim keeps_order(result.steps, workout)
+  claim keeps_order(result.steps, workout) and warm_ups_reach_full_size(result.steps, workout)
   claim has_true_instructions(result)
 
   // Leeway never changes which of a lifter's two work sets is the heavier, or makes them equal.
@@ -363,7 +385,7 @@ fn search_plan(strict: [Stack], workout: Workout, loads: Loads) -> Plan {
   proved require are_for(loads, workout)
   claim result.steps.map(step => step.set) == workout.sets
   claim every step in result.steps { keeps_rules(step, workout) }
-  claim keeps_order(result.steps, workout)
+  claim keeps_order(result.steps, workout) and warm_ups_reach_full_size(result.steps, workout)
   claim has_true_instructions(result) and result.saved_by_straying == 0
 
   alone = workout.sets.map(set => goal_for(set, workout.bar, workout.slack_for(set), loads))
@@ -371,6 +393,7 @@ fn search_plan(strict: [Stack], workout: Workout, loads: Loads) -> Plan {
   goals = if workout.is_from_floor { ordered.map(goal => goal.from_floor(loads)) } else { ordered }
   plan = plan_from(search.propose_within(strict, goals, workout.rack), goals, alone, workout)
   proof order_follows(plan.steps, goals, workout)
+  proof reach_follows(plan.steps, goals, workout)
   plan
 }
 
@@ -436,11 +459,14 @@ spec fn follows(step: Step, goal: Goal, workout: Workout) -> Bool {
     and if step.set.kind == :work {
       plain_load(step) == bare + true_load(goal.plain)
     } else {
-      every limit: Mass {
-        if goal.is_under(limit, step.set, workout.slack_for(step.set), workout.rack) {
-          stays_under(step, bare + limit, workout)
+      (if step.sits_low(workout) and not step.is_pinned {
+        workout.rack.lacks_full_size(goal.low, goal.high)
+      })
+        and every limit: Mass {
+          if goal.is_under(limit, step.set, workout.slack_for(step.set), workout.rack) {
+            stays_under(step, bare + limit, workout)
+          }
         }
-      }
     }
 }
 

@@ -145,6 +145,8 @@ fn mixes_around(pound_loads: [Mass], kilo_loads: [Mass], limit: Mass) -> (Mix?, 
   for at, pounds in pound_loads {
     // Each is the best among the pound loads that have been tried.
     invariant is_best_within(within, pound_loads[..at], kilo_loads, limit)
+
+    // The same goes for the other side of the limit.
     invariant is_best_over(over, pound_loads[..at], kilo_loads, limit)
 
     (below, above) = neighbors(kilo_loads, limit - pounds)

@@ -46,6 +46,8 @@ These are proved of every plan that's made. The claims are in [plan.stet](site/s
 - A set's *plain load* is its pin if that holds, else the load that you picked, else its closest. A work set that strays is strictly nearer to its own plain load than to that of any work set of the same lifter's with another target. If that one is pinned, it only has to stay on the same side of it. If their plain loads are equal, it doesn't stray. So leeway never changes which of the two is the heavier, and never makes them equal.
 - A warm-up's work set is the same lifter's next one. If that has a heavier target, the leeway covers only loads that are lighter than the work set's plain load. The warm-up has one of those, or its closest load if there are none, unless you pinned it or picked its load. The work set goes under its plain load only to one that's heavier than any which those warm-ups may get. So leeway never takes a warm-up up to or past the load that its work set gets.
 - Letting work sets stray never makes a plan take more changes than a setting of 0 does, even when there are too many stacks to try them all, and the saving that's counted is the difference. This is checked on every plan: both are made, and if the one with leeway were longer, the other would be used.
+- A set counts as sitting low just when you're lifting from the floor and all of its plates are under 44 lb. That the page says so is only tested.
+- From the floor, an unpinned set sits low only if no stack with a full-size plate makes its weight, or for a work set, its plain load. A warm-up whose load you haven't picked also uses its leeway to get one, short of its work set's plain load. This holds even when there are too many stacks to try them all. That a work set uses its leeway to get one is only tested.
 - Each set's instructions turn the stack before it in that plan into its own, taking plates only from the outside, and the last ones clear the bar.
 - The count of changes is the number of plates in those instructions.
 
@@ -69,7 +71,8 @@ The compiler also checks that the page saves only through the three functions th
 
 These are only tested:
 
-- **The plan has the fewest changes,** and ties go as the next section says, which includes a midway set that's within its leeway. So it's only tested that a set is offered all of the loads that the rules allow it. [best_plan.tests](site/src/rules/best_plan.tests) compares whole plans with trying every order of every stack, on generated workouts of up to seven pairs and eight sets. A large collection can have too many stacks to search, and the page then says that a shorter plan may exist.
+- **The plan has the fewest changes,** and ties go as the choices below say, which includes a midway set that's within its leeway. So it's only tested that a set is offered all of the loads that the rules allow it. [best_plan.tests](site/src/rules/best_plan.tests) compares whole plans with trying every order of every stack, on generated workouts of up to seven pairs and eight sets. A large collection can have too many stacks to search, and the page then says that a shorter plan may exist.
+- Which work sets stray to a full-size plate, and which give way, and that the switch has no effect on the plan while it's off. Both are by the same comparison.
 - That planning finishes without a panic.
 - The changes that planning saved, the overview's wording, the timeline, and reading and rounding numbers.
 - Everything that's drawn, and that each control makes the edit that it should. That includes the timeline's fit on a screen and on paper, and the lifting screen's in windows down to 320 by 568 and 480 by 320. Colors are only checked by eye.
@@ -82,8 +85,9 @@ The switch is for the whole workout, and is off at first. With it off, it has no
 
 - With it on, a set has a full-size plate, anywhere in its stack, if any load that the rules above allow it can be made with one. So a set may use its leeway to get one, but keeps its pin or its chosen load, and an Exact set doesn't stray.
 - Of the plans that do so, it takes the one with the fewest changes, and ties go as ever.
-- There's one exception, since the work sets' leeway never costs a change. A work set that can only get the plate by straying goes without if the plan would then be longer than with a setting of 0. Earlier sets come first, and each gets its plate if that fits.
-- A set says that the bar sits low just when the switch is on and it has no full-size plate.
+- There's one exception, since the work sets' leeway never costs a change. A work set that can only get the plate by straying goes without if the plan would then be longer than with a setting of 0. Earlier sets come first, and each gets its plate if that fits. When there are too many stacks to try, one may go without though it would have fit.
+- A set says that the bar sits low just when the switch is on and it has no full-size plate, even if it's pinned or is the bare bar.
+- The overview names full-size plates as an exception to "no plan has fewer changes". What the work sets' leeway saves is counted with the switch on for both plans. "Saved by planning" compares with the same closest loads as ever, which needn't have full-size plates.
 
 ## Choices where the brief is silent
 
@@ -104,10 +108,10 @@ The switch is for the whole workout, and is off at first. With it off, it has no
 - The workout is saved in Stet's `:unsent` area, which outlasts a crash. Until there's one there, a workout in plain local storage stands in, and that's never changed.
 - If two tabs save within a few milliseconds of each other, or while one is busy planning, one edit may be lost, since browsers don't lock this storage.
 
-On the machine that built it, 14 pairs of plates took under 60 ms to plan, and 25 pairs up to a third of a second. With 60 different odd sizes and 60 sets, the page pauses for about five seconds. When work sets may stray it plans twice, which takes up to about three times as long.
+On the machine that built it, 14 pairs of plates took under 60 ms to plan, and 25 pairs up to a third of a second. With 60 different odd sizes and 60 sets, the page pauses for about five seconds. When work sets may stray it plans twice, which takes up to about three times as long. Lifting from the floor adds little, except on a rack of very many odd sizes, where it can double the time. If work sets have to give up full-size plates, it plans once more for each, and 60 such sets took about four times as long as with the switch off.
 
 ## The code
 
 site/src/rules has the rules, with no vars or views, [narrowing.stet](site/src/rules/narrowing.stet) works out which loads each set may have beside the others, and [search.stet](site/src/rules/search.stet) explains the search. state.stet has the saved workout, and views/ has the page's parts, each with its styles and tests.
 
-It uses Stet's look, icons, sortable, undo, dialog, menus, toasts, tooltips and shortcuts. It leaves out extra/data_table, since sets are dragged into order and the plates are a short list of steppers, with no columns to sort or filter. It leaves out tabs so that the plan stays in view while the plates are edited. Exact is a button with a switch's role and not the look's checkbox, which could slide from under a click that came straight after typing.
+It uses Stet's look, icons, sortable, undo, dialog, menus, toasts, tooltips and shortcuts. It leaves out extra/data_table, since sets are dragged into order and the plates are a short list of steppers, with no columns to sort or filter. It leaves out tabs so that the plan stays in view while the plates are edited. Exact and Lifting from the floor are buttons with a switch's role, and not the look's checkbox, which could slide from under a click that came straight after typing.

@@ -76,7 +76,7 @@ test "Exact takes a work set's leeway away, until it's undone or the set is a wa
   expect totals(tab) == ["225 lb"] and not tab.is_checked("Exact, for set 1")
   tab.click(role(:button, "Redo"))
   tab.type("Kind of set 1", "Warm-up")
-  expect totals(tab) == ["225 lb"] and tab.count(role(:switch)) == 0
+  expect totals(tab) == ["225 lb"] and tab.texts(role(:switch)) == ["Lifting from the floor"]
   tab.type("Kind of set 1", "Work set")
   expect totals(tab) == ["220 lb"] and tab.is_checked("Exact, for set 1")
 }

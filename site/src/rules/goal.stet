@@ -42,15 +42,14 @@ pub fn Goal.is_met_by(self, stack: [Weight]) -> Bool {
     == if @is_pinned {
       stack == @plain
     } else {
-      @low <= true_load(stack) <= @high and @is_tall_enough(stack)
+      is_excused = @full_size is none
+        or (@kind == :work and @full_size is some(tall) and true_load(tall) != true_load(@plain))
+      @low <= true_load(stack) <= @high and (has_full_size(stack) or is_excused)
     }
 
   if @is_pinned { return stack == @plain }
-  @low <= load_of(stack) <= @high and @is_tall_enough(stack)
-}
-
-fn Goal.is_tall_enough(self, stack: [Weight]) -> Bool {
-  @full_size is none or has_full_size(stack) or @strays_for_full_size()
+  @low <= load_of(stack) <= @high
+    and (@full_size is none or has_full_size(stack) or @strays_for_full_size())
 }
 
 // All that a plan relies on in a set's goal.

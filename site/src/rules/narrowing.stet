@@ -40,9 +40,9 @@ spec fn keeps_leeway(goal: Goal, at: Int, goals: [Goal], workout: Workout) -> Bo
   set.kind == :work or goal.is_pinned or goal.needs_rounding(set.rounding) or every other: Stack {
     load = true_load(other)
     if workout.rack.can_load(other) and (load - goal.ideal).abs() <= workout.slack_for(set) {
-      goal.low <= load <= goal.high
-        or (heavier_work_set(workout.sets, at) is some(later)
-          and load >= true_load(goals[later].plain))
+      goal.low <= load <= goal.high or any later, work in goals {
+        leads_up_to(workout.sets, at, later) and load >= true_load(work.plain)
+      }
     }
   }
 }

@@ -11,7 +11,7 @@ It's written in Stet, whose pages are experimental, and has been tried only in C
 
 ## A question for the owner
 
-Lifting from the floor asks for a full-size plate even if that takes more changes, but letting work sets stray must never take more changes than a setting of 0. The two clash when a work set can only get its plate by straying, as with 95, 115 and 95 lb and 20 lb of leeway: a 45 for the second set makes 6 changes of 4. The older rule is kept, so that set sits low, and the overview says why. Should the plate come first?
+Lifting from the floor asks for a full-size plate even if that takes more changes, but letting work sets stray must never take more changes than a setting of 0. The two clash when a work set can only get its plate by straying, as with 95, 115 and 95 lb and 20 lb of leeway: a 45 for the second set would take 6 changes in place of 4. The older rule is kept, so that set sits low, and the overview says why. Should the plate come first?
 
 ## Limits
 

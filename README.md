@@ -33,25 +33,46 @@ Undo (Ctrl+Z) takes back up to 1000 edits, until the page is reloaded, or anothe
 
 ## The rules
 
-These are proved of every plan that's made. The claims are in [plan.stet](site/src/rules/plan.stet).
+These are proved of every plan that's made. That the page shows the plan as it is, with its weights and notices, is only tested. The claims are in [plan.stet](site/src/rules/plan.stet).
+
+A set's *leeway* is how far you let it stray from its target. An Exact work set has none. Its *plain load* is its pinned weight, or else the load that you picked for it, or else the closest load to its target.
+
+**Plates and weights**
 
 - No set uses more plates than you own, counting both ends.
-- A set's weight is the bar, both collars and the plates on both ends. A pound is exactly 0.45359237 kg, and nothing is rounded until it's shown.
-- A target is flagged just when no stack of your plates makes it. The loads that are named below and above it can be made, and none is nearer. One is left out only if that side has none.
-- A pinned stack is kept, plate for plate, for as long as you have its plates.
-- A pin that holds gets a warning, unless its load is the target, one of the two that the flag names, or within the set's whole leeway. Pinning the stack that the plan gave a set never raises it.
-- A work set that's off its target has a note, a flag or a warning. If it's outside its leeway, it has a warning or a loud flag. A flag is quiet just when the load is within the leeway, and the note is only for a set that has neither of the others. That the page draws them is only tested.
-- If you pick the load below or above a flagged target, an unpinned set gets it. If that side has no load, it gets the closest that there is.
-- Any other set gets a load within its leeway, or else the closest that your plates allow, which is the lighter if it's midway between two. An Exact work set has no leeway, and the switch does nothing to a warm-up.
-- A set's *plain load* is its pin if that holds, else the load that you picked, else its closest. A work set that strays is strictly nearer to its own plain load than to that of any work set of the same lifter's with another target. If that one is pinned, it only has to stay on the same side of it. If their plain loads are equal, it doesn't stray. So leeway never changes which of the two is the heavier, and never makes them equal.
-- A warm-up's work set is the same lifter's next one. If that has a heavier target, the leeway covers only loads that are lighter than the work set's plain load. The warm-up has one of those, or its closest load if there are none, unless you pinned it or picked its load. The work set goes under its plain load only to one that's heavier than any which those warm-ups may get. So leeway never takes a warm-up up to or past the load that its work set gets.
-- Letting work sets stray never makes a plan take more changes than a setting of 0 does, even when there are too many stacks to try them all, and the saving that's counted is the difference. This is checked on every plan: both are made, and if the one with leeway were longer, the other would be used.
-- A set counts as sitting low just when you're lifting from the floor and all of its plates are under 44 lb. That the page says so is only tested.
-- From the floor, an unpinned set sits low only if no stack with a full-size plate makes its weight, or for a work set, its plain load. A warm-up whose load you haven't picked also uses its leeway to get one, short of its work set's plain load. This holds even when there are too many stacks to try them all. That a work set uses its leeway to get one is only tested.
-- Each set's instructions turn the stack before it in that plan into its own, taking plates only from the outside, and the last ones clear the bar.
+- A set's weight is the bar, both collars and the plates on both ends. A pound is exactly 0.45359237 kg, and no weight is rounded until it's shown.
+- In the list, each set's instructions turn the stack before it into its own, taking plates only from the outside. The last ones clear the bar.
 - The count of changes is the number of plates in those instructions.
 
-The search itself isn't proved. Each stack that it proposes is checked whenever a plan is made. One that failed would be replaced by a stack that's proved to keep the rules, and it's proved that such a plan isn't called the best.
+**Which load a set gets**
+
+- A pinned stack is kept, plate for plate, for as long as you have its plates.
+- If you pick the load below or above a flagged target, an unpinned set gets it. If that side has no load, it gets the closest that there is.
+- Any other set gets a load within its leeway, or else the closest that your plates allow. If two are equally close, the lighter counts as the closest.
+- Letting work sets stray never takes more changes than a setting of 0, even when there are too many stacks to try them all. The saving that's counted is the difference. This is checked on every plan: both are made, and if the one with leeway were longer, the other would be used.
+
+**Flags, warnings and notes**
+
+- A target is flagged just when no stack of your plates makes it. The flag names the nearest loads below and above that can be made, and leaves one out only if that side has none. It's quiet just when the set's load is within its leeway.
+- A pinned set gets a warning unless its load is within its leeway, or is one of the two that its flag names. Pinning the stack that the plan gave a set never raises the warning.
+- A work set that's off its target gets a note, unless it has a flag or a warning. If it's outside its leeway, it always has a warning or a loud flag.
+
+**Keeping a lifter's sets in order**
+
+- Of a lifter's two work sets with different targets, leeway never changes which is the heavier, and never makes them equal. Each stays nearer to its own plain load than to the other's. If the other is pinned, it only has to stay on the same side of it. If their plain loads are equal, neither strays.
+- A warm-up's work set is the same lifter's next one. If that has a heavier target, leeway never takes the warm-up up to or past the load that the work set gets:
+  - Unless you pinned it or picked its load, the warm-up gets a load in its leeway that's lighter than the work set's plain load. If there's none, it gets its closest, which can be as heavy as the work set, or heavier.
+  - The work set strays under its plain load only to a load that's heavier than any which those warm-ups may get.
+
+No other sets are kept in order. Work sets with the same target may get different loads, and a warm-up may be heavier than the next warm-up, or than a work set whose target is no higher than its own.
+
+**With Lifting from the floor on**
+
+- A set counts as sitting low just when all of its plates are under 44 lb. With the switch off, none does.
+- An unpinned work set gets a full-size plate if its plain load can be made with one. That it uses its leeway to get one is only tested, and [has an exception](#a-question-for-the-owner).
+- An unpinned warm-up gets a full-size plate if its weight can be made with one. Unless you picked its load, it also uses its leeway to get one, as far as the order above allows.
+
+The search for the fewest changes isn't proved. Instead, each stack that it proposes is checked whenever a plan is made, and one that failed would be replaced by a stack that's proved to keep the rules. So the rules above hold even when there are too many stacks to try them all.
 
 These are proved of the workout, in [workout.stet](site/src/rules/workout.stet), [editing.stet](site/src/rules/editing.stet), [order.stet](site/src/rules/order.stet) and [rack.stet](site/src/rules/rack.stet).
 
@@ -59,7 +80,7 @@ These are proved of the workout, in [workout.stet](site/src/rules/workout.stet),
 - Adding, repeating, removing or moving a set does just that. Those, and changing a set, leave the other sets and the gear as they were.
 - Changing a set's target drops its pin and its choice of load, and keeps the rest of it.
 - Share the bar keeps each lifter's sets in their order. How it weaves the two together is only tested.
-- The targets of the warm-ups that a work set brings rise, from no less than the bar and collars to less than the work set's. How many there are, and their percentages, are only tested.
+- The warm-ups that a work set brings have rising targets, from no less than the bar and collars to less than the work set's target. How many there are, and their percentages, are only tested.
 - Adding or removing plates changes the count of that size alone.
 - The text that a workout is saved as reads back as the same workout.
 
@@ -72,9 +93,9 @@ The compiler also checks that the page saves only through the three functions th
 These are only tested:
 
 - **The plan has the fewest changes,** and ties go as the choices below say, which includes a midway set that's within its leeway. So it's only tested that a set is offered all of the loads that the rules allow it. [best_plan.tests](site/src/rules/best_plan.tests) compares whole plans with trying every order of every stack, on generated workouts of up to seven pairs and eight sets. A large collection can have too many stacks to search, and the page then says that a shorter plan may exist.
-- Which work sets stray to a full-size plate, and which give way, and that the switch has no effect on the plan while it's off. Both are by the same comparison.
+- Which work sets stray to a full-size plate, and which give way, and that Lifting from the floor has no effect on the plan while it's off. Both are by the same comparison.
 - That planning finishes without a panic.
-- The changes that planning saved, the overview's wording, the timeline, and reading and rounding numbers.
+- The changes that planning saved, the overview's wording and when it calls a plan the shortest, the timeline, and reading and rounding numbers.
 - Everything that's drawn, and that each control makes the edit that it should. That includes the timeline's fit on a screen and on paper, and the lifting screen's in windows down to 320 by 568 and 480 by 320. Colors are only checked by eye.
 - That the instructions while lifting fit what's on the bar, through edits and skips.
 - That the browser keeps a save, through a crash too, and that Undo and Redo bring back the right workout, with two tabs as well.
@@ -97,7 +118,7 @@ The switch is for the whole workout, and is off at first. With it off, it has no
 - Holding a warm-up under its work set can take more changes than the closest loads would. The overview then shows no saving. If that rule, or one that keeps work sets in order, has narrowed any leeway, it's named as an exception to "no plan has fewer changes". So are Exact sets, unless the setting is 0.
 - The overview says how many changes the work sets' leeway saves against 0, if any. "Saved by planning" still compares with the closest loads, so the two aren't to be added up.
 - The work sets' leeway starts in pounds. A set whose chosen side has no load doesn't stray from its closest.
-- The Exact switch keeps a set's pin and its choice of load, is copied by Repeat, and outlasts a change of target. It's hidden while the set is a warm-up, and remembered. The lifting screen says "Exact" in place of "Work set", so that the line doesn't grow.
+- The Exact switch keeps a set's pin and its choice of load, is copied by Repeat, and outlasts a change of target. It does nothing to a warm-up, so it's hidden there, and remembered. The lifting screen says "Exact" in place of "Work set", so that the line doesn't grow.
 - A warm-up that can't be made exactly is flagged too, but quietly if it's within its leeway.
 - A pin's warning is in the list and on the lifting screen, with a button that unpins the set. It goes by the whole leeway, so a set that's pinned at another's weight, within that, has no warning.
 - Changing a set's target drops its pin and its choice of load, and choosing a load drops its pin. A pin whose plates have gone gives way, with a notice, and holds again if they come back.

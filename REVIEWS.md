@@ -1,5 +1,40 @@
 # Reviews
 
+## 2027-01-08, a second look
+
+I looked where the review below didn't, and use the same bar and leeways. I found no wrong plan, lost save or panic, but one wrong figure in the overview and two small bugs in the layout. That review's bug is still there, and its questions are still open.
+
+### What I tried
+
+All of it was on the released page, in Chromium. Touch and high contrast were emulated.
+
+- Ties and larger racks: 1,351 workouts of 4 to 20 pairs and up to 30 sets, against a separate search of every choice of plates. Each plan that was called the shortest was so, and broke its ties as README.md says. Of the 33 whose search was cut short, one had a shorter plan, with 96 changes in place of 102.
+- The overview's two savings on 150 workouts, and Share the bar's counts on 50. Only "saved by planning" was ever wrong.
+- 725 random actions on the real controls, in runs that were then undone, redone and reloaded. Nothing on the page was stale.
+- The stack editor, dragging by touch and by keyboard, Escape and Ctrl+Z during a drag, and moving or removing sets while lifting.
+- A printed PDF, dark mode, high contrast, blocked storage, and the browser's Back button after another tab's edit.
+
+### Bugs
+
+1. **"Saved by planning" can count changes that planning didn't save.** The plan itself is right.
+   - Input: two pairs of 25 lb and one each of 45 and 5 lb, with work sets of 135 and 145 lb.
+   - Right answer: no saving. Loading the heaviest plate first gives 45, and then 45 and 5 lb. That's the page's own plan, with 4 changes.
+   - What it did: it says "2 saved by planning", and "Giving each set its closest load, heaviest plate first, would take 6." Taking away a pair of 25s, which neither set needs, makes the saving vanish. The figure was off in 9 of the 150 workouts, from 2 too low to 8 too high.
+2. **In high contrast, the units are cut off.**
+   - Input: any workout, with the system's high contrast on (`forced-colors: active`), in a window of 1280 by 900.
+   - Right answer: each unit's menu reads "lb", "kg" or "%", since a target means nothing without it.
+   - What it did: they show just "l", "k" or half of the "%". In a warm-up's row, "Partner" is cut to "P…".
+3. **On a narrow phone, Undo covers part of the title.** The buttons still work, and the amount will depend on the phone's fonts.
+   - Input: the example, on a touch screen of 320 by 568.
+   - Right answer: the title and the buttons don't overlap.
+   - What it did: Undo lies over the last 29 pixels of "Sequence". Once the main button says "Resume set 2" it's 52 pixels, and 12 on a screen that's 360 wide.
+
+### For the owner to decide
+
+1. **Should Resume pass over sets that haven't been lifted?** It follows the set that was showing, wherever that's moved. Enter your 135, 185, 225 and 275 lb, and then the partner's 65, 85 and 95 lb. Lift as far as set 4, close the screen, and pick Share the bar's "Take turns". Resume opens set 7 of 7 with every set marked as reached, and then says "That's the workout", though the partner hasn't lifted. Dragging the current set to the end, to put it off, skips the rest in the same way.
+2. **Should skipping a set by removing it lose the place?** Stop at set 4 of 6 and remove that set. The button goes back to "Start lifting", and Undo brings back the set but not the place. README.md's limits name only a reload as forgetting it.
+3. **Should the stack editor keep its weight in view on a phone?** At 375 by 667, the example's set 7 opens scrolled to the bottom, with the total and the target out of sight. So a stack is built and pinned without seeing what it weighs, unless you scroll up.
+
 ## 2027-01-08, after "Lifting from the floor"
 
 I found no wrong plan, lost save or panic, and one small bug in the layout. Unless a case says otherwise, it has a 45 lb bar, no collars, 5% leeway for warm-ups and 0 for work sets.

@@ -1,9 +1,11 @@
 // Which sets are done, and so which one the lifting screen shows.
-import test_tabs { BrowserTab, css }
+import random { Rng }
+import test_tabs { BrowserTab, css, open_tab, role }
 import ../garage { open_workout, work }
 import ../rules/model { rack_of_pairs, workout_of }
 import ../rules/weight { Amount, lb }
 import ../rules/workout { LiftSet }
+import ./follower { Follower }
 
 with test_tabs
 
@@ -99,4 +101,128 @@ test "going to a set by its mark counts just the sets before it as done" {
   tab.click("Skip to set 2")
   tab.click("Next set")
   expect showing(tab) == "3: 185 lb"
+}
+
+// A plain account of the list, from README.md. No two rows ever have the same `tag`.
+data Row { tag: Int, pounds: Int }
+type Tally { rows: List<Row>, done: Set<Int> = Set() }
+
+fn Tally.at(self) -> Int {
+  @rows.find_where(row => not @done.has(row.tag)) else @rows.size
+}
+
+fn Tally.go_to(edit self, at: Int) { @done = Set.of(@rows[..at].map(row => row.tag)) }
+
+// Makes an edit both on the page and in `rows`. A new row gets this `tag`.
+fn edit_list(edit rng: Rng, tab: BrowserTab, edit rows: List<Row>, tag: Int) {
+  (at, to) = (rng.below(rows.size), rng.below(rows.size))
+  pounds = 95 + 20 * rng.below(4)
+  before = copy rows
+  match rng.below(6) {
+    0 => {
+      tab.type("Weight", "{pounds}")
+      tab.click("Add")
+      rows.push(Row { tag, pounds })
+    }
+    1 => {
+      tab.click("Repeat set {at + 1}")
+      rows.insert(at + 1, Row { ..rows[at], tag })
+    }
+    2 => if rows.size > 1 {
+      tab.click("Remove set {at + 1}")
+      _ = rows.remove(at)
+    }
+    3 => {
+      tab.type("Target of set {at + 1}", "{pounds}")
+      tab.press("enter")
+      rows[at].pounds = pounds
+    }
+    else => {
+      move_set(tab, at + 1, to + 1)
+      row = rows.remove(at)
+      rows.insert(to, row)
+    }
+  }
+
+  if rows != before and rng.below(4) == 0 {
+    tab.click(role(:button, "Undo"))
+    rows = before
+  }
+}
+
+fn expect_screen(tab: BrowserTab, tally: Tally) {
+  at = tally.at()
+  expect showing(tab)
+    == if tally.rows.get(at) is some(row) {
+      "{at + 1}: {row.pounds} lb"
+    } else {
+      "That's the workout"
+    }
+
+  numbers = List.filled_by(tally.rows.size, it => it + 1)
+  expect lit_marks(tab)
+    == numbers.filter(it => it == at + 1 or tally.done.has(tally.rows[it - 1].tag))
+}
+
+test "however the list is edited, the screen has the first set that they haven't gone past" {
+  set_time_limit(300s)
+  var rng = random.new(each(0..6))  // There are few sessions, since each takes seconds.
+  var tally = Tally { rows: List.filled_by(4, tag => Row { tag, pounds: 95 + 20 * tag }) }
+  tab = open_lifts(tally.rows.map(row => work(Amount(row.pounds))))
+  var lifter = Follower { tab }
+  tab.click("Start lifting")
+  for turn in 2..26 {
+    at = tally.at()
+    expect_screen(tab, tally)
+    lifter.arrive_at(tally.rows.get(at)?.tag else -1)
+    action = rng.below(10)
+    if action >= 6 or at == tally.rows.size or rng.below(2) == 0 { lifter.load_bar() }
+    match action {
+      0 => {
+        tab.press("left")
+        if at > 0 { tally.go_to(at - 1) }
+      }
+      1 => {
+        to = rng.below(tally.rows.size)
+        tab.click("Skip to set {to + 1}")
+        tally.go_to(to)
+      }
+      2..=5 => {
+        tab.click("Close")
+        if at == tally.rows.size { tally.go_to(0) }
+        for count in 0..=rng.below(2) {
+          edit_list(edit rng, tab, edit tally.rows, 2 * turn + count)
+        }
+
+        tab.click(css(".page > header > .primary"))
+      }
+      else => {
+        tab.click(css(".session .primary"))
+        if tally.rows.get(at) is some(row) {
+          tally.done.add(row.tag)
+        } else {
+          tally.go_to(0)
+          tab.click("Start lifting")
+        }
+      }
+    }
+  }
+}
+
+// A tab that's frozen in the background gets another's edits all at once.
+test "a set that takes the place of a done one isn't done, even if this tab missed the removal" {
+  tab = open_lifts([work(95), work(135)])
+  tab.click("Start lifting")
+  tab.click("Next set")
+  tab.click("Close")
+  tab.click("Repeat set 1")
+  tab.click("Resume set 2")
+  tab.click("Next set")
+
+  other = open_tab("/", browser: "other")
+  other.store(:unsent, "workout", tab.stored(:unsent, "workout"))
+  other.click("Remove set 2")
+  other.click("Repeat set 1")
+  tab.store(:unsent, "workout", other.stored(:unsent, "workout"))
+  expect lift_the_rest(tab) == ["2: 95 lb", "3: 135 lb"]
 }

@@ -4,6 +4,7 @@ import ../garage { open_garage, open_sets, open_workout, warm_up, work }
 import ../rules/example
 import ../rules/weight { kg, lb }
 import ../rules/workout { Leeway, LiftSet }
+import ./follower { Follower }
 
 with test_tabs
 
@@ -106,37 +107,10 @@ test "nor does an edit that's made while resting after a set" {
   expect shown(tab)[1] == "Off 45 lb 35 lb"
 }
 
-// Someone who does just what the screen says. `bar` is what he has on each end, and `has_loaded` is
-// whether he has followed this screen yet.
-type Follower { tab: BrowserTab, bar: List<Text> = [], at: Int = 0, has_loaded: Bool = false }
-
-fn Follower.load_bar(edit self) {
-  drawn = @tab.texts(css(".stage .end-right .plate"))
-  if @has_loaded and @bar == drawn { return }
-
-  if @tab.texts(css(".stage .instructions")) == ["Take off any plates"] { @bar.clear() }
-  for at, verb in @tab.texts(css(".stage .handful b")) {
-    plates = @tab.texts(css(".stage .handful:nth-child({at + 1}) .plate-tag"))
-    match verb {
-      "Off" => for plate in plates { expect @bar.pop() == plate }
-      "On" => @bar += plates
-      "From the inside out" => @bar = plates
-      else => panic("he doesn't know what {verb} means")
-    }
-  }
-
-  expect @bar == drawn
-  @has_loaded = true
-}
-
-fn Follower.arrive_at(edit self, at: Int) {
-  if at != @at { (@at, @has_loaded) = (at, false) }
-}
-
 // There are four sets, and then a screen for clearing the bar.
-fn Follower.move_on(edit self) {
-  @load_bar()
-  @arrive_at((@at + 1) % 5)
+fn move_on(edit lifter: Follower) {
+  lifter.load_bar()
+  lifter.arrive_at((lifter.at + 1) % 5)
 }
 
 // The garage can make only some of these, and some in two ways.
@@ -173,14 +147,14 @@ test "whatever he edits or skips, a lifter who follows the instructions gets the
         lifter.arrive_at(number - 1)
       }
       2..=3 => {
-        if lifter.at == 4 { lifter.move_on() }  // Closing the last screen ends the workout.
+        if lifter.at == 4 { move_on(edit lifter) }  // Closing the last screen ends the workout.
         stop_to_edit(edit rng, tab, number)
       }
       4..=5 => if tab.count(css(".stage .flag")) > 0 {
         tab.click(css(".stage .choice:nth-child({1 + rng.below(2)})"))
       }
       else => {
-        lifter.move_on()
+        move_on(edit lifter)
         tab.click(css(".session .primary"))
         if lifter.at == 0 { tab.click("Start lifting") }
       }

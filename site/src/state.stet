@@ -56,3 +56,17 @@ pub fn redo_change() {
 pub fn change_set(id: Int, make_change: pure fn(edit LiftSet)) {
   change(it => it.change_set(id, make_change))
 }
+
+// A new set mustn't get the id of one that has gone, or it could count as done. Undo or another tab
+// can hide which ids those were, so a new one is drawn at random.
+fn fresh_id() -> Int { Random.below(1 << 52) }
+
+pub fn add_sets(new_sets: [LiftSet]) {
+  first_id = fresh_id()
+  change(it => it.add_sets(new_sets, first_id: first_id))
+}
+
+pub fn repeat_set(id: Int) {
+  first_id = fresh_id()
+  change(it => it.repeat_set(id, first_id))
+}

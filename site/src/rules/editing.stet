@@ -15,8 +15,9 @@ spec fn differs_only_in_sets(now: Workout, before: Workout) -> Bool {
 
 spec fn differs_only_in_id(a: LiftSet, b: LiftSet) -> Bool { a == LiftSet { ..b, id: a.id } }
 
-// Adds all of `new_sets` at the end, each with an id of its own, or else none of them.
-pub fn Workout.add_sets(edit self, new_sets: [LiftSet]) {
+// Adds all of `new_sets` at the end, each with an id of its own, or else none of them. The ids are
+// the unused ones from `first_id` up.
+pub fn Workout.add_sets(edit self, new_sets: [LiftSet], first_id: Int = 1) {
   spec before = old @sets
   claim fails == (before.size + new_sets.size > 60)
   claim never panics
@@ -30,11 +31,13 @@ pub fn Workout.add_sets(edit self, new_sets: [LiftSet]) {
   }
 
   if @sets.size + new_sets.size > max_sets { fail TooManySets {} }
-  for set in new_sets { @sets.push(LiftSet { ..set, id: unused_id(@sets) }) }
+  for set in new_sets {
+    @sets.push(LiftSet { ..set, id: unused_id(@sets, first_id) })
+  }
 }
 
 // An edit does nothing if no set has its id, as when another tab has just removed that set.
-pub fn Workout.repeat_set(edit self, id: Int) {
+pub fn Workout.repeat_set(edit self, id: Int, first_id: Int) {
   spec before = old @sets
   spec is_there = before.any(set => set.id == id)
   claim fails == (is_there and before.size == 60)
@@ -51,12 +54,11 @@ pub fn Workout.repeat_set(edit self, id: Int) {
 
   at = @sets.find_where(set => set.id == id) else return
   if @sets.size == max_sets { fail TooManySets {} }
-  @sets.insert(at + 1, LiftSet { ..@sets[at], id: unused_id(@sets) })
+  @sets.insert(at + 1, LiftSet { ..@sets[at], id: unused_id(@sets, first_id) })
 }
 
-// This is one more than the highest, unless a save that was written by hand has left no room there.
-fn unused_id(sets: [LiftSet]) -> Int {
-  var id = sets.map(set => set.id).max() else 1
+fn unused_id(sets: [LiftSet], first_id: Int) -> Int {
+  var id = first_id
   while sets.any(set => set.id == id) { id = id.checked_add(1) else 1 }
   id
 }

@@ -12,10 +12,10 @@ test "warm-ups climb by round numbers, between the bar and the work weight" {
 test "new sets get unused ids, and are refused together if there's no room for all" {
   set = LiftSet { id: 7, target: lb(135) }
   var workout = Workout { sets: [set, LiftSet { ..set, id: 2 }] }
-  workout.repeat_set(7)
+  workout.repeat_set(7, 7)
   expect workout.sets.map(it => it.id) == [7, 8, 2]
   expect workout.add_sets(List.filled(58, set)) fails TooManySets {}
   workout.add_sets(List.filled(57, set))
   expect Set.of(workout.sets.map(it => it.id)).size == 60
-  expect workout.repeat_set(7) fails TooManySets {}
+  expect workout.repeat_set(7, 1) fails TooManySets {}
 }

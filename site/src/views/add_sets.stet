@@ -39,7 +39,7 @@ pub view AddSets() {
     }
 
     warm_ups = if @batch == :ramp { warm_ups_for(set, state.workout.bar) } else { List<LiftSet>() }
-    state.change(it => it.add_sets(warm_ups + List.filled(count, set))) catch TooManySets(_) {
+    state.add_sets(warm_ups + List.filled(count, set)) catch TooManySets(_) {
       return "A workout has room for {max_sets} sets."
     }
 

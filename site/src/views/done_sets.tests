@@ -103,6 +103,33 @@ test "going to a set by its mark counts just the sets before it as done" {
   expect showing(tab) == "3: 185 lb"
 }
 
+test "the bar is cleared after the last set that's left, though done ones come after it" {
+  tab = stop_at_fourth(ladder[..4])
+  move_set(tab, 4, 1)
+  tab.click("Resume set 1")
+  tab.click("Clear the bar")
+  tab.click("Done")
+  tab.click("Start lifting")
+  expect lift_the_rest(tab) == ["1: 205 lb", "2: 135 lb", "3: 155 lb", "4: 185 lb"]
+}
+
+test "the workout is over once the last set that's left is removed" {
+  tab = stop_at_fourth(ladder[..4])
+  tab.click("Remove set 4")
+  tab.click("Finish lifting")
+  expect tab.texts(css(".stage :is(h2, .instructions)"))
+    == ["That's the workout", "Take off any plates"]
+  tab.click("Done")
+  expect tab.is_enabled("Start lifting")
+}
+
+test "a reload starts afresh" {
+  tab = stop_at_fourth(ladder)
+  tab.reload()
+  tab.click("Start lifting")
+  expect showing(tab) == "1: 135 lb" and lit_marks(tab) == [1]
+}
+
 // A plain account of the list, from README.md. No two rows ever have the same `tag`.
 data Row { tag: Int, pounds: Int }
 type Tally { rows: List<Row>, done: Set<Int> = Set() }

@@ -2,6 +2,7 @@
 import icons { Icon }
 import widgets/dialog { Dialog }
 import ../rules/plan { Step }
+import ../rules/progress { Progress }
 import ../rules/stack { Stack, change_between }
 import ../state
 import ./barbell { Barbell }
@@ -12,78 +13,82 @@ import ./pin_warning { PinWarning }
 import ./stray_note { StrayNote }
 import ./total { Total }
 
-// A set is known by its id, so that the lifters keep their place if they stop to edit the workout.
+// `start` comes before any screen is shown, and `finish` is the one for clearing the bar.
 type Place = start | set(id: Int) | finish
 
 pub view LiftButton() {
   var is_open = false
-  var place = Place.start
+  var progress = Progress()
   live steps = state.plan.steps
-  live at: Int = match @place {
-    :start => 0
-    :set(id) => @steps.find_where(step => step.set.id == id) else 0
-    :finish => @steps.size
-  }
-
+  live sets = state.workout.sets
+  live at = @progress.position(@sets)
+  live place: Place = if @sets.get(@at) is some(set) { :set(set.id) } else { :finish }
   live stack: Stack = @steps.get(@at)?.stack else Stack()
 
   // An edit plans the finished sets again too, so the plan can't say what's on the bar.
-  // `arrived_with` is what it held as they came to this place, if that's known. Since then they may
-  // have loaded any of the stacks that they've `seen` here.
+  // `arrived_with` is what it held as they came to the place that was last `shown`, if that's
+  // known. Since then they may have loaded any of the stacks that they've `seen` there.
+  var shown = Place.start
   var arrived_with: Stack? = Stack()
   var seen = Set<Stack>()
   live has_changed = @seen.keys().any(other => other != @stack)
+  live has_jumped = @shown != :start and @shown != @place
+  live on_bar: Stack? = if @has_changed or @has_jumped { none } else { @arrived_with }
 
-  task note_stack {
-    run while @is_open and not @seen.has(@stack)
+  task note_screen {
+    run while @is_open and not (@shown == @place and @seen.has(@stack))
 
+    if @shown != @place { arrive(@place, @on_bar) }
     @seen.add(@stack)
   }
 
-  // A removed set's id may be given to a new one, which isn't where they stopped.
-  task forget_removed_set {
-    run while @place is :set(id) and not @steps.any(step => step.set.id == id)
-
-    arrive(:start, none)
-  }
-
   // Another tab may remove every set.
-  task close_when_empty {
-    run while @steps.is_empty()
+  task stop_when_empty {
+    run while @sets.is_empty()
 
-    close()
+    (@is_open, @progress) = (false, Progress())
   }
 
-  fn arrive(next: Place, on_bar: Stack?) {
-    (@place, @arrived_with) = (next, on_bar)
+  fn arrive(next: Place, loaded: Stack?) {
+    (@shown, @arrived_with) = (next, loaded)
     @seen.clear()
   }
 
-  fn go_to(position: Int, on_bar: Stack?) {
-    if position == @at or not 0 <= position <= @steps.size { return }
-    next: Place = if @steps.get(position) is some(step) { :set(step.set.id) } else { :finish }
-    arrive(next, on_bar)
+  fn go_on() {
+    lifted = @sets.get(@at) else return
+    loaded = if @has_changed { none } else { some(@stack) }
+    @progress.go_on_from(lifted)
+    arrive(@place, loaded)
   }
 
   fn close() {
     @is_open = false
-    if @place == :finish { arrive(:start, Stack()) }
+    if @place != :finish { return }
+    @progress = Progress()
+    arrive(:start, Stack())
   }
 
-  <button class="primary" disabled={@steps.is_empty()} on.click={@is_open = true}>
+  <button class="primary" disabled={@sets.is_empty()} on.click={@is_open = true}>
     <Icon name={icons.play}/>
-    if 0 < @at < @steps.size { "Resume set {@at + 1}" } else { "Start lifting" }
+    if not @sets.any(set => @progress.is_done(set)) {
+      "Start lifting"
+    } else if @place == :finish {
+      "Finish lifting"
+    } else {
+      "Resume set {@at + 1}"
+    }
   </button>
   if @is_open {
     <Session
       steps={@steps}
+      progress={@progress}
       at={@at}
-      on.next={go_to(@at + 1, if @has_changed { none } else { some(@stack) })}
-      on.skip={go_to(value, none)}
+      on.next={go_on()}
+      on.skip={if value >= 0 { @progress.go_to(value, @sets) }}
       on.close={close()}
     >
       view instructions() {
-        if @arrived_with is some(on_bar) and not @has_changed {
+        if @on_bar is some(on_bar) {
           <Instructions change={change_between(on_bar, @stack)}/>
         } else {
           <WholeStack stack={@stack}/>
@@ -94,7 +99,17 @@ pub view LiftButton() {
 }
 
 // `at` goes one past the last set, for clearing the bar.
-view Session(steps: [Step], at: Int, instructions: view(), on.next, on.skip: Int, on.close) {
+view Session(
+  steps: [Step],
+  progress: Progress,
+  at: Int,
+  instructions: view(),
+  on.next,
+  on.skip: Int,
+  on.close,
+) {
+  live is_last = steps.count(step => not progress.is_done(step.set)) == 1
+
   <Dialog
     class="session"
     aria-label="Lifting"
@@ -107,7 +122,7 @@ view Session(steps: [Step], at: Int, instructions: view(), on.next, on.skip: Int
         for index, step in steps key index {
           <button
             class="plain tick lifter-{step.set.lifter.name}"
-            class.reached={index <= at}
+            class.reached={index == at or progress.is_done(step.set)}
             aria-label="Skip to set {index + 1}"
             on.click={on.skip(index)}
           ></button>
@@ -133,13 +148,7 @@ view Session(steps: [Step], at: Int, instructions: view(), on.next, on.skip: Int
         autofocus
         on.click={if at < steps.size { on.next() } else { on.close() }}
       >
-        if at + 1 < steps.size {
-          "Next set"
-        } else if at < steps.size {
-          "Clear the bar"
-        } else {
-          "Done"
-        }
+        if at == steps.size { "Done" } else if @is_last { "Clear the bar" } else { "Next set" }
       </button>
     </footer>
   </Dialog>

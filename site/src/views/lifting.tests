@@ -38,7 +38,7 @@ test "the arrow keys move between sets, and stop at the ends" {
   expect shown(tab)[1] == "185 lb"
 }
 
-test "they keep their place through an edit, unless it removes their set" {
+test "they keep their place through an edit, even one that removes their set" {
   tab = open_garage([95, 135, 185])
   tab.click("Start lifting")
   tab.click("Skip to set 3")
@@ -49,7 +49,7 @@ test "they keep their place through an edit, unless it removes their set" {
   tab.click("Close")
   tab.click("Remove set 2")
   tab.click("Repeat set 1")
-  expect not tab.is_disabled("Start lifting")
+  expect not tab.is_disabled("Resume set 2")
   tab.click("Clear all sets")
   expect tab.is_disabled("Start lifting")
 }

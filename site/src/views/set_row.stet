@@ -154,7 +154,7 @@ view SetButtons(number: Int, id: Int) {
     aria-label="Repeat set {number}"
     data-tip="Repeat this set"
     disabled={state.workout.sets.size >= max_sets}
-    on.click={state.change(it => it.repeat_set(id))}
+    on.click={state.repeat_set(id)}
   >
     <Icon name={icons.copy_plus}/>
   </button>

@@ -5,7 +5,7 @@ import ../garage {
   totals, warm_up, work,
 }
 import ../rules/model { long_day, rack_of_pairs, workout_of }
-import ../rules/weight { Amount, lb }
+import ../rules/weight { Amount, Weight, lb }
 import ../rules/workout { Leeway, LiftSet, no_leeway }
 
 with test_tabs
@@ -176,4 +176,34 @@ test "the overview says why a work set doesn't stray to a full-size plate" {
   expect totals(tab) == ["95 lb", "115 lb", "95 lb"] and caption_of(tab).contains(reason)
   tab.click("Remove set 3")
   expect totals(tab) == ["95 lb", "135 lb"] and not caption_of(tab).contains(reason)
+}
+
+// Returns the plan's changes, and what the overview says of loading these work sets by hand.
+fn savings_for(pairs: [Weight], targets: [Amount]) -> List<Text> {
+  tab = open_workout(workout_of(rack_of_pairs(pairs), targets.map(work)))
+  said = tab.texts(css("h2 b, .saving"))
+  if caption_of(tab).cut_text("heaviest plate first, ").1 is some(rest) {
+    said + [rest]
+  } else {
+    said
+  }
+}
+
+test "no saving is shown when loading by hand gives the same plan" {
+  pairs = [lb(45), lb(25), lb(5)] + List.filled(each(0, 1), lb(25))
+  expect savings_for(pairs, [135, 145]) == ["4"]
+}
+
+test "the saving is against a 45 and a 5, though two 25s make the same load" {
+  expect savings_for([lb(45), lb(25), lb(25), lb(5)], [145, 95, 145])
+    == ["6", "4 saved by planning", "would take 10."]
+}
+
+test "by hand, a plate is left out if the load can't be made with it" {
+  expect savings_for([lb(45), lb(35), lb(25)], [165, 115, 255])
+    == ["8", "2 saved by planning", "would take 10."]
+}
+
+test "planning saves the example 24 changes" {
+  expect open_tab("/").texts(css("h2 b, .saving")) == ["26", "24 saved by planning"]
 }

@@ -135,6 +135,26 @@ fn choices_within(most_changes: Int, workout: Workout, stacks: [Stack]) -> List<
     else panic("the plain loads always fit")
 }
 
+// Puts on the heaviest plate that still lets the total be made, and then the next in the same way.
+fn stack_by_hand(total: Mass, bar: Bar, stacks: [Stack]) -> Stack {
+  var ways = stacks.filter(it => total_of(it, bar) == total), stack = Stack()
+  while ways.filter_map(it => it.get(stack.size)).max_by(plate => plate.mass()) is some(heaviest) {
+    ways.retain(it => it[stack.size] == heaviest)
+    stack.push(heaviest)
+  }
+
+  stack
+}
+
+fn changes_by_hand(workout: Workout, stacks: [Stack]) -> Int {
+  only_choices: List<List<Stack>> = workout.sets.map(set => [
+    held_pin(set, stacks)
+      else stack_by_hand(plain_total(set, workout.bar, stacks), workout.bar, stacks),
+  ])
+
+  best_score(workout, only_choices).changes
+}
+
 // What makes one plan better than another, most important first.
 type Score {
   changes: Int = 0,
@@ -288,6 +308,7 @@ fn expect_best_plan(workout: Workout, stacks: [Stack]) {
     Loads(workout.rack),
   )
   expect plan.unplanned_moves == strict.unplanned_moves
+  expect plan.unplanned_moves == changes_by_hand(workout, stacks)
   is_allowed = List.filled_by(
     strict.steps.size,
     at => allowed_for(at, workout, stacks).has(strict.steps[at].stack),
@@ -424,4 +445,22 @@ test "no plan is better when full-size plates cost more than the leeway saves" (
       stacks,
     )
   }
+}
+
+// In either unit, most loads of these can be made in several ways.
+test "the count by hand is right when there's a choice of plates" (seed: u64) {
+  set_time_limit(120s)
+  var rng = random.new(seed)
+  sizes = [lb(45), lb(35), lb(25), lb(25), lb(10), lb(10), lb(5), kg(20), kg(15), kg(10), kg(5)]
+  pairs = List.filled_by(6, _ => draw(edit rng, sizes))
+  stacks = every_stack(pairs)
+  sets = List.filled_by(8, id => LiftSet {
+    id,
+    target: draw_target(edit rng, stacks, Bar {}, [:lb, :kg]),
+    rounding: Rounding.all.get(rng.below(6)),
+    pin: if rng.below(8) == 0 { some(draw(edit rng, stacks)) } else { none },
+  })
+
+  workout = workout_of(rack_of_pairs(pairs), sets)
+  expect make_plan(workout, Loads(workout.rack)).unplanned_moves == changes_by_hand(workout, stacks)
 }

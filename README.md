@@ -99,7 +99,8 @@ These are only tested:
 - **The plan has the fewest changes,** and ties go as the choices below say, which includes a midway set that's within its leeway. So it's only tested that a set is offered all of the loads that the rules allow it. [best_plan.tests](site/src/rules/best_plan.tests) compares whole plans with trying every order of every stack, on generated workouts of up to seven pairs and eight sets. A large collection can have too many stacks to search, and the page then says that a shorter plan may exist.
 - Which work sets stray to a full-size plate, and which give way, and that Lifting from the floor has no effect on the plan while it's off. Both are by the same comparison.
 - That planning finishes without a panic.
-- The changes that planning saved, the overview's wording and when it calls a plan the shortest, the timeline, and reading and rounding numbers.
+- The changes that planning saved. The same comparison checks the count by hand.
+- The overview's wording and when it calls a plan the shortest, the timeline, and reading and rounding numbers.
 - Everything that's drawn, and that each control makes the edit that it should. That includes the timeline's fit on a screen and on paper, and the lifting screen's in windows down to 320 by 568 and 480 by 320. Colors are only checked by eye.
 - That the lifting screen and its buttons follow those rules, and that a new set isn't taken for a done one. Its id is drawn at random for that reason.
 - That the instructions while lifting fit what's on the bar, through edits and skips.
@@ -128,6 +129,7 @@ The switch is for the whole workout, and is off at first. With it off, it has no
 - A change is one plate going on or coming off one end, from an empty bar back to an empty bar. Of the plans with the fewest, it takes the one whose work sets miss their targets least in all, then the one whose warm-ups stray least, and then the one that carries the least iron.
 - A target that's midway between two loads gets the lighter. A set whose leeway covers both gets the heavier only if that makes a better plan, by the rule above.
 - The ends match plate for plate, so a 20 kg plate never balances a 45 lb one, and a single plate isn't used.
+- "Saved by planning" is the count by hand less the plan's, and is shown just when that's above 0. By hand, each set gets its plain load: first the heaviest plate that still lets that be made, then the next in the same way, with pounds and kilograms ranked together. A pinned stack counts as it stands.
 - Holding a warm-up under its work set can take more changes than the closest loads would. The overview then shows no saving. If that rule, or one that keeps work sets in order, has narrowed any leeway, it's named as an exception to "no plan has fewer changes". So are Exact sets, unless the setting is 0.
 - The overview says how many changes the work sets' leeway saves against 0, if any. "Saved by planning" still compares with the closest loads, so the two aren't to be added up.
 - The work sets' leeway starts in pounds. A set whose chosen side has no load doesn't stray from its closest.

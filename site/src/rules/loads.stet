@@ -1,15 +1,25 @@
 // The loads that a rack can make, and the nearest of them to a target.
 import ./rack { Rack }
-import ./stack { Stack, copies, has_full_size, heaviest_first, true_load }
+import ./stack { Stack, copies, has_full_size, heaviest_first, load_of, true_load }
 import ./sums { Sums, is_drawn_from, is_rising }
 import ./weight { Mass, Unit, Weight }
 
 // Pounds and kilograms hardly ever add up to the same mass, so one list of all their mixtures
 // could run to millions. Each unit has a short list instead, and a load is one entry from each.
 // `full_size` has each unit's list again, with just the loads that can have a full-size plate.
-pub type Loads { pub readonly rack: Rack, pounds: Sums, kilos: Sums, full_size: (Sums, Sums)? }
+// `lightest_first` has them with the pairs in the other order, for loading by hand.
+pub type Loads {
+  pub readonly rack: Rack,
+  pounds: Sums,
+  kilos: Sums,
+  full_size: (Sums, Sums)?,
+  lightest_first: (Sums, Sums),
+}
   claim @pounds.pairs == @rack.pairs(:lb) and @kilos.pairs == @rack.pairs(:kg)
   claim not @pounds.needs_full_size and not @kilos.needs_full_size
+  claim @lightest_first.0.pairs == @pounds.pairs.reversed()
+    and not @lightest_first.0.needs_full_size
+  claim @lightest_first.1.pairs == @kilos.pairs.reversed() and not @lightest_first.1.needs_full_size
   claim if @full_size is some((pounds, kilos)) {
     pounds.pairs == @pounds.pairs
       and kilos.pairs == @kilos.pairs
@@ -27,7 +37,8 @@ pub fn Loads.new(rack: Rack, is_from_floor: Bool = false) -> Loads {
     none
   }
 
-  Loads { rack, pounds: Sums(pounds), kilos: Sums(kilos), full_size }
+  lightest_first = (Sums(pounds.reversed()), Sums(kilos.reversed()))
+  Loads { rack, pounds: Sums(pounds), kilos: Sums(kilos), full_size, lightest_first }
 }
 
 pub fn Loads.is_from_floor(self) -> Bool { @full_size is not none }
@@ -56,6 +67,30 @@ pub fn Loads.at_least(self, limit: Mass) -> Stack? {
 
   (_, heavier) = @around(limit - 1)
   @stack_for(try heavier)
+}
+
+// Returns the stack that someone would make this one's load with: the heaviest plate that still
+// lets it be made, and then the next in the same way. No rack has enough pounds to make a whole
+// number of grams, so the load has only one split between the units, and each is made by itself.
+pub fn Loads.by_hand(self, stack: [Weight]) -> Stack {
+  proved require @rack.can_load(stack)
+  claim @rack.can_load(result) and true_load(result) == true_load(stack)
+
+  pounds = stack.filter(plate => plate.unit == :lb)
+  kilos = stack.filter(plate => plate.unit == :kg)
+  proof splits_by_unit(self, stack)
+  plates = remade(pounds, @lightest_first.0) + remade(kilos, @lightest_first.1)
+  prove every size: Weight { 2 * copies(plates, size) <= @rack.owned(size) }
+  heaviest_first(plates)
+}
+
+fn remade(plates: [Weight], lightest_first: Sums) -> Stack {
+  proved require is_drawn_from(plates, lightest_first.pairs) and not lightest_first.needs_full_size
+  proved require lightest_first.pairs.size <= rack.max_plates
+  claim true_load(result) == true_load(plates) and is_drawn_from(result, lightest_first.pairs)
+
+  proof sums.has_every_stack(lightest_first, plates)
+  lightest_first.latest_stack_for(load_of(plates))
 }
 
 // Returns a stack that has a full-size plate, and whose load is from `low` to `high`.
@@ -230,6 +265,7 @@ proof fn splits_by_unit(loads: Loads, stack: [Weight]) {
   require loads.rack.can_load(stack)
 
   claim true_load(stack) == true_load(pounds) + true_load(kilos)
+  claim is_drawn_from(pounds, loads.pounds.pairs) and is_drawn_from(kilos, loads.kilos.pairs)
   claim 0 <= true_load(pounds) <= Int.max_value() and 0 <= true_load(kilos) <= Int.max_value()
   claim loads.pounds.has(true_load(pounds)) and loads.kilos.has(true_load(kilos))
   claim if has_full_size(stack) and loads.full_size is some((full_pounds, full_kilos)) {

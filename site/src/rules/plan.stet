@@ -49,8 +49,8 @@ pub fn Step.sits_low(self, workout: Workout) -> Bool {
 }
 
 // `finish` clears the bar after the last set. Moves are counted for one end of the bar.
-// `unplanned_moves` is what the same sets would take if each had its closest load, heaviest plate
-// first. `is_best` says that these are the stacks that an exhaustive search chose, and
+// `unplanned_moves` is what the same sets would take if each had its plain load, and was loaded by
+// hand. `is_best` says that these are the stacks that an exhaustive search chose, and
 // `holds_back_warm_up` and `holds_back_work_set` that it had less than such a set's whole leeway to
 // choose from. `saved_by_straying` is how many more moves it would take if work sets had no leeway,
 // and `holds_back_full_size` says that one has no full-size plate, though its leeway has room for
@@ -391,15 +391,22 @@ fn search_plan(strict: [Stack], workout: Workout, loads: Loads) -> Plan {
   alone = workout.sets.map(set => goal_for(set, workout.bar, workout.slack_for(set), loads))
   ordered = narrowed(alone, workout, loads)
   goals = if workout.is_from_floor { ordered.map(goal => goal.from_floor(loads)) } else { ordered }
-  plan = plan_from(search.propose_within(strict, goals, workout.rack), goals, alone, workout)
+  plan = plan_from(search.propose_within(strict, goals, workout.rack), goals, alone, workout, loads)
   proof order_follows(plan.steps, goals, workout)
   proof reach_follows(plan.steps, goals, workout)
   plan
 }
 
 // `alone` has each set's goal as it would be without the others.
-fn plan_from(proposal: Proposal, goals: [Goal], alone: [Goal], workout: Workout) -> Plan {
+fn plan_from(
+  proposal: Proposal,
+  goals: [Goal],
+  alone: [Goal],
+  workout: Workout,
+  loads: Loads,
+) -> Plan {
   proved require all_suit(goals, workout)
+  proved require every goal in alone { loads.rack.can_load(goal.plain) }
   proved require every goal in goals { goal.suits_floor(workout.is_from_floor, workout.rack) }
 
   claim result.steps.map(step => step.set) == workout.sets
@@ -416,6 +423,8 @@ fn plan_from(proposal: Proposal, goals: [Goal], alone: [Goal], workout: Workout)
 
   var steps = List<Step>()
   for at, set in workout.sets {
+    invariant steps.sum(step => step.change.moves()) == steps.sum(plates_on) + steps.sum(plates_off)
+
     on_bar = steps.last()?.stack else Stack()
     steps.push(step_for(set, goals[at], proposal.stacks[at], on_bar, workout))
   }
@@ -423,7 +432,7 @@ fn plan_from(proposal: Proposal, goals: [Goal], alone: [Goal], workout: Workout)
   finish = change_between(steps.last()?.stack else Stack(), [])
   Plan {
     moves: steps.sum(step => step.change.moves()) + finish.moves(),
-    unplanned_moves: count_moves(alone.map(goal => goal.plain)),
+    unplanned_moves: moves_by_hand(alone, loads),
     is_best: proposal.is_best and steps.map(step => step.stack) == proposal.stacks,
     holds_back_warm_up: is_narrowed(:warm_up, goals, alone),
     holds_back_work_set: is_narrowed(:work, goals, alone),
@@ -431,6 +440,16 @@ fn plan_from(proposal: Proposal, goals: [Goal], alone: [Goal], workout: Workout)
     steps,
     finish,
   }
+}
+
+fn moves_by_hand(goals: [Goal], loads: Loads) -> Int {
+  proved require every goal in goals { loads.rack.can_load(goal.plain) }
+
+  count_moves(goals.map(goal => if goal.is_pinned {
+    goal.plain
+  } else {
+    loads.by_hand(goal.plain)
+  }))
 }
 
 fn is_left_low(steps: [Step], goals: [Goal]) -> Bool {

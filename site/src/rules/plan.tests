@@ -50,8 +50,10 @@ test "there's a plan with no sets, and with no plates" {
 test "a proposed stack that breaks a rule is replaced, and the plan isn't then called the best" {
   rack = rack_of_pairs([lb(45), lb(35), lb(10)])
   workout = workout_of(rack, [work(135)])
-  goals = [goal_for(work(135), workout.bar, 0, Loads(rack))]
-  kept = plan_from(Proposal { stacks: [[lb(10), lb(35)]], is_best: true }, goals, goals, workout)
+  loads = Loads(rack)
+  goals = [goal_for(work(135), workout.bar, 0, loads)]
+  kept =
+    plan_from(Proposal { stacks: [[lb(10), lb(35)]], is_best: true }, goals, goals, workout, loads)
   expect stacks_of(kept) == ["10 lb, 35 lb"] and kept.is_best
 
   too_light: Stack = [lb(35)]
@@ -61,6 +63,7 @@ test "a proposed stack that breaks a rule is replaced, and the plan isn't then c
     goals,
     goals,
     workout,
+    loads,
   )
   expect stacks_of(mended) == ["45 lb"] and not mended.is_best
 }
@@ -309,7 +312,8 @@ test "a proposed stack that lacks its full-size plate is replaced" {
   loads = Loads(rack, is_from_floor: true)
   workout = workout_of(rack, [work(165)], is_from_floor: true)
   goals = [goal_for(work(165), workout.bar, 0, loads).from_floor(loads)]
-  plan = plan_from(Proposal { stacks: [[lb(35), lb(25)]], is_best: true }, goals, goals, workout)
+  plan =
+    plan_from(Proposal { stacks: [[lb(35), lb(25)]], is_best: true }, goals, goals, workout, loads)
   expect loading(plan) == "45 lb, 10 lb, 5 lb in 6" and not plan.is_best
 }
 

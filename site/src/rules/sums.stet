@@ -112,6 +112,27 @@ pub fn Sums.stack_for(self, load: Mass) -> Stack {
   stack
 }
 
+// Returns a stack that makes this load, from as late in `pairs` as it can.
+pub fn Sums.latest_stack_for(self, load: Mass) -> Stack {
+  proved require @has(load) and not @needs_full_size
+  claim true_load(result) == load
+  claim is_drawn_from(result, @pairs)
+
+  var stack = Stack(), left = load
+  for at, plate in reverse @pairs {
+    invariant can_make(@pairs, false, at, left)
+    invariant true_load(stack) + left == load
+    invariant is_drawn_from(stack, @pairs[at..])
+
+    if @needed.get(left - pair_mass(plate)) is some(count) and count <= at {
+      stack.push(plate)
+      left -= pair_mass(plate)
+    }
+  }
+
+  stack
+}
+
 pub spec fn has_full_size_first(pairs: [Weight]) -> Bool {
   every later in 0..pairs.size {
     every earlier in 0..later {

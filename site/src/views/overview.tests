@@ -153,7 +153,9 @@ test proviso {
 
 test "a plan isn't called the shortest of all when a full-size plate has made it longer" {
   tab = open_deadlift_garage([work(165)])
-  expect caption_of(tab).ends_with("no plan does the sets in this order with fewer changes.")
+  expect caption_of(tab).ends_with(
+    "no plan does the sets in this order with fewer changes. Giving each set its closest load, heaviest plate first, would take 6."
+  )
   tab.click(floor_switch)
   expect tab.is_visible("6 plate changes on each end") and tab.count(css(".saving")) == 0
   expect caption_of(tab).ends_with("fewer changes, unless a set gives up its full-size plate.")

@@ -1,5 +1,8 @@
 import test_tabs { BrowserTab, css }
-import ../garage { open_garage, totals }
+import ../garage { open_garage, open_workout, stacks, totals, work }
+import ../rules/model { rack_of_pairs, workout_of }
+import ../rules/weight { lb }
+import ../rules/workout { LiftSet }
 
 with test_tabs
 
@@ -50,4 +53,23 @@ test "a set that's dragged straight after typing keeps what was typed" {
   tab.type("Target of set {number}", "205")
   tab.drag("Move set 2", "Move set 1")
   expect totals(tab).join(", ") == expected
+}
+
+fn target_and_bar(tab: BrowserTab) -> List<Text> {
+  [tab.value("Target of set 1")] + tab.texts(css(".set :is(.total strong, .pin)"))
+}
+
+test "Ctrl+Z after Enter brings back a set's target and its pin" {
+  rack = rack_of_pairs([lb(45), lb(45), lb(25), lb(25), lb(10), lb(10), lb(5), lb(2.5)])
+  tab = open_workout(workout_of(rack, [LiftSet { ..work(165), pin: [lb(25), lb(25), lb(10)] }]))
+  tab.type("Target of set 1", "225")
+  tab.press("enter")
+  tab.press("ctrl+z")
+  expect target_and_bar(tab) == ["165", "165 lb", "Pinned"]
+  expect stacks(tab) == ["25 lb, 25 lb, 10 lb"]
+  tab.press("ctrl+shift+z")
+  expect target_and_bar(tab) == ["225", "225 lb", "Pin"]
+  tab.type("Target of set 1", "230")
+  tab.press("ctrl+z")
+  expect target_and_bar(tab) == ["225", "225 lb", "Pin"]
 }

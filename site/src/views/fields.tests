@@ -1,3 +1,4 @@
+import random
 import test_tabs { BrowserTab, css }
 import ../garage { open_garage, open_workout, stacks, totals, work }
 import ../rules/model { rack_of_pairs, workout_of }
@@ -72,4 +73,96 @@ test "Ctrl+Z after Enter brings back a set's target and its pin" {
   tab.type("Target of set 1", "230")
   tab.press("ctrl+z")
   expect target_and_bar(tab) == ["225", "225 lb", "Pin"]
+}
+
+// These are all of the fields that show part of the saved workout, in a garage with one set.
+const saved_fields: List<Text> = [
+  "Target of set 1", "Reps of set 1", "Bar", "Each collar", "Warm-ups may stray",
+  "Work sets may stray", "Lifter 1", "Lifter 2",
+]
+
+fn fields_in(tab: BrowserTab) -> List<Text> { saved_fields.map(field => tab.value(field)) }
+fn save_in(tab: BrowserTab) -> Text? { tab.stored(:unsent, "workout") }
+
+// A plain account of one field, from README.md. `entered` has each of its values in turn, with the
+// save that went with it, and Undo has gone back to the one `at`.
+type FieldModel {
+  entered: List<(Text, Text?)>,
+  at: Int = 0,
+  text: Text,
+  undone_typing: Text? = none,
+}
+
+fn FieldModel.is_typing(self) -> Bool { @text != @entered[@at].0 }
+
+fn FieldModel.undo(edit self) {
+  @undone_typing = if @is_typing() { some(@text) } else { none }
+  if not @is_typing() { @at = max(@at - 1, 0) }
+  @text = @entered[@at].0
+}
+
+fn FieldModel.redo(edit self) {
+  if @undone_typing.take() is some(typing) {
+    @text = typing
+  } else if not @is_typing() {
+    @at = min(@at + 1, @entered.size - 1)
+    @text = @entered[@at].0
+  }
+}
+
+test "in every saved field, Ctrl+Z and Ctrl+Shift+Z act on its typing, or else on the workout" {
+  set_time_limit(120s)
+  number = each(0..saved_fields.size)
+  field = saved_fields[number]
+  var rng = random.new(number)
+  tab = open_garage([135])
+  expect tab.count(css("input:not(form input)")) == saved_fields.size
+  var model = FieldModel { entered: [(tab.value(field), save_in(tab))], text: tab.value(field) }
+  tab.focus(field)
+  for turn in 0..40 {
+    match rng.below(10) {
+      0..=2 => {
+        if model.text.size == 1 and model.text != "0" {
+          tab.press("end")
+          tab.press("7")
+          model.text += "7"
+        } else {
+          model.text = "{1 + rng.below(9)}"
+          tab.type(field, model.text)
+        }
+
+        model.undone_typing = none
+      }
+      3..=4 => if model.is_typing() {
+        if rng.below(2) == 0 { tab.press("enter") } else { tab.focus("New plate") }
+        tab.focus(field)
+        expect save_in(tab) != model.entered[model.at].1
+        model.entered = model.entered[..=model.at] + [(model.text, save_in(tab))]
+        model.at += 1
+      }
+      5..=7 => {
+        tab.press("ctrl+z")
+        model.undo()
+      }
+      else => {
+        tab.press("ctrl+shift+z")
+        model.redo()
+      }
+    }
+
+    expect (turn, tab.value(field), save_in(tab)) == (turn, model.text, model.entered[model.at].1)
+  }
+}
+
+// The browser has one history for all of a page's fields.
+test "Ctrl+Z in a form takes back its own typing, and never a saved field's" {
+  set_time_limit(120s)
+  tab = open_garage([135])
+  tab.type(saved_fields[each(0..saved_fields.size)], "12")
+  tab.press("enter")
+  (fields, save) = (fields_in(tab), save_in(tab))
+  tab.type("New plate", "5")
+  for _ in 0..3 { tab.press("ctrl+z") }
+  expect fields_in(tab) == fields and save_in(tab) == save
+  expect tab.value("New plate") == "" and tab.is_focused("New plate")
 }

@@ -29,7 +29,7 @@ Lifting from the floor asks for a full-size plate even if that takes more change
 3. **Pin** any stack, or build your own with the pencil. The other sets are planned again at every edit.
 4. **Start lifting** shows one set at a time, with what comes off and what goes on. The arrow keys work there.
 
-Undo (Ctrl+Z) takes back up to 1000 edits, until the page is reloaded, or another tab changes the workout.
+Undo (Ctrl+Z) takes back up to 1000 edits, until the page is reloaded, or another tab changes the workout. Ctrl+Shift+Z is Redo. Both keys work in any field that shows part of the saved workout, unless it holds typing that isn't entered yet. Then Ctrl+Z takes back all of that typing and nothing else, and Ctrl+Shift+Z puts it back.
 
 ## The rules
 
@@ -104,7 +104,7 @@ These are only tested:
 - Everything that's drawn, and that each control makes the edit that it should. That includes the timeline's fit on a screen and on paper, and the lifting screen's in windows down to 320 by 568 and 480 by 320. Colors are only checked by eye.
 - That the lifting screen and its buttons follow those rules, and that a new set isn't taken for a done one. Its id is drawn at random for that reason.
 - That the instructions while lifting fit what's on the bar, through edits and skips.
-- That the browser keeps a save, through a crash too, and that Undo and Redo bring back the right workout, with two tabs as well.
+- That the browser keeps a save, through a crash too, and that Undo and Redo bring back the right workout, with two tabs as well, and from the keys in every saved field.
 
 ## Keeping your place while lifting
 

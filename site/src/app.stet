@@ -1,7 +1,8 @@
 // Plans the plates for every set of a workout, with few changes between sets.
-import widgets/shortcuts { Command, Listener }
+import widgets/shortcuts { Listener }
 import widgets/toasts { ToastList }
 import widgets/tooltips { Tooltips }
+import ./keys
 import ./rules/workout { Workout }
 import ./state
 import ./views/add_sets { AddSets }
@@ -15,26 +16,12 @@ import ./views/settings { BarPanel, LiftersPanel }
 // No handler saves anything except as an edit that Undo knows of, or as Undo or Redo.
 claim never uses Storage.set except [state.change, state.undo_change, state.redo_change]
 
-type Shortcut = undo | redo
-
-const commands = [
-  Command { id: Shortcut.undo, label: "Undo", keys: "mod+z" },
-  Command { id: Shortcut.redo, label: "Redo", keys: "mod+shift+z" },
-]
-
-fn run(shortcut: Shortcut) {
-  match shortcut {
-    :undo => state.undo_change()
-    :redo => state.redo_change()
-  }
-}
-
 view Page() {
   var listener = Listener()
 
   <div
     class="page"
-    on.keydown={if @listener.press(event, commands) is some(id) { run(id) }}
+    on.keydown={if @listener.press(event, keys.commands) is some(id) { keys.run(id) }}
     on.mousedown={fields.begin_press(event)}
     on.mouseup={fields.end_press()}
   >

@@ -166,3 +166,30 @@ test "Ctrl+Z in a form takes back its own typing, and never a saved field's" {
   expect fields_in(tab) == fields and save_in(tab) == save
   expect tab.value("New plate") == "" and tab.is_focused("New plate")
 }
+
+test "typing that Ctrl+Z took back isn't entered by leaving the field" {
+  tab = open_garage([135])
+  save = save_in(tab)
+  tab.type("Lifter 1", "Al")
+  tab.press("ctrl+z")
+  tab.click("New plate")
+  expect tab.value("Lifter 1") == "You" and save_in(tab) == save and tab.is_disabled("Undo")
+}
+
+test "Ctrl+Shift+Z empties a field again, if that's what Ctrl+Z took back" {
+  tab = open_garage([135])
+  tab.type("Bar", "")
+  tab.press("ctrl+z")
+  expect tab.value("Bar") == "45"
+  tab.press("ctrl+shift+z")
+  expect tab.value("Bar") == ""
+}
+
+test "Ctrl+Z undoes one edit, even if that takes away the field that it's pressed in" {
+  tab = open_garage([135])
+  for _ in 0..2 { tab.click("Repeat set 1") }
+  tab.press_in(each("Target of set 2", "Target of set 2, unit"), "ctrl+z")
+  expect totals(tab).size == 2
+  tab.press("ctrl+shift+z")
+  expect totals(tab).size == 3
+}

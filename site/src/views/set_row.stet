@@ -7,7 +7,7 @@ import ../rules/workout { Kind, LiftSet, Lifter, Reps, max_reps, max_sets }
 import ../state
 import ./barbell { Barbell }
 import ./change { Instructions }
-import ./fields { WeightField }
+import ./fields { SavedField, WeightField }
 import ./flag { Flag }
 import ./low_note { LowNote }
 import ./pin_warning { PinWarning }
@@ -83,11 +83,11 @@ view Aim(number: Int, set: LiftSet) {
         on.enter={state.change(it => it.retarget_set(set.id, value))}
       />
       "×"
-      <input
+      <SavedField
         inputmode="numeric"
         aria-label="Reps of set {number}"
-        value="{set.reps}"
-        on.change={enter_reps(value)}
+        text="{set.reps}"
+        on.enter={enter_reps(value)}
       />
     </div>
     if set.kind == :work { <ExactSwitch number={number} set={set}/> }

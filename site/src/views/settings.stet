@@ -4,7 +4,7 @@ import icons { Icon }
 import ../rules/weight { Amount, mass_label }
 import ../rules/workout { Leeway, Lifter, Measure }
 import ../state
-import ./fields { AmountField, WeightField }
+import ./fields { AmountField, SavedField, WeightField }
 
 pub view BarPanel() {
   live bar = state.workout.bar
@@ -85,10 +85,10 @@ pub view LiftersPanel() {
     for at, lifter in Lifter.all key lifter {
       <label class="setting lifter-{lifter.name}">
         <span class="lifter">"Lifter {at + 1}"</span>
-        <input
+        <SavedField
           maxlength="20"
-          value={state.workout.name_of(lifter)}
-          on.change={state.change(it => it.rename(lifter, value))}
+          text={state.workout.name_of(lifter)}
+          on.enter={state.change(it => it.rename(lifter, value))}
         />
       </label>
     }

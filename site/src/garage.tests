@@ -1,6 +1,6 @@
 // What the page tests share: a small garage whose answers can be worked out by hand.
 import json
-import test_tabs { BrowserTab, css, open_tab }
+import test_tabs { BoundingBox, BrowserTab, css, open_blank_tab, open_tab }
 import ./rules/model { floor_pairs, rack_of_pairs, workout_of }
 import ./rules/weight { Amount, lb }
 import ./rules/workout { Leeway, LiftSet, Workout }
@@ -49,4 +49,27 @@ pub fn stacks(tab: BrowserTab) -> List<Text> {
     expect left == tab.texts(css("#set-{at + 1} .end-right .plate"))
     left.join(", ")
   })
+}
+
+// Opens the page on a touch screen of this size.
+pub fn open_on_phone(workout: Workout, width: Int, height: Int) -> BrowserTab {
+  tab = open_blank_tab()
+  tab.add_touch_screen()
+  tab.resize(width, height)
+  tab.visit("/")
+  tab.store(:unsent, "workout", json.encode(workout))
+  tab.reload()
+  tab
+}
+
+pub fn is_inside(box: BoundingBox, frame: BoundingBox) -> Bool {
+  // Scrolling goes by whole pixels, and layout doesn't.
+  box.x > frame.x - 1.0
+    and box.y > frame.y - 1.0
+    and box.x + box.width < frame.x + frame.width + 1.0
+    and box.y + box.height < frame.y + frame.height + 1.0
+}
+
+pub fn window_of(width: Int, height: Int) -> BoundingBox {
+  BoundingBox { x: 0.0, y: 0.0, width: F64(width), height: F64(height) }
 }

@@ -1,5 +1,6 @@
 import test_tabs { BrowserTab, css, open_tab }
-import ../garage { open_garage, stacks, totals }
+import ../garage { is_inside, open_garage, open_on_phone, stacks, totals, window_of }
+import ../rules/example
 
 with test_tabs
 
@@ -95,4 +96,27 @@ test "a plate that has no partner can't be put on" {
   tab.click("One more 45 lb")
   tab.click("Build the stack for set 1")
   expect tab.is_disabled("Put on 25 lb") and tab.is_disabled("Put on 45 lb")
+}
+
+// The total and the target are in the window, and the dialog doesn't cut them off.
+fn expect_reading_in_view(tab: BrowserTab, width: Int, height: Int) {
+  dialog = tab.bounding_box(css(".editor"))
+  expect is_inside(dialog, window_of(width, height))
+  for part in [".editor .total", ".editor hgroup p"] {
+    expect is_inside(tab.bounding_box(css(part)), dialog)
+  }
+}
+
+test "on a phone, the total and the target are in view as a stack is built" {
+  set_time_limit(120s)
+  (width, height) = each((375, 667), (320, 568), (480, 320))
+  tab = open_on_phone(example.squat_day(), width, height)
+  tab.tap("Build the stack for set 7")
+  expect tab.texts(css(".editor :is(hgroup p, strong)")) == ["You, aiming for 320 lb", "320 lb"]
+  expect_reading_in_view(tab, width, height)
+  tab.tap("Put on 5 lb")
+  expect tab.texts(css(".editor strong")) == ["330 lb"]
+  expect_reading_in_view(tab, width, height)
+  tab.tap("Pin this stack")
+  expect totals(tab)[6] == "330 lb" and tab.texts(css("#set-7 .pin")) == ["Pinned"]
 }

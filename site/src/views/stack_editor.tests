@@ -1,6 +1,9 @@
 import test_tabs { BrowserTab, css, open_tab }
 import ../garage { is_inside, open_garage, open_on_phone, stacks, totals, window_of }
 import ../rules/example
+import ../rules/model { long_day }
+import ../rules/weight { lb }
+import ../rules/workout { no_leeway }
 
 with test_tabs
 
@@ -119,4 +122,28 @@ test "on a phone, the total and the target are in view as a stack is built" {
   expect_reading_in_view(tab, width, height)
   tab.tap("Pin this stack")
   expect totals(tab)[6] == "330 lb" and tab.texts(css("#set-7 .pin")) == ["Pinned"]
+}
+
+test "however full the editor is, each control can be reached with the total and target in view" {
+  set_time_limit(120s)
+  (width, height) = each((320, 568), (375, 667), (480, 320), (640, 320), (1024, 600))
+  var workout = long_day(no_leeway)
+  workout.rename(:first, "WWWWWWWWWW WWWWWWWWW")
+  workout.retarget_set(1, lb(812.125))
+  tab = open_on_phone(workout, width, height)
+  tab.tap("Build the stack for set 1")
+  expect tab.count(css(".editor .loaded li")) >= 10
+
+  controls = List.filled_by(
+    tab.count(css(".editor .loaded li")),
+    at => css(".editor .loaded li:nth-child({at + 1}) button:last-child"),
+  ) + ["Put on 1.25 lb", "Cancel", "Pin this stack"]
+  for control in controls + controls.reversed() {
+    tab.focus(control)
+    expect_reading_in_view(tab, width, height)
+    box = tab.bounding_box(control)
+    expect is_inside(box, tab.bounding_box(css(".editor")))
+    expect not box.overlaps(tab.bounding_box(css(".editor header")))
+    expect not tab.overflows_horizontally(css(".editor"))
+  }
 }

@@ -101,7 +101,7 @@ These are only tested:
 - That planning finishes without a panic.
 - The changes that planning saved. The same comparison checks the count by hand.
 - The overview's wording and when it calls a plan the shortest, the timeline, and reading and rounding numbers.
-- Everything that's drawn, and that each control makes the edit that it should. That includes the timeline's fit on a screen and on paper, and the lifting screen's in windows down to 320 by 568 and 480 by 320. Colors are only checked by eye.
+- Everything that's drawn, and that each control makes the edit that it should. That includes the timeline's fit on a screen and on paper, and the stack editor's and the lifting screen's in windows down to 320 by 568 and 480 by 320. Colors are only checked by eye.
 - That the lifting screen and its buttons follow those rules, and that a new set isn't taken for a done one. Its id is drawn at random for that reason.
 - That the instructions while lifting fit what's on the bar, through edits and skips.
 - That the browser keeps a save, through a crash too, and that Undo and Redo bring back the right workout, with two tabs as well, and from the keys in every saved field.
@@ -138,6 +138,7 @@ The switch is for the whole workout, and is off at first. With it off, it has no
 - A pin's warning is in the list and on the lifting screen, with a button that unpins the set. It goes by the whole leeway, so a set that's pinned at another's weight, within that, has no warning.
 - Changing a set's target drops its pin and its choice of load, and choosing a load drops its pin. A pin whose plates have gone gives way, with a notice, and holds again if they come back.
 - While lifting, the instructions start from the stack that was shown for the set before. Where the page can't tell what's on the bar, it lists the whole stack instead: after going back or skipping, when an edit has made it another set's turn, and for a set whose stack has changed since it was shown, and the set after that one.
+- The stack editor keeps its total, its target and its last row of buttons in view, in windows down to 320 by 568 and 480 by 320. The plates between them may scroll.
 - A timeline that's too wide for the screen scrolls by whole sets, with a button on each side that counts the sets out of view. A printout has it in rows of twelve, where a block that ends in a point goes on in the next row.
 - There's room for 60 sets and 120 plates. A plate weighs up to 150, in steps of 0.005, and a target up to 2000, in either unit.
 - A save that's damaged, breaks those limits or repeats a set's id isn't mended. The page shows the example with a notice, and the next edit moves the old text to the storage key `workout.unread`.

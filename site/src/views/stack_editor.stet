@@ -44,9 +44,11 @@ pub view StackEditor(number: Int, step: Step, on.close) {
         <Total total={state.workout.bar.total_with(@stack)} target={step.set.target}/>
       </div>
     </header>
-    <Barbell stack={@stack} has_collars={state.has_collars}/>
-    <OnTheBar placed={edit @placed}/>
-    <InTheRack stack={@stack} on.pick={put_on(value)}/>
+    <div class="workbench">
+      <Barbell stack={@stack} has_collars={state.has_collars}/>
+      <OnTheBar placed={edit @placed}/>
+      <InTheRack stack={@stack} on.pick={put_on(value)}/>
+    </div>
     if not @can_load {
       <p class="danger" role="alert">"You no longer have the plates for this stack."</p>
     }

@@ -128,7 +128,7 @@ test "however full the editor is, each control can be reached with the total and
   set_time_limit(120s)
   (width, height) = each((320, 568), (375, 667), (480, 320), (640, 320), (1024, 600))
   var workout = long_day(no_leeway)
-  workout.rename(:first, "WWWWWWWWWW WWWWWWWWW")
+  workout.rename(:first, "W".repeat(20))
   workout.retarget_set(1, lb(812.125))
   tab = open_on_phone(workout, width, height)
   tab.tap("Build the stack for set 1")

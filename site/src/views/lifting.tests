@@ -1,7 +1,8 @@
 import random { Rng }
 import test_tabs { BrowserTab, css, open_tab }
-import ../garage { open_garage, open_sets, open_workout, warm_up, work }
+import ../garage { is_inside, open_garage, open_sets, open_workout, warm_up, window_of, work }
 import ../rules/example
+import ../rules/model { rack_of_pairs, workout_of }
 import ../rules/weight { kg, lb }
 import ../rules/workout { Leeway, LiftSet }
 import ./follower { Follower }
@@ -304,4 +305,57 @@ test "the lifting screen says that a work set is Exact, and never that a warm-up
     expect tab.texts(css(".stage hgroup p")) == [line]
     tab.press("right")
   }
+}
+
+// Goes on from 405 lb to the partner's 101 lb, which takes many plates off and puts many on.
+fn open_long_change(partner: Str) -> BrowserTab {
+  pounds = [lb(45), lb(45), lb(45), lb(35), lb(25), lb(25), lb(10), lb(10), lb(5), lb(2.5)]
+  rack = rack_of_pairs(pounds + [kg(20), kg(15), kg(10), kg(1.25)])
+  var workout = workout_of(rack, [work(405), LiftSet { ..work(101), lifter: :second }])
+  workout.rename(:second, partner)
+  tab = open_workout(workout)
+  tab.resize(480, 320)
+  tab.click("Start lifting")
+  tab.press("right")
+  tab
+}
+
+fn expect_buttons_in_view(tab: BrowserTab, width: Int, height: Int) {
+  buttons = tab.bounding_boxes(css(".session footer button"))
+  expect buttons.size == 2
+  for box in buttons {
+    expect box.x >= 0.0 and box.x + box.width <= F64(width)
+    expect box.y >= 0.0 and box.y + box.height <= F64(height)
+  }
+}
+
+const stage_parts = ".stage :is(button, hgroup > *, .total, .barbell, .plate-tag, .notice)"
+
+// Each part of the set is wholly in view at some point, as it's scrolled from the top.
+fn expect_within_reach(tab: BrowserTab, width: Int, height: Int, scrolls: Int = 0) {
+  var is_seen = List.filled(tab.count(css(stage_parts)), false)
+  for _ in 0..=scrolls {
+    expect_buttons_in_view(tab, width, height)
+    stage = tab.bounding_box(css(".stage"))
+    expect is_inside(stage, window_of(width, height))
+    expect not stage.overlaps(tab.bounding_box(css(".session footer")))
+    for at, box in tab.bounding_boxes(css(stage_parts)) {
+      if is_inside(box, stage) { is_seen[at] = true }
+    }
+
+    if not is_seen.has(false) { return }
+    tab.scroll_by(css(".stage"), 0.0, 40.0)
+  }
+
+  expect not is_seen.has(false)
+}
+
+test "a long change of plates fits the lowest window, with nothing to scroll to" {
+  tab = open_long_change("")
+  expect tab.is_visible("Clear the bar")
+  expect_within_reach(tab, 480, 320, scrolls: 0)
+}
+
+test "with a long name too, the buttons are in view and the rest can be reached" {
+  expect_within_reach(open_long_change("Alexandria Wainright"), 480, 320, scrolls: 5)
 }

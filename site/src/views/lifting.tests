@@ -1,5 +1,5 @@
 import random { Rng }
-import test_tabs { BrowserTab, css, open_tab }
+import test_tabs { BoundingBox, BrowserTab, css, open_tab }
 import ../garage { is_inside, open_garage, open_sets, open_workout, warm_up, window_of, work }
 import ../rules/example
 import ../rules/model { rack_of_pairs, workout_of }
@@ -336,11 +336,13 @@ fn expect_within_reach(tab: BrowserTab, width: Int, height: Int, scrolls: Int = 
   var is_seen = List.filled(tab.count(css(stage_parts)), false)
   for _ in 0..=scrolls {
     expect_buttons_in_view(tab, width, height)
-    stage = tab.bounding_box(css(".stage"))
-    expect is_inside(stage, window_of(width, height))
-    expect not stage.overlaps(tab.bounding_box(css(".session footer")))
+    header = tab.bounding_box(css(".session header"))
+    expect is_inside(header, window_of(width, height))
+    top = header.y + header.height
+    bottom = tab.bounding_box(css(".session footer")).y
+    between = BoundingBox { ..window_of(width, height), y: top, height: bottom - top }
     for at, box in tab.bounding_boxes(css(stage_parts)) {
-      if is_inside(box, stage) { is_seen[at] = true }
+      if is_inside(box, between) { is_seen[at] = true }
     }
 
     if not is_seen.has(false) { return }
@@ -358,4 +360,21 @@ test "a long change of plates fits the lowest window, with nothing to scroll to"
 
 test "with a long name too, the buttons are in view and the rest can be reached" {
   expect_within_reach(open_long_change("Alexandria Wainright"), 480, 320, scrolls: 5)
+}
+
+test "whatever a screen holds, its buttons are in view, and the rest can be reached from the top" {
+  set_time_limit(120s)
+  (width, height) = each((320, 568), (480, 320), (844, 390), (1024, 640))
+  pairs = List.filled(25, lb(10)) + List.filled(5, kg(1.25))
+  sets = [LiftSet { ..work(101), pin: pairs }, work(549), work(45)]
+  var workout = workout_of(rack_of_pairs(pairs), sets, is_from_floor: true)
+  workout.rename(:first, "W".repeat(20))
+  tab = open_workout(workout)
+  tab.resize(width, height)
+  tab.click("Start lifting")
+  for _ in 0..=sets.size {
+    expect_within_reach(tab, width, height, scrolls: 25)
+    expect not tab.overflows_horizontally(css(".stage"))
+    tab.press("right")
+  }
 }

@@ -138,7 +138,8 @@ The switch is for the whole workout, and is off at first. With it off, it has no
 - A pin's warning is in the list and on the lifting screen, with a button that unpins the set. It goes by the whole leeway, so a set that's pinned at another's weight, within that, has no warning.
 - Changing a set's target drops its pin and its choice of load, and choosing a load drops its pin. A pin whose plates have gone gives way, with a notice, and holds again if they come back.
 - While lifting, the instructions start from the stack that was shown for the set before. Where the page can't tell what's on the bar, it lists the whole stack instead: after going back or skipping, when an edit has made it another set's turn, and for a set whose stack has changed since it was shown, and the set after that one.
-- The stack editor keeps its total, its target and its last row of buttons in view, in windows down to 320 by 568 and 480 by 320. The plates between them may scroll.
+- On the lifting screen, Back and the main button are always wholly in view, in windows down to 320 by 568 and 480 by 320. If a long name or a tall stack leaves too little room, what's above them scrolls.
+- The stack editor keeps its total, its target and its last row of buttons in view, down to those same sizes. The plates between them may scroll.
 - A timeline that's too wide for the screen scrolls by whole sets, with a button on each side that counts the sets out of view. A printout has it in rows of twelve, where a block that ends in a point goes on in the next row.
 - There's room for 60 sets and 120 plates. A plate weighs up to 150, in steps of 0.005, and a target up to 2000, in either unit.
 - A save that's damaged, breaks those limits or repeats a set's id isn't mended. The page shows the example with a notice, and the next edit moves the old text to the storage key `workout.unread`.

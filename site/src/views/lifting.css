@@ -1,8 +1,8 @@
 .session {
   display: grid;
-  grid-template: auto 1fr auto / minmax(0, 1fr);
+  grid-template: auto minmax(0, 1fr) auto / minmax(0, 1fr);
   gap: 0;
-  width: 100vw;
+  width: 100%;
   max-width: none;
   height: 100dvh;
   max-height: none;
@@ -12,7 +12,7 @@
   border-radius: 0;
 }
 
-header, .stage, footer { margin: 0; }
+header, footer { margin: 0; }
 header, footer { display: flex; align-items: center; gap: 0.75rem; }
 nav { display: flex; flex: 1; gap: 2px; min-width: 0; }
 
@@ -27,7 +27,10 @@ nav { display: flex; flex: 1; gap: 2px; min-width: 0; }
 }
 
 .tick.reached { opacity: 1; }
-.stage h2 { font-size: clamp(1.6rem, 6vmin, 3rem); }
+.stage h2 { font-size: clamp(1.6rem, 6vmin, 3rem); overflow-wrap: anywhere; }
+
+/* Only this part scrolls, so the buttons stay in view. Its padding is for focus rings. */
+.scroller { display: grid; grid-template-columns: minmax(0, 1fr); margin: 0 -4px; padding-inline: 4px; overflow-y: auto; }
 
 .stage {
   container-type: inline-size;
@@ -67,10 +70,11 @@ footer .primary { flex: 3; }
 @media (height < 40rem) and (orientation: landscape) {
   .session { padding-inline: 0.75rem; }
   .stage { display: grid; grid-template-columns: repeat(2, minmax(0, 1fr)); align-content: space-evenly; align-items: center; gap: 0.25rem 1rem; }
+  .stage h2 { font-size: max(1.25rem, 6dvh); }
   .stage > h2, .remark { grid-column: 1 / -1; }
   .stage :global(.barbell) { height: auto; max-height: 26dvh; }
   .large { font-size: max(1rem, 5dvh); }
   .remark { display: flex; }
   .remark :global(.notice) { flex: auto; }
-  .remark :global(.choices) { flex-wrap: nowrap; }
+  .remark :global(:is(.choices, .flag:only-child)) { flex-wrap: nowrap; }
 }

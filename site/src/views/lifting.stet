@@ -110,6 +110,12 @@ view Session(
 ) {
   live is_last = steps.count(step => not progress.is_done(step.set)) == 1
 
+  task show_from_top {
+    restart on at
+
+    Window.scroll("lifting-scroller", 0, 0)
+  }
+
   <Dialog
     class="session"
     aria-label="Lifting"
@@ -132,14 +138,16 @@ view Session(
         <Icon name={icons.x}/>
       </button>
     </header>
-    <div class="stage" aria-live="polite">
-      if steps.get(at) is some(step) {
-        <CurrentSet number={at + 1} count={steps.size} step={step}>instructions()</CurrentSet>
-      } else {
-        <h2>"That's the workout"</h2>
-        <Barbell stack={[]} has_collars={false}/>
-        <div class="large">instructions()</div>
-      }
+    <div class="scroller" id="lifting-scroller">
+      <div class="stage" aria-live="polite">
+        if steps.get(at) is some(step) {
+          <CurrentSet number={at + 1} count={steps.size} step={step}>instructions()</CurrentSet>
+        } else {
+          <h2>"That's the workout"</h2>
+          <Barbell stack={[]} has_collars={false}/>
+          <div class="large">instructions()</div>
+        }
+      </div>
     </div>
     <footer>
       <button aria-disabled={at == 0} on.click={on.skip(at - 1)}>"Back"</button>

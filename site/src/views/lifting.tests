@@ -184,6 +184,7 @@ test "every screen of the example's workout fits a phone either way up, a tablet
       expect box.y >= 0.0 and box.y + box.height <= F64(height)
     }
 
+    expect is_inside(tab.bounding_box(css(".stage")), tab.bounding_box(css(".scroller")))
     tab.press("right")
   }
 }
@@ -255,11 +256,11 @@ test "all of a set fits when it sits low too, with a flag and a warning, or with
   expect_fit(tab, has_buttons: number == 9)
 }
 
-// These windows are too low for any set, so the last button is as far down as the set pushes it.
+// These windows are too low for any set, so the stage is as tall as the set needs.
 test "a set needs no more height when it sits low" {
   set_time_limit(120s)
   (width, height) = each((320, 330), (480, 200))
-  var tops = List<F64>()
+  var heights = List<F64>()
   for is_from_floor in [false, true] {
     var workout = example.squat_day()
     workout.is_from_floor = is_from_floor
@@ -268,11 +269,12 @@ test "a set needs no more height when it sits low" {
     tab.click("Start lifting")
     tab.resize(width, height)
     expect tab.count(css(".stage .low-note")) == if is_from_floor { 1 } else { 0 }
-    tops.push(tab.bounding_box("Next set").y - tab.bounding_box("Close").y)
+    heights.push(tab.bounding_box(css(".stage")).height)
+    expect tab.bounding_box(css(".stage")).height > tab.bounding_box(css(".scroller")).height
     tab.close()
   }
 
-  expect tops[0] > F64(height) and tops[1] <= tops[0]
+  expect heights[1] <= heights[0]
 }
 
 fn expect_fit(tab: BrowserTab, has_buttons: Bool = true) {
@@ -293,6 +295,7 @@ fn expect_fit(tab: BrowserTab, has_buttons: Bool = true) {
       expect not parts[..at].any(other => other.overlaps(box))
     }
 
+    expect is_inside(tab.bounding_box(css(".stage")), tab.bounding_box(css(".scroller")))
     expect tab.bounding_box(css(".stage .barbell")).height >= 40.0
   }
 }

@@ -9,10 +9,6 @@ It's written in Stet, whose pages are experimental, and has been tried only in C
     stet prove
     stet release        # writes the site to site/dist
 
-## A question for the owner
-
-Lifting from the floor asks for a full-size plate even if that takes more changes, but letting work sets stray must never take more changes than a setting of 0. The two clash when a work set can only get its plate by straying, as with 95, 115 and 95 lb and 20 lb of leeway: a 45 for the second set would take 6 changes in place of 4. The older rule is kept, so that set sits low, and the overview says why. Should the plate come first?
-
 ## Limits
 
 - Any edit plans the finished sets again, so the rest may take more changes from the real bar than the count says. Pin the set that's on the bar, and the rest are planned around it.
@@ -21,6 +17,8 @@ Lifting from the floor asks for a full-size plate even if that takes more change
 - A reload forgets the place in lifting.
 - A half-typed number isn't saved.
 - A damaged save isn't mended. One bad value sets all of it aside, and the page has no way to get it back.
+- High contrast cuts off the menus' text.
+- Undo can overlap the title on a narrow phone.
 
 ## Using it
 
@@ -69,7 +67,7 @@ No other sets are kept in order. Work sets with the same target may get differen
 **With Lifting from the floor on**
 
 - A set counts as sitting low just when all of its plates are under 44 lb. With the switch off, none does.
-- An unpinned work set gets a full-size plate if its plain load can be made with one. That it uses its leeway to get one is only tested, and [has an exception](#a-question-for-the-owner).
+- An unpinned work set gets a full-size plate if its plain load can be made with one. That it uses its leeway to get one is only tested, and [has an exception](#lifting-from-the-floor).
 - An unpinned warm-up gets a full-size plate if its weight can be made with one. Unless you picked its load, it also uses its leeway to get one, as far as the order above allows.
 
 The search for the fewest changes isn't proved. Instead, each stack that it proposes is checked whenever a plan is made, and one that failed would be replaced by a stack that's proved to keep the rules. So the rules above hold even when there are too many stacks to try them all.
@@ -120,7 +118,7 @@ The switch is for the whole workout, and is off at first. With it off, it has no
 
 - With it on, a set has a full-size plate, anywhere in its stack, if any load that the rules above allow it can be made with one. So a set may use its leeway to get one, but keeps its pin or its chosen load, and an Exact set doesn't stray.
 - Of the plans that do so, it takes the one with the fewest changes, and ties go as ever.
-- There's one exception, since the work sets' leeway never costs a change. A work set that can only get the plate by straying goes without if the plan would then be longer than with a setting of 0. Earlier sets come first, and each gets its plate if that fits. When there are too many stacks to try, one may go without though it would have fit.
+- There's one exception, since the work sets' leeway never costs a change, even for a full-size plate. A work set that can only get the plate by straying goes without if the plan would then be longer than with a setting of 0. With 95, 115 and 95 lb and 20 lb of leeway, a 45 for the second set would take 6 changes in place of 4, so that set sits low, and the overview says why. Earlier sets come first, and each gets its plate if that fits. When there are too many stacks to try, one may go without though it would have fit.
 - A set says that the bar sits low just when the switch is on and it has no full-size plate, even if it's pinned or is the bare bar.
 - The overview names full-size plates as an exception to "no plan has fewer changes". What the work sets' leeway saves is counted with the switch on for both plans. "Saved by planning" compares with the same closest loads as ever, which needn't have full-size plates.
 

@@ -100,13 +100,13 @@ These are only tested:
 - The changes that planning saved. The same comparison checks the count by hand.
 - The overview's wording and when it calls a plan the shortest, the timeline, and reading and rounding numbers.
 - Everything that's drawn, and that each control makes the edit that it should. That includes the timeline's fit on a screen and on paper, and the stack editor's and the lifting screen's in windows down to 320 by 568 and 480 by 320. Colors are only checked by eye.
-- That the lifting screen and its buttons follow those rules, and that a new set isn't taken for a done one. Its id is drawn at random for that reason.
+- That the lifting screen and its buttons [keep your place](#keeping-your-place-while-lifting) by those rules, and that a new set isn't taken for a done one. Its id is drawn at random for that reason.
 - That the instructions while lifting fit what's on the bar, through edits and skips.
 - That the browser keeps a save, through a crash too, and that Undo and Redo bring back the right workout, with two tabs as well, and from the keys in every saved field.
 
 ## Keeping your place while lifting
 
-- A set is *done* once you go on from it, and stays done wherever it's moved or however it's changed. An added or repeated set isn't done. One that Undo brings back is as it was.
+- A set is *done* once you go on from it, and stays done wherever it's moved or however it's changed. An added or repeated set isn't done. A done set that's removed is still done if Undo brings it back, unless you've used Back or a mark, or started afresh, since.
 - The lifting screen shows the first set in the list that isn't done, so Resume and Next set pass over just the done ones. Its marks light the done sets and the one that's showing.
 - With none left, the workout is over. If an edit leaves none, the button says **Finish lifting**, and opens the screen for clearing the bar.
 - Going to a set by Back or by its mark counts just the sets before it as done.
@@ -144,7 +144,7 @@ The switch is for the whole workout, and is off at first. With it off, it has no
 - The workout is saved in Stet's `:unsent` area, which outlasts a crash. Until there's one there, a workout in plain local storage stands in, and that's never changed.
 - If two tabs save within a few milliseconds of each other, or while one is busy planning, one edit may be lost, since browsers don't lock this storage.
 
-On the machine that built it, 14 pairs of plates took under 60 ms to plan, and 25 pairs up to a third of a second. With 60 different odd sizes and 60 sets, the page pauses for about five seconds. When work sets may stray it plans twice, which takes up to about three times as long. Lifting from the floor adds little, except on a rack of very many odd sizes, where it can double the time. If work sets have to give up full-size plates, it plans once more for each, and 60 such sets took about four times as long as with the switch off.
+On the machine that built it, 14 pairs of plates took under 60 ms to plan, and 25 pairs up to a third of a second. With 60 different odd sizes and 60 sets, the page pauses for about five seconds, and for up to 15 if they're all in one unit. When work sets may stray it plans twice, which takes up to about three times as long. Lifting from the floor adds little, except on a rack of very many odd sizes, where it can double the time. If work sets have to give up full-size plates, it plans once more for each, and 60 such sets took about four times as long as with the switch off.
 
 ## The code
 

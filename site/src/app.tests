@@ -95,3 +95,42 @@ test "the page fits a phone, a tablet and a laptop" {
     expect not tab.overflows_horizontally(css("html"))
   }
 }
+
+// These are the steps of README.md's example.
+fn plan_first_workout() -> BrowserTab {
+  tab = open_tab("/")
+  tab.click("Start empty")
+  for size in [45, 25] {
+    tab.type("New plate", "{size}")
+    tab.click("Add a pair")
+  }
+
+  for target in [95, 185, 95] {
+    tab.type("Weight", "{target}")
+    tab.click("Add")
+  }
+
+  tab
+}
+
+test "a newcomer plans three sets from an empty garage, and the 25 stays on for all of them" {
+  tab = plan_first_workout()
+  expect tab.texts(css(".set .instructions")) == ["On 25 lb", "On 45 lb", "Off 45 lb"]
+  expect tab.texts(css(".finish")) == ["To finish Off 25 lb"]
+  expect tab.is_visible("4 plate changes on each end") and tab.is_visible("4 saved by planning")
+  expect tab.has_text(
+    css(".caption"),
+    "Giving each set its closest load, heaviest plate first, would take 8.",
+  )
+}
+
+test "pinning a planned stack keeps the counts, and the overview allows for the pin" {
+  tab = plan_first_workout()
+  tab.click("Pin set 1")
+  expect tab.is_visible("4 plate changes on each end") and tab.is_visible("4 saved by planning")
+  expect tab.has_text(css(".caption"), "no plan that keeps your pins")
+  expect tab.has_text(
+    css(".caption"),
+    "Giving each of the other sets its closest load, heaviest plate first, would take 8.",
+  )
+}

@@ -103,6 +103,19 @@ test "going to a set by its mark counts just the sets before it as done" {
   expect showing(tab) == "3: 185 lb"
 }
 
+test "a removed set that Undo brings back isn't done, if a mark was pressed in between" {
+  tab = stop_at_fourth(ladder)
+  tab.click("Remove set 2")
+  tab.click("Resume set 3")
+  tab.click("Skip to set 3")
+  tab.click("Close")
+  tab.click("Undo")
+  tab.click("Resume set 2")
+  expect showing(tab) == "2: 155 lb"
+  tab.click("Next set")
+  expect showing(tab) == "4: 205 lb"
+}
+
 test "the bar is cleared after the last set that's left, though done ones come after it" {
   tab = stop_at_fourth(ladder[..4])
   move_set(tab, 4, 1)

@@ -1,5 +1,8 @@
 import test_tabs { css }
-import ../garage { open_garage, stacks, totals }
+import ../garage { open_garage, open_workout, stacks, totals }
+import ../rules/model { workout_of }
+import ../rules/rack { Rack }
+import ../rules/weight { lb }
 
 with test_tabs
 
@@ -31,4 +34,14 @@ test "a size that isn't a plate is refused" {
   tab.click("Add a pair")
   expect tab.has_text(css("#plates [role=alert]"), "Enter one plate's weight")
   expect tab.count(css(".stock")) == 4 and tab.is_disabled("Undo")
+}
+
+test "a rack with room for one more plate refuses a pair, and takes a single" {
+  tab = open_workout(workout_of(Rack { plates: List.filled(119, lb(25)) }, []))
+  tab.type("New plate", "10")
+  tab.click("Add a pair")
+  expect tab.texts(css("#plates [role=alert]")) == ["There's room for 120 plates in all."]
+  expect tab.is_visible("119 single plates") and tab.is_enabled("One more 25 lb")
+  tab.click("One more 25 lb")
+  expect tab.is_visible("120 single plates") and tab.is_disabled("One more 25 lb")
 }

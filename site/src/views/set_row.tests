@@ -1,5 +1,10 @@
 import test_tabs { css, open_blank_tab, role }
-import ../garage { open_garage, open_large_garage, stacks, totals, work }
+import ../garage {
+  floor_switch, open_garage, open_large_garage, open_workout, stacks, totals, work,
+}
+import ../rules/model { rack_of_pairs, workout_of }
+import ../rules/weight { lb }
+import ../rules/workout { LiftSet }
 
 with test_tabs
 
@@ -109,4 +114,13 @@ test "Exact and the work sets' leeway can be set on a phone" {
   expect tab.value("Work sets may stray") == "5" and tab.is_checked("Exact, for set 9")
   expect tab.bounding_box("Exact, for set 9").height >= 44.0
   expect not tab.overflows_horizontally(css("html"))
+}
+
+test "a printout has just the Exact switches that are on" {
+  sets = [work(95), LiftSet { ..work(135), is_exact: true }]
+  tab = open_workout(workout_of(rack_of_pairs([lb(45), lb(25)]), sets))
+  switches: List<Text> = ["Exact, for set 1", "Exact, for set 2", floor_switch]
+  expect switches.map(it => tab.is_visible(it)) == [true, true, true]
+  tab.set_printing(true)
+  expect switches.map(it => tab.is_visible(it)) == [false, true, false]
 }

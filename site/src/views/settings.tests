@@ -86,3 +86,16 @@ test "a press on that switch counts, though the weight that was just typed moves
   expect tab.bounding_box(floor_switch).y > before.y + before.height
   expect tab.is_checked(floor_switch) and stacks(tab) == ["45 lb, 10 lb, 5 lb"]
 }
+
+test "a lifter's name is trimmed, and a blank one gives way to the stand-in" {
+  tab = open_garage([135])
+  tab.type("Lifter of set 1", "Partner")
+  tab.type("Lifter 2", "  Jo  ")
+  tab.press("enter")
+  expect tab.value("Lifter 2") == "Jo"
+  tab.type("Lifter 2", "   ")
+  tab.press("enter")
+  expect tab.value("Lifter 2") == "Partner"
+  tab.click("Start lifting")
+  expect tab.texts(css(".stage h2")) == ["Partner: 5 reps"]
+}

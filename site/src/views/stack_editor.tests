@@ -1,7 +1,9 @@
 import test_tabs { BrowserTab, css, open_tab }
-import ../garage { is_inside, open_garage, open_on_phone, stacks, totals, window_of }
+import ../garage {
+  is_inside, open_garage, open_on_phone, open_workout, stacks, totals, window_of, work,
+}
 import ../rules/example
-import ../rules/model { long_day }
+import ../rules/model { long_day, rack_of_pairs, workout_of }
 import ../rules/weight { lb }
 import ../rules/workout { no_leeway }
 
@@ -99,6 +101,18 @@ test "a plate that has no partner can't be put on" {
   tab.click("One more 45 lb")
   tab.click("Build the stack for set 1")
   expect tab.is_disabled("Put on 25 lb") and tab.is_disabled("Put on 45 lb")
+}
+
+test "the bare bar can be pinned, which takes no changes and gets a warning" {
+  tab = open_workout(workout_of(rack_of_pairs([lb(45), lb(25)]), [work(135)]))
+  tab.click("Build the stack for set 1")
+  tab.click("Take off 45 lb")
+  expect tab.is_visible("Just the bar. Pick plates from the rack.")
+  tab.click("Pin this stack")
+  expect tab.is_visible("0 plate changes on each end") and tab.count(css(".savings .badge")) == 0
+  expect tab.texts(css(".set .instructions")) == ["Leave the bar as it is"]
+  expect tab.texts(css(".set .notice"))
+    == ["Pinned at 45 lb, 90 lb under its target of 135 lb. Unpin"]
 }
 
 // The total and the target are in the window, and the dialog doesn't cut them off.

@@ -1,12 +1,11 @@
 // What the page tests share: a small garage whose answers can be worked out by hand.
 import json
 import test_tabs { BoundingBox, BrowserTab, css, open_blank_tab, open_tab }
-import ./rules/model { floor_pairs, rack_of_pairs, workout_of }
-import ./rules/weight { Amount, lb }
+import ./rules/fixtures {
+  by_pounds, floor_pairs, large_pairs, rack_of_pairs, small_pairs, work, workout_of,
+}
+import ./rules/weight { Amount }
 import ./rules/workout { Leeway, LiftSet, Workout }
-
-pub fn work(pounds: Amount) -> LiftSet { LiftSet { id: 0, target: lb(pounds) } }
-pub fn warm_up(pounds: Amount) -> LiftSet { LiftSet { ..work(pounds), kind: :warm_up } }
 
 // Opens the page with a 45 lb bar, no collars, a pair each of 45, 35, 25 and 10 lb plates, and a
 // work set at each of these weights.
@@ -14,21 +13,21 @@ pub fn open_garage(targets: [Amount]) -> BrowserTab { open_sets(targets.map(work
 
 // The same garage, with any sets.
 pub fn open_sets(sets: [LiftSet], leeway: Leeway = Leeway {}) -> BrowserTab {
-  open_workout(workout_of(rack_of_pairs([lb(45), lb(35), lb(25), lb(10)]), sets, leeway: leeway))
+  open_workout(workout_of(rack_of_pairs(small_pairs), sets, leeway: leeway))
 }
 
 // The same bar, with three pairs of 45, two of 10, and one each of 25, 5 and 2.5 lb, and this many
 // pounds of leeway for work sets.
 pub fn open_large_garage(sets: [LiftSet], work_leeway: Amount = 5) -> BrowserTab {
-  rack = rack_of_pairs([lb(45), lb(45), lb(45), lb(25), lb(10), lb(10), lb(5), lb(2.5)])
-  open_workout(workout_of(rack, sets, work_leeway: Leeway { amount: work_leeway, measure: :lb }))
+  rack = rack_of_pairs(large_pairs)
+  open_workout(workout_of(rack, sets, work_leeway: by_pounds(work_leeway)))
 }
 
 // The same bar, with two pairs each of 45 and 25 lb, and one each of 35, 10 and 5 lb. Lifting from
 // the floor is switched off.
 pub fn open_deadlift_garage(sets: [LiftSet], work_leeway: Amount = 0) -> BrowserTab {
   rack = rack_of_pairs(floor_pairs)
-  open_workout(workout_of(rack, sets, work_leeway: Leeway { amount: work_leeway, measure: :lb }))
+  open_workout(workout_of(rack, sets, work_leeway: by_pounds(work_leeway)))
 }
 
 pub const floor_switch = "Lifting from the floor"

@@ -1,8 +1,9 @@
 // Compares whole plans with trying every order of every stack. The model is written from README.md,
 // and uses nothing of the goals or the search.
 import random { Rng }
+import ./fixtures { by_pounds, rack_of_pairs, workout_of }
 import ./loads { Loads }
-import ./model { every_stack, rack_of_pairs, workout_of }
+import ./model { every_stack }
 import ./plan { Plan, make_plan }
 import ./rack { Rack }
 import ./stack { Stack }
@@ -387,8 +388,8 @@ test "no plan is better when the sets are close together" (seed: u64) {
       pin: if rng.below(6) == 0 { some(draw(edit rng, stacks)) } else { none },
     })
 
-    leeway = Leeway { amount: Amount(5 * rng.below(3)), measure: :lb }
-    work_leeway = Leeway { amount: Amount(5 + 5 * rng.below(4)), measure: :lb }
+    leeway = by_pounds(Amount(5 * rng.below(3)))
+    work_leeway = by_pounds(Amount(5 + 5 * rng.below(4)))
     expect_best_plan(
       workout_of(rack_of_pairs(pairs), sets, leeway: leeway, work_leeway: work_leeway),
       stacks,
@@ -439,7 +440,7 @@ test "no plan is better when full-size plates cost more than the leeway saves" (
       target: lb(draw(edit rng, targets)),
     })
 
-    work_leeway = Leeway { amount: Amount(10 + 10 * rng.below(3)), measure: :lb }
+    work_leeway = by_pounds(Amount(10 + 10 * rng.below(3)))
     expect_best_plan(
       workout_of(rack_of_pairs(pairs), sets, work_leeway: work_leeway, is_from_floor: true),
       stacks,

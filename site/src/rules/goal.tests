@@ -1,4 +1,4 @@
-import ./model { rack_of_pairs }
+import ./fixtures { by_pounds, pinned, rack_of_pairs, warm_up, work }
 import ./weight { kg, lb, mass_label }
 import ./workout { Leeway, Workout }
 
@@ -17,36 +17,32 @@ fn allowed(set: LiftSet, leeway: Leeway = Leeway { amount: 10 }) -> Text {
   if low == high { low } else { "{low} to {high}" }
 }
 
-fn work(target: Weight) -> LiftSet { LiftSet { id: 1, target } }
-fn warm_up(target: Weight) -> LiftSet { LiftSet { id: 1, target, kind: :warm_up } }
-
 test "a work set gets its target, or else the closest load, with ties going light" {
-  expect allowed(work(lb(140))) == "140 lb"
-  expect allowed(work(lb(151))) == "160 lb"
-  expect allowed(work(lb(150))) == "140 lb"
-  expect allowed(work(lb(45))) == "50 lb"
-  expect allowed(work(kg(200))) == "210 lb"
+  expect allowed(work(140)) == "140 lb"
+  expect allowed(work(151)) == "160 lb"
+  expect allowed(work(150)) == "140 lb"
+  expect allowed(work(45)) == "50 lb"
+  expect allowed(LiftSet { id: 0, target: kg(200) }) == "210 lb"
 }
 
 test "a warm-up may stray by a percentage, pounds or kilograms" {
-  expect allowed(warm_up(lb(140))) == "126 lb to 154 lb"
-  expect allowed(warm_up(lb(145)), leeway: Leeway { amount: 5, measure: :lb }) == "140 lb to 150 lb"
-  expect allowed(warm_up(lb(140)), leeway: Leeway { amount: 1, measure: :kg })
-    == "137.8 lb to 142.2 lb"
+  expect allowed(warm_up(140)) == "126 lb to 154 lb"
+  expect allowed(warm_up(145), leeway: by_pounds(5)) == "140 lb to 150 lb"
+  expect allowed(warm_up(140), leeway: Leeway { amount: 1, measure: :kg }) == "137.8 lb to 142.2 lb"
 }
 
 test "a warm-up with no load in its leeway gets the closest" {
-  expect allowed(warm_up(lb(86))) == "100 lb"
+  expect allowed(warm_up(86)) == "100 lb"
 }
 
 test "the lifter may choose the side, if it has a load and the target can't be made" {
-  expect allowed(LiftSet { ..work(lb(141)), rounding: :up }) == "160 lb"
-  expect allowed(LiftSet { ..warm_up(lb(159)), rounding: :down }) == "140 lb"
-  expect allowed(LiftSet { ..work(lb(300)), rounding: :up }) == "210 lb"
-  expect allowed(LiftSet { ..warm_up(lb(140)), rounding: :up }) == "126 lb to 154 lb"
+  expect allowed(LiftSet { ..work(141), rounding: :up }) == "160 lb"
+  expect allowed(LiftSet { ..warm_up(159), rounding: :down }) == "140 lb"
+  expect allowed(LiftSet { ..work(300), rounding: :up }) == "210 lb"
+  expect allowed(LiftSet { ..warm_up(140), rounding: :up }) == "126 lb to 154 lb"
 }
 
 test "a pin holds only while the rack has its plates" {
-  expect allowed(LiftSet { ..work(lb(140)), pin: some([lb(10)]) }) == "70 lb"
-  expect allowed(LiftSet { ..work(lb(140)), pin: some([lb(10), lb(10)]) }) == "140 lb"
+  expect allowed(pinned(work(140), [10])) == "70 lb"
+  expect allowed(pinned(work(140), [10, 10])) == "140 lb"
 }

@@ -1,4 +1,5 @@
-import ./model { FewPairs, every_stack, rack_of_pairs }
+import ./fixtures { FewPairs, rack_of_pairs }
+import ./model { every_stack }
 import ./stack { load_of }
 import ./weight { kg, lb }
 

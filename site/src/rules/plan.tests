@@ -1,9 +1,10 @@
-import ./model { floor_pairs, long_day, rack_of_pairs, workout_of }
+import ./fixtures {
+  by_pounds, crowded_pairs, exact, floor_pairs, large_pairs, long_day, partners, pinned,
+  rack_of_pairs, small_pairs, warm_up, work, workout_of,
+}
 import ./stack { describe }
 import ./weight { Amount, Thousandths, Weight, kg, lb, mass_label }
 import ./workout { Bar, Kind, Leeway, no_leeway }
-
-fn work(pounds: Amount) -> LiftSet { LiftSet { id: 0, target: lb(pounds) } }
 
 fn plan_with(
   pairs: [Weight],
@@ -26,6 +27,22 @@ fn plan_with(
 }
 
 fn stacks_of(plan: Plan) -> List<Text> { plan.steps.map(step => describe(step.stack)) }
+
+// Says what each set weighs, and how many changes that takes.
+fn outcome(plan: Plan) -> Text {
+  "{plan.steps.map(step => mass_label(step.total, :lb)).join(", ")} in {plan.moves}"
+}
+
+// Gives each set's stack, and how many changes they take.
+fn loading(plan: Plan) -> Text { "{stacks_of(plan).join("; ")} in {plan.moves}" }
+
+fn straying(sets: [LiftSet], work_leeway: Leeway = by_pounds(5)) -> Text {
+  outcome(plan_with(large_pairs, sets, work_leeway: work_leeway))
+}
+
+fn from_floor(sets: [LiftSet], pairs: [Weight] = floor_pairs, work_leeway: Amount = 0) -> Text {
+  loading(plan_with(pairs, sets, work_leeway: by_pounds(work_leeway), is_from_floor: true))
+}
 
 test "a total includes the bar and both collars" {
   plan = plan_with([lb(45)], [work(145)], bar: Bar { weight: kg(20), collar: kg(2.5) })
@@ -93,8 +110,6 @@ test "the heaviest of everything is planned" {
   expect plan.moves == 120
 }
 
-fn warm_up(pounds: Amount) -> LiftSet { LiftSet { ..work(pounds), kind: :warm_up } }
-
 test "a warm-up that's midway gets the lighter load, unless the heavier saves a change" {
   pairs = [lb(45), lb(2.5)]
   expect stacks_of(plan_with(pairs, [warm_up(137.5), work(140)])) == ["45 lb", "45 lb, 2.5 lb"]
@@ -117,38 +132,27 @@ test "the least iron is carried, even if that saves under a kilogram" {
     == "45 lb, 20 kg"
 }
 
-const small_rack = [lb(45), lb(35), lb(25), lb(10)]
-const large_rack = [lb(45), lb(45), lb(45), lb(25), lb(10), lb(10), lb(5), lb(2.5)]
-const thirty_pounds = Leeway { amount: 30, measure: :lb }
-
-fn partners(set: LiftSet) -> LiftSet { LiftSet { ..set, lifter: :second } }
-
-// Says what each set weighs, and how many changes that takes.
-fn outcome(plan: Plan) -> Text {
-  "{plan.steps.map(step => mass_label(step.total, :lb)).join(", ")} in {plan.moves}"
-}
-
 test "a warm-up isn't given its work set's weight to save changes" {
-  expect outcome(plan_with(large_rack, [warm_up(300), work(315)])) == "295 lb, 315 lb in 10"
+  expect outcome(plan_with(large_pairs, [warm_up(300), work(315)])) == "295 lb, 315 lb in 10"
 }
 
 test "a warm-up stays under its own lifter's work set, and not the partner's" {
   sets = [partners(work(135)), warm_up(105), partners(work(135)), work(115)]
-  expect outcome(plan_with(small_rack, sets, leeway: thirty_pounds))
+  expect outcome(plan_with(small_pairs, sets, leeway: by_pounds(30)))
     == "135 lb, 95 lb, 135 lb, 115 lb in 8"
-  expect outcome(plan_with(large_rack, [warm_up(130), partners(work(135)), work(185)]))
+  expect outcome(plan_with(large_pairs, [warm_up(130), partners(work(135)), work(185)]))
     == "135 lb, 135 lb, 185 lb in 4"
 }
 
 test "a warm-up with no lighter load in its leeway gets its closest" {
-  plan = plan_with(small_rack, [warm_up(110), work(115)])
+  plan = plan_with(small_pairs, [warm_up(110), work(115)])
   expect outcome(plan) == "115 lb, 115 lb in 2"
   expect plan.steps[0].below == lb(95).mass() and plan.steps[0].above == lb(115).mass()
 }
 
 test "a warm-up whose target isn't lower than its work set's may stray to it" {
-  expect outcome(plan_with(large_rack, [warm_up(140), work(135)])) == "135 lb, 135 lb in 2"
-  expect outcome(plan_with(small_rack, [warm_up(135), work(135)], leeway: thirty_pounds))
+  expect outcome(plan_with(large_pairs, [warm_up(140), work(135)])) == "135 lb, 135 lb in 2"
+  expect outcome(plan_with(small_pairs, [warm_up(135), work(135)], leeway: by_pounds(30)))
     == "135 lb, 135 lb in 2"
 }
 
@@ -156,23 +160,16 @@ test "a warm-up stays under the load that its work set gets, whether that's chos
   (work_set, expected) = each(
     (LiftSet { ..work(125), rounding: :up }, "115 lb, 135 lb in 4"),
     (LiftSet { ..work(125), rounding: :down }, "95 lb, 115 lb in 4"),
-    (LiftSet { ..work(135), pin: some([lb(35)]) }, "95 lb, 115 lb in 4"),
+    (pinned(work(135), [35]), "95 lb, 115 lb in 4"),
   )
-  expect outcome(plan_with(small_rack, [warm_up(105), work_set], leeway: thirty_pounds)) == expected
+  expect outcome(plan_with(small_pairs, [warm_up(105), work_set], leeway: by_pounds(30)))
+    == expected
 }
 
 test "a pin or a chosen load on a warm-up stands, though it's the work set's weight" {
-  first =
-    each(LiftSet { ..warm_up(105), rounding: :up }, LiftSet { ..warm_up(105), pin: some([lb(35)]) })
-  expect outcome(plan_with(small_rack, [first, work(115)], leeway: thirty_pounds))
+  first = each(LiftSet { ..warm_up(105), rounding: :up }, pinned(warm_up(105), [35]))
+  expect outcome(plan_with(small_pairs, [first, work(115)], leeway: by_pounds(30)))
     == "115 lb, 115 lb in 2"
-}
-
-fn by_pounds(amount: Amount) -> Leeway { Leeway { amount, measure: :lb } }
-fn exact(set: LiftSet) -> LiftSet { LiftSet { ..set, is_exact: true } }
-
-fn straying(sets: [LiftSet], work_leeway: Leeway = by_pounds(5)) -> Text {
-  outcome(plan_with(large_rack, sets, work_leeway: work_leeway))
 }
 
 test "a work set strays to the edge of its leeway, though its target can be made" {
@@ -195,8 +192,7 @@ test "Exact takes away a work set's leeway, and not a warm-up's" {
 test "a work set keeps clear of its own lifter's others, and goes nearer to one that's pinned" {
   expect straying([work(220), work(225)]) == "215 lb, 225 lb in 10"
   expect straying([partners(work(220)), work(225)]) == "225 lb, 225 lb in 4"
-  expect straying([LiftSet { ..work(230), pin: some([lb(45), lb(45), lb(2.5)]) }, work(220)])
-    == "230 lb, 225 lb in 6"
+  expect straying([pinned(work(230), [45, 45, 2.5]), work(220)]) == "230 lb, 225 lb in 6"
   expect straying([exact(work(230)), work(220)]) == "230 lb, 220 lb in 12"
 }
 
@@ -209,8 +205,7 @@ test "a work set goes under its plain load only if that's above all that its war
   expect straying([warm_up(130), work(140)]) == "135 lb, 140 lb in 4"
   expect straying([partners(warm_up(130)), work(140)]) == "135 lb, 135 lb in 2"
   expect straying([warm_up(120), work(140)]) == "115 lb, 135 lb in 6"
-  expect straying([LiftSet { ..warm_up(120), pin: some([lb(45)]) }, work(140)])
-    == "135 lb, 140 lb in 4"
+  expect straying([pinned(warm_up(120), [45]), work(140)]) == "135 lb, 140 lb in 4"
 }
 
 test "a work set's chosen load stands, and one with no load in its leeway gets its closest" {
@@ -221,15 +216,15 @@ test "a work set's chosen load stands, and one with no load in its leeway gets i
 
 test "work sets with different targets and the same plain load don't stray" {
   sets = [work(113), work(120), partners(work(135))]
-  expect outcome(plan_with(small_rack, sets, work_leeway: by_pounds(25)))
+  expect outcome(plan_with(small_pairs, sets, work_leeway: by_pounds(25)))
     == "115 lb, 115 lb, 115 lb in 2"
-  expect outcome(plan_with(small_rack, sets[1..], work_leeway: by_pounds(25)))
+  expect outcome(plan_with(small_pairs, sets[1..], work_leeway: by_pounds(25)))
     == "135 lb, 135 lb in 2"
 }
 
 test "of the shortest plans, the work sets' misses count before the warm-ups'" {
   sets = [partners(warm_up(95)), work(110)]
-  expect outcome(plan_with(small_rack, sets, leeway: by_pounds(20), work_leeway: by_pounds(25)))
+  expect outcome(plan_with(small_pairs, sets, leeway: by_pounds(20), work_leeway: by_pounds(25)))
     == "115 lb, 115 lb in 2"
 }
 
@@ -245,9 +240,7 @@ test "a pound of leeway takes the owner's day from 76 changes to 52" {
 test "with too many stacks to try, leeway for work sets never costs a change" {
   set_time_limit(120s)
   var workout = long_day(by_pounds(each(25, 2000)))
-  if each(false, true) {
-    workout.rack = rack_of_pairs(List.filled_by(30, at => lb(Amount(at + 1))))
-  }
+  if each(false, true) { workout.rack = rack_of_pairs(crowded_pairs()) }
 
   loads = Loads(workout.rack)
   plan = make_plan(workout, loads)
@@ -255,13 +248,6 @@ test "with too many stacks to try, leeway for work sets never costs a change" {
   strict = make_plan(workout, loads)
   expect not plan.is_best and plan.moves <= strict.moves
   expect plan.saved_by_straying == strict.moves - plan.moves
-}
-
-// Gives each set's stack, and how many changes they take.
-fn loading(plan: Plan) -> Text { "{stacks_of(plan).join("; ")} in {plan.moves}" }
-
-fn from_floor(sets: [LiftSet], pairs: [Weight] = floor_pairs, work_leeway: Amount = 0) -> Text {
-  loading(plan_with(pairs, sets, work_leeway: by_pounds(work_leeway), is_from_floor: true))
 }
 
 test "from the floor, a set has a full-size plate even if that takes more changes" {
@@ -302,7 +288,7 @@ test "a full-size plate doesn't take a warm-up to its work set's weight" {
 }
 
 test "a pin or a chosen load stands, though it has no full-size plate" {
-  expect from_floor([LiftSet { ..work(165), pin: some([lb(25), lb(35)]) }]) == "25 lb, 35 lb in 4"
+  expect from_floor([pinned(work(165), [25, 35])]) == "25 lb, 35 lb in 4"
   expect from_floor([LiftSet { ..warm_up(133), rounding: :down }]) == "35 lb, 5 lb in 4"
   expect from_floor([LiftSet { ..work(167), rounding: :down }]) == "45 lb, 10 lb, 5 lb in 6"
 }

@@ -1,12 +1,10 @@
+import ./fixtures { FewPairs, pinned, rack_of_pairs, small_pairs, warm_up, work }
 import ./goal { goal_for }
 import ./loads { Loads }
-import ./model { FewPairs, every_stack, rack_of_pairs }
-import ./stack { count_moves, describe, load_of }
+import ./model { every_stack }
+import ./stack { count_moves, describe }
 import ./weight { Amount, kg, lb }
 import ./workout { Bar, Kind, Leeway, LiftSet, Workout }
-
-fn work(pounds: Amount) -> LiftSet { LiftSet { id: 0, target: lb(pounds) } }
-fn warm_up(pounds: Amount) -> LiftSet { LiftSet { ..work(pounds), kind: :warm_up } }
 
 fn goals_of(sets: [LiftSet], rack: Rack) -> List<Goal> {
   loads = Loads(rack)
@@ -41,10 +39,9 @@ test "if one of two plates has to be handled twice, it's the lighter" {
 }
 
 test "the other sets are built around a pin" {
-  pairs = [lb(45), lb(35), lb(25), lb(10)]
-  pinned = LiftSet { ..work(115), pin: some([lb(10), lb(25)]) }
-  expect stacks_for(pairs, [work(115), work(205)]) == ["35 lb", "35 lb, 45 lb"]
-  expect stacks_for(pairs, [pinned, work(205)]) == ["10 lb, 25 lb", "10 lb, 25 lb, 45 lb"]
+  expect stacks_for(small_pairs, [work(115), work(205)]) == ["35 lb", "35 lb, 45 lb"]
+  expect stacks_for(small_pairs, [pinned(work(115), [10, 25]), work(205)])
+    == ["10 lb, 25 lb", "10 lb, 25 lb, 45 lb"]
 }
 
 // `stack` picks one that the rack can load. The set aims at about its weight, and may pin it.
@@ -95,9 +92,13 @@ fn meets_all(proposal: Proposal, goals: [Goal], rack: Rack) -> Bool {
   proposal.stacks.size == goals.size
 }
 
+// These take enough effort that a search can be cut short at several points.
+const mixed_pairs = [lb(45), lb(45), lb(35), lb(25), lb(10), lb(10), lb(5), kg(20), kg(10)]
+const mixed_sets = [warm_up(135), work(95), warm_up(225), work(115), work(315)]
+
 test "a search that's cut short says so, and is no worse than not planning" {
-  rack = rack_of_pairs([lb(45), lb(45), lb(35), lb(25), lb(10), lb(10), lb(5), kg(20), kg(10)])
-  goals = goals_of([warm_up(135), work(95), warm_up(225), work(115), work(315)], rack)
+  rack = rack_of_pairs(mixed_pairs)
+  goals = goals_of(mixed_sets, rack)
   best = propose(goals, rack)
   hurried = propose(goals, rack, effort: each(0, 100, 3000, 10_000))
   expect best.is_best and not hurried.is_best and meets_all(hurried, goals, rack)
@@ -119,8 +120,8 @@ test "however little effort it's given, a search that says it's the best is" {
 }
 
 test "a search that's cut short does as well as the stacks that it's given" {
-  rack = rack_of_pairs([lb(45), lb(45), lb(35), lb(25), lb(10), lb(10), lb(5), kg(20), kg(10)])
-  goals = goals_of([warm_up(135), work(95), warm_up(225), work(115), work(315)], rack)
+  rack = rack_of_pairs(mixed_pairs)
+  goals = goals_of(mixed_sets, rack)
   known = propose(goals, rack).stacks
   expect count_moves(propose(goals, rack, effort: 0).stacks) > count_moves(known)
   expect count_moves(propose(goals, rack, known: known, effort: 0).stacks) == count_moves(known)

@@ -1,4 +1,4 @@
-import ./model { FewPairs }
+import ./fixtures { FewPairs }
 import ./stack { count_moves }
 
 test "the stays spell out each stack, and each takes two moves" (plates: List<FewPairs>) {

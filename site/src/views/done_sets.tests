@@ -1,19 +1,16 @@
 // Which sets are done, and so which one the lifting screen shows.
 import random { Rng }
 import test_tabs { BrowserTab, css, open_tab, role }
-import ../garage { open_workout, work }
-import ../rules/model { rack_of_pairs, workout_of }
+import ../garage { open_workout }
+import ../rules/fixtures { gapless_pairs, partners, rack_of_pairs, work, workout_of }
 import ../rules/weight { Amount, lb }
 import ../rules/workout { LiftSet }
 import ./follower { Follower }
 
 with test_tabs
 
-fn partners(pounds: Amount) -> LiftSet { LiftSet { ..work(pounds), lifter: :second } }
-
 fn open_lifts(sets: [LiftSet]) -> BrowserTab {
-  pairs = [lb(45), lb(45), lb(25), lb(25), lb(10), lb(10), lb(5), lb(2.5)]
-  open_workout(workout_of(rack_of_pairs(pairs), sets))
+  open_workout(workout_of(rack_of_pairs(gapless_pairs), sets))
 }
 
 fn stop_at_fourth(sets: [LiftSet]) -> BrowserTab {
@@ -59,7 +56,8 @@ fn move_set(tab: BrowserTab, from: Int, to: Int) {
 
 test "after Share the bar, the sets that nobody has lifted come next" {
   tab = stop_at_fourth([
-    work(135), work(185), work(225), work(275), partners(65), partners(85), partners(95),
+    work(135), work(185), work(225), work(275), partners(work(65)), partners(work(85)),
+    partners(work(95)),
   ])
   tab.click("Share the bar")
   tab.click(css("[role=menuitem]", showing: "Take turns"))

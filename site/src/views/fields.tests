@@ -1,9 +1,7 @@
 import random
 import test_tabs { BrowserTab, css }
-import ../garage { open_garage, open_workout, stacks, totals, work }
-import ../rules/model { rack_of_pairs, workout_of }
-import ../rules/weight { lb }
-import ../rules/workout { LiftSet }
+import ../garage { open_garage, open_workout, stacks, totals }
+import ../rules/fixtures { gapless_pairs, pinned, rack_of_pairs, work, workout_of }
 
 with test_tabs
 
@@ -61,8 +59,8 @@ fn target_and_bar(tab: BrowserTab) -> List<Text> {
 }
 
 test "Ctrl+Z after Enter brings back a set's target and its pin" {
-  rack = rack_of_pairs([lb(45), lb(45), lb(25), lb(25), lb(10), lb(10), lb(5), lb(2.5)])
-  tab = open_workout(workout_of(rack, [LiftSet { ..work(165), pin: [lb(25), lb(25), lb(10)] }]))
+  rack = rack_of_pairs(gapless_pairs)
+  tab = open_workout(workout_of(rack, [pinned(work(165), [25, 25, 10])]))
   tab.type("Target of set 1", "225")
   tab.press("enter")
   tab.press("ctrl+z")

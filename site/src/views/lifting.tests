@@ -1,8 +1,8 @@
 import random { Rng }
 import test_tabs { BoundingBox, BrowserTab, css, open_tab }
-import ../garage { is_inside, open_garage, open_sets, open_workout, warm_up, window_of, work }
+import ../garage { is_inside, open_garage, open_sets, open_workout, window_of }
 import ../rules/example
-import ../rules/model { rack_of_pairs, workout_of }
+import ../rules/fixtures { exact, partners, rack_of_pairs, warm_up, work, workout_of }
 import ../rules/weight { kg, lb }
 import ../rules/workout { Leeway, LiftSet }
 import ./follower { Follower }
@@ -301,7 +301,7 @@ fn expect_fit(tab: BrowserTab, has_buttons: Bool = true) {
 }
 
 test "the lifting screen says that a work set is Exact, and never that a warm-up is" {
-  tab = open_sets([LiftSet { ..warm_up(95), is_exact: true }, work(135), work(185)])
+  tab = open_sets([exact(warm_up(95)), work(135), work(185)])
   tab.click("Exact, for set 3")
   tab.click("Start lifting")
   for line in ["Set 1 of 3 · Warm-up", "Set 2 of 3 · Work set", "Set 3 of 3 · Exact"] {
@@ -314,7 +314,7 @@ test "the lifting screen says that a work set is Exact, and never that a warm-up
 fn open_long_change(partner: Str) -> BrowserTab {
   pounds = [lb(45), lb(45), lb(45), lb(35), lb(25), lb(25), lb(10), lb(10), lb(5), lb(2.5)]
   rack = rack_of_pairs(pounds + [kg(20), kg(15), kg(10), kg(1.25)])
-  var workout = workout_of(rack, [work(405), LiftSet { ..work(101), lifter: :second }])
+  var workout = workout_of(rack, [work(405), partners(work(101))])
   workout.rename(:second, partner)
   tab = open_workout(workout)
   tab.resize(480, 320)

@@ -1,6 +1,6 @@
 import test_tabs { BrowserTab, css }
-import ../garage { floor_switch, open_deadlift_garage, open_workout, stacks, totals, warm_up, work }
-import ../rules/model { rack_of_pairs, workout_of }
+import ../garage { floor_switch, open_deadlift_garage, open_workout, stacks, totals }
+import ../rules/fixtures { pinned, rack_of_pairs, warm_up, work, workout_of }
 import ../rules/weight { kg, lb }
 import ../rules/workout { Bar, LiftSet }
 
@@ -37,8 +37,7 @@ test "sets with no full-size plate say that the bar sits low, but only from the 
 
 test "a set that's given a full-size plate doesn't, and the bare bar and a low pin do" {
   set_time_limit(120s)
-  pinned = LiftSet { ..work(165), pin: some([lb(35), lb(25)]) }
-  tab = open_deadlift_garage([warm_up(45), work(165), pinned])
+  tab = open_deadlift_garage([warm_up(45), work(165), pinned(work(165), [35, 25])])
   expect low_sets(tab) == []
   tab.click(floor_switch)
   expect low_sets(tab) == [1, 3]
@@ -59,7 +58,7 @@ test "nor does one on a 20 kg plate, or a 44 lb one" {
 }
 
 test "the list has a flag, a low bar and a lost pin, and the lifting screen just the first two" {
-  set = LiftSet { ..work(100), pin: some([lb(35)]) }
+  set = pinned(work(100), [35])
   tab = open_workout(workout_of(rack_of_pairs([lb(25), lb(10)]), [set], is_from_floor: true))
   flag = "100 lb can't be made exactly. Below: 95 lb Above: 115 lb"
   low = "No full-size plate, so the bar sits low."

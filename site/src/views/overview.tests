@@ -2,11 +2,13 @@ import json
 import test_tabs { BrowserTab, css, open_tab }
 import ../garage {
   floor_switch, open_deadlift_garage, open_garage, open_large_garage, open_sets, open_workout,
-  totals, warm_up, work,
+  totals,
 }
-import ../rules/model { long_day, rack_of_pairs, workout_of }
+import ../rules/fixtures {
+  by_pounds, crowded_pairs, long_day, rack_of_pairs, warm_up, work, workout_of,
+}
 import ../rules/weight { Amount, Weight, lb }
-import ../rules/workout { Leeway, LiftSet, no_leeway }
+import ../rules/workout { LiftSet, no_leeway }
 
 with test_tabs
 
@@ -47,7 +49,7 @@ test "a plate's block covers just the sets that it stays on for" {
 }
 
 test "a plan isn't called the best when there were too many stacks to try" {
-  rack = rack_of_pairs(List.filled_by(30, at => lb(Amount(at + 1))))
+  rack = rack_of_pairs(crowded_pairs())
   tab = open_garage([])
   tab.store(:unsent, "workout", json.encode(workout_of(rack, [LiftSet { id: 1, target: lb(405) }])))
 
@@ -91,7 +93,7 @@ test "whatever the overview says with no exception is true with nothing pinned o
 
 test "a plan isn't called the shortest of all when a warm-up was held under its work set" {
   // Both closest loads are 115 lb, which takes 2 changes, so planning has saved nothing.
-  tab = open_sets([warm_up(110), work(115)], leeway: Leeway { amount: 30, measure: :lb })
+  tab = open_sets([warm_up(110), work(115)], leeway: by_pounds(30))
   expect totals(tab) == ["95 lb", "115 lb"] and tab.is_visible("4 plate changes on each end")
   expect tab.count(css(".saving")) == 0
   expect tab.texts(css(".caption"))[0]

@@ -1,11 +1,10 @@
 import test_tabs { BrowserTab, css }
-import ../garage { open_garage, open_sets, totals, warm_up, work }
+import ../garage { open_garage, open_sets, totals }
+import ../rules/fixtures { by_pounds, pinned, warm_up, work }
 import ../rules/weight { Amount, lb }
-import ../rules/workout { Kind, Leeway, LiftSet }
+import ../rules/workout { Kind, LiftSet }
 
 with test_tabs
-
-fn pinned(set: LiftSet, plates: [Amount]) -> LiftSet { LiftSet { ..set, pin: plates.map(lb) } }
 
 fn warnings(tab: BrowserTab) -> List<Text> { tab.texts(css(".set .pin-warning")) }
 
@@ -47,7 +46,7 @@ test "a pin on either load that the flag names has no warning, and one beyond th
 }
 
 test "a pinned warm-up is warned of only beyond its leeway" {
-  tab = open_sets([pinned(warm_up(115), [45])], leeway: Leeway { amount: 20, measure: :lb })
+  tab = open_sets([pinned(warm_up(115), [45])], leeway: by_pounds(20))
   expect totals(tab) == ["135 lb"] and warnings(tab).is_empty()
   tab.type("Warm-ups may stray", "19")
   tab.press("enter")
@@ -56,7 +55,7 @@ test "a pinned warm-up is warned of only beyond its leeway" {
 
 test "a work set that's pinned light is warned of, and its warm-up stays under it" {
   sets = [warm_up(105), pinned(work(135), [35])]
-  tab = open_sets(sets, leeway: Leeway { amount: 30, measure: :lb })
+  tab = open_sets(sets, leeway: by_pounds(30))
   expect totals(tab) == ["95 lb", "115 lb"]
   expect warnings(tab) == ["Pinned at 115 lb, 20 lb under its target of 135 lb. Unpin"]
 }
@@ -77,7 +76,7 @@ test "in the list and while lifting, just the pins that nothing else accounts fo
   kind = each(Kind.work, Kind.warm_up)
   (target, nearest) = each((135, [135, 135]), (125, [115, 135]), (400, [275, 275]))
   sets = ladder.map(((_, plates)) => pinned(LiftSet { ..work(Amount(target)), kind }, plates))
-  tab = open_sets(sets, leeway: Leeway { amount: 30, measure: :lb })
+  tab = open_sets(sets, leeway: by_pounds(30))
   tab.click("Start lifting")
   for at, (total, _) in ladder {
     is_excused = nearest.has(total) or (kind == :warm_up and (total - target).abs() <= 30)

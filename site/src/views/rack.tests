@@ -1,6 +1,6 @@
 import test_tabs { css }
 import ../garage { open_garage, open_workout, stacks, totals }
-import ../rules/model { workout_of }
+import ../rules/fixtures { workout_of }
 import ../rules/rack { Rack }
 import ../rules/weight { lb }
 

@@ -1,10 +1,7 @@
 import test_tabs { css, open_blank_tab, role }
-import ../garage {
-  floor_switch, open_garage, open_large_garage, open_workout, stacks, totals, work,
-}
-import ../rules/model { rack_of_pairs, workout_of }
+import ../garage { floor_switch, open_garage, open_large_garage, open_workout, stacks, totals }
+import ../rules/fixtures { exact, rack_of_pairs, work, workout_of }
 import ../rules/weight { lb }
-import ../rules/workout { LiftSet }
 
 with test_tabs
 
@@ -117,7 +114,7 @@ test "Exact and the work sets' leeway can be set on a phone" {
 }
 
 test "a printout has just the Exact switches that are on" {
-  sets = [work(95), LiftSet { ..work(135), is_exact: true }]
+  sets = [work(95), exact(work(135))]
   tab = open_workout(workout_of(rack_of_pairs([lb(45), lb(25)]), sets))
   switches: List<Text> = ["Exact, for set 1", "Exact, for set 2", floor_switch]
   expect switches.map(it => tab.is_visible(it)) == [true, true, true]

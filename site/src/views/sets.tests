@@ -1,21 +1,20 @@
 import test_tabs { BrowserTab, css, role }
 import ../garage {
   floor_switch, open_deadlift_garage, open_garage, open_large_garage, open_sets, stacks, totals,
-  warm_up, work,
 }
-import ../rules/workout { Leeway, LiftSet }
+import ../rules/fixtures { by_pounds, partners, warm_up, work }
 
 with test_tabs
 
 test "a set that's moved takes its pin along" {
   tab = open_garage([95, 135, 185])
   tab.click("Pin set 3")
-  pinned = stacks(tab)[2]
+  pinned_stack = stacks(tab)[2]
   tab.press_in("Move set 3", "space")
   tab.press("up")
   tab.press("space")
   expect totals(tab) == ["95 lb", "185 lb", "135 lb"]
-  expect tab.texts(css(".pin")) == ["Pin", "Pinned", "Pin"] and stacks(tab)[1] == pinned
+  expect tab.texts(css(".pin")) == ["Pin", "Pinned", "Pin"] and stacks(tab)[1] == pinned_stack
 }
 
 test "each way to share the bar shows its changes before it's picked" {
@@ -34,9 +33,8 @@ test "each way to share the bar shows its changes before it's picked" {
 }
 
 test "the changes that it shows keep each warm-up under its work set" {
-  partners = LiftSet { ..work(135), lifter: :second }
-  sets = [partners, partners, warm_up(105), work(115)]
-  tab = open_sets(sets, leeway: Leeway { amount: 30, measure: :lb })
+  sets = [partners(work(135)), partners(work(135)), warm_up(105), work(115)]
+  tab = open_sets(sets, leeway: by_pounds(30))
   tab.click("Share the bar")
   tab.click("Take turns 8 changes")
   expect totals(tab) == ["135 lb", "95 lb", "135 lb", "115 lb"]
@@ -44,7 +42,7 @@ test "the changes that it shows keep each warm-up under its work set" {
 }
 
 test "the changes that it shows let work sets stray" {
-  tab = open_large_garage([work(220), work(220), LiftSet { ..work(140), lifter: :second }])
+  tab = open_large_garage([work(220), work(220), partners(work(140))])
   tab.click("Share the bar")
   tab.click("Take turns 6 changes")
   expect totals(tab) == ["225 lb", "135 lb", "225 lb"]

@@ -1,7 +1,8 @@
 import test_tabs { css, open_blank_tab, open_tab, role }
 import ../garage {
-  floor_switch, open_deadlift_garage, open_garage, open_large_garage, stacks, totals, work,
+  floor_switch, open_deadlift_garage, open_garage, open_large_garage, stacks, totals,
 }
+import ../rules/fixtures { work }
 
 with test_tabs
 

@@ -1,9 +1,7 @@
 import test_tabs { BrowserTab, css, open_tab }
-import ../garage {
-  is_inside, open_garage, open_on_phone, open_workout, stacks, totals, window_of, work,
-}
+import ../garage { is_inside, open_garage, open_on_phone, open_workout, stacks, totals, window_of }
 import ../rules/example
-import ../rules/model { long_day, rack_of_pairs, workout_of }
+import ../rules/fixtures { long_day, rack_of_pairs, work, workout_of }
 import ../rules/weight { lb }
 import ../rules/workout { no_leeway }
 

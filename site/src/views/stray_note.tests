@@ -1,7 +1,6 @@
 import test_tabs { BrowserTab, css }
-import ../garage { open_large_garage, totals, warm_up, work }
-import ../rules/weight { lb }
-import ../rules/workout { LiftSet }
+import ../garage { open_large_garage, totals }
+import ../rules/fixtures { pinned, warm_up, work }
 
 with test_tabs
 
@@ -60,7 +59,7 @@ test "a work set's flag is quiet only within its leeway, and takes the note's pl
 
 test "a pinned work set has the note within its leeway, and the warning beyond it" {
   set_time_limit(120s)
-  tab = open_large_garage([LiftSet { ..work(140), pin: some([lb(45)]) }])
+  tab = open_large_garage([pinned(work(140), [45])])
   expect notices(tab) == ["Quiet: This is 5 lb under its target of 140 lb."]
   if each(true, false) { set_leeway(tab, "4") } else { tab.click("Exact, for set 1") }
   expect totals(tab) == ["135 lb"] and tab.texts(css(".pin")) == ["Pinned"]

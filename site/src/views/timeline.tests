@@ -1,6 +1,6 @@
 import test_tabs { BoundingBox, BrowserTab, css }
 import ../garage { open_workout }
-import ../rules/model { rack_of_pairs, workout_of }
+import ../rules/fixtures { rack_of_pairs, workout_of }
 import ../rules/weight { Weight, kg, lb }
 import ../rules/workout { LiftSet }
 

@@ -1,5 +1,5 @@
 import test_tabs { BrowserTab, css, open_tab }
-import ./garage { open_garage, stacks }
+import ./garage { open_garage, open_save, save_in, stacks }
 
 with test_tabs
 
@@ -36,25 +36,20 @@ test "two tabs share the workout, and one can't undo over the other's change" {
 }
 
 test "a damaged save gives way to the example, with a notice" {
-  tab = open_tab("/")
-  tab.store(:unsent, "workout", `{"rack":{"plates":[{"amount":0,"unit":"lb"}]}}`)
-  tab.reload()
+  tab = open_save(`{"rack":{"plates":[{"amount":0,"unit":"lb"}]}}`)
   expect tab.is_visible("Your saved workout couldn't be read, so this is the example.")
 }
 
 // Opens a save that has a set for each id, as someone might write it by hand.
 fn open_saved_ids(ids: [Int]) -> BrowserTab {
   sets = ids.map(id => `{"target":{"amount":95,"unit":"lb"},"id":` + "{id}" + `}`)
-  tab = open_tab("/")
-  tab.store(:unsent, "workout", `{"sets":[` + sets.join(",") + `]}`)
-  tab.reload()
-  tab
+  open_save(`{"sets":[` + sets.join(",") + `]}`)
 }
 
 test "a save with a repeated id or too many sets isn't used, but its text is kept" {
   tab = open_saved_ids(each(List.filled_by(3, at => at % 2), List.filled_by(61, at => at)))
   expect tab.is_visible("Your saved workout couldn't be read, so this is the example.")
-  damaged = tab.stored(:unsent, "workout")
+  damaged = save_in(tab)
   tab.click("Remove set 1")
   expect tab.count(css(".set")) == 8 and tab.stored(:unsent, "workout.unread") == damaged
 }

@@ -1,43 +1,54 @@
-// What the page tests share: a small garage whose answers can be worked out by hand.
+// What the page tests share: ways to open the page on a workout, and to read it back.
 import json
 import test_tabs { BoundingBox, BrowserTab, css, open_blank_tab, open_tab }
-import ./rules/fixtures {
-  by_pounds, floor_pairs, large_pairs, rack_of_pairs, small_pairs, work, workout_of,
-}
-import ./rules/weight { Amount }
-import ./rules/workout { Leeway, LiftSet, Workout }
-
-// Opens the page with a 45 lb bar, no collars, a pair each of 45, 35, 25 and 10 lb plates, and a
-// work set at each of these weights.
-pub fn open_garage(targets: [Amount]) -> BrowserTab { open_sets(targets.map(work)) }
-
-// The same garage, with any sets.
-pub fn open_sets(sets: [LiftSet], leeway: Leeway = Leeway {}) -> BrowserTab {
-  open_workout(workout_of(rack_of_pairs(small_pairs), sets, leeway: leeway))
-}
-
-// The same bar, with three pairs of 45, two of 10, and one each of 25, 5 and 2.5 lb, and this many
-// pounds of leeway for work sets.
-pub fn open_large_garage(sets: [LiftSet], work_leeway: Amount = 5) -> BrowserTab {
-  rack = rack_of_pairs(large_pairs)
-  open_workout(workout_of(rack, sets, work_leeway: by_pounds(work_leeway)))
-}
-
-// The same bar, with two pairs each of 45 and 25 lb, and one each of 35, 10 and 5 lb. Lifting from
-// the floor is switched off.
-pub fn open_deadlift_garage(sets: [LiftSet], work_leeway: Amount = 0) -> BrowserTab {
-  rack = rack_of_pairs(floor_pairs)
-  open_workout(workout_of(rack, sets, work_leeway: by_pounds(work_leeway)))
-}
+import ./rules/fixtures { rack_of_pairs, small_pairs, work, workout_of }
+import ./rules/weight { Amount, Weight }
+import ./rules/workout { Leeway, LiftSet, Workout, no_leeway }
 
 pub const floor_switch = "Lifting from the floor"
 
-pub fn open_workout(workout: Workout) -> BrowserTab {
+// Opens the page with a 45 lb bar, no collars, the small rack and a work set at each target.
+pub fn open_garage(targets: [Amount]) -> BrowserTab { open_sets(targets.map(work)) }
+
+// The same bar, with any sets and plates.
+pub fn open_sets(
+  sets: [LiftSet],
+  pairs: [Weight] = small_pairs,
+  leeway: Leeway = Leeway {},
+  work_leeway: Leeway = no_leeway,
+) -> BrowserTab {
+  open_workout(workout_of(rack_of_pairs(pairs), sets, leeway: leeway, work_leeway: work_leeway))
+}
+
+pub fn open_workout(workout: Workout) -> BrowserTab { open_save(json.encode(workout)) }
+
+pub fn open_save(text: Str) -> BrowserTab {
   tab = open_tab("/")
-  tab.store(:unsent, "workout", json.encode(workout))
-  tab.reload()
+  reload_with(tab, text)
   tab
 }
+
+// Opens the page on a touch screen of this size. With no workout, it's a first visit.
+pub fn open_on_phone(width: Int, height: Int, workout: Workout? = none) -> BrowserTab {
+  tab = open_blank_tab()
+  tab.add_touch_screen()
+  tab.resize(width, height)
+  tab.visit("/")
+  if workout is some(saved) { reload_with(tab, json.encode(saved)) }
+  tab
+}
+
+fn reload_with(tab: BrowserTab, save: Str) {
+  write_save(tab, save)
+  tab.reload()
+}
+
+// The page takes this for another tab's edit, if it hears of it.
+pub fn write_save(tab: BrowserTab, text: Str?, is_heard: Bool = true) {
+  tab.store(:unsent, "workout", text, is_heard: is_heard)
+}
+
+pub fn save_in(tab: BrowserTab) -> Text? { tab.stored(:unsent, "workout") }
 
 pub fn totals(tab: BrowserTab) -> List<Text> { tab.texts(css(".set .total strong")) }
 
@@ -50,17 +61,6 @@ pub fn stacks(tab: BrowserTab) -> List<Text> {
   })
 }
 
-// Opens the page on a touch screen of this size.
-pub fn open_on_phone(workout: Workout, width: Int, height: Int) -> BrowserTab {
-  tab = open_blank_tab()
-  tab.add_touch_screen()
-  tab.resize(width, height)
-  tab.visit("/")
-  tab.store(:unsent, "workout", json.encode(workout))
-  tab.reload()
-  tab
-}
-
 pub fn is_inside(box: BoundingBox, frame: BoundingBox) -> Bool {
   // Scrolling goes by whole pixels, and layout doesn't.
   box.x > frame.x - 1.0
@@ -69,6 +69,9 @@ pub fn is_inside(box: BoundingBox, frame: BoundingBox) -> Bool {
     and box.y + box.height < frame.y + frame.height + 1.0
 }
 
-pub fn window_of(width: Int, height: Int) -> BoundingBox {
-  BoundingBox { x: 0.0, y: 0.0, width: F64(width), height: F64(height) }
+pub fn is_in_window(box: BoundingBox, width: Int, height: Int) -> Bool {
+  box.x >= 0.0
+    and box.y >= 0.0
+    and box.x + box.width <= F64(width)
+    and box.y + box.height <= F64(height)
 }

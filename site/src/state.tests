@@ -1,19 +1,19 @@
 import json
 import random
 import test_tabs { BrowserTab, css, open_blank_tab, open_tab, role }
-import ./garage { floor_switch, open_garage, stacks, totals }
+import ./garage { floor_switch, open_garage, open_save, save_in, stacks, totals, write_save }
 
 with test_tabs
 
-fn saved_in(tab: BrowserTab) -> Workout {
-  json.decode<Workout>(tab.stored(:unsent, "workout") else panic("nothing is saved"))
+fn saved_workout(tab: BrowserTab) -> Workout {
+  json.decode<Workout>(save_in(tab) else panic("nothing is saved"))
 }
 
 // A tab that's frozen in the background isn't told of another's save.
 fn rename_unheard(tab: BrowserTab) {
-  var theirs = saved_in(tab)
+  var theirs = saved_workout(tab)
   theirs.rename(:second, "Jo")
-  tab.store(:unsent, "workout", json.encode(theirs), is_heard: false)
+  write_save(tab, json.encode(theirs), is_heard: false)
 }
 
 test "Undo and Redo don't erase another tab's change that this one hasn't heard of" {
@@ -22,9 +22,9 @@ test "Undo and Redo don't erase another tab's change that this one hasn't heard 
   tab.click("Repeat set 1")
   tab.click("Undo")
   rename_unheard(tab)
-  theirs = saved_in(tab)
+  theirs = saved_workout(tab)
   tab.click(each("Undo", "Redo"))
-  expect saved_in(tab) == theirs and tab.value("Lifter 2") == "Jo"
+  expect saved_workout(tab) == theirs and tab.value("Lifter 2") == "Jo"
   expect tab.is_disabled("Undo") and tab.is_disabled("Redo")
 }
 
@@ -32,11 +32,11 @@ test "an edit keeps a change that this tab hasn't heard of, and Undo goes back o
   tab = open_garage([135])
   tab.click("Repeat set 1")
   rename_unheard(tab)
-  theirs = saved_in(tab)
+  theirs = saved_workout(tab)
   tab.click("Repeat set 1")
   expect tab.count(css(".set")) == 3 and tab.value("Lifter 2") == "Jo"
   tab.click("Undo")
-  expect saved_in(tab) == theirs and tab.is_disabled("Undo")
+  expect saved_workout(tab) == theirs and tab.is_disabled("Undo")
 }
 
 test "while nothing can be saved the page says so, and edits and Undo still work" {
@@ -45,10 +45,10 @@ test "while nothing can be saved the page says so, and edits and Undo still work
   for _ in 0..3 { tab.click("Repeat set 1") }
   expect tab.is_visible("Your changes couldn't be saved on this device.")
   tab.click("Undo")
-  expect tab.count(css(".set")) == 3 and saved_in(tab).sets.size == 1
+  expect tab.count(css(".set")) == 3 and saved_workout(tab).sets.size == 1
   tab.set_storage_full(false)
   tab.click("Redo")
-  expect saved_in(tab).sets.size == 4
+  expect saved_workout(tab).sets.size == 4
 }
 
 // A plain account of what the page should show, and of what each tab can undo.
@@ -208,9 +208,7 @@ const save_without_work_leeway =
     + `{"id":2,"lifter":"first","kind":"work","target":{"amount":220.000,"unit":"lb"},"reps":5}]}`
 
 test "an older save has no work leeway and no Exact set, and keeps both once they're set" {
-  tab = open_tab("/")
-  tab.store(:unsent, "workout", save_without_work_leeway)
-  tab.reload()
+  tab = open_save(save_without_work_leeway)
   expect tab.value("Work sets may stray") == "0"
     and tab.count(css(`.exact[aria-checked="true"]`)) == 0
   expect totals(tab) == ["135 lb", "220 lb"] and tab.is_visible("10 plate changes on each end")
@@ -245,9 +243,7 @@ fn expect_floor(tab: BrowserTab, is_on: Bool) {
 }
 
 test "an older save isn't lifted from the floor, and the switch is saved and can be undone" {
-  tab = open_tab("/")
-  tab.store(:unsent, "workout", save_without_floor)
-  tab.reload()
+  tab = open_save(save_without_floor)
   expect_floor(tab, false)
   tab.click(floor_switch)
   expect_floor(tab, true)
@@ -261,7 +257,7 @@ test "an older save isn't lifted from the floor, and the switch is saved and can
 
 test "a tab plans again when another flips the switch" {
   tab = open_tab("/")
-  tab.store(:unsent, "workout", save_without_floor)
+  write_save(tab, save_without_floor)
   other = open_tab("/")
   other.click(floor_switch)
   expect_floor(tab, true)

@@ -1,17 +1,15 @@
 // Which sets are done, and so which one the lifting screen shows.
 import random { Rng }
 import test_tabs { BrowserTab, css, open_tab, role }
-import ../garage { open_workout }
-import ../rules/fixtures { gapless_pairs, partners, rack_of_pairs, work, workout_of }
+import ../garage { open_sets, save_in, write_save }
+import ../rules/fixtures { gapless_pairs, partners, work }
 import ../rules/weight { Amount, lb }
 import ../rules/workout { LiftSet }
 import ./follower { Follower }
 
 with test_tabs
 
-fn open_lifts(sets: [LiftSet]) -> BrowserTab {
-  open_workout(workout_of(rack_of_pairs(gapless_pairs), sets))
-}
+fn open_lifts(sets: [LiftSet]) -> BrowserTab { open_sets(sets, pairs: gapless_pairs) }
 
 fn stop_at_fourth(sets: [LiftSet]) -> BrowserTab {
   tab = open_lifts(sets)
@@ -258,9 +256,9 @@ test "a set that takes the place of a done one isn't done, even if this tab miss
   tab.click("Next set")
 
   other = open_tab("/", browser: "other")
-  other.store(:unsent, "workout", tab.stored(:unsent, "workout"))
+  write_save(other, save_in(tab))
   other.click("Remove set 2")
   other.click("Repeat set 1")
-  tab.store(:unsent, "workout", other.stored(:unsent, "workout"))
+  write_save(tab, save_in(other))
   expect lift_the_rest(tab) == ["2: 95 lb", "3: 135 lb"]
 }

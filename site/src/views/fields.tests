@@ -1,7 +1,7 @@
 import random
 import test_tabs { BrowserTab, css }
-import ../garage { open_garage, open_workout, stacks, totals }
-import ../rules/fixtures { gapless_pairs, pinned, rack_of_pairs, work, workout_of }
+import ../garage { open_garage, open_sets, save_in, stacks, totals }
+import ../rules/fixtures { gapless_pairs, pinned, work }
 
 with test_tabs
 
@@ -59,8 +59,7 @@ fn target_and_bar(tab: BrowserTab) -> List<Text> {
 }
 
 test "Ctrl+Z after Enter brings back a set's target and its pin" {
-  rack = rack_of_pairs(gapless_pairs)
-  tab = open_workout(workout_of(rack, [pinned(work(165), [25, 25, 10])]))
+  tab = open_sets([pinned(work(165), [25, 25, 10])], pairs: gapless_pairs)
   tab.type("Target of set 1", "225")
   tab.press("enter")
   tab.press("ctrl+z")
@@ -80,7 +79,6 @@ const saved_fields: List<Text> = [
 ]
 
 fn fields_in(tab: BrowserTab) -> List<Text> { saved_fields.map(field => tab.value(field)) }
-fn save_in(tab: BrowserTab) -> Text? { tab.stored(:unsent, "workout") }
 
 // A plain account of one field, from README.md. `entered` has each of its values in turn, with the
 // save that went with it, and Undo has gone back to the one `at`.

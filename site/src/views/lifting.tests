@@ -1,6 +1,6 @@
 import random { Rng }
 import test_tabs { BoundingBox, BrowserTab, css, open_tab }
-import ../garage { is_inside, open_garage, open_sets, open_workout, window_of }
+import ../garage { is_in_window, is_inside, open_garage, open_sets, open_workout }
 import ../rules/example
 import ../rules/fixtures { exact, partners, rack_of_pairs, warm_up, work, workout_of }
 import ../rules/weight { kg, lb }
@@ -167,9 +167,8 @@ test "on a phone that's turned sideways, a set and its button fit on the screen"
   tab = open_garage([187])
   tab.resize(740, 340)
   tab.click("Start lifting")
-  top = tab.bounding_box(css(".stage h2")).y
-  button = tab.bounding_box("Clear the bar")
-  expect top >= 0.0 and button.y + button.height <= 340.0
+  expect is_in_window(tab.bounding_box(css(".stage h2")), 740, 340)
+  expect is_in_window(tab.bounding_box("Clear the bar"), 740, 340)
 }
 
 test "every screen of the example's workout fits a phone either way up, a tablet and a laptop" {
@@ -180,8 +179,7 @@ test "every screen of the example's workout fits a phone either way up, a tablet
   tab.click("Start lifting")
   for _ in 0..10 {
     for box in tab.bounding_boxes(css(".session :is(button, .stage > *, .plate-tag)")) {
-      expect box.x >= 0.0 and box.x + box.width <= F64(width)
-      expect box.y >= 0.0 and box.y + box.height <= F64(height)
+      expect is_in_window(box, width, height)
     }
 
     expect is_inside(tab.bounding_box(css(".stage")), tab.bounding_box(css(".scroller")))
@@ -290,8 +288,7 @@ fn expect_fit(tab: BrowserTab, has_buttons: Bool = true) {
       )
     )
     for at, box in parts {
-      expect box.x >= 0.0 and box.x + box.width <= F64(width)
-      expect box.y >= 0.0 and box.y + box.height <= F64(height)
+      expect is_in_window(box, width, height)
       expect not parts[..at].any(other => other.overlaps(box))
     }
 
@@ -326,10 +323,7 @@ fn open_long_change(partner: Str) -> BrowserTab {
 fn expect_buttons_in_view(tab: BrowserTab, width: Int, height: Int) {
   buttons = tab.bounding_boxes(css(".session footer button"))
   expect buttons.size == 2
-  for box in buttons {
-    expect box.x >= 0.0 and box.x + box.width <= F64(width)
-    expect box.y >= 0.0 and box.y + box.height <= F64(height)
-  }
+  for box in buttons { expect is_in_window(box, width, height) }
 }
 
 const stage_parts = ".stage :is(button, hgroup > *, .total, .barbell, .plate-tag, .notice)"
@@ -340,10 +334,10 @@ fn expect_within_reach(tab: BrowserTab, width: Int, height: Int, scrolls: Int = 
   for _ in 0..=scrolls {
     expect_buttons_in_view(tab, width, height)
     header = tab.bounding_box(css(".session header"))
-    expect is_inside(header, window_of(width, height))
+    expect is_in_window(header, width, height)
     top = header.y + header.height
     bottom = tab.bounding_box(css(".session footer")).y
-    between = BoundingBox { ..window_of(width, height), y: top, height: bottom - top }
+    between = BoundingBox { x: 0.0, y: top, width: F64(width), height: bottom - top }
     for at, box in tab.bounding_boxes(css(stage_parts)) {
       if is_inside(box, between) { is_seen[at] = true }
     }

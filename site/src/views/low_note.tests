@@ -1,6 +1,6 @@
 import test_tabs { BrowserTab, css }
-import ../garage { floor_switch, open_deadlift_garage, open_workout, stacks, totals }
-import ../rules/fixtures { pinned, rack_of_pairs, warm_up, work, workout_of }
+import ../garage { floor_switch, open_sets, open_workout, stacks, totals }
+import ../rules/fixtures { floor_pairs, pinned, rack_of_pairs, warm_up, work, workout_of }
 import ../rules/weight { kg, lb }
 import ../rules/workout { Bar, LiftSet }
 
@@ -28,7 +28,7 @@ fn low_sets(tab: BrowserTab) -> List<Int> {
 
 test "sets with no full-size plate say that the bar sits low, but only from the floor" {
   set_time_limit(120s)
-  tab = open_workout(workout_of(rack_of_pairs([lb(43.5), lb(25)]), [warm_up(132), work(182)]))
+  tab = open_sets([warm_up(132), work(182)], pairs: [lb(43.5), lb(25)])
   expect low_sets(tab) == []
   tab.click(floor_switch)
   expect stacks(tab) == ["43.5 lb", "43.5 lb, 25 lb"]
@@ -37,7 +37,7 @@ test "sets with no full-size plate say that the bar sits low, but only from the 
 
 test "a set that's given a full-size plate doesn't, and the bare bar and a low pin do" {
   set_time_limit(120s)
-  tab = open_deadlift_garage([warm_up(45), work(165), pinned(work(165), [35, 25])])
+  tab = open_sets([warm_up(45), work(165), pinned(work(165), [35, 25])], pairs: floor_pairs)
   expect low_sets(tab) == []
   tab.click(floor_switch)
   expect low_sets(tab) == [1, 3]

@@ -1,11 +1,9 @@
 import json
 import test_tabs { BrowserTab, css, open_tab }
-import ../garage {
-  floor_switch, open_deadlift_garage, open_garage, open_large_garage, open_sets, open_workout,
-  totals,
-}
+import ../garage { floor_switch, open_garage, open_sets, open_workout, totals, write_save }
 import ../rules/fixtures {
-  by_pounds, crowded_pairs, long_day, rack_of_pairs, warm_up, work, workout_of,
+  by_pounds, crowded_pairs, floor_pairs, large_pairs, long_day, rack_of_pairs, warm_up, work,
+  workout_of,
 }
 import ../rules/weight { Amount, Weight, lb }
 import ../rules/workout { LiftSet, no_leeway }
@@ -51,7 +49,7 @@ test "a plate's block covers just the sets that it stays on for" {
 test "a plan isn't called the best when there were too many stacks to try" {
   rack = rack_of_pairs(crowded_pairs())
   tab = open_garage([])
-  tab.store(:unsent, "workout", json.encode(workout_of(rack, [LiftSet { id: 1, target: lb(405) }])))
+  write_save(tab, json.encode(workout_of(rack, [LiftSet { id: 1, target: lb(405) }])))
 
   expect tab.has_text(css(".caption"), "so a shorter plan may exist.")
 }
@@ -121,7 +119,7 @@ test "a pound of leeway saves the owner's day 24 changes, and quiets every flag"
 }
 
 test "a plan isn't called the shortest of all when an Exact set has made it longer" {
-  tab = open_large_garage([work(220)])
+  tab = open_sets([work(220)], pairs: large_pairs, work_leeway: by_pounds(5))
   expect tab.texts(css(".stray-saving")) == ["Letting work sets stray saves 6"]
   expect caption_of(tab).contains("no plan does the sets in this order with fewer changes.")
 
@@ -132,7 +130,7 @@ test "a plan isn't called the shortest of all when an Exact set has made it long
 
 test "nor when a work set was kept clear of another, or above its warm-up" {
   (first, second) = each((work(220), work(225)), (warm_up(130), work(140)))
-  tab = open_large_garage([first, second])
+  tab = open_sets([first, second], pairs: large_pairs, work_leeway: by_pounds(5))
   expect caption_of(tab).contains(
     "fewer changes, unless a work set uses leeway that's held back to keep its lifter's weights in order."
   )
@@ -143,7 +141,7 @@ test "nor when a work set was kept clear of another, or above its warm-up" {
 
 test "a warm-up is said to be held under its work set's plain load, when that set may stray" {
   // The warm-up can't have 220 lb, though the work set could have 225 lb.
-  tab = open_large_garage([warm_up(215), work(220)])
+  tab = open_sets([warm_up(215), work(220)], pairs: large_pairs, work_leeway: by_pounds(5))
   expect caption_of(tab)
     .contains("unless a warm-up is as heavy as its work set would be with no leeway, or a work set")
 }
@@ -154,7 +152,7 @@ test proviso {
 }
 
 test "a plan isn't called the shortest of all when a full-size plate has made it longer" {
-  tab = open_deadlift_garage([work(165)])
+  tab = open_sets([work(165)], pairs: floor_pairs)
   expect caption_of(tab).ends_with(
     "no plan does the sets in this order with fewer changes. Giving each set its closest load, heaviest plate first, would take 6."
   )
@@ -165,7 +163,7 @@ test "a plan isn't called the shortest of all when a full-size plate has made it
 
 test "what the work sets' leeway saves is counted with full-size plates on both sides" {
   // At 0 this is a 45, a 10 and a 5, and not the 35 and 25 that would take 4.
-  tab = open_deadlift_garage([work(165)], work_leeway: 10)
+  tab = open_sets([work(165)], pairs: floor_pairs, work_leeway: by_pounds(10))
   tab.click(floor_switch)
   expect totals(tab) == ["155 lb"] and tab.is_visible("4 plate changes on each end")
   expect tab.texts(css(".stray-saving")) == ["Letting work sets stray saves 2"]
@@ -174,7 +172,7 @@ test "what the work sets' leeway saves is counted with full-size plates on both 
 
 test "the overview says why a work set doesn't stray to a full-size plate" {
   reason = "A work set could stray to a full-size plate, but sits low"
-  tab = open_deadlift_garage([work(95), work(115), work(95)], work_leeway: 20)
+  tab = open_sets([work(95), work(115), work(95)], pairs: floor_pairs, work_leeway: by_pounds(20))
   expect not caption_of(tab).contains(reason)
   tab.click(floor_switch)
   expect totals(tab) == ["95 lb", "115 lb", "95 lb"] and caption_of(tab).contains(reason)
@@ -184,7 +182,7 @@ test "the overview says why a work set doesn't stray to a full-size plate" {
 
 // Returns the plan's changes, and what the overview says of loading these work sets by hand.
 fn savings_for(pairs: [Weight], targets: [Amount]) -> List<Text> {
-  tab = open_workout(workout_of(rack_of_pairs(pairs), targets.map(work)))
+  tab = open_sets(targets.map(work), pairs: pairs)
   said = tab.texts(css("h2 b, .saving"))
   if caption_of(tab).cut_text("heaviest plate first, ").1 is some(rest) {
     said + [rest]

@@ -1,6 +1,6 @@
-import test_tabs { css, open_blank_tab, role }
-import ../garage { floor_switch, open_garage, open_large_garage, open_workout, stacks, totals }
-import ../rules/fixtures { exact, rack_of_pairs, work, workout_of }
+import test_tabs { css, role }
+import ../garage { floor_switch, open_garage, open_on_phone, open_sets, stacks, totals }
+import ../rules/fixtures { by_pounds, exact, large_pairs, work }
 import ../rules/weight { lb }
 
 with test_tabs
@@ -70,7 +70,7 @@ test "a click on Pin counts, though the target that was just typed moves the but
 }
 
 test "Exact takes a work set's leeway away, until it's undone or the set is a warm-up" {
-  tab = open_large_garage([work(220)])
+  tab = open_sets([work(220)], pairs: large_pairs, work_leeway: by_pounds(5))
   expect totals(tab) == ["225 lb"] and not tab.is_checked("Exact, for set 1")
   tab.click("Exact, for set 1")
   expect totals(tab) == ["220 lb"] and tab.is_checked("Exact, for set 1")
@@ -84,7 +84,7 @@ test "Exact takes a work set's leeway away, until it's undone or the set is a wa
 }
 
 test "Exact keeps a pin or a chosen load" {
-  tab = open_large_garage([work(222)])
+  tab = open_sets([work(222)], pairs: large_pairs, work_leeway: by_pounds(5))
   tab.click(each("Pin set 1", "Above: 225 lb, for set 1"))
   tab.click("Exact, for set 1")
   expect totals(tab) == ["225 lb"] and tab.count(css(`.set [aria-pressed="true"]`)) == 1
@@ -100,10 +100,7 @@ test "a click on Exact counts, though the target that was just typed moves the s
 }
 
 test "Exact and the work sets' leeway can be set on a phone" {
-  tab = open_blank_tab()
-  tab.add_touch_screen()
-  tab.resize(320, 568)
-  tab.visit("/")
+  tab = open_on_phone(320, 568)
   tab.tap("Work sets may stray")
   tab.type("Work sets may stray", "5")
   tab.tap("Exact, for set 9")
@@ -115,7 +112,7 @@ test "Exact and the work sets' leeway can be set on a phone" {
 
 test "a printout has just the Exact switches that are on" {
   sets = [work(95), exact(work(135))]
-  tab = open_workout(workout_of(rack_of_pairs([lb(45), lb(25)]), sets))
+  tab = open_sets(sets, pairs: [lb(45), lb(25)])
   switches: List<Text> = ["Exact, for set 1", "Exact, for set 2", floor_switch]
   expect switches.map(it => tab.is_visible(it)) == [true, true, true]
   tab.set_printing(true)

@@ -1,8 +1,6 @@
 import test_tabs { BrowserTab, css, role }
-import ../garage {
-  floor_switch, open_deadlift_garage, open_garage, open_large_garage, open_sets, stacks, totals,
-}
-import ../rules/fixtures { by_pounds, partners, warm_up, work }
+import ../garage { floor_switch, open_garage, open_sets, stacks, totals }
+import ../rules/fixtures { by_pounds, floor_pairs, large_pairs, partners, warm_up, work }
 
 with test_tabs
 
@@ -42,7 +40,11 @@ test "the changes that it shows keep each warm-up under its work set" {
 }
 
 test "the changes that it shows let work sets stray" {
-  tab = open_large_garage([work(220), work(220), partners(work(140))])
+  tab = open_sets(
+    [work(220), work(220), partners(work(140))],
+    pairs: large_pairs,
+    work_leeway: by_pounds(5),
+  )
   tab.click("Share the bar")
   tab.click("Take turns 6 changes")
   expect totals(tab) == ["225 lb", "135 lb", "225 lb"]
@@ -57,7 +59,7 @@ fn prices(tab: BrowserTab) -> List<Text> {
 }
 
 test "the changes that it shows have full-size plates, when lifting from the floor" {
-  tab = open_deadlift_garage([work(255), work(165), work(275), work(185)])
+  tab = open_sets([work(255), work(165), work(275), work(185)], pairs: floor_pairs)
   for number in [2, 4] { tab.type("Lifter of set {number}", "Partner") }
   expect prices(tab) == [
     "Take turns 10 changes",

@@ -1,8 +1,6 @@
-import test_tabs { css, open_blank_tab, open_tab, role }
-import ../garage {
-  floor_switch, open_deadlift_garage, open_garage, open_large_garage, stacks, totals,
-}
-import ../rules/fixtures { work }
+import test_tabs { css, open_tab, role }
+import ../garage { floor_switch, open_garage, open_on_phone, open_sets, stacks, totals }
+import ../rules/fixtures { floor_pairs, large_pairs, work }
 
 with test_tabs
 
@@ -36,7 +34,7 @@ test "work sets may stray by nothing in the example, nor in an empty garage" {
 }
 
 test "the work sets' leeway has its own amount and unit, which are saved and can be undone" {
-  tab = open_large_garage([work(220)], work_leeway: 0)
+  tab = open_sets([work(220)], pairs: large_pairs)
   expect totals(tab) == ["220 lb"]
   tab.type("Work sets may stray", "2.3")
   tab.type("Work sets may stray, unit", "kg")
@@ -67,10 +65,7 @@ test "lifting from the floor is off in the example, and in an empty garage" {
 }
 
 test "lifting from the floor can be switched on and off on a phone" {
-  tab = open_blank_tab()
-  tab.add_touch_screen()
-  tab.resize(320, 568)
-  tab.visit("/")
+  tab = open_on_phone(320, 568)
   tab.tap(floor_switch)
   expect tab.is_checked(floor_switch) and tab.bounding_box(floor_switch).height >= 44.0
   expect not tab.overflows_horizontally(css("html"))
@@ -79,7 +74,7 @@ test "lifting from the floor can be switched on and off on a phone" {
 }
 
 test "a press on that switch counts, though the weight that was just typed moves it" {
-  tab = open_deadlift_garage([work(165)])
+  tab = open_sets([work(165)], pairs: floor_pairs)
   tab.resize(390, 2400)
   before = tab.bounding_box(floor_switch)
   tab.type("Target of set 1", "167")

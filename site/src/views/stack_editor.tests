@@ -1,7 +1,7 @@
 import test_tabs { BrowserTab, css, open_tab }
-import ../garage { is_inside, open_garage, open_on_phone, open_workout, stacks, totals, window_of }
+import ../garage { is_in_window, is_inside, open_garage, open_on_phone, open_sets, stacks, totals }
 import ../rules/example
-import ../rules/fixtures { long_day, rack_of_pairs, work, workout_of }
+import ../rules/fixtures { long_day, work }
 import ../rules/weight { lb }
 import ../rules/workout { no_leeway }
 
@@ -102,7 +102,7 @@ test "a plate that has no partner can't be put on" {
 }
 
 test "the bare bar can be pinned, which takes no changes and gets a warning" {
-  tab = open_workout(workout_of(rack_of_pairs([lb(45), lb(25)]), [work(135)]))
+  tab = open_sets([work(135)], pairs: [lb(45), lb(25)])
   tab.click("Build the stack for set 1")
   tab.click("Take off 45 lb")
   expect tab.is_visible("Just the bar. Pick plates from the rack.")
@@ -116,7 +116,7 @@ test "the bare bar can be pinned, which takes no changes and gets a warning" {
 // The total and the target are in the window, and the dialog doesn't cut them off.
 fn expect_reading_in_view(tab: BrowserTab, width: Int, height: Int) {
   dialog = tab.bounding_box(css(".editor"))
-  expect is_inside(dialog, window_of(width, height))
+  expect is_in_window(dialog, width, height)
   for part in [".editor .total", ".editor hgroup p"] {
     expect is_inside(tab.bounding_box(css(part)), dialog)
   }
@@ -125,7 +125,7 @@ fn expect_reading_in_view(tab: BrowserTab, width: Int, height: Int) {
 test "on a phone, the total and the target are in view as a stack is built" {
   set_time_limit(120s)
   (width, height) = each((375, 667), (320, 568), (480, 320))
-  tab = open_on_phone(example.squat_day(), width, height)
+  tab = open_on_phone(width, height, workout: example.squat_day())
   tab.tap("Build the stack for set 7")
   expect tab.texts(css(".editor :is(hgroup p, strong)")) == ["You, aiming for 320 lb", "320 lb"]
   expect_reading_in_view(tab, width, height)
@@ -142,7 +142,7 @@ test "however full the editor is, each control can be reached with the total and
   var workout = long_day(no_leeway)
   workout.rename(:first, "W".repeat(20))
   workout.retarget_set(1, lb(812.125))
-  tab = open_on_phone(workout, width, height)
+  tab = open_on_phone(width, height, workout: workout)
   tab.tap("Build the stack for set 1")
   expect tab.count(css(".editor .loaded li")) >= 10
 

@@ -1,6 +1,6 @@
 import test_tabs { BrowserTab, css }
-import ../garage { open_large_garage, totals }
-import ../rules/fixtures { pinned, warm_up, work }
+import ../garage { open_sets, totals }
+import ../rules/fixtures { by_pounds, large_pairs, pinned, warm_up, work }
 
 with test_tabs
 
@@ -25,7 +25,7 @@ fn set_leeway(tab: BrowserTab, amount: Str) {
 
 test "a work set that strays has a quiet note, and one on its target has none" {
   set_time_limit(120s)
-  tab = open_large_garage([work(220)])
+  tab = open_sets([work(220)], pairs: large_pairs, work_leeway: by_pounds(5))
   expect totals(tab) == ["225 lb"]
   expect notices(tab) == ["Quiet: This is 5 lb over its target of 220 lb."]
   match each(0..3) {
@@ -41,14 +41,14 @@ test "a work set that strays has a quiet note, and one on its target has none" {
 }
 
 test "a warm-up that strays has no note" {
-  tab = open_large_garage([warm_up(220)])
+  tab = open_sets([warm_up(220)], pairs: large_pairs, work_leeway: by_pounds(5))
   expect totals(tab) == ["225 lb"] and notices(tab).is_empty()
 }
 
 test "a work set's flag is quiet only within its leeway, and takes the note's place" {
   set_time_limit(120s)
   flag = "222 lb can't be made exactly. Below: 220 lb Above: 225 lb"
-  tab = open_large_garage([work(222)])
+  tab = open_sets([work(222)], pairs: large_pairs, work_leeway: by_pounds(5))
   expect totals(tab) == ["225 lb"] and notices(tab) == ["Quiet: {flag}"]
   tab.click("Below: 220 lb, for set 1")
   expect totals(tab) == ["220 lb"] and notices(tab) == ["Quiet: {flag}"]
@@ -59,7 +59,7 @@ test "a work set's flag is quiet only within its leeway, and takes the note's pl
 
 test "a pinned work set has the note within its leeway, and the warning beyond it" {
   set_time_limit(120s)
-  tab = open_large_garage([pinned(work(140), [45])])
+  tab = open_sets([pinned(work(140), [45])], pairs: large_pairs, work_leeway: by_pounds(5))
   expect notices(tab) == ["Quiet: This is 5 lb under its target of 140 lb."]
   if each(true, false) { set_leeway(tab, "4") } else { tab.click("Exact, for set 1") }
   expect totals(tab) == ["135 lb"] and tab.texts(css(".pin")) == ["Pinned"]
@@ -67,7 +67,7 @@ test "a pinned work set has the note within its leeway, and the warning beyond i
 }
 
 test "pinning the stack that a work set strayed to raises no warning" {
-  tab = open_large_garage([work(220)])
+  tab = open_sets([work(220)], pairs: large_pairs, work_leeway: by_pounds(5))
   tab.click("Pin set 1")
   expect notices(tab) == ["Quiet: This is 5 lb over its target of 220 lb."]
 }

@@ -1,6 +1,5 @@
 import test_tabs { BoundingBox, BrowserTab, css }
-import ../garage { open_workout }
-import ../rules/fixtures { rack_of_pairs, workout_of }
+import ../garage { open_sets }
 import ../rules/weight { Weight, kg, lb }
 import ../rules/workout { LiftSet }
 
@@ -13,7 +12,7 @@ fn stack_at(at: Int, odd: Weight) -> List<Weight> {
 
 fn open_long_workout(count: Int, odd: Weight = kg(1.25)) -> BrowserTab {
   sets = List.filled_by(count, at => LiftSet { id: 0, target: lb(135), pin: stack_at(at, odd) })
-  open_workout(workout_of(rack_of_pairs([lb(45), lb(25), odd]), sets))
+  open_sets(sets, pairs: [lb(45), lb(25), odd])
 }
 
 fn right(box: BoundingBox) -> F64 { box.x + box.width }

@@ -188,7 +188,7 @@ test "a workout that an earlier version saved is carried over, and its old copy 
   expect tab.stored(:local, "workout") == text
 }
 
-test "if that one is damaged, the page says so until the next edit" {
+test "if an earlier version's save is damaged, the page says so until the next edit" {
   tab = open_old_save("[")
   expect tab.is_visible("Your saved workout couldn't be read, so this is the example.")
   tab.click("Remove set 1")
@@ -255,7 +255,7 @@ test "an older save isn't lifted from the floor, and the switch is saved and can
   expect_floor(tab, true)
 }
 
-test "a tab plans again when another flips the switch" {
+test "a tab plans again when another switches Lifting from the floor" {
   tab = open_tab("/")
   write_save(tab, save_without_floor)
   other = open_tab("/")

@@ -255,7 +255,7 @@ test "from the floor, a set has a full-size plate even if that takes more change
   expect from_floor([each(work(165), partners(work(165)))]) == "45 lb, 10 lb, 5 lb in 6"
 }
 
-test "of the plans that have full-size plates, it takes the shortest" {
+test "of the plans that have full-size plates, the shortest is taken" {
   sets = [work(155), work(245), work(145)]
   off = plan_with(floor_pairs, sets)
   expect off.moves == 8
@@ -310,7 +310,7 @@ test "a work set doesn't stray to a full-size plate if that would take more chan
   expect plan.is_best and plan.holds_back_full_size and plan.saved_by_straying == 0
 }
 
-test "it does if the leeway saves as many elsewhere, and the earlier sets come first" {
+test "work sets stray to full-size plates if the leeway pays for that, the earlier ones first" {
   // At 0, the last set takes 2 changes. Its leeway saves those, which pays for one 45.
   light = exact(work(95))
   sets = [light, work(115), light, work(115), light, partners(work(105))]

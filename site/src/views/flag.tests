@@ -18,7 +18,7 @@ test "only targets that can't be made are flagged, with the loads on each side" 
   ]
 }
 
-test "either load can be chosen, until it's pressed again or the target changes" {
+test "either of a flag's loads can be chosen, until it's pressed again or the target changes" {
   tab = open_garage([150])
   tab.click("Below: 135 lb, for set 1")
   expect totals(tab) == ["135 lb"]

@@ -39,7 +39,7 @@ test "the arrow keys move between sets, and stop at the ends" {
   expect shown(tab)[1] == "185 lb"
 }
 
-test "they keep their place through an edit, even one that removes their set" {
+test "the lifters keep their place through an edit, even one that removes their set" {
   tab = open_garage([95, 135, 185])
   tab.click("Start lifting")
   tab.click("Skip to set 3")
@@ -94,7 +94,7 @@ test "choosing a load while lifting doesn't give instructions for a bar that was
   expect shown(tab)[1..] == ["135 lb", "From the inside out 35 lb 10 lb"]
 }
 
-test "nor does an edit that's made while resting after a set" {
+test "an edit between sets doesn't give instructions for a bar that was never loaded" {
   tab = open_garage([115, 155])
   tab.click("Start lifting")
   expect shown(tab)[2] == "On 10 lb 25 lb"
@@ -220,7 +220,7 @@ test "with a flag and a pin's warning together, all of a set fits, and its butto
   expect_fit(tab)
 }
 
-test "all of a set fits with its note too" {
+test "all of a set fits the lifting screen, with the note that it's off its target" {
   set_time_limit(120s)
   var workout = example.squat_day()
   workout.work_leeway = Leeway { amount: 15 }
@@ -232,7 +232,7 @@ test "all of a set fits with its note too" {
   expect_fit(tab, has_buttons: false)
 }
 
-test "all of a set fits when it sits low too, with a flag and a warning, or with a note" {
+test "all of a set that sits low fits, with a flag and a warning, or with a note" {
   set_time_limit(120s)
   var workout = example.squat_day()
   workout.is_from_floor = true
@@ -355,7 +355,7 @@ test "a long change of plates fits the lowest window, with nothing to scroll to"
   expect_within_reach(tab, 480, 320, scrolls: 0)
 }
 
-test "with a long name too, the buttons are in view and the rest can be reached" {
+test "with a long change and a long name, the buttons are in view and the rest can be reached" {
   expect_within_reach(open_long_change("Alexandria Wainright"), 480, 320, scrolls: 5)
 }
 

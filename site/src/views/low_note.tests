@@ -35,7 +35,7 @@ test "sets with no full-size plate say that the bar sits low, but only from the 
   expect tab.is_visible("4 plate changes on each end") and low_sets(tab) == [1, 2]
 }
 
-test "a set that's given a full-size plate doesn't, and the bare bar and a low pin do" {
+test "the bare bar and a low pin sit low, and a set that's given a full-size plate doesn't" {
   set_time_limit(120s)
   tab = open_sets([warm_up(45), work(165), pinned(work(165), [35, 25])], pairs: floor_pairs)
   expect low_sets(tab) == []
@@ -45,7 +45,7 @@ test "a set that's given a full-size plate doesn't, and the bare bar and a low p
   expect low_sets(tab) == [1]
 }
 
-test "nor does one on a 20 kg plate, or a 44 lb one" {
+test "a set on a 20 kg plate, or on a 44 lb one, isn't said to sit low" {
   set_time_limit(120s)
   in_kilos = workout_of(
     rack_of_pairs([kg(20), kg(15), kg(10), kg(10), kg(5)]),

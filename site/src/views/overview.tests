@@ -128,7 +128,7 @@ test "a plan isn't called the shortest of all when an Exact set has made it long
   expect caption_of(tab).contains("no plan that keeps your Exact sets does the sets")
 }
 
-test "nor when a work set was kept clear of another, or above its warm-up" {
+test "a plan isn't called the shortest of all when a work set's leeway was held back" {
   (first, second) = each((work(220), work(225)), (warm_up(130), work(140)))
   tab = open_sets([first, second], pairs: large_pairs, work_leeway: by_pounds(5))
   expect caption_of(tab).contains(

@@ -30,7 +30,7 @@ test "each way to share the bar shows its changes before it's picked" {
   expect totals(tab) == ["135 lb", "95 lb", "135 lb", "95 lb"]
 }
 
-test "the changes that it shows keep each warm-up under its work set" {
+test "Share the bar's counts keep each warm-up under its work set" {
   sets = [partners(work(135)), partners(work(135)), warm_up(105), work(115)]
   tab = open_sets(sets, leeway: by_pounds(30))
   tab.click("Share the bar")
@@ -39,7 +39,7 @@ test "the changes that it shows keep each warm-up under its work set" {
   expect tab.is_visible("8 plate changes on each end")
 }
 
-test "the changes that it shows let work sets stray" {
+test "Share the bar's counts let work sets stray" {
   tab = open_sets(
     [work(220), work(220), partners(work(140))],
     pairs: large_pairs,
@@ -58,7 +58,7 @@ fn prices(tab: BrowserTab) -> List<Text> {
   shown
 }
 
-test "the changes that it shows have full-size plates, when lifting from the floor" {
+test "Share the bar's counts have full-size plates, when lifting from the floor" {
   tab = open_sets([work(255), work(165), work(275), work(185)], pairs: floor_pairs)
   for number in [2, 4] { tab.type("Lifter of set {number}", "Partner") }
   expect prices(tab) == [

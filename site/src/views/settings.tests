@@ -73,7 +73,7 @@ test "lifting from the floor can be switched on and off on a phone" {
   expect not tab.is_checked(floor_switch)
 }
 
-test "a press on that switch counts, though the weight that was just typed moves it" {
+test "a press on Lifting from the floor counts, though the weight that was just typed moves it" {
   tab = open_sets([work(165)], pairs: floor_pairs)
   tab.resize(390, 2400)
   before = tab.bounding_box(floor_switch)

@@ -95,7 +95,7 @@ fn expect_all_accounted_for(tab: BrowserTab) {
   }
 }
 
-test "wherever it's scrolled to, it counts the sets out of view, and each block in view has its weight" {
+test "a scrolled timeline counts the sets out of view, and each block in view has its weight" {
   set_time_limit(120s)
   (count, odd) = each((5, odd_plates[0]), (16, odd_plates[0]), (60, odd_plates[1]))
   tab = open_long_workout(count, odd: odd)
@@ -110,7 +110,7 @@ test "wherever it's scrolled to, it counts the sets out of view, and each block 
   }
 }
 
-test "the counts follow the sets, and their buttons turn the page" {
+test "the timeline's counts follow the sets, and their buttons turn the page" {
   set_time_limit(120s)
   tab = open_long_workout(20, odd: lb(10))
   tab.resize(390, 800)

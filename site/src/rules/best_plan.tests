@@ -184,7 +184,7 @@ fn Score.after_lifting(self, stack: [Weight], set: LiftSet, bar: Bar) -> Score {
 fn score_of(plan: Plan, bar: Bar) -> Score {
   var score = Score {}
   for step in plan.steps {
-    score = score.after_moving(step.change.take_off + step.change.put_on)
+    score = score.after_moving(step.instructions.take_off + step.instructions.put_on)
     score = score.after_lifting(step.stack, step.set, bar)
   }
 
@@ -292,7 +292,7 @@ fn expect_best_plan(workout: Workout, stacks: [Stack]) {
   )
   wanted = choices_for(workout, stacks)
   changes_at_zero = if at_zero == workout {
-    plan.moves  // That's compared with the model's below.
+    plan.changes  // That's compared with the model's below.
   } else {
     best_score(at_zero, choices_for(at_zero, stacks)).changes
   }
@@ -308,16 +308,16 @@ fn expect_best_plan(workout: Workout, stacks: [Stack]) {
     workout_of(workout.rack, workout.sets, bar: workout.bar, leeway: Leeway { amount: 0 }),
     Loads(workout.rack),
   )
-  expect plan.unplanned_moves == strict.unplanned_moves
-  expect plan.unplanned_moves == changes_by_hand(workout, stacks)
+  expect plan.changes_by_hand == strict.changes_by_hand
+  expect plan.changes_by_hand == changes_by_hand(workout, stacks)
   is_allowed = List.filled_by(
     strict.steps.size,
     at => allowed_for(at, workout, stacks).has(strict.steps[at].stack),
   )
-  expect plan.moves <= plan.unplanned_moves or is_allowed.has(false) or workout.is_from_floor
+  expect plan.changes <= plan.changes_by_hand or is_allowed.has(false) or workout.is_from_floor
 
   best = best_score(workout, choices)
-  expect plan.moves == best.changes
+  expect plan.changes == best.changes
   expect score_of(plan, workout.bar) == best
   expect plan.saved_by_straying == changes_at_zero - best.changes
 }
@@ -463,5 +463,5 @@ test "the count by hand is right when there's a choice of plates" (seed: u64) {
   })
 
   workout = workout_of(rack_of_pairs(pairs), sets)
-  expect make_plan(workout, Loads(workout.rack)).unplanned_moves == changes_by_hand(workout, stacks)
+  expect make_plan(workout, Loads(workout.rack)).changes_by_hand == changes_by_hand(workout, stacks)
 }

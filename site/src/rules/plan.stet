@@ -2,14 +2,16 @@
 import ./goal { Goal, goal_for }
 import ./loads { Loads }
 import ./search { Proposal }
-import ./stack { Change, Stack, change_between, count_moves, has_full_size, load_of, true_load }
+import ./stack {
+  Instructions, Stack, instructions_between, count_changes, has_full_size, load_of, true_load,
+}
 import ./weight { Mass }
 import ./workout { Kind, LiftSet, Workout }
 
 part narrowing
 
 // `total`, `below` and `above` include the bar and collars. The last two are the nearest loads to
-// the set's target. `change` is how to get here from the set before.
+// the set's target. `instructions` say how to get here from the set before.
 pub data Step {
   set: LiftSet,
   stack: Stack,
@@ -17,7 +19,7 @@ pub data Step {
   is_pinned: Bool,
   below: Mass?,
   above: Mass?,
-  change: Change,
+  instructions: Instructions,
 }
 
 pub fn Step.is_flagged(self) -> Bool { @below != @set.target.mass() }
@@ -48,18 +50,18 @@ pub fn Step.sits_low(self, workout: Workout) -> Bool {
   workout.is_from_floor and not has_full_size(@stack)
 }
 
-// `finish` clears the bar after the last set. Moves are counted for one end of the bar.
-// `unplanned_moves` is what the same sets would take if each had its plain load, and was loaded by
+// `finish` clears the bar after the last set. Changes are counted for one end of the bar.
+// `changes_by_hand` is what the same sets would take if each had its plain load, and was loaded by
 // hand. `is_best` says that these are the stacks that an exhaustive search chose, and
 // `holds_back_warm_up` and `holds_back_work_set` that it had less than such a set's whole leeway to
-// choose from. `saved_by_straying` is how many more moves it would take if work sets had no leeway,
-// and `holds_back_full_size` says that one has no full-size plate, though its leeway has room for
-// one.
+// choose from. `saved_by_straying` is how many more changes it would take if work sets had no
+// leeway, and `holds_back_full_size` says that one has no full-size plate, though its leeway has
+// room for one.
 pub data Plan {
   steps: List<Step>,
-  finish: Change,
-  moves: Int,
-  unplanned_moves: Int,
+  finish: Instructions,
+  changes: Int,
+  changes_by_hand: Int,
   is_best: Bool,
   holds_back_warm_up: Bool,
   holds_back_work_set: Bool,
@@ -309,21 +311,22 @@ spec fn warm_ups_reach_full_size(steps: [Step], workout: Workout) -> Bool {
   }
 }
 
-spec fn plates_on(step: Step) -> Int { step.change.put_on.size }
-spec fn plates_off(step: Step) -> Int { step.change.take_off.size }
+spec fn plates_on(step: Step) -> Int { step.instructions.put_on.size }
+spec fn plates_off(step: Step) -> Int { step.instructions.take_off.size }
 
 spec fn has_true_instructions(plan: Plan) -> Bool {
   steps = plan.steps
 
   // Each step's instructions start from what the step before left on the bar.
   is_chained = every at, step in steps {
-    step.change == change_between(if at == 0 { Stack() } else { steps[at - 1].stack }, step.stack)
+    step.instructions
+      == instructions_between(if at == 0 { Stack() } else { steps[at - 1].stack }, step.stack)
   }
 
   // The count is of the plates in the instructions, which take off as many as they put on.
   is_chained
-    and plan.finish == change_between(steps.last()?.stack else Stack(), [])
-    and plan.moves == steps.sum(plates_on) + steps.sum(plates_off) + plan.finish.take_off.size
+    and plan.finish == instructions_between(steps.last()?.stack else Stack(), [])
+    and plan.changes == steps.sum(plates_on) + steps.sum(plates_off) + plan.finish.take_off.size
     and steps.sum(plates_on) == steps.sum(plates_off) + plan.finish.take_off.size
 }
 
@@ -362,8 +365,8 @@ pub fn make_plan(workout: Workout, loads: Loads) -> Plan {
   // More leeway means more stacks to try, so a search that's cut short is given the strict plan's.
   // It isn't proved to do as well with them, so that's checked.
   plan = search_plan(strict.steps.map(step => step.stack), workout, loads)
-  if plan.moves > strict.moves { return Plan { ..strict, is_best: false } }
-  Plan { ..plan, saved_by_straying: strict.moves - plan.moves }
+  if plan.changes > strict.changes { return Plan { ..strict, is_best: false } }
+  Plan { ..plan, saved_by_straying: strict.changes - plan.changes }
 }
 
 // Letting work sets stray never takes more changes than a setting of 0, in any unit, and the saving
@@ -375,7 +378,7 @@ pub proof fn straying_costs_nothing(workout: Workout, zeroed: Workout, loads: Lo
 
   claim if make_plan(workout, loads) returns plan {
     if make_plan(zeroed, loads) returns at_zero {
-      plan.moves <= at_zero.moves and plan.saved_by_straying == at_zero.moves - plan.moves
+      plan.changes <= at_zero.changes and plan.saved_by_straying == at_zero.changes - plan.changes
     }
   }
 }
@@ -423,16 +426,17 @@ fn plan_from(
 
   var steps = List<Step>()
   for at, set in workout.sets {
-    invariant steps.sum(step => step.change.moves()) == steps.sum(plates_on) + steps.sum(plates_off)
+    invariant steps.sum(step => step.instructions.changes())
+      == steps.sum(plates_on) + steps.sum(plates_off)
 
     on_bar = steps.last()?.stack else Stack()
     steps.push(step_for(set, goals[at], proposal.stacks[at], on_bar, workout))
   }
 
-  finish = change_between(steps.last()?.stack else Stack(), [])
+  finish = instructions_between(steps.last()?.stack else Stack(), [])
   Plan {
-    moves: steps.sum(step => step.change.moves()) + finish.moves(),
-    unplanned_moves: moves_by_hand(alone, loads),
+    changes: steps.sum(step => step.instructions.changes()) + finish.changes(),
+    changes_by_hand: count_by_hand(alone, loads),
     is_best: proposal.is_best and steps.map(step => step.stack) == proposal.stacks,
     holds_back_warm_up: is_narrowed(:warm_up, goals, alone),
     holds_back_work_set: is_narrowed(:work, goals, alone),
@@ -442,10 +446,10 @@ fn plan_from(
   }
 }
 
-fn moves_by_hand(goals: [Goal], loads: Loads) -> Int {
+fn count_by_hand(goals: [Goal], loads: Loads) -> Int {
   proved require every goal in goals { loads.rack.can_load(goal.plain) }
 
-  count_moves(goals.map(goal => if goal.is_pinned {
+  count_changes(goals.map(goal => if goal.is_pinned {
     goal.plain
   } else {
     loads.by_hand(goal.plain)
@@ -493,7 +497,7 @@ spec fn follows(step: Step, goal: Goal, workout: Workout) -> Bool {
 fn step_for(set: LiftSet, goal: Goal, proposed: Stack, on_bar: Stack, workout: Workout) -> Step {
   proved require goal.suits(set, workout.bar, workout.slack_for(set), workout.rack)
   proved require goal.suits_floor(workout.is_from_floor, workout.rack)
-  claim result.set == set and result.change == change_between(on_bar, result.stack)
+  claim result.set == set and result.instructions == instructions_between(on_bar, result.stack)
   claim keeps_rules(result, workout) and follows(result, goal, workout)
 
   is_allowed = workout.rack.can_load(proposed) and goal.is_met_by(proposed)
@@ -505,7 +509,7 @@ fn step_for(set: LiftSet, goal: Goal, proposed: Stack, on_bar: Stack, workout: W
     is_pinned: goal.is_pinned,
     below: goal.nearest.below.map(nearest => workout.bar.total_with(nearest)),
     above: goal.nearest.above.map(nearest => workout.bar.total_with(nearest)),
-    change: change_between(on_bar, stack),
+    instructions: instructions_between(on_bar, stack),
   }
 
   prove is_real(step, workout)

@@ -30,11 +30,11 @@ fn stacks_of(plan: Plan) -> List<Text> { plan.steps.map(step => describe(step.st
 
 // Says what each set weighs, and how many changes that takes.
 fn outcome(plan: Plan) -> Text {
-  "{plan.steps.map(step => mass_label(step.total, :lb)).join(", ")} in {plan.moves}"
+  "{plan.steps.map(step => mass_label(step.total, :lb)).join(", ")} in {plan.changes}"
 }
 
 // Gives each set's stack, and how many changes they take.
-fn loading(plan: Plan) -> Text { "{stacks_of(plan).join("; ")} in {plan.moves}" }
+fn loading(plan: Plan) -> Text { "{stacks_of(plan).join("; ")} in {plan.changes}" }
 
 fn straying(sets: [LiftSet], work_leeway: Leeway = by_pounds(5)) -> Text {
   outcome(plan_with(large_pairs, sets, work_leeway: work_leeway))
@@ -60,7 +60,7 @@ test "a target that can't be made is flagged with the loads on each side" {
 }
 
 test "there's a plan with no sets, and with no plates" {
-  expect plan_with([lb(45)], []).moves == 0
+  expect plan_with([lb(45)], []).changes == 0
   expect stacks_of(plan_with([], [work(135)])) == ["no plates"]
 }
 
@@ -95,7 +95,7 @@ test "the most sets are planned on the most sizes of plate" {
   sets =
     List.filled_by(60, at => LiftSet { ..work(Amount(at * 677 % 2001)), kind: Kind.all[at % 2] })
   plan = plan_with(pairs, sets, work_leeway: each(no_leeway, Leeway { amount: 2000 }))
-  expect plan.steps.size == 60 and not plan.is_best and plan.moves <= plan.unplanned_moves
+  expect plan.steps.size == 60 and not plan.is_best and plan.changes <= plan.changes_by_hand
 }
 
 test "the heaviest of everything is planned" {
@@ -107,7 +107,7 @@ test "the heaviest of everything is planned" {
   bar = Bar { weight: kg(2000), collar: kg(2000) }
   plan = make_plan(workout_of(rack, sets, bar: bar, leeway: Leeway { amount: 2000 }), Loads(rack))
   expect plan.steps.map(step => mass_label(step.total, :kg)) == ["6000 kg", "24000 kg"]
-  expect plan.moves == 120
+  expect plan.changes == 120
 }
 
 test "a warm-up that's midway gets the lighter load, unless the heavier saves a change" {
@@ -232,9 +232,9 @@ test "a pound of leeway takes the owner's day from 76 changes to 52" {
   set_time_limit(120s)
   loads = Loads(long_day(no_leeway).rack)
   strict = make_plan(long_day(no_leeway), loads)
-  expect strict.moves == 76 and strict.saved_by_straying == 0
+  expect strict.changes == 76 and strict.saved_by_straying == 0
   plan = make_plan(long_day(by_pounds(1)), loads)
-  expect plan.moves == 52 and plan.saved_by_straying == 24 and plan.is_best
+  expect plan.changes == 52 and plan.saved_by_straying == 24 and plan.is_best
 }
 
 test "with too many stacks to try, leeway for work sets never costs a change" {
@@ -246,8 +246,8 @@ test "with too many stacks to try, leeway for work sets never costs a change" {
   plan = make_plan(workout, loads)
   workout.work_leeway.amount = 0
   strict = make_plan(workout, loads)
-  expect not plan.is_best and plan.moves <= strict.moves
-  expect plan.saved_by_straying == strict.moves - plan.moves
+  expect not plan.is_best and plan.changes <= strict.changes
+  expect plan.saved_by_straying == strict.changes - plan.changes
 }
 
 test "from the floor, a set has a full-size plate even if that takes more changes" {
@@ -258,7 +258,7 @@ test "from the floor, a set has a full-size plate even if that takes more change
 test "of the plans that have full-size plates, the shortest is taken" {
   sets = [work(155), work(245), work(145)]
   off = plan_with(floor_pairs, sets)
-  expect off.moves == 8
+  expect off.changes == 8
   expect off.steps.map(step => step.stack.has(lb(45))) == [false, true, false]
   expect from_floor(sets) == "45 lb, 10 lb; 45 lb, 10 lb, 45 lb; 45 lb, 5 lb in 8"
 }
@@ -323,5 +323,5 @@ test "the most sets are planned when every full-size plate would cost a change" 
   sets = [exact(work(95))] + List.filled(59, partners(work(95)))
   pairs = rack.pairs(:lb) + rack.pairs(:kg)
   plan = plan_with(pairs, sets, work_leeway: by_pounds(40), is_from_floor: true)
-  expect plan.moves == 2 and plan.holds_back_full_size and not plan.is_best
+  expect plan.changes == 2 and plan.holds_back_full_size and not plan.is_best
 }

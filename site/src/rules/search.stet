@@ -7,7 +7,7 @@
 import ./goal { Goal }
 import ./piles { Peg, Pile, pegs_of, pile_load, shortlist, stages_of }
 import ./rack { Rack }
-import ./stack { Stack, count_moves, has_full_size, is_full_size }
+import ./stack { Stack, count_changes, has_full_size, is_full_size }
 import ./weight { Mass, Weight }
 
 // This is roughly a count of the search's steps, and keeps it quick enough to run at every edit.
@@ -38,13 +38,13 @@ fn Cost.plus(self, other: Cost) -> Cost {
 pub data Proposal { stacks: List<Stack>, is_best: Bool }
 
 // `strict` has the stacks that the sets get when work sets have no leeway. If straying to full-size
-// plates takes more moves than those do, the earlier sets get theirs first, for as long as they
+// plates takes more changes than those do, the earlier sets get theirs first, for as long as they
 // fit.
 pub fn propose_within(strict: [Stack], goals: [Goal], rack: Rack) -> Proposal {
-  most_moves = count_moves(strict)
+  most_changes = count_changes(strict)
   straying = goals.count(it => it.strays_for_full_size())
   tallest = propose(goals, rack, known: strict)
-  if straying == 0 or count_moves(tallest.stacks) <= most_moves { return tallest }
+  if straying == 0 or count_changes(tallest.stacks) <= most_changes { return tallest }
 
   var asked =
     goals.map(it => if it.strays_for_full_size() { Goal { ..it, full_size: none } } else { it })
@@ -58,7 +58,7 @@ pub fn propose_within(strict: [Stack], goals: [Goal], rack: Rack) -> Proposal {
     if has_full_size(best.stacks[at]) { continue }
 
     taller = propose(asked, rack, known: best.stacks, effort: effort)
-    if count_moves(taller.stacks) <= most_moves {
+    if count_changes(taller.stacks) <= most_changes {
       best.stacks = taller.stacks
     } else {
       asked[at].full_size = none

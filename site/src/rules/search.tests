@@ -2,7 +2,7 @@ import ./fixtures { FewPairs, pinned, rack_of_pairs, small_pairs, warm_up, work 
 import ./goal { goal_for }
 import ./loads { Loads }
 import ./model { every_stack }
-import ./stack { count_moves, describe }
+import ./stack { count_changes, describe }
 import ./weight { Amount, kg, lb }
 import ./workout { Bar, Kind, Leeway, LiftSet, Workout }
 
@@ -55,13 +55,13 @@ fn set_for(wish: Wish, stacks: [Stack]) -> LiftSet {
   LiftSet { ..work(Amount(pounds)), kind: wish.kind, pin }
 }
 
-fn moves_between(from: [Weight], to: [Weight]) -> Int {
+fn changes_between(from: [Weight], to: [Weight]) -> Int {
   if from.is_empty() or from.first() != to.first() { return from.size + to.size }
-  moves_between(from[1..], to[1..])
+  changes_between(from[1..], to[1..])
 }
 
 // Goes through the sets in turn, and keeps the cheapest way to reach every ordered stack.
-fn fewest_moves(goals: [Goal], stacks: [Stack]) -> Int {
+fn fewest_changes(goals: [Goal], stacks: [Stack]) -> Int {
   var reached: List<(Stack, Int)> = [([], 0)]
   for goal in goals {
     reached = stacks.filter(it => goal.is_met_by(it)).map(it => (it, cheapest(reached, it)))
@@ -71,17 +71,17 @@ fn fewest_moves(goals: [Goal], stacks: [Stack]) -> Int {
 }
 
 fn cheapest(reached: [(Stack, Int)], to: [Weight]) -> Int {
-  reached.map(((from, moves)) => moves + moves_between(from, to)).min() else panic("no stack")
+  reached.map(((from, changes)) => changes + changes_between(from, to)).min() else panic("no stack")
 }
 
-test "no sequence of stacks takes fewer moves" (plates: FewPairs, wishes: FewWishes) {
+test "no sequence of stacks takes fewer changes" (plates: FewPairs, wishes: FewWishes) {
   set_time_limit(120s)
   pairs = plates.map(plate => plate.size)
   (rack, stacks) = (rack_of_pairs(pairs), every_stack(pairs))
   goals = goals_of(wishes.map(wish => set_for(wish, stacks)), rack)
   proposal = propose(goals, rack)
   expect proposal.is_best and meets_all(proposal, goals, rack)
-  expect count_moves(proposal.stacks) == fewest_moves(goals, stacks)
+  expect count_changes(proposal.stacks) == fewest_changes(goals, stacks)
 }
 
 fn meets_all(proposal: Proposal, goals: [Goal], rack: Rack) -> Bool {
@@ -96,26 +96,26 @@ fn meets_all(proposal: Proposal, goals: [Goal], rack: Rack) -> Bool {
 const mixed_pairs = [lb(45), lb(45), lb(35), lb(25), lb(10), lb(10), lb(5), kg(20), kg(10)]
 const mixed_sets = [warm_up(135), work(95), warm_up(225), work(115), work(315)]
 
-test "a search that's cut short says so, and is no worse than not planning" {
+test "a search that's cut short says so, and is no worse than each set's plain stack" {
   rack = rack_of_pairs(mixed_pairs)
   goals = goals_of(mixed_sets, rack)
   best = propose(goals, rack)
   hurried = propose(goals, rack, effort: each(0, 100, 3000, 10_000))
   expect best.is_best and not hurried.is_best and meets_all(hurried, goals, rack)
-  expect count_moves(best.stacks) <= count_moves(hurried.stacks)
-  expect count_moves(hurried.stacks) <= count_moves(goals.map(goal => goal.plain))
+  expect count_changes(best.stacks) <= count_changes(hurried.stacks)
+  expect count_changes(hurried.stacks) <= count_changes(goals.map(goal => goal.plain))
 }
 
 // With this many sets, the effort can run out after every pile has been found.
 test "however little effort it's given, a search that says it's the best is" {
   rack = rack_of_pairs([lb(45), lb(35), lb(25), lb(10), lb(10)])
   goals = goals_of([work(115), work(135), work(95), work(185)].repeat(8), rack)
-  fewest = fewest_moves(goals, every_stack(rack.pairs(:lb)))
+  fewest = fewest_changes(goals, every_stack(rack.pairs(:lb)))
   tries = List.filled_by(24, power => propose(goals, rack, effort: 1 << power))
   expect not tries[0].is_best and tries[23].is_best
   for proposal in tries {
     expect meets_all(proposal, goals, rack)
-    expect not proposal.is_best or count_moves(proposal.stacks) == fewest
+    expect not proposal.is_best or count_changes(proposal.stacks) == fewest
   }
 }
 
@@ -123,8 +123,8 @@ test "a search that's cut short does as well as the stacks that it's given" {
   rack = rack_of_pairs(mixed_pairs)
   goals = goals_of(mixed_sets, rack)
   known = propose(goals, rack).stacks
-  expect count_moves(propose(goals, rack, effort: 0).stacks) > count_moves(known)
-  expect count_moves(propose(goals, rack, known: known, effort: 0).stacks) == count_moves(known)
+  expect count_changes(propose(goals, rack, effort: 0).stacks) > count_changes(known)
+  expect count_changes(propose(goals, rack, known: known, effort: 0).stacks) == count_changes(known)
 }
 
 test "a search that's cut short still gives a full-size plate to each set that asks for one" {

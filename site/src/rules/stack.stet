@@ -29,9 +29,9 @@ pub fn is_full_size(plate: Weight) -> Bool { plate.mass() >= lb(44).mass() }
 pub fn has_full_size(stack: [Weight]) -> Bool { stack.any(is_full_size) }
 
 // The plates to take off one end, and then those to put on, each in the order that they're handled.
-pub data Change { take_off: List<Weight>, put_on: List<Weight> }
+pub data Instructions { take_off: List<Weight>, put_on: List<Weight> }
 
-pub fn Change.moves(self) -> Int { @take_off.size + @put_on.size }
+pub fn Instructions.changes(self) -> Int { @take_off.size + @put_on.size }
 
 // How many plates can stay where they are. Reaching a plate means removing all those outside it.
 pub fn shared_depth(from: [Weight], to: [Weight]) -> Size {
@@ -47,7 +47,7 @@ pub fn shared_depth(from: [Weight], to: [Weight]) -> Size {
   limit
 }
 
-pub fn change_between(from: [Weight], to: [Weight]) -> Change {
+pub fn instructions_between(from: [Weight], to: [Weight]) -> Instructions {
   // Taking plates off the outside, and then putting plates on, leaves exactly the next stack.
   spec kept = from.size - result.take_off.size
   claim kept >= 0 and result.take_off == from[kept..].reversed()
@@ -57,18 +57,18 @@ pub fn change_between(from: [Weight], to: [Weight]) -> Change {
   claim kept == from.size or kept == to.size or from[kept] != to[kept]
 
   depth = shared_depth(from, to)
-  Change { take_off: from[depth..].reversed(), put_on: to[depth..] }
+  Instructions { take_off: from[depth..].reversed(), put_on: to[depth..] }
 }
 
 // Counts the plates that go on or come off one end, from an empty bar back to an empty bar.
-pub fn count_moves(stacks: [Stack]) -> Int {
-  var moves = 0, on_bar = Stack()
+pub fn count_changes(stacks: [Stack]) -> Int {
+  var changes = 0, on_bar = Stack()
   for stack in stacks {
-    moves += change_between(on_bar, stack).moves()
+    changes += instructions_between(on_bar, stack).changes()
     on_bar = stack
   }
 
-  moves + on_bar.size
+  changes + on_bar.size
 }
 
 pub fn heaviest_first(plates: [Weight]) -> Stack {

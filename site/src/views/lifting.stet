@@ -3,11 +3,11 @@ import icons { Icon }
 import widgets/dialog { Dialog }
 import ../rules/plan { Step }
 import ../rules/progress { Progress }
-import ../rules/stack { Stack, change_between }
+import ../rules/stack { Stack, instructions_between }
 import ../state
 import ./barbell { Barbell }
-import ./change { Instructions, WholeStack }
 import ./flag { Flag }
+import ./instructions { OffAndOn, WholeStack }
 import ./low_note { LowNote }
 import ./pin_warning { PinWarning }
 import ./stray_note { StrayNote }
@@ -89,7 +89,7 @@ pub view LiftButton() {
     >
       view instructions() {
         if @on_bar is some(on_bar) {
-          <Instructions change={change_between(on_bar, @stack)}/>
+          <OffAndOn instructions={instructions_between(on_bar, @stack)}/>
         } else {
           <WholeStack stack={@stack}/>
         }

@@ -49,11 +49,11 @@ pub view Overview(plan: Plan, workout: Workout) {
 
   <section class="panel" aria-label="The plan at a glance">
     <header>
-      <h2><b>{plan.moves}</b>" plate changes on each end"</h2>
+      <h2><b>{plan.changes}</b>" plate changes on each end"</h2>
       <div class="savings">
-        if plan.unplanned_moves > plan.moves {
+        if plan.changes_by_hand > plan.changes {
           <span class="badge success saving">
-            "{plan.unplanned_moves - plan.moves} saved by planning"
+            "{plan.changes_by_hand - plan.changes} saved by planning"
           </span>
         }
         if plan.saved_by_straying > 0 {
@@ -75,11 +75,11 @@ pub view Overview(plan: Plan, workout: Workout) {
         " A work set could stray to a full-size plate, but sits low so that the plan takes no more changes than with no leeway for work sets."
       }
       if plan.saved_by_straying > 0 {
-        " With no leeway for work sets, the plan would take {plan.moves + plan.saved_by_straying}."
+        " With no leeway for work sets, the plan would take {plan.changes + plan.saved_by_straying}."
       }
-      if plan.unplanned_moves > plan.moves {
+      if plan.changes_by_hand > plan.changes {
         which = if @has_pins or @has_chosen_loads { "each of the other sets" } else { "each set" }
-        " Giving {which} its closest load, heaviest plate first, would take {plan.unplanned_moves}."
+        " Giving {which} its closest load, heaviest plate first, would take {plan.changes_by_hand}."
       }
     </p>
   </section>

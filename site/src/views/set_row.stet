@@ -6,9 +6,9 @@ import ../rules/stack { describe }
 import ../rules/workout { Kind, LiftSet, Lifter, Reps, max_reps, max_sets }
 import ../state
 import ./barbell { Barbell }
-import ./change { Instructions }
 import ./fields { SavedField, WeightField }
 import ./flag { Flag }
+import ./instructions { OffAndOn }
 import ./low_note { LowNote }
 import ./pin_warning { PinWarning }
 import ./stack_editor { StackEditor }
@@ -24,7 +24,7 @@ pub view SetRow(number: Int, step: Step) {
   >
     <Aim number={number} set={step.set}/>
     <div class="loading">
-      <Instructions change={step.change}/>
+      <OffAndOn instructions={step.instructions}/>
       <Barbell stack={step.stack} has_collars={state.has_collars}/>
     </div>
     <div class="outcome">

@@ -6,7 +6,7 @@ import ../rules/order { Order }
 import ../rules/plan { Step, make_plan }
 import ../rules/workout { Workout }
 import ../state
-import ./change { Instructions }
+import ./instructions { OffAndOn }
 import ./set_row { SetRow }
 
 data Numbered { number: Int, step: Step }
@@ -35,8 +35,8 @@ pub view SetList() {
         view row(it) { <SetRow number={it.number} step={it.step}/> }
       </Sortable>
     }
-    if state.plan.finish.moves() > 0 {
-      <div class="finish">"To finish" <Instructions change={state.plan.finish}/></div>
+    if state.plan.finish.changes() > 0 {
+      <div class="finish">"To finish" <OffAndOn instructions={state.plan.finish}/></div>
     }
   </section>
 }
@@ -64,9 +64,9 @@ fn in_order(take workout: Workout, order: Order) -> Workout {
 
 // Each order is planned while the menu is open, so that its price is known before it's picked.
 view OrderItem(order: Order) {
-  live moves = make_plan(in_order(state.workout, order), state.loads).moves
+  live changes = make_plan(in_order(state.workout, order), state.loads).changes
 
   <MenuItem on.click={state.change(it => it.share_bar(order))}>
-    "{order.label} " <small class="price">"{@moves} changes"</small>
+    "{order.label} " <small class="price">"{@changes} changes"</small>
   </MenuItem>
 }

@@ -1,13 +1,13 @@
 // What to take off each end and put on it, in the order that the plates are handled.
-import ../rules/stack { Change }
+import ../rules/stack { Instructions }
 import ../rules/weight { Weight }
 import ./plate { PlateTag }
 
-pub view Instructions(change: Change) {
+pub view OffAndOn(instructions: Instructions) {
   <p class="instructions">
-    if change.moves() == 0 { <span class="muted">"Leave the bar as it is"</span> }
-    <Handful verb="Off" plates={change.take_off}/>
-    <Handful verb="On" plates={change.put_on}/>
+    if instructions.changes() == 0 { <span class="muted">"Leave the bar as it is"</span> }
+    <Handful verb="Off" plates={instructions.take_off}/>
+    <Handful verb="On" plates={instructions.put_on}/>
   </p>
 }
 

@@ -28,15 +28,17 @@ fn allowed_for(at: Int, workout: Workout, stacks: [Stack]) -> List<Stack> {
   stacks.filter(it => totals.has(total_of(it, workout.bar)))
 }
 
-fn is_tall(stack: [Weight]) -> Bool { stack.any(plate => plate.mass() >= lb(44).mass()) }
+fn has_full_size_plate(stack: [Weight]) -> Bool {
+  stack.any(plate => plate.mass() >= lb(44).mass())
+}
 
 // Returns the stacks that each set may have. From the floor, those have a full-size plate if any
 // do.
 fn choices_for(workout: Workout, stacks: [Stack]) -> List<List<Stack>> {
   List.filled_by(workout.sets.size, at => {
     allowed = allowed_for(at, workout, stacks)
-    tall = allowed.filter(it => is_tall(it))
-    if workout.is_from_floor and not tall.is_empty() { tall } else { allowed }
+    with_full_size = allowed.filter(it => has_full_size_plate(it))
+    if workout.is_from_floor and not with_full_size.is_empty() { with_full_size } else { allowed }
   })
 }
 

@@ -25,7 +25,7 @@ pub spec fn Nearest.is_right(self, rack: Rack, ideal: Mass) -> Bool {
 
 // `ideal`, `low` and `high` are loads of plates, without the bar and collars. `plain` is a stack
 // that meets the goal, chosen with no thought for the other sets. If `is_pinned`, no other does.
-// If the set is to have a full-size plate, `full_size` is a stack that meets the goal and has one.
+// If the set is to have a full-size plate, `full_size_stack` meets the goal and has one.
 pub data Goal {
   kind: Kind,
   ideal: Mass,
@@ -34,7 +34,7 @@ pub data Goal {
   plain: Stack,
   is_pinned: Bool,
   nearest: Nearest,
-  full_size: Stack? = none,
+  full_size_stack: Stack? = none,
 }
 
 pub fn Goal.is_met_by(self, stack: [Weight]) -> Bool {
@@ -42,18 +42,20 @@ pub fn Goal.is_met_by(self, stack: [Weight]) -> Bool {
     == if @is_pinned {
       stack == @plain
     } else {
-      is_excused = @full_size is none
-        or (@kind == :work and @full_size is some(tall) and true_load(tall) != true_load(@plain))
+      is_excused = @full_size_stack is none
+        or (@kind == :work
+          and @full_size_stack is some(named)
+          and true_load(named) != true_load(@plain))
       @low <= true_load(stack) <= @high and (has_full_size(stack) or is_excused)
     }
 
   if @is_pinned { return stack == @plain }
   @low <= load_of(stack) <= @high
-    and (@full_size is none or has_full_size(stack) or @strays_for_full_size())
+    and (@full_size_stack is none or has_full_size(stack) or @strays_for_full_size())
 }
 
 // All that a plan relies on in a set's goal.
-pub spec fn Goal.suits(self, set: LiftSet, bar: Bar, slack: Mass, rack: Rack) -> Bool {
+pub spec fn Goal.suits(self, set: LiftSet, bar: Bar, leeway: Mass, rack: Rack) -> Bool {
   @kind == set.kind
     and @ideal == set.target.mass() - bar.true_total([])
     and @nearest.is_right(rack, @ideal)
@@ -64,7 +66,7 @@ pub spec fn Goal.suits(self, set: LiftSet, bar: Bar, slack: Mass, rack: Rack) ->
     and (@is_pinned or @needs_rounding(set.rounding) or set.kind == :warm_up or @has_closest(rack))
     and (@is_pinned
       or @is_rounded(set.rounding)
-      or (not @needs_rounding(set.rounding) and @is_tight(slack, rack)))
+      or (not @needs_rounding(set.rounding) and @is_tight(leeway, rack)))
 }
 
 pub spec fn Goal.needs_rounding(self, rounding: Rounding?) -> Bool {
@@ -87,13 +89,13 @@ pub spec fn Goal.is_rounded(self, rounding: Rounding?) -> Bool {
     and @high == @low
 }
 
-// Every load that the goal allows is within the slack. Or else it allows only the closest load.
-pub spec fn Goal.is_tight(self, slack: Mass, rack: Rack) -> Bool {
-  @is_within(slack) or (@low == @high and @has_closest(rack))
+// Every load that the goal allows is within the leeway. Or else it allows only the closest load.
+pub spec fn Goal.is_tight(self, leeway: Mass, rack: Rack) -> Bool {
+  @is_within(leeway) or (@low == @high and @has_closest(rack))
 }
 
-pub spec fn Goal.is_within(self, slack: Mass) -> Bool {
-  @ideal - slack <= @low and @high <= @ideal + slack
+pub spec fn Goal.is_within(self, leeway: Mass) -> Bool {
+  @ideal - leeway <= @low and @high <= @ideal + leeway
 }
 
 // `plain` has the closest load, which is the lighter if there are two.
@@ -108,37 +110,37 @@ pub spec fn Goal.has_closest(self, rack: Rack) -> Bool {
   }
 }
 
-// The goal allows the lifter's own choice. Or else it allows the closest load, and all of the slack
-// if that's within it.
-pub spec fn Goal.is_unhindered(self, set: LiftSet, slack: Mass, rack: Rack) -> Bool {
+// The goal allows the lifter's own choice. Or else it allows the closest load, and all of the
+// leeway if that's within it.
+pub spec fn Goal.is_unhindered(self, set: LiftSet, leeway: Mass, rack: Rack) -> Bool {
   if @is_pinned or @needs_rounding(set.rounding) {
     @low == @high
-  } else if (true_load(@plain) - @ideal).abs() <= slack {
-    @has_closest(rack) and @low == @ideal - slack and @high == @ideal + slack
+  } else if (true_load(@plain) - @ideal).abs() <= leeway {
+    @has_closest(rack) and @low == @ideal - leeway and @high == @ideal + leeway
   } else {
     @has_closest(rack) and @low == @high
   }
 }
 
-// Unless the lifter chose its load, the goal allows only loads in the slack that are lighter than
+// Unless the lifter chose its load, the goal allows only loads in the leeway that are lighter than
 // `limit`. If there are none, it allows only the closest.
-pub spec fn Goal.is_under(self, limit: Mass, set: LiftSet, slack: Mass, rack: Rack) -> Bool {
+pub spec fn Goal.is_under(self, limit: Mass, set: LiftSet, leeway: Mass, rack: Rack) -> Bool {
   @is_pinned
     or @needs_rounding(set.rounding)
-    or (@high < limit and @is_within(slack))
+    or (@high < limit and @is_within(leeway))
     or (@low == @high and @has_closest(rack) and every other: Stack {
-      if rack.can_load(other) and (true_load(other) - @ideal).abs() <= slack {
+      if rack.can_load(other) and (true_load(other) - @ideal).abs() <= leeway {
         true_load(other) >= limit
       }
     })
 }
 
-// Unless the lifter chose its load, `high` is no less than any load in the slack that's lighter
+// Unless the lifter chose its load, `high` is no less than any load in the leeway that's lighter
 // than `limit`.
-pub spec fn Goal.reaches_up_to(self, limit: Mass, set: LiftSet, slack: Mass, rack: Rack) -> Bool {
+pub spec fn Goal.reaches_up_to(self, limit: Mass, set: LiftSet, leeway: Mass, rack: Rack) -> Bool {
   @is_pinned or @needs_rounding(set.rounding) or every other: Stack {
     load = true_load(other)
-    if rack.can_load(other) and (load - @ideal).abs() <= slack and load < limit { load <= @high }
+    if rack.can_load(other) and (load - @ideal).abs() <= leeway and load < limit { load <= @high }
   }
 }
 
@@ -162,8 +164,8 @@ pub spec fn Goal.is_clear_of(self, other: Goal) -> Bool {
 // From the floor, the goal asks for a full-size plate if any of its loads can have one, and names a
 // stack at its plain load if that can.
 pub spec fn Goal.suits_floor(self, is_from_floor: Bool, rack: Rack) -> Bool {
-  stack =
-    @full_size else return not is_from_floor or @is_pinned or rack.lacks_full_size(@low, @high)
+  stack = @full_size_stack
+    else return not is_from_floor or @is_pinned or rack.lacks_full_size(@low, @high)
   plain_load = true_load(@plain)
   not @is_pinned
     and rack.can_load(stack)
@@ -173,9 +175,9 @@ pub spec fn Goal.suits_floor(self, is_from_floor: Bool, rack: Rack) -> Bool {
 }
 
 // Returns what a set would ask if it were the only one.
-pub fn goal_for(set: LiftSet, bar: Bar, slack: Mass, loads: Loads) -> Goal {
-  claim result.suits(set, bar, slack, loads.rack)
-  claim result.is_unhindered(set, slack, loads.rack) and result.full_size is none
+pub fn goal_for(set: LiftSet, bar: Bar, leeway: Mass, loads: Loads) -> Goal {
+  claim result.suits(set, bar, leeway, loads.rack)
+  claim result.is_unhindered(set, leeway, loads.rack) and result.full_size_stack is none
 
   ideal = set.target.mass() - bar.total_with([])
   nearest = Nearest { below: loads.at_most(ideal), above: loads.at_least(ideal) }
@@ -197,8 +199,8 @@ pub fn goal_for(set: LiftSet, bar: Bar, slack: Mass, loads: Loads) -> Goal {
   plain = nearest.pick(ideal, set.rounding)
   load = load_of(plain)
   is_rounded = set.rounding is not none and load != ideal
-  may_stray = (load - ideal).abs() <= slack and not is_rounded
-  (low, high) = if may_stray { (ideal - slack, ideal + slack) } else { (load, load) }
+  may_stray = (load - ideal).abs() <= leeway and not is_rounded
+  (low, high) = if may_stray { (ideal - leeway, ideal + leeway) } else { (load, load) }
   Goal { kind: set.kind, ideal, low, high, plain, is_pinned: false, nearest }
 }
 
@@ -233,23 +235,26 @@ pub fn Goal.keep_above(edit self, warm_up: Goal) {
 
 // Asks for a full-size plate, if any load that the goal allows can have one.
 pub fn Goal.from_floor(self, loads: Loads) -> Goal {
-  proved require loads.is_from_floor() and @full_size is none
+  proved require loads.is_from_floor() and @full_size_stack is none
   proved require loads.rack.can_load(@plain) and @low <= true_load(@plain) <= @high
-  claim result == Goal { ..self, full_size: result.full_size }
+  claim result == Goal { ..self, full_size_stack: result.full_size_stack }
   claim result.suits_floor(true, loads.rack)
 
   if @is_pinned { return self }
-  if has_full_size(@plain) { return Goal { ..self, full_size: @plain } }
+  if has_full_size(@plain) { return Goal { ..self, full_size_stack: @plain } }
 
   load = load_of(@plain)
-  if loads.full_size_between(load, load) is some(stack) { return Goal { ..self, full_size: stack } }
-  Goal { ..self, full_size: loads.full_size_between(@low, @high) }
+  if loads.full_size_between(load, load) is some(stack) {
+    return Goal { ..self, full_size_stack: stack }
+  }
+
+  Goal { ..self, full_size_stack: loads.full_size_between(@low, @high) }
 }
 
 // Whether this is a work set that needs its leeway to get a full-size plate. It may have to go
 // without, since that leeway never costs a change.
 pub fn Goal.strays_for_full_size(self) -> Bool {
-  @kind == :work and @full_size is some(stack) and load_of(stack) != load_of(@plain)
+  @kind == :work and @full_size_stack is some(stack) and load_of(stack) != load_of(@plain)
 }
 
 // Left to itself, this takes the closer side. A tie goes to the lighter, which is the safer miss.

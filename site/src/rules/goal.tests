@@ -9,7 +9,7 @@ fn allowed(set: LiftSet, leeway: Leeway = Leeway { amount: 10 }) -> Text {
   goal = goal_for(
     set,
     bar,
-    Workout(leeway: leeway).slack_for(set),
+    Workout(leeway: leeway).leeway_for(set),
     Loads(rack_of_pairs([lb(45), lb(25), lb(10)])),
   )
   low = mass_label(goal.low + lb(50).mass(), :lb)

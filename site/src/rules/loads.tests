@@ -44,14 +44,14 @@ test "a full-size stack is found whenever trying every stack finds one" (plates:
   set_time_limit(120s)
   pairs = plates.map(plate => plate.size)
   stacks = every_stack(pairs)
-  tall = stacks.filter(it => it.has(lb(45)) or it.has(kg(20)))
+  with_full_size = stacks.filter(it => it.has(lb(45)) or it.has(kg(20)))
   loads = Loads(rack_of_pairs(pairs), is_from_floor: true)
 
   // Each range has a load just inside or just outside one of its ends.
   width = lb(15).mass()
   for load in Set.of(stacks.map(it => load_of(it))) {
     for (low, high) in [(load, load), (load + 1, load + width), (load - width, load - 1)] {
-      fitting = tall.filter(it => low <= load_of(it) <= high)
+      fitting = with_full_size.filter(it => low <= load_of(it) <= high)
       match loads.full_size_between(low, high) {
         some(stack) => expect fitting.has(stack)
         none => expect fitting.is_empty()

@@ -4,7 +4,7 @@ part of plan
 
 spec fn all_suit(goals: [Goal], workout: Workout) -> Bool {
   goals.size == workout.sets.size and every at, set in workout.sets {
-    goals[at].suits(set, workout.bar, workout.slack_for(set), workout.rack)
+    goals[at].suits(set, workout.bar, workout.leeway_for(set), workout.rack)
   }
 }
 
@@ -20,9 +20,9 @@ spec fn are_in_order(goals: [Goal], workout: Workout) -> Bool {
 }
 
 spec fn is_below(warm_up: Goal, set: LiftSet, work: Goal, workout: Workout) -> Bool {
-  (limit, slack) = (true_load(work.plain), workout.slack_for(set))
-  warm_up.is_under(limit, set, slack, workout.rack)
-    and warm_up.reaches_up_to(limit, set, slack, workout.rack)
+  (limit, leeway) = (true_load(work.plain), workout.leeway_for(set))
+  warm_up.is_under(limit, set, leeway, workout.rack)
+    and warm_up.reaches_up_to(limit, set, leeway, workout.rack)
     and (work.low > warm_up.high or work.low == limit)
 }
 
@@ -39,7 +39,7 @@ spec fn keeps_leeway(goal: Goal, at: Int, goals: [Goal], workout: Workout) -> Bo
   set = workout.sets[at]
   set.kind == :work or goal.is_pinned or goal.needs_rounding(set.rounding) or every other: Stack {
     load = true_load(other)
-    if workout.rack.can_load(other) and (load - goal.ideal).abs() <= workout.slack_for(set) {
+    if workout.rack.can_load(other) and (load - goal.ideal).abs() <= workout.leeway_for(set) {
       goal.low <= load <= goal.high or any later, work in goals {
         leads_up_to(workout.sets, at, later) and load >= true_load(work.plain)
       }
@@ -59,11 +59,11 @@ proof fn reach_follows(steps: [Step], goals: [Goal], workout: Workout) {
 fn narrowed(alone: [Goal], workout: Workout, loads: Loads) -> List<Goal> {
   proved require loads.rack == workout.rack and all_suit(alone, workout)
   proved require every at, set in workout.sets {
-    alone[at].is_unhindered(set, workout.slack_for(set), workout.rack)
+    alone[at].is_unhindered(set, workout.leeway_for(set), workout.rack)
   }
 
   claim all_suit(result, workout) and are_in_order(result, workout)
-  claim every at, goal in result { goal.full_size == alone[at].full_size }
+  claim every at, goal in result { goal.full_size_stack == alone[at].full_size_stack }
   claim every at, goal in result { keeps_leeway(goal, at, result, workout) }
 
   held = List.filled_by(alone.size, at => under_work_set(at, alone, workout, loads))
@@ -77,16 +77,17 @@ fn under_work_set(at: Int, alone: [Goal], workout: Workout, loads: Loads) -> Goa
     and alone.size == workout.sets.size
     and loads.rack == workout.rack
   spec set = workout.sets[at]
-  spec slack = workout.slack_for(set)
-  proved require alone[at].suits(set, workout.bar, slack, workout.rack)
-  proved require alone[at].is_unhindered(set, slack, workout.rack)
-  claim result.suits(set, workout.bar, slack, workout.rack)
+  spec leeway = workout.leeway_for(set)
+  proved require alone[at].suits(set, workout.bar, leeway, workout.rack)
+  proved require alone[at].is_unhindered(set, leeway, workout.rack)
+  claim result.suits(set, workout.bar, leeway, workout.rack)
   claim set.kind == :warm_up or result == alone[at]
-  claim result.full_size == alone[at].full_size and keeps_leeway(result, at, alone, workout)
+  claim result.full_size_stack == alone[at].full_size_stack
+    and keeps_leeway(result, at, alone, workout)
   claim every later, work in alone {
     if leads_up_to(workout.sets, at, later) {
-      result.is_under(true_load(work.plain), set, slack, workout.rack)
-        and result.reaches_up_to(true_load(work.plain), set, slack, workout.rack)
+      result.is_under(true_load(work.plain), set, leeway, workout.rack)
+        and result.reaches_up_to(true_load(work.plain), set, leeway, workout.rack)
     }
   }
 

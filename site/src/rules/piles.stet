@@ -60,7 +60,9 @@ pub fn shortlist(goals: [Goal], known: [Stack], pegs: [Peg], effort: Int) -> Sho
 
   // With the goals' own stacks in it, the list has a way through every set, however short it is.
   var piles = take gathering.piles
-  for stack in goals.map(goal => goal.plain) + goals.filter_map(goal => goal.full_size) + known {
+  for stack in goals.map(goal => goal.plain)
+      + goals.filter_map(goal => goal.full_size_stack)
+      + known {
     for pile in stages_of(stack, pegs) { piles.add(pile) }
   }
 

@@ -26,7 +26,7 @@ pub fn Step.is_flagged(self) -> Bool { @below != @set.target.mass() }
 
 // Whether the load is within the set's whole leeway, which makes its flag a quiet one.
 pub fn Step.is_close_enough(self, workout: Workout) -> Bool {
-  (@total - @set.target.mass()).abs() <= workout.slack_for(@set)
+  (@total - @set.target.mass()).abs() <= workout.leeway_for(@set)
 }
 
 // Whether a pin holds the set at a load that the plan wouldn't offer for its target.
@@ -391,7 +391,7 @@ fn search_plan(strict: [Stack], workout: Workout, loads: Loads) -> Plan {
   claim keeps_order(result.steps, workout) and warm_ups_reach_full_size(result.steps, workout)
   claim has_true_instructions(result) and result.saved_by_straying == 0
 
-  alone = workout.sets.map(set => goal_for(set, workout.bar, workout.slack_for(set), loads))
+  alone = workout.sets.map(set => goal_for(set, workout.bar, workout.leeway_for(set), loads))
   ordered = narrowed(alone, workout, loads)
   goals = if workout.is_from_floor { ordered.map(goal => goal.from_floor(loads)) } else { ordered }
   plan = plan_from(search.propose_within(strict, goals, workout.rack), goals, alone, workout, loads)
@@ -458,7 +458,7 @@ fn count_by_hand(goals: [Goal], loads: Loads) -> Int {
 
 fn is_left_low(steps: [Step], goals: [Goal]) -> Bool {
   for at, step in steps {
-    if goals[at].full_size is not none and not has_full_size(step.stack) { return true }
+    if goals[at].full_size_stack is not none and not has_full_size(step.stack) { return true }
   }
 
   false
@@ -486,7 +486,7 @@ spec fn follows(step: Step, goal: Goal, workout: Workout) -> Bool {
         workout.rack.lacks_full_size(goal.low, goal.high)
       })
         and every limit: Mass {
-          if goal.is_under(limit, step.set, workout.slack_for(step.set), workout.rack) {
+          if goal.is_under(limit, step.set, workout.leeway_for(step.set), workout.rack) {
             stays_under(step, bare + limit, workout)
           }
         }
@@ -495,13 +495,13 @@ spec fn follows(step: Step, goal: Goal, workout: Workout) -> Bool {
 
 // A proposed stack is only used if it passes the rules, so nothing here relies on how it was found.
 fn step_for(set: LiftSet, goal: Goal, proposed: Stack, on_bar: Stack, workout: Workout) -> Step {
-  proved require goal.suits(set, workout.bar, workout.slack_for(set), workout.rack)
+  proved require goal.suits(set, workout.bar, workout.leeway_for(set), workout.rack)
   proved require goal.suits_floor(workout.is_from_floor, workout.rack)
   claim result.set == set and result.instructions == instructions_between(on_bar, result.stack)
   claim keeps_rules(result, workout) and follows(result, goal, workout)
 
   is_allowed = workout.rack.can_load(proposed) and goal.is_met_by(proposed)
-  stack = if is_allowed { proposed } else { goal.full_size else goal.plain }
+  stack = if is_allowed { proposed } else { goal.full_size_stack else goal.plain }
   step = Step {
     set,
     stack,

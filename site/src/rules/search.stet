@@ -43,11 +43,15 @@ pub data Proposal { stacks: List<Stack>, is_best: Bool }
 pub fn propose_within(strict: [Stack], goals: [Goal], rack: Rack) -> Proposal {
   most_changes = count_changes(strict)
   straying = goals.count(it => it.strays_for_full_size())
-  tallest = propose(goals, rack, known: strict)
-  if straying == 0 or count_changes(tallest.stacks) <= most_changes { return tallest }
+  with_all = propose(goals, rack, known: strict)
+  if straying == 0 or count_changes(with_all.stacks) <= most_changes { return with_all }
 
-  var asked =
-    goals.map(it => if it.strays_for_full_size() { Goal { ..it, full_size: none } } else { it })
+  var asked = goals.map(it => if it.strays_for_full_size() {
+    Goal { ..it, full_size_stack: none }
+  } else {
+    it
+  })
+
   var best = propose(asked, rack, known: strict)
 
   // Each of these sets may take a search, so beyond a few they share the effort.
@@ -57,14 +61,14 @@ pub fn propose_within(strict: [Stack], goals: [Goal], rack: Rack) -> Proposal {
     asked[at] = goal
     if has_full_size(best.stacks[at]) { continue }
 
-    taller = propose(asked, rack, known: best.stacks, effort: effort)
-    if count_changes(taller.stacks) <= most_changes {
-      best.stacks = taller.stacks
+    with_one_more = propose(asked, rack, known: best.stacks, effort: effort)
+    if count_changes(with_one_more.stacks) <= most_changes {
+      best.stacks = with_one_more.stacks
     } else {
-      asked[at].full_size = none
+      asked[at].full_size_stack = none
     }
 
-    if not taller.is_best { best.is_best = false }
+    if not with_one_more.is_best { best.is_best = false }
   }
 
   best
@@ -184,11 +188,12 @@ fn is_cheaper(a: Cost, b: Cost, best: Cost?) -> Bool {
   a.heavy_sets + b.heavy_sets < least.heavy_sets
 }
 
-// A run of one set can be lifted with the pile as it is, if that's heavy and tall enough.
+// A run of one set can be lifted with the pile as it is, if that's heavy enough and has any
+// full-size plate that the set asks for.
 fn Search.cost_to_lift(self, node: Node, first: Int, last: Int) -> Cost? {
   goal = @goals[first]
   if first != last or node.load < goal.low { return none }
-  if goal.full_size is not none and not node.has_full_size { return none }
+  if goal.full_size_stack is not none and not node.has_full_size { return none }
   if goal.low == goal.high { return Cost {} }
   miss = node.load - goal.ideal
   heavy_sets = if miss > 0 { 1 } else { 0 }

@@ -9,7 +9,7 @@ import ./workout { Bar, Kind, Leeway, LiftSet, Workout }
 fn goals_of(sets: [LiftSet], rack: Rack) -> List<Goal> {
   loads = Loads(rack)
   workout = Workout(leeway: Leeway { amount: 15 })
-  sets.map(set => goal_for(set, Bar {}, workout.slack_for(set), loads))
+  sets.map(set => goal_for(set, Bar {}, workout.leeway_for(set), loads))
 }
 
 fn stacks_for(pairs: [Weight], sets: [LiftSet]) -> List<Text> {

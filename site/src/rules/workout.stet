@@ -102,7 +102,7 @@ pub fn Workout.new(bar: Bar = Bar {}, rack: Rack = Rack {}, leeway: Leeway = Lee
 }
 
 // How far a set may stray from its target, before the other sets are taken into account.
-pub fn Workout.slack_for(self, set: LiftSet) -> Mass {
+pub fn Workout.leeway_for(self, set: LiftSet) -> Mass {
   match set.kind {
     :warm_up => @leeway.around(set.target)
     :work => if set.is_exact { 0 } else { @work_leeway.around(set.target) }
@@ -110,7 +110,7 @@ pub fn Workout.slack_for(self, set: LiftSet) -> Mass {
 }
 
 pub fn Workout.lets_work_stray(self) -> Bool {
-  @sets.any(set => set.kind == :work and @slack_for(set) > 0)
+  @sets.any(set => set.kind == :work and @leeway_for(set) > 0)
 }
 
 pub fn Workout.without_work_leeway(self) -> Workout {

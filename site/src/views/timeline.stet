@@ -91,7 +91,7 @@ view Scroller(count: Int, children: view()) {
 
 // Draws the sets from `from` up to `to`. A block that goes beyond them is cut off with a point.
 view Strip(steps: [Step], stays: [Stay], from: Int, to: Int) {
-  live tallest = steps[from..to].map(step => step.stack.size).max() else 0
+  live most_plates = steps[from..to].map(step => step.stack.size).max() else 0
 
   <div class="strip">
     for at, stay in stays key at {
@@ -101,7 +101,7 @@ view Strip(steps: [Step], stays: [Stay], from: Int, to: Int) {
         class="stay plate-tag {paint(stay.plate)}"
         class.was-on={stay.first < from}
         class.stays-on={stay.last >= to}
-        style.grid-area="{@tallest - stay.depth} / {start + 1} / auto / {end + 1}"
+        style.grid-area="{@most_plates - stay.depth} / {start + 1} / auto / {end + 1}"
       >
         <span>{stay.plate.label()}</span>
       </span>
@@ -110,7 +110,7 @@ view Strip(steps: [Step], stays: [Stay], from: Int, to: Int) {
       step = steps[at]
       <button
         class="plain stop lifter-{step.set.lifter.name}"
-        style.grid-area="{@tallest + 1} / {at - from + 1}"
+        style.grid-area="{@most_plates + 1} / {at - from + 1}"
         aria-label="Go to set {at + 1}"
         on.click={Window.scroll_to("set-{at + 1}")}
       >

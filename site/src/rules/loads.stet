@@ -6,42 +6,54 @@ import ./weight { Mass, Unit, Weight }
 
 // Pounds and kilograms hardly ever add up to the same mass, so one list of all their mixtures
 // could run to millions. Each unit has a short list instead, and a load is one entry from each.
-// `full_size` has each unit's list again, with just the loads that can have a full-size plate.
-// `lightest_first` has them with the pairs in the other order, for loading by hand.
+type Tables { pounds: Sums, kilos: Sums }
+
+fn Tables.new(pounds: [Weight], kilos: [Weight], needs_full_size: Bool = false) -> Tables {
+  Tables {
+    pounds: Sums(pounds, needs_full_size: needs_full_size),
+    kilos: Sums(kilos, needs_full_size: needs_full_size),
+  }
+}
+
+spec fn Tables.are_of(self, pounds: [Weight], kilos: [Weight], needs_full_size: Bool) -> Bool {
+  @pounds.pairs == pounds
+    and @kilos.pairs == kilos
+    and @pounds.needs_full_size == needs_full_size
+    and @kilos.needs_full_size == needs_full_size
+}
+
 pub type Loads {
   pub readonly rack: Rack,
-  pounds: Sums,
-  kilos: Sums,
-  full_size: (Sums, Sums)?,
-  lightest_first: (Sums, Sums),
+  // Every load, from the pairs in the rack's own order, which is heaviest first.
+  all: Tables,
+  // The same loads, from the pairs in the other order, for loading by hand.
+  lightest_first: Tables,
+  // Just the loads that can have a full-size plate. It's only made for lifting from the floor.
+  with_full_size: Tables?,
 }
-  claim @pounds.pairs == @rack.pairs(:lb) and @kilos.pairs == @rack.pairs(:kg)
-  claim not @pounds.needs_full_size and not @kilos.needs_full_size
-  claim @lightest_first.0.pairs == @pounds.pairs.reversed()
-    and not @lightest_first.0.needs_full_size
-  claim @lightest_first.1.pairs == @kilos.pairs.reversed() and not @lightest_first.1.needs_full_size
-  claim if @full_size is some((pounds, kilos)) {
-    pounds.pairs == @pounds.pairs
-      and kilos.pairs == @kilos.pairs
-      and pounds.needs_full_size
-      and kilos.needs_full_size
+  claim @all.are_of(@rack.pairs(:lb), @rack.pairs(:kg), false)
+  claim @lightest_first.are_of(@all.pounds.pairs.reversed(), @all.kilos.pairs.reversed(), false)
+  claim if @with_full_size is some(tables) {
+    tables.are_of(@all.pounds.pairs, @all.kilos.pairs, true)
   }
 
 pub fn Loads.new(rack: Rack, is_from_floor: Bool = false) -> Loads {
   claim result.rack == rack and result.is_from_floor() == is_from_floor
 
   (pounds, kilos) = (rack.pairs(:lb), rack.pairs(:kg))
-  full_size = if is_from_floor {
-    some((Sums(pounds, needs_full_size: true), Sums(kilos, needs_full_size: true)))
-  } else {
-    none
+  Loads {
+    rack,
+    all: Tables(pounds, kilos),
+    lightest_first: Tables(pounds.reversed(), kilos.reversed()),
+    with_full_size: if is_from_floor {
+      some(Tables(pounds, kilos, needs_full_size: true))
+    } else {
+      none
+    },
   }
-
-  lightest_first = (Sums(pounds.reversed()), Sums(kilos.reversed()))
-  Loads { rack, pounds: Sums(pounds), kilos: Sums(kilos), full_size, lightest_first }
 }
 
-pub fn Loads.is_from_floor(self) -> Bool { @full_size is not none }
+pub fn Loads.is_from_floor(self) -> Bool { @with_full_size is not none }
 
 // Returns the heaviest stack whose load is at most `limit`.
 pub fn Loads.at_most(self, limit: Mass) -> Stack? {
@@ -79,7 +91,7 @@ pub fn Loads.by_hand(self, stack: [Weight]) -> Stack {
   pounds = stack.filter(plate => plate.unit == :lb)
   kilos = stack.filter(plate => plate.unit == :kg)
   proof splits_by_unit(self, stack)
-  plates = remade(pounds, @lightest_first.0) + remade(kilos, @lightest_first.1)
+  plates = remade(pounds, @lightest_first.pounds) + remade(kilos, @lightest_first.kilos)
   prove every size: Weight { 2 * copies(plates, size) <= @rack.owned(size) }
   heaviest_first(plates)
 }
@@ -90,7 +102,7 @@ fn remade(plates: [Weight], lightest_first: Sums) -> Stack {
   claim true_load(result) == true_load(plates) and is_drawn_from(result, lightest_first.pairs)
 
   proof sums.has_every_stack(lightest_first, plates)
-  lightest_first.latest_stack_for(load_of(plates))
+  lightest_first.stack_for(load_of(plates), :late_pairs)
 }
 
 // Returns a stack that has a full-size plate, and whose load is from `low` to `high`.
@@ -102,9 +114,9 @@ pub fn Loads.full_size_between(self, low: Mass, high: Mass) -> Stack? {
 
   claim result is not none or @rack.lacks_full_size(low, high)
 
-  (pounds, kilos) = @full_size else panic("these loads weren't made for lifting from the floor")
-  if mix_between(pounds, @kilos, low, high) is some(stack) { return stack }
-  found = mix_between(kilos, @pounds, low, high)
+  full_size = @with_full_size else panic("these loads weren't made for lifting from the floor")
+  if mix_between(full_size.pounds, @all.kilos, low, high) is some(stack) { return stack }
+  found = mix_between(full_size.kilos, @all.pounds, low, high)
   prove every other: Stack {
     if found is none and @rack.can_load(other) and has_full_size(other) {
       not low <= true_load(other) <= high
@@ -132,7 +144,9 @@ fn mix_between(lead: Sums, rest: Sums, low: Mass, high: Mass) -> Stack? {
   for load in reverse lead.loads {
     if load == 0 or load > high { continue }
     if neighbors(rest.loads, high - load).0 is some(extra) and load + extra >= low {
-      return heaviest_first(lead.stack_for(load) + rest.stack_for(extra))
+      return heaviest_first(
+        lead.stack_for(load, :early_pairs) + rest.stack_for(extra, :early_pairs)
+      )
     }
   }
 
@@ -152,7 +166,7 @@ fn Loads.around(self, limit: Mass) -> (Mix?, Mix?) {
     if @rack.can_load(other) { is_outside(true_load(other), limit, result.0, result.1) }
   }
 
-  (within, over) = mixes_around(@pounds.loads, @kilos.loads, limit)
+  (within, over) = mixes_around(@all.pounds.loads, @all.kilos.loads, limit)
   prove every other: Stack {
     if @rack.can_load(other) { is_outside(true_load(other), limit, within, over) }
   } by {
@@ -242,13 +256,14 @@ spec fn is_best_over(best: Mix?, pound_loads: [Mass], kilo_loads: [Mass], limit:
     }
 }
 
-fn Loads.has(self, mix: Mix) -> Bool { @pounds.has(mix.pounds) and @kilos.has(mix.kilos) }
+fn Loads.has(self, mix: Mix) -> Bool { @all.pounds.has(mix.pounds) and @all.kilos.has(mix.kilos) }
 
 fn Loads.stack_for(self, mix: Mix) -> Stack {
   proved require @has(mix)
   claim @rack.can_load(result) and true_load(result) == mix.pounds + mix.kilos
 
-  plates = @pounds.stack_for(mix.pounds) + @kilos.stack_for(mix.kilos)
+  plates =
+    @all.pounds.stack_for(mix.pounds, :early_pairs) + @all.kilos.stack_for(mix.kilos, :early_pairs)
   prove every size: Weight { 2 * copies(plates, size) <= @rack.owned(size) }
   heaviest_first(plates)
 }
@@ -265,18 +280,19 @@ proof fn splits_by_unit(loads: Loads, stack: [Weight]) {
   require loads.rack.can_load(stack)
 
   claim true_load(stack) == true_load(pounds) + true_load(kilos)
-  claim is_drawn_from(pounds, loads.pounds.pairs) and is_drawn_from(kilos, loads.kilos.pairs)
+  claim is_drawn_from(pounds, loads.all.pounds.pairs)
+    and is_drawn_from(kilos, loads.all.kilos.pairs)
   claim 0 <= true_load(pounds) <= Int.max_value() and 0 <= true_load(kilos) <= Int.max_value()
-  claim loads.pounds.has(true_load(pounds)) and loads.kilos.has(true_load(kilos))
-  claim if has_full_size(stack) and loads.full_size is some((full_pounds, full_kilos)) {
-    (true_load(pounds) > 0 and full_pounds.has(true_load(pounds)))
-      or (true_load(kilos) > 0 and full_kilos.has(true_load(kilos)))
+  claim loads.all.pounds.has(true_load(pounds)) and loads.all.kilos.has(true_load(kilos))
+  claim if has_full_size(stack) and loads.with_full_size is some(full_size) {
+    (true_load(pounds) > 0 and full_size.pounds.has(true_load(pounds)))
+      or (true_load(kilos) > 0 and full_size.kilos.has(true_load(kilos)))
   }
 
-  sums.has_every_stack(loads.pounds, pounds)
-  sums.has_every_stack(loads.kilos, kilos)
-  if loads.full_size is some((full_pounds, full_kilos)) {
-    if has_full_size(pounds) { sums.has_every_stack(full_pounds, pounds) }
-    if has_full_size(kilos) { sums.has_every_stack(full_kilos, kilos) }
+  sums.has_every_stack(loads.all.pounds, pounds)
+  sums.has_every_stack(loads.all.kilos, kilos)
+  if loads.with_full_size is some(full_size) {
+    if has_full_size(pounds) { sums.has_every_stack(full_size.pounds, pounds) }
+    if has_full_size(kilos) { sums.has_every_stack(full_size.kilos, kilos) }
   }
 }

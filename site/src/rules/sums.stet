@@ -89,9 +89,16 @@ pub spec fn is_rising(loads: [Mass]) -> Bool {
 
 pub fn Sums.has(self, load: Mass) -> Bool { @needed.has(load) }
 
-// Returns a stack that makes this load, from as early in `pairs` as it can.
-pub fn Sums.stack_for(self, load: Mass) -> Stack {
-  proved require @has(load)
+// Whether the first `count` pairs are enough for this load.
+fn Sums.has_within(self, load: Mass, count: Int) -> Bool {
+  @needed.get(load) is some(needed) and needed <= count
+}
+
+// Which end of `pairs` to draw on, where a load can be made in several ways.
+pub type Preference = early_pairs | late_pairs
+
+pub fn Sums.stack_for(self, load: Mass, preference: Preference) -> Stack {
+  proved require @has(load) and (preference == :early_pairs or not @needs_full_size)
   claim true_load(result) == load
   claim is_drawn_from(result, @pairs)
   claim if @needs_full_size and load != 0 { has_full_size(result) }
@@ -103,28 +110,13 @@ pub fn Sums.stack_for(self, load: Mass) -> Stack {
     invariant is_drawn_from(stack, @pairs[at..])
     invariant if @needs_full_size and load != 0 and left == 0 { has_full_size(stack) }
 
-    if @needed[left] > at {
-      stack.push(plate)
-      left -= pair_mass(plate)
+    // This goes backward, so a pair is taken either only if it must be, or whenever it can be.
+    is_taken = match preference {
+      :early_pairs => not @has_within(left, at)
+      :late_pairs => @has_within(left - pair_mass(plate), at)
     }
-  }
 
-  stack
-}
-
-// Returns a stack that makes this load, from as late in `pairs` as it can.
-pub fn Sums.latest_stack_for(self, load: Mass) -> Stack {
-  proved require @has(load) and not @needs_full_size
-  claim true_load(result) == load
-  claim is_drawn_from(result, @pairs)
-
-  var stack = Stack(), left = load
-  for at, plate in reverse @pairs {
-    invariant can_make(@pairs, false, at, left)
-    invariant true_load(stack) + left == load
-    invariant is_drawn_from(stack, @pairs[at..])
-
-    if @needed.get(left - pair_mass(plate)) is some(count) and count <= at {
+    if is_taken {
       stack.push(plate)
       left -= pair_mass(plate)
     }

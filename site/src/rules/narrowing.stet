@@ -26,13 +26,6 @@ spec fn is_below(warm_up: Goal, set: LiftSet, work: Goal, workout: Workout) -> B
     and (work.low > warm_up.high or work.low == limit)
 }
 
-proof fn order_follows(steps: [Step], goals: [Goal], workout: Workout) {
-  require steps.map(step => step.set) == workout.sets and are_in_order(goals, workout)
-  require every at, step in steps { follows(step, goals[at], workout) }
-
-  claim keeps_order(steps, workout)
-}
-
 // The warm-up at `at` is offered all of its leeway, but for loads that are as heavy as its work
 // set.
 spec fn keeps_leeway(goal: Goal, at: Int, goals: [Goal], workout: Workout) -> Bool {
@@ -45,14 +38,6 @@ spec fn keeps_leeway(goal: Goal, at: Int, goals: [Goal], workout: Workout) -> Bo
       }
     }
   }
-}
-
-proof fn reach_follows(steps: [Step], goals: [Goal], workout: Workout) {
-  require steps.map(step => step.set) == workout.sets and goals.size == steps.size
-  require every at, step in steps { follows(step, goals[at], workout) }
-  require every at, goal in goals { keeps_leeway(goal, at, goals, workout) }
-
-  claim warm_ups_reach_full_size(steps, workout)
 }
 
 // `alone` has each set's goal as it would be without the others.

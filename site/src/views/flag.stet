@@ -1,6 +1,6 @@
 // The notice on a set whose target can't be made, with the nearest loads to choose from.
 import icons { Icon }
-import ../rules/plan { Step }
+import ../rules/step { Step }
 import ../rules/weight { Mass }
 import ../rules/workout { Rounding }
 import ../state

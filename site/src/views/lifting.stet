@@ -1,9 +1,9 @@
 // One set at a time, large enough to read from across the garage.
 import icons { Icon }
 import widgets/dialog { Dialog }
-import ../rules/plan { Step }
 import ../rules/progress { Progress }
 import ../rules/stack { Stack, instructions_between }
+import ../rules/step { Step }
 import ../state
 import ./barbell { Barbell }
 import ./flag { Flag }

@@ -1,5 +1,5 @@
 // The quiet notice on a set that needs blocks under it, to be lifted from the floor.
-import ../rules/plan { Step }
+import ../rules/step { Step }
 import ../state
 
 pub view LowNote(step: Step) {

@@ -1,6 +1,6 @@
 // The notice on a set whose pin keeps it far from its target.
 import icons { Icon }
-import ../rules/plan { Step }
+import ../rules/step { Step }
 import ../rules/weight { miss_label }
 import ../state
 import ./total { total_label }

@@ -1,8 +1,8 @@
 // One set: what's asked for, how to load it, and what that weighs.
 import icons { Icon }
 import widgets/toasts
-import ../rules/plan { Step }
 import ../rules/stack { describe }
+import ../rules/step { Step }
 import ../rules/workout { Kind, LiftSet, Lifter, Reps, max_reps, max_sets }
 import ../state
 import ./barbell { Barbell }

@@ -3,7 +3,8 @@ import icons { Icon }
 import extra/sortable { Sortable }
 import widgets/menus { Menu, MenuItem }
 import ../rules/order { Order }
-import ../rules/plan { Step, make_plan }
+import ../rules/plan { make_plan }
+import ../rules/step { Step }
 import ../rules/workout { Workout }
 import ../state
 import ./instructions { OffAndOn }

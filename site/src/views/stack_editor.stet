@@ -2,8 +2,8 @@
 import icons { Icon }
 import extra/sortable { Sortable }
 import widgets/dialog { Dialog }
-import ../rules/plan { Step }
 import ../rules/stack { copies, heaviest_first }
+import ../rules/step { Step }
 import ../rules/weight { Weight }
 import ../state
 import ./barbell { Barbell }

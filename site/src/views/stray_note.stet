@@ -1,5 +1,5 @@
 // The quiet notice on a work set that's off its target, and has no flag or warning to say so.
-import ../rules/plan { Step }
+import ../rules/step { Step }
 import ../rules/weight { miss_label }
 import ../state
 

@@ -1,8 +1,8 @@
 // Which plates stay on for which sets, with a column for each set and a block for each plate.
 import icons { Icon }
 import page
-import ../rules/plan { Step }
 import ../rules/stays { Stay, stays_of }
+import ../rules/step { Step }
 import ./plate { paint }
 import ./total { total_label }
 

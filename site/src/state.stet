@@ -26,7 +26,9 @@ pub live rack = @workout.rack
 pub live has_collars = @workout.bar.collar.mass() > 0
 pub live is_from_floor = @workout.is_from_floor
 pub live loads = Loads(@rack, is_from_floor: @is_from_floor)
-pub live plan = make_plan(@workout, @loads)
+live planned = make_plan(@workout, @loads)
+pub live plan = @planned.plan
+pub live figures = @planned.figures
 
 // Makes and saves one change, which Undo can take back.
 pub fn change<E>(make_change: pure fn(edit Workout) fails E) fails E {

@@ -4,7 +4,7 @@ import random { Rng }
 import ./fixtures { by_pounds, rack_of_pairs, workout_of }
 import ./loads { Loads }
 import ./model { every_stack }
-import ./plan { Plan, make_plan }
+import ./plan { Plan, Planned, make_plan }
 import ./rack { Rack }
 import ./stack { Stack }
 import ./weight { Amount, Mass, Thousandths, Unit, Weight, kg, lb }
@@ -284,7 +284,8 @@ fn draw_target(edit rng: Rng, stacks: [Stack], bar: Bar, units: [Unit]) -> Weigh
 }
 
 fn expect_best_plan(workout: Workout, stacks: [Stack]) {
-  plan = make_plan(workout, Loads(workout.rack, is_from_floor: workout.is_from_floor))
+  Planned { plan, figures } =
+    make_plan(workout, Loads(workout.rack, is_from_floor: workout.is_from_floor))
   at_zero = workout_of(
     workout.rack,
     workout.sets,
@@ -301,7 +302,7 @@ fn expect_best_plan(workout: Workout, stacks: [Stack]) {
 
   may_clash = workout.is_from_floor and at_zero != workout
   choices = if may_clash { choices_within(changes_at_zero, workout, stacks) } else { wanted }
-  expect plan.is_best and plan.holds_back_full_size == (choices != wanted)
+  expect plan.is_best and figures.held_back.full_size_plate == (choices != wanted)
   for at, step in plan.steps { expect choices[at].has(step.stack) }
 
   // The overview compares the plan with the closest loads, which are what no leeway gives. Only a
@@ -310,18 +311,18 @@ fn expect_best_plan(workout: Workout, stacks: [Stack]) {
     workout_of(workout.rack, workout.sets, bar: workout.bar, leeway: Leeway { amount: 0 }),
     Loads(workout.rack),
   )
-  expect plan.changes_by_hand == strict.changes_by_hand
-  expect plan.changes_by_hand == changes_by_hand(workout, stacks)
+  expect figures.changes_by_hand == strict.figures.changes_by_hand
+  expect figures.changes_by_hand == changes_by_hand(workout, stacks)
   is_allowed = List.filled_by(
-    strict.steps.size,
-    at => allowed_for(at, workout, stacks).has(strict.steps[at].stack),
+    strict.plan.steps.size,
+    at => allowed_for(at, workout, stacks).has(strict.plan.steps[at].stack),
   )
-  expect plan.changes <= plan.changes_by_hand or is_allowed.has(false) or workout.is_from_floor
+  expect plan.changes <= figures.changes_by_hand or is_allowed.has(false) or workout.is_from_floor
 
   best = best_score(workout, choices)
   expect plan.changes == best.changes
   expect score_of(plan, workout.bar) == best
-  expect plan.saved_by_straying == changes_at_zero - best.changes
+  expect figures.saved_by_straying == changes_at_zero - best.changes
 }
 
 // Gives the work sets some leeway, makes a few sets Exact, and has a few repeat another's target.
@@ -465,5 +466,6 @@ test "the count by hand is right when there's a choice of plates" (seed: u64) {
   })
 
   workout = workout_of(rack_of_pairs(pairs), sets)
-  expect make_plan(workout, Loads(workout.rack)).changes_by_hand == changes_by_hand(workout, stacks)
+  figures = make_plan(workout, Loads(workout.rack)).figures
+  expect figures.changes_by_hand == changes_by_hand(workout, stacks)
 }

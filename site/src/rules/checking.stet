@@ -1,16 +1,8 @@
 // The check on what the search proposes, which lets the rules be proved though the search isn't.
 part of plan
 
-// `alone` has each set's goal as it would be without the others.
-fn plan_from(
-  proposal: Proposal,
-  goals: [Goal],
-  alone: [Goal],
-  workout: Workout,
-  loads: Loads,
-) -> Plan {
+fn plan_from(proposal: Proposal, goals: [Goal], workout: Workout) -> Plan {
   proved require all_suit(goals, workout)
-  proved require every goal in alone { loads.rack.can_load(goal.plain) }
   proved require every goal in goals { goal.suits_floor(workout.is_from_floor, workout.rack) }
 
   claim result.steps.map(step => step.set) == workout.sets
@@ -18,7 +10,7 @@ fn plan_from(
     keeps_rules(step, workout) and follows(step, goals[at], workout)
   }
 
-  claim has_true_instructions(result) and result.saved_by_straying == 0
+  claim has_true_instructions(result)
 
   // The search only vouches for its own stacks, so a plan isn't called the best if one was
   // replaced.
@@ -37,11 +29,7 @@ fn plan_from(
   finish = instructions_between(steps.last()?.stack else Stack(), [])
   Plan {
     changes: steps.sum(step => step.instructions.changes()) + finish.changes(),
-    changes_by_hand: count_by_hand(alone, loads),
     is_best: proposal.is_best and steps.map(step => step.stack) == proposal.stacks,
-    holds_back_warm_up: is_narrowed(:warm_up, goals, alone),
-    holds_back_work_set: is_narrowed(:work, goals, alone),
-    holds_back_full_size: is_left_low(steps, goals),
     steps,
     finish,
   }

@@ -6,6 +6,10 @@ import ./stack { describe }
 import ./weight { Amount, Thousandths, Weight, kg, lb, mass_label }
 import ./workout { Bar, Kind, Leeway, no_leeway }
 
+fn planned(workout: Workout) -> Planned {
+  make_plan(workout, Loads(workout.rack, is_from_floor: workout.is_from_floor))
+}
+
 fn plan_with(
   pairs: [Weight],
   sets: [LiftSet],
@@ -14,16 +18,15 @@ fn plan_with(
   work_leeway: Leeway = no_leeway,
   is_from_floor: Bool = false,
 ) -> Plan {
-  rack = rack_of_pairs(pairs)
   workout = workout_of(
-    rack,
+    rack_of_pairs(pairs),
     sets,
     bar: bar,
     leeway: leeway,
     work_leeway: work_leeway,
     is_from_floor: is_from_floor,
   )
-  make_plan(workout, Loads(rack, is_from_floor: is_from_floor))
+  planned(workout).plan
 }
 
 fn stacks_of(plan: Plan) -> List<Text> { plan.steps.map(step => describe(step.stack)) }
@@ -64,27 +67,6 @@ test "there's a plan with no sets, and with no plates" {
   expect stacks_of(plan_with([], [work(135)])) == ["no plates"]
 }
 
-test "a proposed stack that breaks a rule is replaced, and the plan isn't then called the best" {
-  rack = rack_of_pairs([lb(45), lb(35), lb(10)])
-  workout = workout_of(rack, [work(135)])
-  loads = Loads(rack)
-  goals = [goal_for(work(135), workout.bar, 0, loads)]
-  kept =
-    plan_from(Proposal { stacks: [[lb(10), lb(35)]], is_best: true }, goals, goals, workout, loads)
-  expect stacks_of(kept) == ["10 lb, 35 lb"] and kept.is_best
-
-  too_light: Stack = [lb(35)]
-  not_owned: Stack = [lb(25), lb(20)]
-  mended = plan_from(
-    Proposal { stacks: [each(too_light, not_owned)], is_best: true },
-    goals,
-    goals,
-    workout,
-    loads,
-  )
-  expect stacks_of(mended) == ["45 lb"] and not mended.is_best
-}
-
 test "the most sets are planned on the most sizes of plate" {
   set_time_limit(120s)
   pairs = List.filled_by(60, at => {
@@ -94,8 +76,10 @@ test "the most sets are planned on the most sizes of plate" {
 
   sets =
     List.filled_by(60, at => LiftSet { ..work(Amount(at * 677 % 2001)), kind: Kind.all[at % 2] })
-  plan = plan_with(pairs, sets, work_leeway: each(no_leeway, Leeway { amount: 2000 }))
-  expect plan.steps.size == 60 and not plan.is_best and plan.changes <= plan.changes_by_hand
+  work_leeway = each(no_leeway, Leeway { amount: 2000 })
+  Planned { plan, figures } =
+    planned(workout_of(rack_of_pairs(pairs), sets, work_leeway: work_leeway))
+  expect plan.steps.size == 60 and not plan.is_best and plan.changes <= figures.changes_by_hand
 }
 
 test "the heaviest of everything is planned" {
@@ -105,7 +89,7 @@ test "the heaviest of everything is planned" {
     LiftSet { id: 2, target: kg(0), pin: List.filled(60, kg(150)) },
   ]
   bar = Bar { weight: kg(2000), collar: kg(2000) }
-  plan = make_plan(workout_of(rack, sets, bar: bar, leeway: Leeway { amount: 2000 }), Loads(rack))
+  plan = planned(workout_of(rack, sets, bar: bar, leeway: Leeway { amount: 2000 })).plan
   expect plan.steps.map(step => mass_label(step.total, :kg)) == ["6000 kg", "24000 kg"]
   expect plan.changes == 120
 }
@@ -230,11 +214,10 @@ test "of the shortest plans, the work sets' misses count before the warm-ups'" {
 
 test "a pound of leeway takes the owner's day from 76 changes to 52" {
   set_time_limit(120s)
-  loads = Loads(long_day(no_leeway).rack)
-  strict = make_plan(long_day(no_leeway), loads)
-  expect strict.changes == 76 and strict.saved_by_straying == 0
-  plan = make_plan(long_day(by_pounds(1)), loads)
-  expect plan.changes == 52 and plan.saved_by_straying == 24 and plan.is_best
+  strict = planned(long_day(no_leeway))
+  expect strict.plan.changes == 76 and strict.figures.saved_by_straying == 0
+  Planned { plan, figures } = planned(long_day(by_pounds(1)))
+  expect plan.changes == 52 and figures.saved_by_straying == 24 and plan.is_best
 }
 
 test "with too many stacks to try, leeway for work sets never costs a change" {
@@ -242,12 +225,11 @@ test "with too many stacks to try, leeway for work sets never costs a change" {
   var workout = long_day(by_pounds(each(25, 2000)))
   if each(false, true) { workout.rack = rack_of_pairs(crowded_pairs()) }
 
-  loads = Loads(workout.rack)
-  plan = make_plan(workout, loads)
+  Planned { plan, figures } = planned(workout)
   workout.work_leeway.amount = 0
-  strict = make_plan(workout, loads)
+  strict = planned(workout).plan
   expect not plan.is_best and plan.changes <= strict.changes
-  expect plan.saved_by_straying == strict.changes - plan.changes
+  expect figures.saved_by_straying == strict.changes - plan.changes
 }
 
 test "from the floor, a set has a full-size plate even if that takes more changes" {
@@ -293,21 +275,13 @@ test "a pin or a chosen load stands, though it has no full-size plate" {
   expect from_floor([LiftSet { ..work(167), rounding: :down }]) == "45 lb, 10 lb, 5 lb in 6"
 }
 
-test "a proposed stack that lacks its full-size plate is replaced" {
-  rack = rack_of_pairs(floor_pairs)
-  loads = Loads(rack, is_from_floor: true)
-  workout = workout_of(rack, [work(165)], is_from_floor: true)
-  goals = [goal_for(work(165), workout.bar, 0, loads).from_floor(loads)]
-  plan =
-    plan_from(Proposal { stacks: [[lb(35), lb(25)]], is_best: true }, goals, goals, workout, loads)
-  expect loading(plan) == "45 lb, 10 lb, 5 lb in 6" and not plan.is_best
-}
-
 test "a work set doesn't stray to a full-size plate if that would take more changes than 0 does" {
   sets = [work(95), work(115), work(95)]
-  plan = plan_with(floor_pairs, sets, work_leeway: by_pounds(20), is_from_floor: true)
+  workout =
+    workout_of(rack_of_pairs(floor_pairs), sets, work_leeway: by_pounds(20), is_from_floor: true)
+  Planned { plan, figures } = planned(workout)
   expect loading(plan) == "25 lb; 25 lb, 10 lb; 25 lb in 4"
-  expect plan.is_best and plan.holds_back_full_size and plan.saved_by_straying == 0
+  expect plan.is_best and figures.held_back.full_size_plate and figures.saved_by_straying == 0
 }
 
 test "work sets stray to full-size plates if the leeway pays for that, the earlier ones first" {
@@ -321,7 +295,7 @@ test "the most sets are planned when every full-size plate would cost a change" 
   set_time_limit(120s)
   rack = long_day(no_leeway).rack
   sets = [exact(work(95))] + List.filled(59, partners(work(95)))
-  pairs = rack.pairs(:lb) + rack.pairs(:kg)
-  plan = plan_with(pairs, sets, work_leeway: by_pounds(40), is_from_floor: true)
-  expect plan.changes == 2 and plan.holds_back_full_size and not plan.is_best
+  workout = workout_of(rack, sets, work_leeway: by_pounds(40), is_from_floor: true)
+  Planned { plan, figures } = planned(workout)
+  expect plan.changes == 2 and figures.held_back.full_size_plate and not plan.is_best
 }

@@ -37,13 +37,13 @@ fn Cost.plus(self, other: Cost) -> Cost {
 // If `is_best`, no plan has fewer changes. Otherwise there were too many piles to try them all.
 pub data Proposal { stacks: List<Stack>, is_best: Bool }
 
-// `strict` has the stacks that the sets get when work sets have no leeway. If straying to full-size
+// `strict_stacks` are what the sets get when work sets have no leeway. If straying to full-size
 // plates takes more changes than those do, the earlier sets get theirs first, for as long as they
 // fit.
-pub fn propose_within(strict: [Stack], goals: [Goal], rack: Rack) -> Proposal {
-  most_changes = count_changes(strict)
+pub fn propose_within(strict_stacks: [Stack], goals: [Goal], rack: Rack) -> Proposal {
+  most_changes = count_changes(strict_stacks)
   straying = goals.count(it => it.strays_for_full_size())
-  with_all = propose(goals, rack, known: strict)
+  with_all = propose(goals, rack, known: strict_stacks)
   if straying == 0 or count_changes(with_all.stacks) <= most_changes { return with_all }
 
   var asked = goals.map(it => if it.strays_for_full_size() {
@@ -52,7 +52,7 @@ pub fn propose_within(strict: [Stack], goals: [Goal], rack: Rack) -> Proposal {
     it
   })
 
-  var best = propose(asked, rack, known: strict)
+  var best = propose(asked, rack, known: strict_stacks)
 
   // Each of these sets may take a search, so beyond a few they share the effort.
   effort = usual_effort * full_retries / max(straying, full_retries)

@@ -65,7 +65,7 @@ fn in_order(take workout: Workout, order: Order) -> Workout {
 
 // Each order is planned while the menu is open, so that its price is known before it's picked.
 view OrderItem(order: Order) {
-  live changes = make_plan(in_order(state.workout, order), state.loads).changes
+  live changes = make_plan(in_order(state.workout, order), state.loads).plan.changes
 
   <MenuItem on.click={state.change(it => it.share_bar(order))}>
     "{order.label} " <small class="price">"{@changes} changes"</small>

@@ -44,14 +44,8 @@
 .outcome { display: flex; flex-wrap: wrap; align-items: center; justify-content: space-between; gap: 0.4rem; }
 .tools { display: flex; }
 .pin { padding-inline: 0.4rem; }
-.exact { justify-self: start; padding-inline: 0.4rem; }
-.exact :global(svg) { width: 1.4rem; height: 1.4rem; }
-.pin[aria-pressed="true"], .exact[aria-checked="true"] { background: var(--foreground); color: var(--background); }
-
-
-@media (pointer: coarse) {
-  .exact { min-height: 44px; }
-}
+.pin[aria-pressed="true"] { background: var(--foreground); color: var(--background); }
+.exact { --switch-size: 1.4rem; justify-self: start; }
 
 @media print {
   .exact[aria-checked="false"] { display: none; }

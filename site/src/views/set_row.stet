@@ -13,6 +13,7 @@ import ./low_note { LowNote }
 import ./pin_warning { PinWarning }
 import ./stack_editor { StackEditor }
 import ./stray_note { StrayNote }
+import ./switch { Switch }
 import ./total { Total }
 
 pub view SetRow(number: Int, step: Step) {
@@ -90,28 +91,18 @@ view Aim(number: Int, set: LiftSet) {
         on.enter={enter_reps(value)}
       />
     </div>
-    if set.kind == :work { <ExactSwitch number={number} set={set}/> }
+    if set.kind == :work {
+      <Switch
+        class="small exact"
+        aria-label="Exact, for set {number}"
+        data-tip="An Exact set has no leeway"
+        is_on={set.is_exact}
+        on.flip={state.change_set(set.id, it => it.is_exact = value)}
+      >
+        "Exact"
+      </Switch>
+    }
   </div>
-}
-
-// This isn't a checkbox, since only a button is kept from moving under a press (fields.stet).
-view ExactSwitch(number: Int, set: LiftSet) {
-  fn toggle() {
-    is_exact = not set.is_exact
-    state.change_set(set.id, it => it.is_exact = is_exact)
-  }
-
-  <button
-    class="small ghost exact"
-    role="switch"
-    aria-label="Exact, for set {number}"
-    aria-checked={set.is_exact}
-    data-tip="An Exact set has no leeway"
-    on.click={toggle()}
-  >
-    <Icon name={if set.is_exact { icons.toggle_right } else { icons.toggle_left }}/>
-    "Exact"
-  </button>
 }
 
 view PinButtons(number: Int, step: Step) {

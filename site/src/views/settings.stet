@@ -1,10 +1,10 @@
 // The bar and collars, whether it's lifted from the floor, how far sets may stray and the lifters'
 // names.
-import icons { Icon }
 import ../rules/weight { Amount, mass_label }
 import ../rules/workout { Leeway, Lifter, Measure }
 import ../state
 import ./fields { AmountField, SavedField, WeightField }
+import ./switch { Switch }
 
 pub view BarPanel() {
   live bar = state.workout.bar
@@ -44,27 +44,15 @@ pub view BarPanel() {
       on.amount={state.change(it => it.work_leeway.amount = value)}
       on.measure={state.change(it => it.work_leeway.measure = value)}
     />
-    <FloorSwitch/>
+    <Switch
+      class="floor"
+      data-tip="Put a plate of 44 lb or more on each end, wherever the load allows"
+      is_on={state.is_from_floor}
+      on.flip={state.change(it => it.is_from_floor = value)}
+    >
+      "Lifting from the floor"
+    </Switch>
   </section>
-}
-
-// This isn't a checkbox, since only a button is kept from moving under a press (fields.stet).
-view FloorSwitch() {
-  fn toggle() {
-    is_from_floor = not state.is_from_floor
-    state.change(it => it.is_from_floor = is_from_floor)
-  }
-
-  <button
-    class="ghost floor"
-    role="switch"
-    aria-checked={state.is_from_floor}
-    data-tip="Put a plate of 44 lb or more on each end, wherever the load allows"
-    on.click={toggle()}
-  >
-    "Lifting from the floor"
-    <Icon name={if state.is_from_floor { icons.toggle_right } else { icons.toggle_left }}/>
-  </button>
 }
 
 view LeewayField(label: Str, leeway: Leeway, on.amount: Amount, on.measure: Measure) {

@@ -29,7 +29,9 @@ view Page() {
     <main>
       if state.is_example { <Welcome/> }
       <Jumps/>
-      if not state.plan.steps.is_empty() { <Overview plan={state.plan} figures={state.figures} workout={state.workout}/> }
+      if not state.plan.steps.is_empty() {
+        <Overview plan={state.plan} figures={state.figures} workout={state.workout}/>
+      }
       <SetList/>
       <AddSets/>
     </main>

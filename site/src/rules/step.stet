@@ -42,3 +42,8 @@ pub fn Step.sits_low(self, workout: Workout) -> Bool {
 
   workout.is_from_floor and not has_full_size(@stack)
 }
+
+// Returns the stack that the set is pinned to, if the rack can't load it.
+pub fn Step.lost_pin(self) -> Stack? {
+  if @is_pinned { none } else { @set.pin }
+}

@@ -7,6 +7,8 @@ import ../state
 import ./total { total_label }
 
 pub view Flag(number: Int, step: Step) {
+  if not step.is_flagged() { return }
+
   // A set that's within its leeway is flagged too, but quietly.
   <div class="notice flag" class.quiet={step.is_close_enough(state.workout)}>
     <span><Icon name={icons.flag}/>" {step.set.target.label()} can't be made exactly."</span>

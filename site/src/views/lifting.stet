@@ -6,11 +6,8 @@ import ../rules/stack { Stack, instructions_between }
 import ../rules/step { Step }
 import ../state
 import ./barbell { Barbell }
-import ./flag { Flag }
 import ./instructions { OffAndOn, WholeStack }
-import ./low_note { LowNote }
-import ./pin_warning { PinWarning }
-import ./stray_note { StrayNote }
+import ./notices { LiftingNotices }
 import ./total { Total }
 
 // `start` comes before any screen is shown, and `finish` is the one for clearing the bar.
@@ -180,10 +177,5 @@ view CurrentSet(number: Int, count: Int, step: Step, children: view()) {
   <div class="large"><Total total={step.total} target={step.set.target}/></div>
   <Barbell stack={step.stack} has_collars={state.has_collars}/>
   <div class="large">children()</div>
-  <LowNote step={step}/>
-  <div class="remark">
-    <PinWarning number={number} step={step}/>
-    if step.is_flagged() { <Flag number={number} step={step}/> }
-    <StrayNote step={step}/>
-  </div>
+  <LiftingNotices class="remark" number={number} step={step}/>
 }

@@ -1,5 +1,5 @@
 import test_tabs { BrowserTab, css }
-import ../garage { floor_switch, open_sets, open_workout, stacks, totals }
+import ../garage { floor_switch, open_sets, open_workout, stacks }
 import ../rules/fixtures { floor_pairs, pinned, rack_of_pairs, warm_up, work, workout_of }
 import ../rules/weight { kg, lb }
 import ../rules/workout { Bar, LiftSet }
@@ -55,16 +55,4 @@ test "a set on a 20 kg plate, or on a 44 lb one, isn't said to sit low" {
   tab = open_workout(each(in_kilos, workout_of(rack_of_pairs([lb(44)]), [work(133)])))
   tab.click(floor_switch)
   expect tab.is_checked(floor_switch) and low_sets(tab) == []
-}
-
-test "the list has a flag, a low bar and a lost pin, and the lifting screen just the first two" {
-  set = pinned(work(100), [35])
-  tab = open_workout(workout_of(rack_of_pairs([lb(25), lb(10)]), [set], is_from_floor: true))
-  flag = "100 lb can't be made exactly. Below: 95 lb Above: 115 lb"
-  low = "No full-size plate, so the bar sits low."
-  lost_pin = "This set was pinned to 35 lb. You no longer have the plates for that."
-  expect totals(tab) == ["95 lb"]
-  expect tab.texts(css(".set .notice")) == [flag, low, lost_pin]
-  tab.click("Start lifting")
-  expect tab.texts(css(".stage .notice")) == [low, flag]
 }

@@ -1,18 +1,14 @@
 // One set: what's asked for, how to load it, and what that weighs.
 import icons { Icon }
 import widgets/toasts
-import ../rules/stack { describe }
 import ../rules/step { Step }
 import ../rules/workout { Kind, LiftSet, Lifter, Reps, max_reps, max_sets }
 import ../state
 import ./barbell { Barbell }
 import ./fields { SavedField, WeightField }
-import ./flag { Flag }
 import ./instructions { OffAndOn }
-import ./low_note { LowNote }
-import ./pin_warning { PinWarning }
+import ./notices { ListNotices }
 import ./stack_editor { StackEditor }
-import ./stray_note { StrayNote }
 import ./switch { Switch }
 import ./total { Total }
 
@@ -35,15 +31,7 @@ pub view SetRow(number: Int, step: Step) {
         <SetButtons number={number} id={step.set.id}/>
       </div>
     </div>
-    <PinWarning number={number} step={step}/>
-    if step.is_flagged() { <Flag number={number} step={step}/> }
-    <StrayNote step={step}/>
-    <LowNote step={step}/>
-    if step.set.pin is some(pin) and not step.is_pinned {
-      <div class="notice lost-pin">
-        "This set was pinned to {describe(pin)}. You no longer have the plates for that."
-      </div>
-    }
+    <ListNotices number={number} step={step}/>
   </article>
 }
 

@@ -2,6 +2,7 @@
 import icons { Icon }
 import widgets/dialog { Dialog }
 import ../rules/progress { Progress }
+import ../rules/reckoning { Reckoning, Screen }
 import ../rules/stack { Stack, instructions_between }
 import ../rules/step { Step }
 import ../state
@@ -10,33 +11,19 @@ import ./instructions { OffAndOn, WholeStack }
 import ./notices { LiftingNotices }
 import ./total { Total }
 
-// `start` comes before any screen is shown, and `finish` is the one for clearing the bar.
-type Place = start | set(id: Int) | finish
-
 pub view LiftButton() {
   var is_open = false
   var progress = Progress()
+  var reckoning = Reckoning()
   live steps = state.plan.steps
   live sets = state.workout.sets
   live at = @progress.position(@sets)
-  live place: Place = if @sets.get(@at) is some(set) { :set(set.id) } else { :finish }
-  live stack: Stack = @steps.get(@at)?.stack else Stack()
-
-  // An edit plans the finished sets again too, so the plan can't say what's on the bar.
-  // `arrived_with` is what it held as they came to the place that was last `shown`, if that's
-  // known. Since then they may have loaded any of the stacks that they've `seen` there.
-  var shown = Place.start
-  var arrived_with: Stack? = Stack()
-  var seen = Set<Stack>()
-  live has_changed = @seen.keys().any(other => other != @stack)
-  live has_jumped = @shown != :start and @shown != @place
-  live on_bar: Stack? = if @has_changed or @has_jumped { none } else { @arrived_with }
+  live screen = Screen { set_id: @sets.get(@at)?.id, stack: @steps.get(@at)?.stack else Stack() }
 
   task note_screen {
-    run while @is_open and not (@shown == @place and @seen.has(@stack))
+    run while @is_open and not @reckoning.is_showing(@screen)
 
-    if @shown != @place { arrive(@place, @on_bar) }
-    @seen.add(@stack)
+    @reckoning.show(@screen)
   }
 
   // Another tab may remove every set.
@@ -46,30 +33,23 @@ pub view LiftButton() {
     (@is_open, @progress) = (false, Progress())
   }
 
-  fn arrive(next: Place, loaded: Stack?) {
-    (@shown, @arrived_with) = (next, loaded)
-    @seen.clear()
-  }
-
   fn go_on() {
-    lifted = @sets.get(@at) else return
-    loaded = if @has_changed { none } else { some(@stack) }
-    @progress.go_on_from(lifted)
-    arrive(@place, loaded)
+    set = @sets.get(@at) else return
+    lifted = copy @screen
+    @progress.go_on_from(set)
+    @reckoning.go_on(lifted, @screen)
   }
 
   fn close() {
     @is_open = false
-    if @place != :finish { return }
-    @progress = Progress()
-    arrive(:start, Stack())
+    if @at == @sets.size { (@progress, @reckoning) = (Progress(), Reckoning()) }
   }
 
   <button class="primary" disabled={@sets.is_empty()} on.click={@is_open = true}>
     <Icon name={icons.play}/>
     if not @sets.any(set => @progress.is_done(set)) {
       "Start lifting"
-    } else if @place == :finish {
+    } else if @at == @sets.size {
       "Finish lifting"
     } else {
       "Resume set {@at + 1}"
@@ -85,10 +65,10 @@ pub view LiftButton() {
       on.close={close()}
     >
       view instructions() {
-        if @on_bar is some(on_bar) {
-          <OffAndOn instructions={instructions_between(on_bar, @stack)}/>
+        if @reckoning.on_bar(@screen) is some(on_bar) {
+          <OffAndOn instructions={instructions_between(on_bar, @screen.stack)}/>
         } else {
-          <WholeStack stack={@stack}/>
+          <WholeStack stack={@screen.stack}/>
         }
       }
     </Session>

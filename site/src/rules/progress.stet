@@ -12,14 +12,14 @@ pub fn Progress.new() -> Progress {
 
 pub fn Progress.is_done(self, set: LiftSet) -> Bool { @done.has(set.id) }
 
-// Returns the position of the set to lift, which is one past the last if none is left.
-pub fn Progress.position(self, sets: [LiftSet]) -> Size {
-  claim result == sets.size or (result < sets.size and not @is_done(sets[result]))
+// Returns the position of the set to lift, or none if the workout is over.
+pub fn Progress.position(self, sets: [LiftSet]) -> Size? {
+  claim if result is some(at) { at < sets.size and not @is_done(sets[at]) }
 
   // Only done sets are passed over.
-  claim every at in 0..result { @is_done(sets[at]) }
+  claim every at in 0..(result else sets.size) { @is_done(sets[at]) }
 
-  sets.find_where(set => not @is_done(set)) else sets.size
+  sets.find_where(set => not @is_done(set))
 }
 
 pub fn Progress.go_on_from(edit self, lifted: LiftSet) {

@@ -66,7 +66,7 @@ footer .primary { flex: 3; }
   .stage:has(:global(.low-note)) :global(:is(hgroup > *, .total > *, .low-note)) { line-height: 1.05; }
 }
 
-/* A low window has the words beside the bar, so that nothing has to be scrolled to. */
+/* A low window has the words beside the bar, so that most sets fit without scrolling. */
 @media (height < 40rem) and (orientation: landscape) {
   .session { padding-inline: 0.75rem; }
   .stage { display: grid; grid-template-columns: repeat(2, minmax(0, 1fr)); align-content: space-evenly; align-items: center; gap: 0.25rem 1rem; }

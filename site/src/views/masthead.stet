@@ -1,7 +1,8 @@
 // The page's title, and the buttons that act on the whole workout.
 import icons { Icon }
+import ../session
 import ../state
-import ./lifting { LiftButton }
+import ./lifting { LiftButton, LiftingScreen }
 
 pub view Masthead() {
   <header>
@@ -28,5 +29,6 @@ pub view Masthead() {
       <Icon name={icons.redo_2}/>
     </button>
     <LiftButton/>
+    if session.is_open { <LiftingScreen/> }
   </header>
 }

@@ -289,6 +289,14 @@ proof fn splits_by_unit(loads: Loads, stack: [Weight]) {
       or (true_load(kilos) > 0 and full_size.kilos.has(true_load(kilos)))
   }
 
+  prove every size: Weight {
+    copies(pounds, size) == if size.unit == :lb { copies(stack, size) } else { 0 }
+  }
+
+  prove every size: Weight {
+    copies(kilos, size) == if size.unit == :kg { copies(stack, size) } else { 0 }
+  }
+
   sums.has_every_stack(loads.all.pounds, pounds)
   sums.has_every_stack(loads.all.kilos, kilos)
   if loads.with_full_size is some(full_size) {

@@ -12,6 +12,7 @@ pub live sets_done = @sets.count(set => @progress.is_done(set))
 
 // With no set left to lift, this is none, and the screen is the one for clearing the bar.
 pub live position = @progress.position(@sets)
+
 pub live screen = match @position {
   some(at) => Screen { set_id: @sets[at].id, stack: state.plan.steps[at].stack }
   none => Screen { set_id: none, stack: [] }
